@@ -1,0 +1,51 @@
+# Notes
+
+## Open questions
+The brief doesn't settle these. Each says what the app does today.
+
+- **Does "3 to 41" include 41A?** No, since 41A comes after 41. It does include 17A, and "except 17" leaves out only 17. The form shows the exact doors before a report is sent.
+- **What about a house with a name and no number?** A range needs numbers. The secretary lists it under its neighbour's number with a letter, and puts its name in the note for volunteers.
+- **Does an earlier report cover someone who subscribes during a round?** No. The volunteer didn't know about them, so their door is still missed.
+- **Does a claim run out?** No, since its holder may be out walking it. Everyone sees how old it is, and the secretary can release it.
+
+## Rules that always hold
+
+### Who may see and do what
+- A visitor sees nothing but the forms for signing in. Nobody joins without the secretary's invitation.
+- A volunteer sees the open round: its doors, their notes, and everyone's reports and claims.
+- A volunteer never sees a subscriber's name, or anyone's email address.
+- Only a secretary changes the addresses, opens or closes a round, looks at a closed one, or manages accounts. A secretary can also do all that a volunteer can.
+- Nobody reports or claims in someone else's name.
+- Only its author or a secretary can withdraw a report. Only its holder or a secretary can release a claim.
+
+### Reports
+- A report covers only subscribers within its range and on its stated side, minus its exceptions. It covers all of those.
+- Overlapping reports count a door once.
+- Withdrawing a report leaves every other report's deliveries intact.
+- A report is never edited or erased. It can only be withdrawn.
+
+### Stretches and claims
+- Every missed door that nobody has claimed is in exactly one stretch, and no other door is in any.
+- Two volunteers can't hold claims on the same door, and nobody can take over another's claim.
+- Nobody can claim a door that has had its newsletter.
+
+### Rounds and addresses
+- At most one round is open, and only that one takes reports, withdrawals and claims.
+- A closed round's figures stay as they were, whatever happens to the addresses.
+- No door and no street is listed twice.
+
+## Other rules that a user would notice
+- A house number is from 1 to 9999, and may end in one letter.
+- A range can run either way, so 41 to 3 is the same as 3 to 41. Its ends needn't be subscribers.
+- A report is refused if it covers no subscriber, or if an exception isn't on the walk, since either is probably a slip.
+- A report is refused if the doors that it would cover are no longer the ones that its author was shown.
+- A stretch is on one side of one street, has at most 8 doors, and spans at most 40 house numbers. On a street that's numbered in sequence, such as a green, it takes odd and even numbers together.
+- A claim takes all of a stretch's doors or none.
+- Anyone may report a door that someone else has claimed. If that report is withdrawn, the claim stands again, unless it has been released.
+- Making an exception of a door that you've claimed gives that door back.
+- Closing a round releases all claims. Disabling an account releases that person's, and keeps their reports.
+- A round can't be given a date that has passed, but stays open after its date until the secretary closes it.
+- The latest round can be reopened, and then follows today's addresses.
+- A household's address can't be edited. If it moves, remove it and add the new address.
+- A street can be removed only if it has no subscribers and no round mentions it.
+- A pasted list of addresses is added whole or not at all. Addresses that are already listed are left as they are.
