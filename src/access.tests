@@ -1,55 +1,45 @@
 import server/access_test { Customer }
 import server/scenarios { anonymous }
 import server/two_worlds
-import ./account { joined, signed_in }
 import ./main { play }
-import ./people { invited }
+import ./people { invited, secretary, volunteer }
 
-// This fails if a user can see or change what's another's, or use what's only for staff. It finds
-// each export by itself, so keep it when you replace the example. If the app is meant to share
-// something, list that here.
-test "each route keeps users apart" with scenarios {
+// The whole society works on one round, so every route is shared. This finds each export by itself,
+// and fails if a volunteer, or someone who has left, can use one that isn't listed for them.
+test "a volunteer is refused all but their own routes, and a leaver every route" with scenarios {
   set_time_limit(5m)
-  access_test.run(play, set_up_users, [
-    :shared("/_calls/account/join"),
-    :shared("/_calls/reset/*"),
-  ])
+  access_test.run(play, set_up_society, [:shared("/*")])
 }
 
-// The test above lets a `:shared` route send anything. This one plays a scene twice, changing only
-// a secret, and fails if any route then sends an outsider something different. Copy it for each
-// thing that your app hides, such as a private title or a bid.
-test "only staff can tell what a member's email address is" with scenarios {
+const open_to_anyone = "/_calls/account/sign_in /_calls/reset/* /_calls/session /_calls/sign_out"
+const open_to_volunteers = "/_calls/account/*"
+
+fn set_up_society(name: Str) -> Customer {
+  (office, walker, signed_out) = (secretary(), volunteer(name), volunteer("old-{name}"))
+  expect signed_out.post("/_calls/sign_out", "").status() == 204
+  (leaver, leaver_id) = invited("left-{name}", :secretary)
+  office.send(Server.people.set_disabled(leaver_id, true))
+  Customer {
+    people: [office, copy walker],
+    refused: [
+      (walker, "/_calls/* except {open_to_anyone} {open_to_volunteers}"),
+      (signed_out, "/_calls/* except {open_to_anyone}"),
+      (leaver, "/_calls/* except {open_to_anyone}"),
+    ],
+  }
+}
+
+// This plays a scene twice, changing only a secret, and fails if any route then sends an outsider
+// something different.
+test "only a secretary can tell what a volunteer's email address is" with scenarios {
   set_time_limit(5m)
   two_worlds.run(play, worlds => {
-    (admin, (bo, _)) = (signed_in("admin"), invited("bo"))
+    (office, bo) = (secretary(), volunteer("Bo"))
     _ = worlds.secretly_either(
-      owner: admin,
+      owner: office,
       outsiders: [bo, anonymous()],
-      () => admin.post_call(Server.people.invite("Ann", "ann@example.com", :member)),
-      () => admin.post_call(Server.people.invite("Ann", "amy@example.com", :member)),
+      () => office.post_call(Server.people.invite("Ann", "ann@example.com", :volunteer)),
+      () => office.post_call(Server.people.invite("Ann", "amy@example.com", :volunteer)),
     )
   })
-}
-
-// List what a lower role may use after `except`, so that a route that's added later is refused too.
-const only_for_admins = """
-  /_calls/people/* except /_calls/people/list /_calls/people/invite /_calls/people/withdraw
-  /_calls/people/set_disabled
-  """
-
-// This is called for each of two users, on one server. If the test can't make an export work, it
-// prints a line to add here, and a release waits for that.
-fn set_up_users(name: Str) -> Customer {
-  (user, signed_out, admin) = (joined(name), joined("old-{name}"), signed_in("admin"))
-  expect signed_out.post("/_calls/sign_out", "").status() == 204
-  ((clerk, _), (leaver, leaver_id)) =
-    (invited("clerk-{name}", :staff), invited("left-{name}", :staff))
-  Customer {
-    people: [user],
-    staff: [copy admin, copy clerk],  // They may see every user's data.
-    staff_only: ["/_calls/people/*"],
-    refused: [(signed_out, "/_calls/account/my_name"), (clerk, only_for_admins)],
-    leavers: [(leaver, admin.new_call(Server.people.set_disabled(leaver_id, true)))],
-  }
 }

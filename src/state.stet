@@ -1,8 +1,10 @@
 // What the server saves, and the rules that it follows. Rows are held in memory, and each change is
 // synced to a log on disk before the reply is sent.
+part rules
+
 import unicode
 import server/members
-import server/saved_state
+import server/saved_state { Tx }
 import server/store
 import ../share/address { Numbering, StreetName }
 import ./roles { Role }
@@ -34,30 +36,24 @@ pub const store_options: saved_state.Options = saved_state.Options {
   members: members.Options {
     token_transport: :cookie,
     names: :confirmed_emails,
-    // So that an admin who leaves can be removed by another. Any admin can then demote or disable
-    // the rest, so say that in your README.
-    top_role: Role.admin.rank(),
+    top_role: Role.secretary.rank(),  // A secretary who leaves can then be removed by another.
   },
 }
 
 pub State is saved_state.Stored {
   keeps_members = true
   keeps_jobs = true
-  staff_role = Role.staff.rank()  // The lowest rank for an export that takes `Staff`.
+  staff_role = Role.secretary.rank()  // The lowest rank for an export that takes `Staff`.
 
-  // This runs after every change, whichever mutation, job or sign-up made it. If a rule is broken,
-  // nothing is saved. To add a rule, copy one of these, and test it in state.tests.
-  fn rules(before: State, after: State, edit tx: saved_state.Tx) {
-    // A new table won't compile until it's listed here. Give it a rule, or write `name: _`.
-    State { names, streets } = after
+  // This runs after every change, and nothing is saved if a rule is broken. Each rule is also
+  // proved for every mutation. rules.stet says what they mean.
+  fn rules(before: State, after: State, edit tx: Tx) {
+    State { names: _, streets: _ } = after  // A new table won't compile until it's listed here.
 
-    only_own_name = names.all_changes(before.names, (member_id, _, _) => member_id == tx.user_id)
-    tx.guard_rule(
-      "only staff can set someone else's name",
-      only_own_name or tx.role >= Role.staff.rank(),
+    kept_office = tx.keeps_rule(
+      "only a secretary changes the addresses, the rounds or another person's name",
+      roles.is_secretary(tx.role) or leaves_office_alone(before, after, tx.user_id),
     )
-
-    same_streets = streets.all_changes(before.streets, (_, _, _) => false)
-    tx.guard_rule("only staff change the streets", same_streets or tx.role >= Role.staff.rank())
+    proved require kept_office
   }
 }

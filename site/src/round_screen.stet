@@ -3,10 +3,10 @@ import ../../src/account
 import ./layout { Layout }
 
 view RoundScreen() at "/" in Layout {
-  live name = await Server.account.my_name()
+  live me = await Server.account.me()
 
   <header>
-    <a href="/account">{@name}</a>
+    <a href="/account">{@me.name}</a>
     <button on.click={Server.sign_out("/")}>"Sign out"</button>
   </header>
   <h1>"No round is open"</h1>
