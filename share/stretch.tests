@@ -1,0 +1,15 @@
+import ./house
+import ./house { several }
+
+fn grouped(doors: Str, numbering: Numbering = :odd_and_even) -> List<Text> {
+  group(several(doors), numbering).map(stretch => house.list(stretch))
+}
+
+expect grouped("").is_empty()
+expect grouped("1 2 3 4 4A") == ["1 and 3", "2, 4 and 4A"]
+expect grouped("1 2 3 4 4A", :in_sequence) == ["1, 2, 3, 4 and 4A"]
+expect grouped("1 41 43 83 85 9999") == ["1 and 41", "43 and 83", "85", "9999"]
+expect grouped("1 3 5 7 9 11 13 15 17 19") == ["1, 3, 5, 7, 9, 11, 13 and 15", "17 and 19"]
+
+expect walk_for(several("3 9 11"), several("1 3 4 5 9 11 13"))?.describe("Mill Lane")
+  == "Odd side of Mill Lane from 3 to 11, except 5"
