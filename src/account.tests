@@ -35,3 +35,16 @@ test "signing in takes the right password, which its owner can change" with scen
     expect tab.is_visible("Your password has been changed.")
   })
 }
+
+test "a volunteer changes their name, but not to a blank" with scenarios, test_tabs {
+  play(() => {
+    ann = volunteer("Ann")
+    tab = ann.open_tab("/account")
+    tab.type("Your name", " ")
+    tab.click("Change name")
+    expect tab.is_visible("Enter a name of up to 100 characters.")
+    tab.type("Your name", "Ann Whitlock")
+    tab.click("Change name")
+    expect ann.send(Server.account.me()).name == "Ann Whitlock"
+  })
+}

@@ -1,24 +1,38 @@
 // A user's own account.
+import editing { Draft }
+import widgets/toasts
 import ../../src/account
-import ./layout { Field, Layout }
+import ./layout { Field, Heading, Shell }
 
-view AccountScreen() at "/account" in Layout {
+view AccountScreen() at "/account" in Shell {
   live me = await Server.account.me()
-  var is_changed = false
+  var name = Draft.of(@me.name)
 
-  <title>"Your account"</title>
-  <nav class="row">
-    <a href="/">"Back"</a>
-    if @me.is_secretary { <a href="/people">"People"</a> }
-  </nav>
-  <h1>"Your account"</h1>
+  <Heading title="Your account" detail="The others see your name beside your reports and claims."/>
+  <div class="columns">
+    <form
+      class="card"
+      edits={edit @name}
+      key={1}
+      on.submit={
+        await Server.account.rename(form)
+        toasts.show("Your name has been changed.", kind: :success)
+      }
+    >
+      <Field label="Your name" value={edit @name} required autocomplete="name"/>
+      <button>"Change name"</button>
+    </form>
+    <PasswordForm/>
+  </div>
+}
+
+view PasswordForm() {
   <form
     class="card"
     on.submit={
-      @is_changed = false
       await Server.account.change_password(form)
       form.reset()
-      @is_changed = true
+      toasts.show("Your password has been changed.", kind: :success)
     }
   >
     <Field
@@ -35,9 +49,6 @@ view AccountScreen() at "/account" in Layout {
       required
       autocomplete="new-password"
     />
-    <button class="primary">"Change password"</button>
-    <p role="status">
-      if @is_changed { "Your password has been changed." }
-    </p>
+    <button>"Change password"</button>
   </form>
 }

@@ -3,7 +3,7 @@
 import calls { CallError }
 import site
 import ./account_screen
-import ./layout { Layout }
+import ./layout { Porch }
 import ./people_screen
 import ./reset_screens
 import ./round_screen
@@ -14,12 +14,14 @@ const config = site.Config {}
 
 // This takes a screen's place if there's no such address, or if a query that the screen awaits is
 // refused.
-view ErrorPage(error: CallError) at else in Layout {
+view ErrorPage(error: CallError) at else in Porch {
   // If a session has just ended, the layout is already offering a sign-in.
   if error.kind is :signed_out and not Server.session_ended {
     <SignInForm/>
   } else {
-    <h1>{error.message}</h1>
-    <a href="/">"Back to the round"</a>
+    <div class="card stack">
+      <h2>{error.message}</h2>
+      <a href="/">"Back to the round"</a>
+    </div>
   }
 }

@@ -1,5 +1,12 @@
 // What the screens share.
+import avatar { Avatar }
+import icons { Icon }
+import router
+import widgets/dialog
+import widgets/menus
 import widgets/toasts
+import widgets/tooltips
+import ../../src/account
 import ./sign_in { SignInAgain }
 
 // Goes around every screen.
@@ -7,14 +14,78 @@ pub view Layout(children: view()) {
   <title>"Every Door on the Street"</title>
   if Server.session_ended { <SignInAgain/> }
 
-  // Put any header in here too. An invisible screen keeps its typing and its scroll position.
+  // An invisible screen keeps its typing and its scroll position.
   <div class.signed-out={Server.session_ended}>
-    <main class="flow narrow">children()</main>
+    children()
     <toasts.ToastList/>
+    <tooltips.Tooltips/>
+    <dialog.ConfirmDialog/>
   </div>
 
   // The last title wins, and the screen's may be private.
   if Server.session_ended { <title>"Sign in again"</title> }
+}
+
+// Goes around the screens that a visitor can reach.
+pub view Porch(children: view()) in Layout {
+  <main class="porch">
+    <div class="terrace" aria-hidden="true">
+      for number in 1..=9 by 2 {
+        <span class="door {if number == 7 { "missed" } else { "delivered" }}">"{number}"</span>
+      }
+    </div>
+    <hgroup>
+      <h1>"Every Door on the Street"</h1>
+      <p>"The historical society's newsletter, delivered by hand."</p>
+    </hgroup>
+    children()
+  </main>
+}
+
+// Goes around the screens that need an account.
+pub view Shell(children: view()) in Layout {
+  live me = await Server.account.me()
+
+  task live { await Server.follow_changes() }
+
+  <div class="shell">
+    <header>
+      <a class="brand" href="/"><Icon name={icons.door_closed}/>"Every Door"</a>
+      <nav>
+        <NavLink section=""><Icon name={icons.footprints}/>"Round"</NavLink>
+        if @me.is_secretary {
+          <NavLink section="people"><Icon name={icons.users}/>"People"</NavLink>
+        }
+      </nav>
+      <div class="row">
+        <menus.Menu class="ghost" aria-label="Your account">
+          view label() {
+            <Avatar name={@me.name}/><span class="wide-only">{@me.name}</span>
+          }
+          <menus.MenuLink href="/account">"Name and password"</menus.MenuLink>
+          <menus.MenuItem on.click={Server.sign_out("/")}>"Sign out"</menus.MenuItem>
+        </menus.Menu>
+      </div>
+    </header>
+    <main class="flow">children()</main>
+  </div>
+}
+
+view NavLink(section: Str, children: view()) {
+  live is_current = (router.segments().first() else "") == section
+
+  <a href="/{section}" aria-current={if @is_current { "page" }}>
+    children()
+  </a>
+}
+
+// A screen's title, a line about it, and its buttons.
+pub view Heading(title: Str, detail: Str, children: view()) {
+  <title>{title}</title>
+  <header>
+    <hgroup><h1>{title}</h1><p>{detail}</p></hgroup>
+    children()
+  </header>
 }
 
 // An input and its label. If what's typed is refused, Stet puts the reason after the label, inside

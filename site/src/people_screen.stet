@@ -5,15 +5,12 @@ import widgets/menus
 import widgets/toasts
 import ../../src/people { Person }
 import ../../src/roles { Role }
-import ./layout { Field, Layout }
+import ./layout { Field, Heading, Shell }
 
-view PeopleScreen() at "/people" in Layout {
+view PeopleScreen() at "/people" in Shell {
   live everyone = await Server.people.list()
 
-  <title>"People"</title>
-  <header>
-    <hgroup><h1>"People"</h1><p>"Only the people you invite can see the addresses."</p></hgroup>
-  </header>
+  <Heading title="People" detail="Only the people you invite can see the addresses."/>
   <div class="with-aside">
     <ul class="list">
       for person in @everyone { <PersonRow person={person}/> }

@@ -1,13 +1,6 @@
 // The first screen, which shows how the open round stands.
-import ../../src/account
-import ./layout { Layout }
+import ./layout { Shell }
 
-view RoundScreen() at "/" in Layout {
-  live me = await Server.account.me()
-
-  <header>
-    <a href="/account">{@me.name}</a>
-    <button on.click={Server.sign_out("/")}>"Sign out"</button>
-  </header>
+view RoundScreen() at "/" in Shell {
   <h1>"No round is open"</h1>
 }
