@@ -1,3 +1,6 @@
+// The parts of an address.
+import ./house { House }
+
 // A form shows the message that follows a `where`.
 pub type StreetName = Text
   where not it.is_blank() and it.char_count() <= 60, "Enter a street name of up to 60 characters."
@@ -5,3 +8,16 @@ pub type StreetName = Text
 // Most streets have odd numbers on one side and even on the other. A green or a close often runs
 // 1, 2, 3 along the same pavement.
 pub type Numbering = odd_and_even | in_sequence
+
+pub type SubscriberName = Text
+  where not it.is_blank() and it.char_count() <= 100,
+    "Enter the subscriber's name, in up to 100 characters."
+
+pub type Note = Text where it.char_count() <= 200, "Keep the note to 200 characters."
+
+pub data Address { street_id: Text, house: House }
+
+// Under this key, a street's doors are next to each other in a table, in order.
+pub type AddressKey = (Text, Int, Int)
+
+pub fn Address.key(self) -> AddressKey { (@street_id, @house.number, @house.letter) }

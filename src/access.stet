@@ -1,8 +1,29 @@
 // Who may see and do what. Everyone who is signed in was invited, and may see the open round. An
 // export that takes `Staff` is for secretaries alone. Whatever is finer than that is decided here.
 import calls
-import ./state { State, Street }
+import server/backend { Staff }
+import server/private_rows
+import ../share/address { Address, SubscriberName }
+import ./roles { Role }
+import ./state { Household, State, Street }
 
 pub fn street(db: State, id: Str) -> Street {
   db.streets.get(id) else fail calls.not_found("That street is no longer on the list.")
+}
+
+pub fn household(db: State, address: Address) -> Household {
+  db.households.get(address.key())
+    else fail calls.not_found("That household is no longer on the list.")
+}
+
+// This is the only way to a subscriber's name, as the claim in main.stet says.
+pub fn subscriber_name(db: State, staff: Staff, address: Address) -> SubscriberName {
+  claim if succeeds { staff.role >= Role.secretary.rank() }
+
+  if staff.role < Role.secretary.rank() {
+    fail calls.forbidden("Only the secretary can see who subscribes.")
+  }
+
+  stored = db.subscribers.get(address.key()) else panic("each household has a subscriber")
+  stored.read(private_rows.read_as(stored.owner))?.name else panic("the reader is its owner's")
 }

@@ -1,6 +1,7 @@
 import server/access_test { Customer }
 import server/scenarios { anonymous }
 import server/two_worlds
+import ./households { Details, add_street }
 import ./main { play }
 import ./people { invited, secretary, volunteer }
 
@@ -40,6 +41,20 @@ test "only a secretary can tell what a volunteer's email address is" with scenar
       outsiders: [bo, anonymous()],
       () => office.post_call(Server.people.invite("Ann", "ann@example.com", :volunteer)),
       () => office.post_call(Server.people.invite("Ann", "amy@example.com", :volunteer)),
+    )
+  })
+}
+
+test "only a secretary can tell what a subscriber's name is" with scenarios {
+  set_time_limit(5m)
+  two_worlds.run(play, worlds => {
+    (office, bo) = (secretary(), volunteer("Bo"))
+    mill = add_street(office, "Mill Lane", "1")
+    _ = worlds.secretly_either(
+      owner: office,
+      outsiders: [bo, anonymous()],
+      () => office.post_call(Server.households.add(mill, "3", Details { name: "Mr Birch" })),
+      () => office.post_call(Server.households.add(mill, "3", Details { name: "Dr Cole" })),
     )
   })
 }

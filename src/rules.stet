@@ -5,4 +5,6 @@ part of state
 fn leaves_office_alone(before: State, after: State, user_id: Str) -> Bool {
   after.names.all_changes(before.names, (id, _, _) => id == user_id)
     and after.streets.all_changes(before.streets, (_, _, _) => false)
+    and after.households.all_changes(before.households, (_, _, _) => false)
+    and after.subscribers.all_changes(before.subscribers, (_, _, _) => false)
 }

@@ -4,9 +4,11 @@ part rules
 
 import unicode
 import server/members
+import server/private_rows { Private }
 import server/saved_state { Tx }
 import server/store
-import ../share/address { Numbering, StreetName }
+import ../share/address { Address, AddressKey, Note, Numbering, StreetName, SubscriberName }
+import ../share/house { House }
 import ./roles { Role }
 
 // A form shows the message that follows each `where`.
@@ -21,13 +23,29 @@ pub StreetIndexes is store.Indexes<Text, Street> {
   fn add_keys(edit self, _id: Text, row: Street) { @name.add_unique(unicode.name_key(row.name)) }
 }
 
+// What a volunteer needs to find a letterbox. Who lives behind it is kept apart, and is private.
+pub data Household { address: Address, note: Note, added_at: Moment }
+pub data Subscriber { name: SubscriberName }
+
 pub type State {
   // By user id. Show these to others, and not email addresses.
   pub names: store.Table<Text, UserName> = store.Table(),
   pub streets: store.Table<Text, Street, store.InMemory, StreetIndexes> = store.Table(),  // by id
+  pub households: store.Table<AddressKey, Household> = store.Table(),
+  pub subscribers: store.Table<AddressKey, Private<Subscriber>> = store.Table(),
 }
 
 pub State is store.Tables
+
+// The numbers of a street's subscribers, in order.
+pub fn State.houses_on(self, street_id: Str) -> List<House> {
+  @households.all().under(street_id).values().map(household => household.address.house)
+}
+
+pub fn State.put_household(edit self, household: Household, name: SubscriberName) {
+  @subscribers.put(household.address.key(), Private("secretary", Subscriber { name }))
+  @households.put(household.address.key(), household)
+}
 
 pub const database = saved_state.Database<State>.new()
 
@@ -48,7 +66,8 @@ pub State is saved_state.Stored {
   // This runs after every change, and nothing is saved if a rule is broken. Each rule is also
   // proved for every mutation. rules.stet says what they mean.
   fn rules(before: State, after: State, edit tx: Tx) {
-    State { names: _, streets: _ } = after  // A new table won't compile until it's listed here.
+    // A new table won't compile until it's listed here.
+    State { names: _, streets: _, households: _, subscribers: _ } = after
 
     kept_office = tx.keeps_rule(
       "only a secretary changes the addresses, the rounds or another person's name",

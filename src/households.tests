@@ -1,0 +1,55 @@
+import server/scenarios { TestClient }
+import ../share/house { one, several }
+import ./main { play }
+import ./people { secretary }
+import ./streets
+
+// Adds a street with a subscriber at each of these numbers, and returns its id.
+pub fn add_street(office: TestClient, name: Str, numbers: Str) -> Text {
+  id = office.send(Server.streets.add(streets.Details { name }))
+  for door in several(numbers) { subscribe(office, id, door.label()) }
+  id
+}
+
+pub fn subscribe(office: TestClient, street_id: Str, number: Str, note: Str = "") {
+  office.send(Server.households.add(street_id, number, Details { name: "Mrs Ash", note }))
+}
+
+pub fn unsubscribe(office: TestClient, street_id: Str, number: Str) {
+  address = Address { street_id, house: one(number) }
+  everyone = office.send(Server.households.list())
+  found = everyone.first_where(it => it.address == address) else panic("not listed")
+  office.send(Server.households.remove(Seen.of(found)))
+}
+
+test "a door is listed once, on a street that exists" with scenarios {
+  play(() => {
+    office = secretary()
+    mill = add_street(office, "Mill Lane", "17 17A")
+    _ = add_street(office, "The Green", "17")
+    expect subscribe(office, mill, "017a") fails e
+      and e.message == "17A Mill Lane is already on the list."
+    expect subscribe(office, mill, "Rose Cottage") fails e
+      and e.message.starts_with("Enter a house number")
+    expect subscribe(office, "nowhere", "1") fails e and e.kind is :not_found
+    expect office.send(Server.households.list()).size == 3
+  })
+}
+
+test "a screen that's out of date can't overwrite or remove a household" with scenarios {
+  play(() => {
+    office = secretary()
+    _ = add_street(office, "Mill Lane", "3")
+    seen = copy office.send(Server.households.list())[0]
+    _ = office.send(Server.households.change(seen.address, Edit.of(seen.details, Details {
+      name: "Mr Birch",
+    })))
+
+    late_edit = Edit.of(seen.details, Details { name: "Dr Cole" })
+    expect office.send(Server.households.change(seen.address, late_edit)) fails e
+      and e.code == "changed_elsewhere"
+    expect office.send(Server.households.remove(Seen.of(seen))) fails e
+      and e.code == "changed_elsewhere"
+    expect office.send(Server.households.list())[0].details.name == "Mr Birch"
+  })
+}
