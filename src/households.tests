@@ -1,3 +1,4 @@
+import test_tabs { css }
 import server/scenarios { TestClient }
 import ../share/house { one, several }
 import ./main { play }
@@ -51,5 +52,41 @@ test "a screen that's out of date can't overwrite or remove a household" with sc
     expect office.send(Server.households.remove(Seen.of(seen))) fails e
       and e.code == "changed_elsewhere"
     expect office.send(Server.households.list())[0].details.name == "Mr Birch"
+  })
+}
+
+test "the secretary adds a street and its households, edits one and removes another"
+    with scenarios, test_tabs {
+  play(() => {
+    tab = secretary().open_tab("/addresses")
+    expect tab.is_visible("Start with a street")
+    tab.click("Add a street")
+    tab.type("Street name", "Mil Lane")
+    tab.click("Save")
+    tab.click("Add a household")
+    for number in ["10", "9a", "9", "9"] {
+      tab.type("House number", number)
+      tab.type("Subscriber's name", "Mrs Ash")
+      tab.click("Add")
+    }
+
+    expect tab.is_visible("9 Mil Lane is already on the list.")
+    tab.click("Done")
+    expect tab.texts(css("td strong")) == ["9", "9A", "10"]
+
+    tab.click("Edit Mil Lane")
+    tab.type("Street name", "Mill Lane")
+    tab.click("Save")
+    tab.click("Change 10 Mill Lane")
+    tab.click("Edit")
+    tab.type("Note for volunteers", "Side gate")
+    tab.click("Save")
+    expect tab.is_visible("Side gate")
+
+    tab.click("Change 9 Mill Lane")
+    tab.click("Remove")
+    tab.click("Remove it")
+    expect tab.texts(css("td strong")) == ["9A", "10"]
+    expect tab.texts(css("aside li small")) == ["2 households"]
   })
 }

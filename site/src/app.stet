@@ -3,6 +3,7 @@
 import calls { CallError }
 import site
 import ./account_screen
+import ./addresses_screen
 import ./layout { Porch }
 import ./people_screen
 import ./reset_screens

@@ -1,0 +1,123 @@
+// The secretary's address book.
+import calls
+import fields
+import icons { Icon }
+import extra/data_table { DataTable }
+import widgets/dialog
+import widgets/menus
+import ../../src/households
+import ../../src/streets
+import ./household_forms { HouseholdEditor, NewHouseholdDialog }
+import ./layout { Heading, Shell }
+import ./street_list { StreetList }
+
+view AddressesScreen() at "/addresses" in Shell {
+  live all_streets = await Server.streets.list()
+  live everyone = await Server.households.list()
+  var is_adding = false
+
+  <Heading
+    title="Addresses"
+    detail="{@everyone.size.with_noun("household", "households")}. Volunteers see the addresses and notes, but not the names."
+  >
+    if not @all_streets.is_empty() {
+      <button class="primary" on.click={@is_adding = true}>
+        <Icon name={icons.plus}/>"Add a household"
+      </button>
+    }
+  </Heading>
+  <div class="with-aside">
+    if @all_streets.is_empty() {
+      <div class="empty">
+        <Icon name={icons.signpost}/>
+        <h2>"Start with a street"</h2>
+        <p>"Add a street, and then the households on it."</p>
+      </div>
+    } else {
+      <div><HouseholdTable everyone={@everyone}/></div>
+    }
+    <StreetList listed={@all_streets}/>
+  </div>
+  if @is_adding {
+    <NewHouseholdDialog choices={@all_streets} on.close={@is_adding = false}/>
+  }
+}
+
+// `position` sorts the doors as they stand in the street, with 9 before 10.
+data Row {
+  position: Int,
+  number: Text,
+  street: Text,
+  name: Text,
+  note: Text,
+  household: households.Listed,
+}
+
+Row is fields.Fields
+
+fn Row.new(household: households.Listed) -> Row {
+  door = household.address.house
+  Row {
+    position: door.number * 27 + door.letter,
+    number: door.label(),
+    street: household.street,
+    name: household.details.name,
+    note: household.details.note,
+    household,
+  }
+}
+
+view HouseholdTable(everyone: List<households.Listed>) {
+  live columns = [
+    data_table.column("position", "No.", width: 72, searchable: false, also_shows: ["number"]),
+    data_table.column("street", "Street", filter: true),
+    data_table.column("name", "Subscriber", cell_class: "wrap"),
+    data_table.column("note", "Note", sortable: false, cell_class: "wrap"),
+    data_table.actions_column("Change"),
+  ]
+  live rows = everyone.map(household => Row(household))
+  live table = data_table.table(
+    @rows,
+    row => "{row.number} {row.street}",
+    @columns,
+    default_sort: "street,position",
+  )
+
+  <DataTable table={@table} label="Households" empty="There are no households yet.">
+    view cell(row, field) {
+      match field {
+        "position" => <strong>{row.number}</strong>
+        "actions" => <HouseholdMenu household={row.household} label="{row.number} {row.street}"/>
+        else => "{@table.cell_text(row, field)}"
+      }
+    }
+  </DataTable>
+}
+
+view HouseholdMenu(household: households.Listed, label: Str) {
+  live decision = calls.deciding_on(household)
+  var is_editing = false
+
+  <menus.Menu class="ghost icon small" aria-label="Change {label}">
+    view label() { <Icon name={icons.ellipsis}/> }
+    <menus.MenuItem on.click={@is_editing = true}>"Edit"</menus.MenuItem>
+    <menus.MenuItem
+      on.click={
+        detail = "They'll get no more newsletters. Closed rounds stay as they were."
+        if await dialog.confirm(
+          "Remove {label}?",
+          detail,
+          accept: "Remove it",
+          is_destructive: true,
+        ) {
+          await Server.households.remove(@decision.seen)
+        }
+      }
+    >
+      "Remove"
+    </menus.MenuItem>
+  </menus.Menu>
+  if @is_editing {
+    <HouseholdEditor household={household} title={label} on.close={@is_editing = false}/>
+  }
+}

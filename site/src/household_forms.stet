@@ -1,0 +1,65 @@
+// The forms that add a household and edit one.
+import editing { Draft }
+import widgets/dialog
+import widgets/toasts
+import ../../src/households
+import ../../src/streets
+import ./layout { Field }
+
+const note_hint = "Rose Cottage. Use the side gate."
+
+// This stays open, and on the same street, so that several households can be added in a row.
+pub view NewHouseholdDialog(choices: List<streets.Listed>, on.close) {
+  var street_id = choices.first()?.id else ""
+
+  <dialog.Dialog aria-label="New household" on.close={on.close()}>
+    <div class="stack">
+      <h2>"New household"</h2>
+      <label>
+        "On which street?"
+        <select value={edit @street_id}>
+          for street in choices { <option value={street.id}>{street.details.name}</option> }
+        </select>
+      </label>
+      <form
+        on.submit={
+          await Server.households.add(@street_id, form)
+          form.reset()
+          toasts.show("Added to the list.", kind: :success)
+          Window.focus("house-number")
+        }
+      >
+        <Field label="House number" id="house-number" name="number" required autocomplete="off"/>
+        <Field label="Subscriber's name" name="name" required autocomplete="off"/>
+        <Field label="Note for volunteers" name="note" placeholder={note_hint} autocomplete="off"/>
+        <footer>
+          <button type="button" on.click={on.close()}>"Done"</button>
+          <button class="primary">"Add"</button>
+        </footer>
+      </form>
+    </div>
+  </dialog.Dialog>
+}
+
+pub view HouseholdEditor(household: households.Listed, title: Str, on.close) {
+  var draft = Draft.of(household.details)
+
+  <dialog.Dialog aria-label={title} on.close={on.close()}>
+    <form
+      edits={edit @draft}
+      key={title}
+      on.submit={
+        await Server.households.change(household.address, form)
+        on.close()
+      }
+    >
+      <h2>{title}</h2>
+      <Field label="Subscriber's name" value={edit @draft.name} required/>
+      <Field label="Note for volunteers" value={edit @draft.note} placeholder={note_hint}/>
+      <footer>
+        <button type="button" on.click={on.close()}>"Cancel"</button>
+        <button class="primary">"Save"</button>
+      </footer>
+    </form>
+  </dialog.Dialog>
+}
