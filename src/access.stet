@@ -5,7 +5,7 @@ import server/backend { Staff }
 import server/private_rows
 import ../share/address { Address, SubscriberName }
 import ./roles { Role }
-import ./state { Household, State, Street }
+import ./state { Household, Round, State, Street }
 
 pub fn street(db: State, id: Str) -> Street {
   db.streets.get(id) else fail calls.not_found("That street is no longer on the list.")
@@ -26,4 +26,11 @@ pub fn subscriber_name(db: State, staff: Staff, address: Address) -> SubscriberN
 
   stored = db.subscribers.get(address.key()) else panic("each household has a subscriber")
   stored.read(private_rows.read_as(stored.owner))?.name else panic("the reader is its owner's")
+}
+
+// Each change names its round, so a screen that was left open can't write into the next one.
+pub fn open_round(db: State, id: Str) -> Round {
+  round = db.rounds.get(id) else fail calls.not_found("There's no such round.")
+  if round.closing is not none { fail calls.invalid("“{round.issue.title}” has been closed.") }
+  round
 }

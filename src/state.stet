@@ -9,6 +9,7 @@ import server/saved_state { Tx }
 import server/store
 import ../share/address { Address, AddressKey, Note, Numbering, StreetName, SubscriberName }
 import ../share/house { House }
+import ../share/round { Issue }
 import ./roles { Role }
 
 // A form shows the message that follows each `where`.
@@ -27,12 +28,27 @@ pub StreetIndexes is store.Indexes<Text, Street> {
 pub data Household { address: Address, note: Note, added_at: Moment }
 pub data Subscriber { name: SubscriberName }
 
+pub data Round { issue: Issue, opened_at: Moment, closing: Closing? = none }
+
+// An open round follows the address book. A closed one keeps the addresses that it ended with.
+pub data Closing { at: Moment, addresses: List<Address> }
+
+pub data RoundIndexes { status: store.Index<Text> }
+
+// The key is unique, so the store refuses a second open round.
+pub RoundIndexes is store.Indexes<Text, Round> {
+  fn add_keys(edit self, _id: Text, row: Round) {
+    if row.closing is none { @status.add_unique("open") }
+  }
+}
+
 pub type State {
   // By user id. Show these to others, and not email addresses.
   pub names: store.Table<Text, UserName> = store.Table(),
   pub streets: store.Table<Text, Street, store.InMemory, StreetIndexes> = store.Table(),  // by id
   pub households: store.Table<AddressKey, Household> = store.Table(),
   pub subscribers: store.Table<AddressKey, Private<Subscriber>> = store.Table(),
+  pub rounds: store.Table<Text, Round, store.InMemory, RoundIndexes> = store.Table(),  // by id
 }
 
 pub State is store.Tables
@@ -46,6 +62,8 @@ pub fn State.put_household(edit self, household: Household, name: SubscriberName
   @subscribers.put(household.address.key(), Private("secretary", Subscriber { name }))
   @households.put(household.address.key(), household)
 }
+
+pub fn State.open_round(self) -> (Text, Round)? { @rounds.find(it => it.status, "open") }
 
 pub const database = saved_state.Database<State>.new()
 
@@ -67,12 +85,18 @@ pub State is saved_state.Stored {
   // proved for every mutation. rules.stet says what they mean.
   fn rules(before: State, after: State, edit tx: Tx) {
     // A new table won't compile until it's listed here.
-    State { names: _, streets: _, households: _, subscribers: _ } = after
+    State { names: _, streets: _, households: _, subscribers: _, rounds: _ } = after
 
     kept_office = tx.keeps_rule(
       "only a secretary changes the addresses, the rounds or another person's name",
       roles.is_secretary(tx.role) or leaves_office_alone(before, after, tx.user_id),
     )
     proved require kept_office
+
+    kept_history = tx.keeps_rule(
+      "a round is never erased, or changed while it's closed",
+      keeps_closed_rounds(before, after),
+    )
+    proved require kept_history
   }
 }

@@ -1,0 +1,58 @@
+// The secretary opens a round for each issue, and closes it when the walking is done.
+import calls { Edit }
+import time
+import server/backend { Staff, Tx }
+import ../share/round { Issue }
+import ./access
+import ./state { Closing, Round, State }
+
+export mutation open(_: Staff, edit db: State, edit tx: Tx, issue: Issue) -> Text {
+  check_none_open(db)
+  check_not_past(issue.due, tx.now)
+  id = tx.new_id()
+  db.rounds.insert(id, Round { issue, opened_at: tx.now })
+  id
+}
+
+export mutation change(
+  _: Staff,
+  edit db: State,
+  edit tx: Tx,
+  id: Text,
+  issue: Edit<Issue>,
+) -> Issue {
+  saved = access.open_round(db, id)
+  changed = issue.over(saved.issue)
+  if changed.due != saved.issue.due { check_not_past(changed.due, tx.now) }
+  db.rounds.put(id, Round { ..saved, issue: changed })
+  changed
+}
+
+export mutation close(_: Staff, edit db: State, edit tx: Tx, id: Text) {
+  saved = access.open_round(db, id)
+  addresses = db.households.all().values().map(household => household.address)
+  db.rounds.put(id, Round { ..saved, closing: Closing { at: tx.now, addresses } })
+}
+
+export mutation reopen(_: Staff, edit db: State, id: Text) {
+  check_none_open(db)
+  saved = db.rounds.get(id) else fail calls.not_found("There's no such round.")
+  if db.rounds.all().after(id).count() > 0 {
+    fail calls.invalid("Only the latest round can be reopened.")
+  }
+
+  db.rounds.put(id, Round { ..saved, closing: none })
+}
+
+fn check_none_open(db: State) {
+  if db.open_round() is some((_, other)) {
+    fail calls.invalid("“{other.issue.title}” is open, and there can be only one round at a time.")
+  }
+}
+
+// The server doesn't know the village's time zone, so a day has passed once it has everywhere.
+fn check_not_past(due: time.Date, now: Moment) {
+  if due < time.date(now - 12h) {
+    fail calls.invalid("That date has already passed.", field: "due")
+  }
+}
