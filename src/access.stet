@@ -28,9 +28,23 @@ pub fn subscriber_name(db: State, staff: Staff, address: Address) -> SubscriberN
   stored.read(private_rows.read_as(stored.owner))?.name else panic("the reader is its owner's")
 }
 
+pub fn round(db: State, rank: Int, id: Str) -> Round {
+  found = db.rounds.get(id) else fail calls.not_found("There's no such round.")
+  if found.closing is not none and not roles.is_secretary(rank) {
+    fail calls.forbidden("Only the secretary can look at a closed round.")
+  }
+
+  found
+}
+
 // Each change names its round, so a screen that was left open can't write into the next one.
 pub fn open_round(db: State, id: Str) -> Round {
-  round = db.rounds.get(id) else fail calls.not_found("There's no such round.")
-  if round.closing is not none { fail calls.invalid("“{round.issue.title}” has been closed.") }
-  round
+  found = db.rounds.get(id) else fail calls.not_found("There's no such round.")
+  if found.closing is not none { fail calls.invalid("“{found.issue.title}” has been closed.") }
+  found
+}
+
+// Whether someone may withdraw a report, or release a claim, that `owner_id` made.
+pub fn may_take_back(user_id: Str, rank: Int, owner_id: Str) -> Bool {
+  user_id == owner_id or roles.is_secretary(rank)
 }

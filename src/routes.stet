@@ -5,6 +5,7 @@ import ./account
 import ./account_mail
 import ./households
 import ./people
+import ./reports
 import ./reset
 import ./rounds
 import ./state { database }
@@ -22,6 +23,7 @@ pub fn add(edit router: backend.Router) {
   account.add_routes(edit router)
   households.add_routes(edit router)
   people.add_routes(edit router)
+  reports.add_routes(edit router)
   reset.add_routes(edit router)
   rounds.add_routes(edit router)
   streets.add_routes(edit router)

@@ -18,5 +18,29 @@ fn keeps_closed_rounds(before: State, after: State) -> Bool {
     } else {
       new_round == Round { ..was, closing: none }
     }
+  }) and after.reports.all_changes(before.reports, (key, _, _) => is_open(before, key.0))
+}
+
+fn is_open(db: State, round_id: Str) -> Bool {
+  db.rounds.get(round_id) is some(round) and round.closing is none
+}
+
+fn reports_are_exact(before: State, after: State) -> Bool {
+  after.reports.all_changes(
+    before.reports,
+    (_, old_report, new_report) => match (old_report, new_report) {
+      (none, some(added)) => added.houses == added.walk.covered(before.houses_on(added.street_id))
+      else => true
+    },
+  )
+}
+
+fn reports_are_own(before: State, after: State, user_id: Str, rank: Int) -> Bool {
+  after.reports.all_changes(before.reports, (_, old_report, new_report) => {
+    report = new_report else return false
+    was = old_report else return report.author_id == user_id and report.withdrawn_by is none
+    was.withdrawn_by is none
+      and report == Report { ..was, withdrawn_by: user_id }
+      and (was.author_id == user_id or roles.is_secretary(rank))
   })
 }

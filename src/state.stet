@@ -10,6 +10,7 @@ import server/store
 import ../share/address { Address, AddressKey, Note, Numbering, StreetName, SubscriberName }
 import ../share/house { House }
 import ../share/round { Issue }
+import ../share/walk { Walk }
 import ./roles { Role }
 
 // A form shows the message that follows each `where`.
@@ -42,6 +43,18 @@ pub RoundIndexes is store.Indexes<Text, Round> {
   }
 }
 
+// `houses` is the subscribers that the walk covered when it was reported. Someone who subscribes
+// later isn't among them, since the volunteer didn't know to stop there.
+pub data Report {
+  street_id: Text,
+  walk: Walk,
+  houses: List<House>,
+  remark: Note,
+  author_id: Text,
+  at: Moment,
+  withdrawn_by: Text? = none,
+}
+
 pub type State {
   // By user id. Show these to others, and not email addresses.
   pub names: store.Table<Text, UserName> = store.Table(),
@@ -49,6 +62,7 @@ pub type State {
   pub households: store.Table<AddressKey, Household> = store.Table(),
   pub subscribers: store.Table<AddressKey, Private<Subscriber>> = store.Table(),
   pub rounds: store.Table<Text, Round, store.InMemory, RoundIndexes> = store.Table(),  // by id
+  pub reports: store.Table<(Text, Text), Report> = store.Table(),  // by round, and then by id
 }
 
 pub State is store.Tables
@@ -85,7 +99,7 @@ pub State is saved_state.Stored {
   // proved for every mutation. rules.stet says what they mean.
   fn rules(before: State, after: State, edit tx: Tx) {
     // A new table won't compile until it's listed here.
-    State { names: _, streets: _, households: _, subscribers: _, rounds: _ } = after
+    State { names: _, streets: _, households: _, subscribers: _, rounds: _, reports: _ } = after
 
     kept_office = tx.keeps_rule(
       "only a secretary changes the addresses, the rounds or another person's name",
@@ -98,5 +112,17 @@ pub State is saved_state.Stored {
       keeps_closed_rounds(before, after),
     )
     proved require kept_history
+
+    kept_coverage = tx.keeps_rule(
+      "a report covers exactly the subscribers on its walk",
+      reports_are_exact(before, after),
+    )
+    proved require kept_coverage
+
+    kept_authors = tx.keeps_rule(
+      "a report is in its author's name, and can only be withdrawn, by them or a secretary",
+      reports_are_own(before, after, tx.user_id, tx.role),
+    )
+    proved require kept_authors
   }
 }

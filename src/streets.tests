@@ -1,7 +1,10 @@
 import server/scenarios
+import ../share/walk { along }
 import ./households { add_street, unsubscribe }
 import ./main { play }
 import ./people { secretary, volunteer }
+import ./village { in_village, mill_lane }
+import ./rounds
 
 test "a street is listed once, however its name is typed" with scenarios {
   play(() => {
@@ -27,5 +30,18 @@ test "a street can't take another's name, or be removed while it has subscribers
     unsubscribe(office, mill, "3")
     office.send(Server.streets.remove(mill))
     expect office.send(Server.streets.list()).map(it => it.details.name) == ["The Green"]
+  })
+}
+
+test "a street stays if a report or a closed round mentions it" with scenarios {
+  in_village(v => {
+    _ = v.ann.send(v.report(along(:odd, "1", "3"), "1 3"))
+    for number in mill_lane.words() { unsubscribe(v.office, v.mill, number) }
+    v.office.send(Server.rounds.close(v.round))
+    for number in ["3", "5"] { unsubscribe(v.office, v.church, number) }
+    for id in [v.mill, v.church] {
+      expect v.office.send(Server.streets.remove(id)) fails e
+        and e.message.ends_with("so it has to stay.")
+    }
   })
 }

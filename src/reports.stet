@@ -1,0 +1,87 @@
+// Volunteers' reports of where they've walked.
+import calls
+import server/backend { Tx, User }
+import ../share/address { Note }
+import ../share/house { House }
+import ../share/walk { Walk }
+import ./access
+import ./account
+import ./state { Report, State }
+
+// `shown` is the doors that the volunteer was told this would cover. If the secretary has added one
+// since, it mustn't be ticked off unseen.
+export mutation add(
+  edit db: State,
+  edit tx: Tx,
+  round_id: Text,
+  street_id: Text,
+  walk: Walk,
+  shown: List<House>,
+  remark: Note,
+) -> Text {
+  _ = access.open_round(db, round_id)
+  street = access.street(db, street_id)
+  if walk.problem() is some(problem) { fail calls.invalid(problem) }
+
+  houses = walk.covered(db.houses_on(street_id))
+  if houses != shown {
+    fail calls.invalid(
+      "The subscribers on {street.name} have just changed. Check the doors, and send it again."
+    )
+  }
+
+  if houses.is_empty() {
+    fail calls.invalid("There are no subscribers on that part of {street.name}.")
+  }
+
+  id = tx.new_id()
+  db.reports.insert((round_id, id), Report {
+    street_id,
+    walk,
+    houses,
+    remark,
+    author_id: tx.user_id,
+    at: tx.now,
+  })
+
+  id
+}
+
+export mutation withdraw(edit db: State, edit tx: Tx, round_id: Text, id: Text) {
+  _ = access.open_round(db, round_id)
+  report = db.reports.get((round_id, id)) else fail calls.not_found("There's no such report.")
+  if not access.may_take_back(tx.user_id, tx.role, report.author_id) {
+    fail calls.forbidden("Only its author or the secretary can withdraw a report.")
+  }
+
+  if report.withdrawn_by is not none { return }
+  db.reports.put((round_id, id), Report { ..report, withdrawn_by: tx.user_id })
+}
+
+pub data Listed {
+  key id: Text,
+  description: Text,
+  houses: List<House>,
+  remark: Text,
+  author: Text,
+  at: Moment,
+  withdrawn_by: Text?,
+  may_withdraw: Bool,
+}
+
+// A round's reports, newest first.
+export query list(user: User, db: State, round_id: Text) -> List<Listed> {
+  is_open = access.round(db, user.role, round_id).closing is none
+  db.reports.all().under(round_id).reversed().to_list().map((((_, id), report)) => Listed {
+    id,
+    description: report.walk.describe(access.street(db, report.street_id).name),
+    houses: report.houses,
+    remark: report.remark,
+    author: account.name_of(db, report.author_id),
+    at: report.at,
+    withdrawn_by: report.withdrawn_by.map(person_id => account.name_of(db, person_id)),
+    may_withdraw: is_open
+      and report.withdrawn_by is none
+      and access.may_take_back(user.id, user.role, report.author_id),
+  })
+}

@@ -1,0 +1,71 @@
+import server/scenarios { kill, start }
+import ../share/house
+import ../share/walk { along }
+import ./households { subscribe }
+import ./rounds { open_round }
+import ./village { in_village }
+
+test "a report is saved once, even if it's sent again after a restart" with scenarios {
+  in_village(v => {
+    same_call = v.ann.with_header("idempotency-key", "k1")
+    reporting = v.report(along(:odd, "3", "41", except: "17"), "3 5 17A 41")
+    _ = same_call.send(reporting)
+    kill()
+    start([])
+    _ = same_call.send(reporting)
+
+    saved = v.bo.send(Server.reports.list(v.round))
+    expect saved.map(it => it.description) == ["Odd side of Mill Lane from 3 to 41, except 17"]
+    expect house.list(saved[0].houses) == "3, 5, 17A and 41" and saved[0].author == "Ann"
+  })
+}
+
+test "a report that's probably a slip is refused" with scenarios {
+  in_village(v => {
+    expect v.ann.send(v.report(along(:even, "6", "18"), "")) fails e
+      and e.message == "There are no subscribers on that part of Mill Lane."
+    expect v.ann.send(v.report(along(:odd, "1", "3", except: "71"), "1 3")) fails e
+      and e.message == "Number 71 isn't on this walk, so it can't be an exception."
+  })
+}
+
+test "a report can't tick off a door that its author wasn't shown, or one that's off the walk"
+    with scenarios {
+  in_village(v => {
+    subscribe(v.office, v.mill, "7")
+    for shown in ["3 5", "3 4 5 7"] {
+      expect v.ann.send(v.report(along(:odd, "3", "9"), shown)) fails e
+        and e.message.starts_with("The subscribers on Mill Lane have just changed.")
+    }
+  })
+}
+
+test "only its author or the secretary can withdraw a report" with scenarios {
+  in_village(v => {
+    first = v.ann.send(v.report(along(:odd, "1", "3"), "1 3"))
+    second = v.ann.send(v.report(along(:even, "2", "4"), "2 4"))
+    expect v.bo.send(Server.reports.list(v.round)).all(it => not it.may_withdraw)
+    expect v.bo.send(Server.reports.withdraw(v.round, first)) fails e and e.kind is :forbidden
+
+    v.ann.send(Server.reports.withdraw(v.round, first))
+    for id in [first, second] { v.office.send(Server.reports.withdraw(v.round, id)) }
+    expect v.bo.send(Server.reports.list(v.round)).map(it => it.withdrawn_by else "")
+      == ["The secretary", "Ann"]
+  })
+}
+
+test "a closed round takes no reports or withdrawals, even once the next is open" with scenarios {
+  in_village(v => {
+    id = v.ann.send(v.report(along(:odd, "1", "3"), "1 3"))
+    v.office.send(Server.rounds.close(v.round))
+    summer = open_round(v.office, "Summer")
+
+    expect v.ann.send(v.report(along(:odd, "5", "5"), "5")) fails e
+      and e.message == "“Spring” has been closed."
+    expect v.ann.send(Server.reports.withdraw(v.round, id)) fails e
+      and e.message == "“Spring” has been closed."
+    expect v.ann.send(Server.reports.withdraw(summer, id)) fails e and e.kind is :not_found
+    expect v.ann.send(Server.reports.list(v.round)) fails e and e.kind is :forbidden
+    expect v.ann.send(Server.reports.list(summer)).is_empty()
+  })
+}

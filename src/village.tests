@@ -1,0 +1,36 @@
+// The setting for most scenes: two streets, two volunteers and an open round.
+import calls { ExportCall }
+import server/scenarios { TestClient }
+import ../share/house { several }
+import ../share/walk { Walk }
+import ./households { add_street }
+import ./main { play }
+import ./people { secretary, volunteer }
+import ./reports
+import ./rounds { open_round }
+
+pub data Village {
+  office: TestClient,
+  ann: TestClient,
+  bo: TestClient,
+  round: Text,
+  mill: Text,
+  church: Text,
+}
+
+pub const mill_lane = "1 2 3 4 5 17 17A 20 41 43"
+
+pub fn in_village(scene: fn(Village)) {
+  play(() => {
+    office = secretary()
+    (mill, church) =
+      (add_street(office, "Mill Lane", mill_lane), add_street(office, "Church Row", "3 5"))
+    round = open_round(office, "Spring")
+    scene(Village { office, ann: volunteer("Ann"), bo: volunteer("Bo"), round, mill, church })
+  })
+}
+
+// A report from Mill Lane, whose author expects it to cover `doors`.
+pub fn Village.report(self, walk: Walk, doors: Str) -> ExportCall<Text> {
+  Server.reports.add(@round, @mill, walk, several(doors), "")
+}
