@@ -3,12 +3,12 @@ import ./main { play }
 import ./people { secretary }
 
 // A scene starts on 2027-03-01.
-fn issue_of(title: round.Title, due: Str = "2027-03-08") -> Issue {
+fn issue_of(title: round.Title, due: Str) -> Issue {
   Issue { title, due: time.Date.parse(due) else panic("not a date") }
 }
 
-pub fn open_round(office: TestClient, title: round.Title) -> Text {
-  office.send(Server.rounds.open(issue_of(title)))
+pub fn open_round(office: TestClient, title: round.Title, due: Str = "2027-03-08") -> Text {
+  office.send(Server.rounds.open(issue_of(title, due)))
 }
 
 test "one round is open at a time, and only the latest can be reopened" with scenarios {
@@ -34,8 +34,7 @@ test "one round is open at a time, and only the latest can be reopened" with sce
 test "a round can't be given a date that has passed, but a late one can be renamed" with scenarios {
   play(() => {
     office = secretary()
-    (on_time, too_early) =
-      (issue_of("Spring", due: "2027-03-01"), issue_of("Spring", due: "2027-02-27"))
+    (on_time, too_early) = (issue_of("Spring", "2027-03-01"), issue_of("Spring", "2027-02-27"))
     expect office.send(Server.rounds.open(too_early)) fails e
       and e.message == "That date has already passed."
     id = office.send(Server.rounds.open(on_time))
@@ -43,7 +42,7 @@ test "a round can't be given a date that has passed, but a late one can be renam
       and e.message == "That date has already passed."
 
     wait(72h)
-    renamed = issue_of("Easter", due: "2027-03-01")
+    renamed = issue_of("Easter", "2027-03-01")
     expect office.send(Server.rounds.change(id, Edit.of(on_time, renamed))) == renamed
   })
 }

@@ -55,6 +55,12 @@ pub data Report {
   withdrawn_by: Text? = none,
 }
 
+pub data ReportIndexes { street: store.Index<(Text, Text)> }
+
+pub ReportIndexes is store.Indexes<(Text, Text), Report> {
+  fn add_keys(edit self, key: (Text, Text), row: Report) { @street.add((key.0, row.street_id)) }
+}
+
 pub type State {
   // By user id. Show these to others, and not email addresses.
   pub names: store.Table<Text, UserName> = store.Table(),
@@ -62,7 +68,9 @@ pub type State {
   pub households: store.Table<AddressKey, Household> = store.Table(),
   pub subscribers: store.Table<AddressKey, Private<Subscriber>> = store.Table(),
   pub rounds: store.Table<Text, Round, store.InMemory, RoundIndexes> = store.Table(),  // by id
-  pub reports: store.Table<(Text, Text), Report> = store.Table(),  // by round, and then by id
+
+  // By round, and then by id.
+  pub reports: store.Table<(Text, Text), Report, store.InMemory, ReportIndexes> = store.Table(),
 }
 
 pub State is store.Tables
