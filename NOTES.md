@@ -42,7 +42,7 @@ The brief doesn't settle these. Each says what the app does today.
 - A stretch is on one side of one street, has at most 8 doors, and spans at most 40 house numbers. On a street that's numbered in sequence, such as a green, it takes odd and even numbers together.
 - A claim takes all of a stretch's doors or none.
 - Anyone may report a door that someone else has claimed. If that report is withdrawn, the claim stands again, unless it has been released.
-- Making an exception of a door that you've claimed gives that door back.
+- A claimed door that's left out of a report stays claimed, until it's delivered or given back.
 - Closing a round releases all claims. Disabling an account releases that person's, and keeps their reports.
 - A round can't be given a date that has passed, but stays open after its date until the secretary closes it.
 - The latest round can be reopened, and then follows today's addresses.

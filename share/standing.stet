@@ -3,12 +3,12 @@ import ./address { Numbering }
 import ./house { House }
 import ./round { Issue }
 
-pub type Status = delivered | missed
+pub type Status = delivered | claimed | missed
 
 pub data Door {
   house: House,
   status: Status,
-  people: List<Text>,  // who delivered here
+  people: List<Text>,  // who delivered here, or who has claimed it
   note: Text,
   is_new: Bool,  // whether they subscribed after the round opened
 }

@@ -13,7 +13,9 @@ test "a volunteer is refused all but their own routes, and a leaver every route"
 }
 
 const open_to_anyone = "/_calls/account/sign_in /_calls/reset/* /_calls/session /_calls/sign_out"
-const open_to_volunteers = "/_calls/account/* /_calls/board/current /_calls/reports/*"
+
+const open_to_volunteers =
+  "/_calls/account/* /_calls/board/current /_calls/claims/* /_calls/reports/*"
 
 fn set_up_society(name: Str) -> Customer {
   (office, walker, signed_out) = (secretary(), volunteer(name), volunteer("old-{name}"))

@@ -31,8 +31,11 @@ pub fn of(db: State, round_id: Str, round: Round) -> Board {
   }
 }
 
-pub fn tally_of(db: State, round_id: Str, street_id: Str) -> Tally {
-  Tally { reports: db.reports.all_with_key(it => it.street, (round_id, street_id)).values() }
+fn tally_of(db: State, round_id: Str, street_id: Str) -> Tally {
+  Tally {
+    reports: db.reports_on(round_id, street_id),
+    claims: db.claims.all().under(street_id).values().filter(held => held.round_id == round_id),
+  }
 }
 
 fn street_in(

@@ -58,4 +58,5 @@ export mutation remove(staff: Staff, edit db: State, seen: Seen<Listed>) {
   seen.check_unchanged(listed(db, staff, access.household(db, address)))
   db.households.remove(address.key())
   db.subscribers.remove(address.key())
+  db.claims.remove(address.key())
 }

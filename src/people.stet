@@ -75,16 +75,18 @@ export mutation set_role(staff: Staff, edit _db: State, edit tx: Tx, id: Text, r
   members.set_role(edit tx, id, role.rank(), members.as_staff(staff), database)
 }
 
-// For someone who has left. They're signed out and can't sign in, and their rows stay.
+// For someone who has left. They're signed out and can't sign in. Their reports stay, and the doors
+// that they had claimed are free again.
 export mutation set_disabled(
   staff: Staff,
-  edit _db: State,
+  edit db: State,
   edit tx: Tx,
   id: Text,
   is_disabled: Bool,
 ) {
   if is_disabled {
     members.disable(edit tx, id, members.as_staff(staff), database)
+    for key in db.claims.all_with_key(it => it.holder, id).keys() { db.claims.remove(key) }
   } else {
     members.enable(edit tx, id, members.as_staff(staff), database)
   }

@@ -44,3 +44,24 @@ fn reports_are_own(before: State, after: State, user_id: Str, rank: Int) -> Bool
       and (was.author_id == user_id or roles.is_secretary(rank))
   })
 }
+
+fn claims_are_own(before: State, after: State, user_id: Str, rank: Int) -> Bool {
+  after.claims.all_changes(
+    before.claims,
+    (_, old_claim, new_claim) => match (old_claim, new_claim) {
+      (none, some(made)) => made.holder_id == user_id
+      (some(released), none) => released.holder_id == user_id or roles.is_secretary(rank)
+      else => false  // Nobody can take a door that's held.
+    },
+  )
+}
+
+fn claims_are_for_missed_doors(before: State, after: State) -> Bool {
+  after.claims.all_changes(before.claims, (key, _, new_claim) => {
+    made = new_claim else return true
+    key == made.address.key()
+      and is_open(before, made.round_id)
+      and before.households.has(key)
+      and not before.is_delivered(made.round_id, made.address)
+  })
+}

@@ -55,10 +55,25 @@ pub data Report {
   withdrawn_by: Text? = none,
 }
 
+pub fn Report.delivers(self, house: House) -> Bool { @withdrawn_by is none and @houses.has(house) }
+
 pub data ReportIndexes { street: store.Index<(Text, Text)> }
 
 pub ReportIndexes is store.Indexes<(Text, Text), Report> {
   fn add_keys(edit self, key: (Text, Text), row: Report) { @street.add((key.0, row.street_id)) }
+}
+
+// There's a row for each claimed door, and those that were claimed together share an id. A row
+// outlasts a delivery, so the claim stands again if that report is withdrawn.
+pub data Claim { id: Text, round_id: Text, address: Address, holder_id: Text, at: Moment }
+
+pub data ClaimIndexes { id: store.Index<Text>, holder: store.Index<Text> }
+
+pub ClaimIndexes is store.Indexes<AddressKey, Claim> {
+  fn add_keys(edit self, _key: AddressKey, row: Claim) {
+    @id.add(row.id)
+    @holder.add(row.holder_id)
+  }
 }
 
 pub type State {
@@ -71,6 +86,9 @@ pub type State {
 
   // By round, and then by id.
   pub reports: store.Table<(Text, Text), Report, store.InMemory, ReportIndexes> = store.Table(),
+
+  // By door, so there is nowhere to save a second claim on one.
+  pub claims: store.Table<AddressKey, Claim, store.InMemory, ClaimIndexes> = store.Table(),
 }
 
 pub State is store.Tables
@@ -86,6 +104,14 @@ pub fn State.put_household(edit self, household: Household, name: SubscriberName
 }
 
 pub fn State.open_round(self) -> (Text, Round)? { @rounds.find(it => it.status, "open") }
+
+pub fn State.reports_on(self, round_id: Str, street_id: Str) -> List<Report> {
+  @reports.all_with_key(it => it.street, (round_id, street_id)).values()
+}
+
+pub fn State.is_delivered(self, round_id: Str, address: Address) -> Bool {
+  @reports_on(round_id, address.street_id).any(report => report.delivers(address.house))
+}
 
 pub const database = saved_state.Database<State>.new()
 
@@ -107,7 +133,15 @@ pub State is saved_state.Stored {
   // proved for every mutation. rules.stet says what they mean.
   fn rules(before: State, after: State, edit tx: Tx) {
     // A new table won't compile until it's listed here.
-    State { names: _, streets: _, households: _, subscribers: _, rounds: _, reports: _ } = after
+    State {
+      names: _,
+      streets: _,
+      households: _,
+      subscribers: _,
+      rounds: _,
+      reports: _,
+      claims: _,
+    } = after
 
     kept_office = tx.keeps_rule(
       "only a secretary changes the addresses, the rounds or another person's name",
@@ -132,5 +166,17 @@ pub State is saved_state.Stored {
       reports_are_own(before, after, tx.user_id, tx.role),
     )
     proved require kept_authors
+
+    kept_holders = tx.keeps_rule(
+      "a claim is in its holder's name, and can only be released, by them or a secretary",
+      claims_are_own(before, after, tx.user_id, tx.role),
+    )
+    proved require kept_holders
+
+    kept_free = tx.keeps_rule(
+      "only a subscriber's door that's still missed can be claimed",
+      claims_are_for_missed_doors(before, after),
+    )
+    proved require kept_free
   }
 }

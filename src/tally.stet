@@ -4,27 +4,33 @@ import ../share/house { House }
 import ../share/standing { Door, Status }
 import ../share/standing
 import ../share/stretch
-import ./state { Report, Street }
+import ./state { Claim, Report, Street }
 
 // All that has been done on one street in one round.
-pub data Tally { reports: List<Report> }
-
-fn delivers(report: Report, house: House) -> Bool {
-  report.withdrawn_by is none and report.houses.has(house)
-}
+pub data Tally { reports: List<Report>, claims: List<Claim> }
 
 pub fn Tally.status(self, house: House) -> Status {
-  claim (result == :delivered)
-    == (any report in @reports { report.withdrawn_by is none and report.houses.has(house) })
+  spec is_reported = any report in @reports {
+    report.withdrawn_by is none and report.houses.has(house)
+  }
 
-  if @reports.any(report => delivers(report, house)) { :delivered } else { :missed }
+  spec is_held = any held in @claims { held.address.house == house }
+  claim (result == :delivered) == is_reported
+  claim (result == :missed) == (not is_reported and not is_held)
+
+  if @reports.any(report => report.delivers(house)) { return :delivered }
+  if @claims.any(held => held.address.house == house) { :claimed } else { :missed }
 }
 
-// The ids of those who have delivered to a door.
+// The ids of those who have delivered to a door, or else of whoever has claimed it.
 pub fn Tally.people_at(self, house: House) -> List<Text> {
+  if @status(house) is :claimed {
+    return @claims.filter(held => held.address.house == house).map(held => held.holder_id)
+  }
+
   var ids = List<Text>()
   for report in @reports {
-    if delivers(report, house) and not ids.has(report.author_id) { ids.push(report.author_id) }
+    if report.delivers(house) and not ids.has(report.author_id) { ids.push(report.author_id) }
   }
 
   ids
@@ -73,5 +79,5 @@ pub proof fn withdrawal_spares_others(before: Tally, after: Tally, at: Int, hous
   }
 
   claim (after.status(house) == :delivered)
-    == (any i in 0..before.reports.size { i != at and delivers(before.reports[i], house) })
+    == (any i in 0..before.reports.size { i != at and before.reports[i].delivers(house) })
 }

@@ -3,6 +3,7 @@ import calls { ExportCall }
 import server/scenarios { TestClient }
 import ../share/house { several }
 import ../share/walk { Walk }
+import ./claims
 import ./households { add_street }
 import ./main { play }
 import ./people { secretary, volunteer }
@@ -33,4 +34,8 @@ pub fn in_village(scene: fn(Village)) {
 // A report from Mill Lane, whose author expects it to cover `doors`.
 pub fn Village.report(self, walk: Walk, doors: Str) -> ExportCall<Text> {
   Server.reports.add(@round, @mill, walk, several(doors), "")
+}
+
+pub fn Village.claiming(self, doors: Str) -> ExportCall<()> {
+  Server.claims.add(@round, @mill, several(doors))
 }
