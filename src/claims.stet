@@ -1,7 +1,7 @@
 // A volunteer claims a stretch to say that they'll walk it, so that nobody else sets out to.
 import calls
 import server/backend { Tx, User }
-import ../share/address { Address }
+import ../share/address { Address, AddressKey }
 import ../share/house { House }
 import ../share/stretch
 import ./access
@@ -24,6 +24,17 @@ export mutation add(
 
   id = tx.new_id()
   for house in houses {
+    invariant every key: AddressKey {
+      identical(db.claims.row(key), (old db).claims.row(key))
+        or (db.claims.row(key) is some(made)
+          and (old db).claims.row(key) is none
+          and made.holder_id == tx.user_id
+          and made.round_id == round_id
+          and key == made.address.key()
+          and (old db).households.has(key)
+          and not (old db).is_delivered(round_id, made.address))
+    }
+
     address = Address { street_id, house }
     check_free(db, round_id, address, "{house.label()} {street.name}")
     db.claims.insert(address.key(), Claim {
@@ -55,6 +66,13 @@ fn check_free(db: State, round_id: Str, address: Address, label: Str) {
 
 export mutation release(edit db: State, edit tx: Tx, id: Text) {
   for key in db.claims.all_with_key(it => it.id, id).keys() {
+    invariant every other: AddressKey {
+      identical(db.claims.row(other), (old db).claims.row(other))
+        or (db.claims.row(other) is none
+          and (old db).claims.row(other) is some(was)
+          and access.may_take_back(tx.user_id, tx.role, was.holder_id))
+    }
+
     held = db.claims.get(key) else continue
     if not access.may_take_back(tx.user_id, tx.role, held.holder_id) {
       fail calls.forbidden("Only its holder or the secretary can release a claim.")

@@ -86,7 +86,7 @@ export mutation set_disabled(
 ) {
   if is_disabled {
     members.disable(edit tx, id, members.as_staff(staff), database)
-    for key in db.claims.all_with_key(it => it.holder, id).keys() { db.claims.remove(key) }
+    db.free_doors(db.claims.all_with_key(it => it.holder, id).keys())
   } else {
     members.enable(edit tx, id, members.as_staff(staff), database)
   }

@@ -32,7 +32,7 @@ export mutation close(_: Staff, edit db: State, edit tx: Tx, id: Text) {
   saved = access.open_round(db, id)
   addresses = db.households.all().values().map(household => household.address)
   db.rounds.put(id, Round { ..saved, closing: Closing { at: tx.now, addresses } })
-  for key in db.claims.all().keys() { db.claims.remove(key) }
+  db.free_doors(db.claims.all().keys())
 }
 
 export mutation reopen(_: Staff, edit db: State, id: Text) {

@@ -113,6 +113,16 @@ pub fn State.is_delivered(self, round_id: Str, address: Address) -> Bool {
   @reports_on(round_id, address.street_id).any(report => report.delivers(address.house))
 }
 
+pub fn State.free_doors(edit self, keys: [AddressKey]) {
+  for key in keys {
+    invariant every other: AddressKey {
+      @claims.row(other) is none or identical(@claims.row(other), (old self).claims.row(other))
+    }
+
+    @claims.remove(key)
+  }
+}
+
 pub const database = saved_state.Database<State>.new()
 
 // Users sign in with an email address that they've shown is theirs. Their session is in a cookie.
