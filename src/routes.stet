@@ -6,6 +6,7 @@ import ./account_mail
 import ./board
 import ./claims
 import ./households
+import ./importing
 import ./people
 import ./reports
 import ./reset
@@ -26,6 +27,7 @@ pub fn add(edit router: backend.Router) {
   board.add_routes(edit router)
   claims.add_routes(edit router)
   households.add_routes(edit router)
+  importing.add_routes(edit router)
   people.add_routes(edit router)
   reports.add_routes(edit router)
   reset.add_routes(edit router)

@@ -6,20 +6,26 @@ import extra/data_table { DataTable }
 import widgets/dialog
 import widgets/menus
 import ../../src/households
+import ../../src/importing
 import ../../src/streets
 import ./household_forms { HouseholdEditor, NewHouseholdDialog }
 import ./layout { Heading, Shell }
+import ./paste_dialog { PasteDialog }
 import ./street_list { StreetList }
 
 view AddressesScreen() at "/addresses" in Shell {
   live all_streets = await Server.streets.list()
   live everyone = await Server.households.list()
   var is_adding = false
+  var is_pasting = false
 
   <Heading
     title="Addresses"
     detail="{@everyone.size.with_noun("household", "households")}. Volunteers see the addresses and notes, but not the names."
   >
+    <button on.click={@is_pasting = true}>
+      <Icon name={icons.clipboard_paste}/>"Paste a list"
+    </button>
     if not @all_streets.is_empty() {
       <button class="primary" on.click={@is_adding = true}>
         <Icon name={icons.plus}/>"Add a household"
@@ -31,13 +37,17 @@ view AddressesScreen() at "/addresses" in Shell {
       <div class="empty">
         <Icon name={icons.signpost}/>
         <h2>"Start with a street"</h2>
-        <p>"Add a street, and then the households on it."</p>
+        <p>
+          "Add a street, and then the households on it. Or paste the list that you already have."
+        </p>
+        <button on.click={await Server.importing.load_sample()}>"Load a sample village"</button>
       </div>
     } else {
       <div><HouseholdTable everyone={@everyone}/></div>
     }
     <StreetList listed={@all_streets}/>
   </div>
+  if @is_pasting { <PasteDialog on.close={@is_pasting = false}/> }
   if @is_adding {
     <NewHouseholdDialog choices={@all_streets} on.close={@is_adding = false}/>
   }

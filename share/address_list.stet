@@ -1,0 +1,60 @@
+// Reads a list of households that's been typed, or pasted from a spreadsheet.
+import calls
+import csv
+import unicode
+import ./address { Note, StreetName, SubscriberName }
+import ./house
+import ./house { House }
+
+pub data Line { house: House, street: StreetName, name: SubscriberName, note: Note }
+
+// Each line is an address, a name and perhaps a note. The house number may have a cell to itself.
+pub fn parse(text: Str) -> List<Line> fails calls.CallError {
+  var lines = List<Line>()
+  for index, line in text.lines() {
+    if line.replace(",", "").is_blank() { continue }
+    lines.push(parse_line(line) catch problem {
+      fail calls.invalid("Line {index + 1}: {problem.message}")
+    })
+  }
+
+  lines
+}
+
+fn parse_line(line: Str) -> Line fails calls.CallError {
+  var cells = cells_of(line)
+  if cells.size > 4 {
+    fail calls.invalid(
+      "there's more here than an address, a name and a note. Put quotes around anything that has a comma."
+    )
+  }
+
+  cells.grow_by(4 - cells.size, "")
+  Line {
+    house: house.parse(cells[0])
+      else fail calls.invalid("start with a house number, such as 17 or 17A."),
+    street: StreetName.of(cells[1])
+      else fail calls.invalid("give the street, in up to 60 characters."),
+    name: SubscriberName.of(cells[2])
+      else fail calls.invalid("give the subscriber's name, in up to 100 characters."),
+    note: Note.of(cells[3]) else fail calls.invalid("keep the note to 200 characters."),
+  }
+}
+
+// Splits a line, with the house number in a cell of its own and no blank cells at the end.
+fn cells_of(line: Str) -> List<Text> fails calls.CallError {
+  separator: csv.Separator = if line.has('\t') { '\t' } else { ',' }
+  rows = csv.rows(csv.repair(line.replace(`, "`, `,"`), separator), separator) catch _ {
+    fail calls.invalid("its quotation marks don't match.")
+  }
+
+  var cells: List<Text> = rows.flat_map(row => row).map(cell => Text(unicode.trim(cell)))
+  while cells.last() == "" { _ = cells.pop() }
+  first = copy (cells.first() else return cells)
+  if first.cut(' ') is (number, some(street)) {
+    cells[0] = street.trim()
+    cells.insert(0, number)
+  }
+
+  cells
+}

@@ -1,0 +1,65 @@
+// Adding a whole list of households, with a preview of how it's been read.
+import widgets/dialog
+import widgets/toasts
+import ../../share/address_list
+import ../../share/address_list { Line }
+import ../../src/importing
+
+type Reading = lines(List<Line>) | problem(Text)
+
+fn read_list(text: Str) -> Reading {
+  :lines(address_list.parse(text) catch error { return :problem(error.message) })
+}
+
+pub view PasteDialog(on.close) {
+  var text = ""
+  live reading = read_list(@text)
+  live count = if @reading is :lines(lines) { lines.size } else { 0 }
+
+  <dialog.Dialog aria-label="Add a list" on.close={on.close()}>
+    <form
+      on.submit={
+        sent = @count
+        added = await Server.importing.add_list(@text)
+        skipped = if added < sent { " ({sent - added} already listed)" } else { "" }
+        toasts.show("Added {added.with_noun("household", "households")}{skipped}.", kind: :success)
+        on.close()
+      }
+    >
+      <h2>"Add a list"</h2>
+      <p class="muted">
+        "Type it, or paste it from a spreadsheet: the address, the subscriber's name, and any note for volunteers."
+      </p>
+      <label>
+        "One household on each line"
+        <textarea
+          class="pasted"
+          value={edit @text}
+          placeholder="17 Mill Lane, Mrs Ash, Use the side gate"
+        ></textarea>
+      </label>
+      match @reading {
+        :problem(message) => <p class="alert warning" role="status">{message}</p>
+        :lines(lines) => <Preview lines={lines}/>
+      }
+      <footer>
+        <button type="button" on.click={on.close()}>"Cancel"</button>
+        <button class="primary" disabled={@count == 0}>"Add them"</button>
+      </footer>
+    </form>
+  </dialog.Dialog>
+}
+
+view Preview(lines: List<Line>) {
+  <ul class="list pasted">
+    for i, line in lines key i {
+      <li>
+        <div>
+          "{line.house.label()} {line.street}"
+          if line.note != "" { <small>"Volunteers will see: {line.note}"</small> }
+        </div>
+        <span class="muted">{line.name}</span>
+      </li>
+    }
+  </ul>
+}

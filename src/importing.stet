@@ -1,0 +1,46 @@
+// Adding many households at once.
+import calls
+import unicode
+import server/backend { Staff, Tx }
+import ../share/address { Address, StreetName }
+import ../share/address_list
+import ./state { Household, State, Street }
+
+// Returns how many were new. Those that are already listed are left as they are.
+export mutation add_list(_: Staff, edit db: State, edit tx: Tx, text: Text) -> Int {
+  add_lines(edit db, edit tx, text)
+}
+
+const sample_village: Str = embed "sample_village.csv"
+
+export mutation load_sample(_: Staff, edit db: State, edit tx: Tx) {
+  if db.streets.size() > 0 {
+    fail calls.invalid("The sample village can only be loaded into an empty address book.")
+  }
+
+  db.streets.insert(tx.new_id(), Street { name: "The Green", numbering: :in_sequence })
+  _ = add_lines(edit db, edit tx, sample_village)
+}
+
+fn add_lines(edit db: State, edit tx: Tx, text: Str) -> Int {
+  var added = 0
+  for line in address_list.parse(text) {
+    address = Address {
+      street_id: find_or_add_street(edit db, edit tx, line.street),
+      house: line.house,
+    }
+
+    if db.households.has(address.key()) { continue }
+    db.put_household(Household { address, note: line.note, added_at: tx.now }, line.name)
+    added += 1
+  }
+
+  added
+}
+
+fn find_or_add_street(edit db: State, edit tx: Tx, name: StreetName) -> Text {
+  if db.streets.find(it => it.name, unicode.name_key(name)) is some((id, _)) { return id }
+  id = tx.new_id()
+  db.streets.insert(id, Street { name })
+  id
+}

@@ -1,0 +1,45 @@
+import test_tabs { css }
+import server/scenarios
+import ./households { add_street }
+import ./main { play }
+import ./people { secretary }
+
+test "a pasted list adds what's new, once its mistakes are mended" with scenarios, test_tabs {
+  play(() => {
+    office = secretary()
+    _ = add_street(office, "Mill Lane", "3")
+    tab = office.open_tab("/addresses")
+    tab.click("Paste a list")
+    tab.type("One household on each line", "5 Mill Lane, Dr Cole\nThe Forge, Mr Dove")
+    expect tab.is_visible("Line 2: start with a house number, such as 17 or 17A.")
+    expect tab.is_disabled("Add them")
+
+    tab.type(
+      "One household on each line",
+      "3 Mill Lane, Mr Birch\n5 mill lane, Dr Cole, Porch\n1 The Green, Mr Dove",
+    )
+    expect tab.texts(css("dialog li small")) == ["Volunteers will see: Porch"]
+    tab.click("Add them")
+    expect tab.is_visible("Added 2 households (1 already listed).")
+    expect tab.texts(css("aside li small")) == ["2 households", "1 household"]
+    expect tab.is_visible("Mrs Ash") and not tab.is_visible("Mr Birch")
+  })
+}
+
+test "a list with a mistake adds nothing" with scenarios {
+  play(() => {
+    office = secretary()
+    expect office.send(Server.importing.add_list("1 Mill Lane, Ash\n2 Mill Lane")) fails e
+      and e.message.starts_with("Line 2")
+    expect office.send(Server.households.list()).is_empty()
+  })
+}
+
+test "the sample village is only loaded into an empty address book" with scenarios, test_tabs {
+  play(() => {
+    office = secretary()
+    office.open_tab("/addresses").click("Load a sample village")
+    expect office.send(Server.households.list()).size == 61
+    expect office.send(Server.importing.load_sample()) fails e and e.kind is :invalid
+  })
+}
