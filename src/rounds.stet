@@ -1,9 +1,11 @@
 // The secretary opens a round for each issue, and closes it when the walking is done.
 import calls { Edit }
+import fields
 import time
 import server/backend { Staff, Tx }
 import ../share/round { Issue }
 import ./access
+import ./board
 import ./state { Closing, Round, State }
 
 export mutation open(_: Staff, edit db: State, edit tx: Tx, issue: Issue) -> Text {
@@ -43,6 +45,25 @@ export mutation reopen(_: Staff, edit db: State, id: Text) {
   }
 
   db.rounds.put(id, Round { ..saved, closing: none })
+}
+
+pub data Summary { id: Text, title: Text, closed_at: Moment, delivered: Int, missed: Int }
+
+pub Summary is fields.Fields
+
+// The closed rounds, newest first.
+export query closed(_: Staff, db: State) -> List<Summary> {
+  db.rounds.all().reversed().to_list().filter_map(((id, saved)) => {
+    closed_at = try saved.closing?.at
+    ended = board.of(db, id, saved)
+    Summary {
+      id,
+      title: saved.issue.title,
+      closed_at,
+      delivered: ended.count(:delivered),
+      missed: ended.count(:missed),
+    }
+  })
 }
 
 fn check_none_open(db: State) {

@@ -1,6 +1,9 @@
+import test_tabs { css }
 import server/scenarios { TestClient, wait }
+import ../share/walk { along }
 import ./main { play }
 import ./people { secretary }
+import ./village { in_village }
 
 // A scene starts on 2027-03-01.
 fn issue_of(title: round.Title, due: Str) -> Issue {
@@ -44,5 +47,36 @@ test "a round can't be given a date that has passed, but a late one can be renam
     wait(72h)
     renamed = issue_of("Easter", "2027-03-01")
     expect office.send(Server.rounds.change(id, Edit.of(on_time, renamed))) == renamed
+  })
+}
+
+test "the secretary edits a round, closes it, reopens it, and opens the next"
+    with scenarios, test_tabs {
+  in_village(v => {
+    _ = v.ann.send(v.report(along(:odd, "1", "5"), "1 3 5"))
+    v.bo.send(v.claiming("2 4"))
+    tab = v.office.open_tab("/issues")
+    expect tab.texts(css(".figures dd")) == ["3 of 12", "2", "7"] and tab.is_visible("7 days left")
+    tab.click("Edit")
+    tab.type("Deliver by", "2027-03-01")
+    tab.click("Save")
+    expect tab.is_visible("Due today")
+
+    tab.click("Close the round")
+    expect tab.is_visible("That leaves 9 doors without a newsletter, and releases all claims.")
+    tab.click("Close it")
+    expect tab.texts(css("tbody td"))[2..] == ["3", "9"]
+    tab.click("Reopen Spring")
+    expect tab.texts(css(".figures dd")) == ["3 of 12", "0", "9"]
+
+    tab.click("Close the round")
+    tab.click("Close it")
+    tab.type("Name of the issue", "Summer")
+    tab.type("Deliver by", "2027-03-02")
+    tab.click("Open its round")
+    expect tab.texts(css(".figures dd")) == ["0 of 12", "0", "12"]
+    tab.close()
+    wait(72h)
+    expect v.office.open_tab("/issues").is_visible("2 days overdue")
   })
 }

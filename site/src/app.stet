@@ -4,6 +4,7 @@ import calls { CallError }
 import site
 import ./account_screen
 import ./addresses_screen
+import ./issues_screen
 import ./layout { Porch }
 import ./people_screen
 import ./reset_screens

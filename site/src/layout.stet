@@ -54,6 +54,7 @@ pub view Shell(children: view()) in Layout {
       <nav>
         <NavLink section=""><Icon name={icons.footprints}/>"Round"</NavLink>
         if @me.is_secretary {
+          <NavLink section="issues"><Icon name={icons.newspaper}/>"Issues"</NavLink>
           <NavLink section="addresses"><Icon name={icons.book_user}/>"Addresses"</NavLink>
           <NavLink section="people"><Icon name={icons.users}/>"People"</NavLink>
         }

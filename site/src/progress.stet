@@ -1,0 +1,47 @@
+// How far a round has got.
+import locale
+import time
+import ../../share/standing { Board }
+
+pub view Progress(board: Board) {
+  <div class="progress">
+    <dl class="figures">
+      <div class="delivered">
+        <dt>"Delivered"</dt>
+        <dd>"{board.count(:delivered)}" <small>" of {board.door_count()}"</small></dd>
+      </div>
+      <div class="claimed"><dt>"Claimed"</dt><dd>"{board.count(:claimed)}"</dd></div>
+      <div class="missed"><dt>"Need someone"</dt><dd>"{board.count(:missed)}"</dd></div>
+    </dl>
+    <div class="bar" aria-hidden="true">
+      <span class="delivered" style.flex-grow="{board.count(:delivered)}"></span>
+      <span class="claimed" style.flex-grow="{board.count(:claimed)}"></span>
+      <span class="missed" style.flex-grow="{board.count(:missed)}"></span>
+    </div>
+  </div>
+}
+
+pub view DueDate(due: time.Date) {
+  var today = locale.local_date(Clock.now())
+
+  task follow_the_date {
+    loop {
+      await sleep(10m)
+      @today = locale.local_date(Clock.now())
+    }
+  }
+
+  <p class="due">
+    "Deliver by {locale.date(due, :long)} "
+    if @today is some(today) {
+      days_left = time.days_between(today, due)
+      if days_left < 0 {
+        <span class="badge danger">"{(-days_left).with_noun("day", "days")} overdue"</span>
+      } else if days_left == 0 {
+        <span class="badge warning">"Due today"</span>
+      } else {
+        <span class="badge">"{days_left.with_noun("day", "days")} left"</span>
+      }
+    }
+  </p>
+}
