@@ -66,3 +66,8 @@ h1, h2, h3, .brand { font-family: var(--font-heading); overflow-wrap: anywhere }
 .sign-in-again[open] { display: grid; gap: 1rem }
 .sign-in-again > .row { order: -1 }
 .sign-in-again::backdrop { background: var(--background) }
+
+@media print {
+  .street { break-inside: avoid }
+  .button { display: none }
+}

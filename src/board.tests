@@ -1,3 +1,4 @@
+import test_tabs { css }
 import server/scenarios { TestClient, wait }
 import ../share/house
 import ../share/standing { Status }
@@ -55,5 +56,38 @@ test "a late round takes reports, a closed one keeps its figures, and the next s
     _ = open_round(v.office, "Summer", due: "2027-06-01")
     expect v.office.send(Server.board.one(v.round)) == as_closed
     expect on_mill_lane(seen_by(v.ann), :missed) == "1 2 4 5 7 17 17A 20 41 43"
+  })
+}
+
+test "a street is drawn with each door on its side, as it stands" with scenarios, test_tabs {
+  in_village(v => {
+    subscribe(v.office, v.mill, "22", note: "Side gate")
+    v.bo.send(v.claiming("2 4 20"))
+    _ = v.ann.send(v.report(along(:odd, "3", "41", except: "17"), "3 5 17A 41"))
+    for _ in 0..2 { _ = v.bo.send(v.report(along(:both, "2", "3"), "2 3")) }
+
+    tab = v.ann.open_tab("/streets")
+    expect tab.texts(css(".figures dd")) == ["5 of 13", "2", "6"]
+    expect tab.texts(css(".street hgroup p")) == ["0 of 2 delivered", "5 of 11 delivered"]
+    expect tab.texts(css(".door.delivered")) == ["2", "3", "5", "17A", "41"]
+    expect tab.texts(css(".below .door")) == ["2", "4", "20", "22"]
+    expect tab.texts(css(".left"))
+      == ["Not delivered: 3 and 5", "Not delivered: 1, 4, 17, 20, 22 and 43"]
+    expect tab.texts(css(".notes li")) == ["22 Side gate"]
+    expect tab.attribute(css(".door.delivered", text: "3"), "aria-label")
+      == "3: delivered by Ann and Bo"
+    expect tab.attribute(css(".door.claimed", text: "20"), "aria-label") == "20: claimed by Bo"
+  })
+}
+
+test "the secretary looks back at a closed round" with scenarios, test_tabs {
+  in_village(v => {
+    _ = v.ann.send(v.report(along(:both, "1", "20"), "1 2 3 4 5 17 17A 20"))
+    v.office.send(Server.rounds.close(v.round))
+    tab = v.office.open_tab("/issues")
+    tab.click(css("td a"))
+    expect tab.texts(css(".left")) == ["Not delivered: 3 and 5", "Not delivered: 41 and 43"]
+    expect tab.count(css(".reports li")) == 1 and tab.count(css(".reports button")) == 0
+    expect v.ann.open_tab("/streets").is_visible("No round is open")
   })
 }

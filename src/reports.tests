@@ -1,3 +1,4 @@
+import test_tabs { css }
 import server/scenarios { kill, start }
 import ../share/house
 import ../share/walk { along }
@@ -67,5 +68,24 @@ test "a closed round takes no reports or withdrawals, even once the next is open
     expect v.ann.send(Server.reports.withdraw(summer, id)) fails e and e.kind is :not_found
     expect v.ann.send(Server.reports.list(v.round)) fails e and e.kind is :forbidden
     expect v.ann.send(Server.reports.list(summer)).is_empty()
+  })
+}
+
+// ## Through the page
+
+test "a volunteer reads everyone's reports, and withdraws their own" with scenarios, test_tabs {
+  in_village(v => {
+    expect v.bo.open_tab("/reports").is_visible("Nobody has reported a walk.")
+    _ = v.ann.send(v.report(along(:odd, "1", "5"), "1 3 5"))
+    _ = v.bo.send(v.report(along(:odd, "5", "5"), "5"))
+    tab = v.ann.open_tab("/reports")
+    expect tab.texts(css(".covered")) == ["1 door: 5", "3 doors: 1, 3 and 5"]
+    expect not tab.is_visible("Withdraw 5 Mill Lane")
+
+    tab.click("Withdraw Odd side of Mill Lane from 1 to 5")
+    tab.click("Withdraw it")
+    expect tab.is_visible("Withdrawn by Ann")
+    tab.click("Streets")
+    expect tab.texts(css(".door.delivered")) == ["5"]
   })
 }

@@ -7,9 +7,11 @@ import ./addresses_screen
 import ./issues_screen
 import ./layout { Porch }
 import ./people_screen
+import ./reports_screen
 import ./reset_screens
 import ./round_screen
 import ./sign_in { SignInForm }
+import ./streets_screen
 
 // The page's settings, which an ordinary app leaves as they are.
 const config = site.Config {}

@@ -74,5 +74,12 @@ view ClosedRounds(closed: List<Summary>) {
     label="Earlier issues"
     empty="Closed rounds will be listed here."
     style.max-height="70vh"
-  />
+  >
+    view cell(round, field) {
+      match field {
+        "title" => <a class="row-link" href="/issues/{round.id}">{round.title}</a>
+        else => "{@table.cell_text(round, field)}"
+      }
+    }
+  </data_table.Table>
 }

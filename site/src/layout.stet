@@ -53,6 +53,8 @@ pub view Shell(children: view()) in Layout {
       <a class="brand" href="/"><Icon name={icons.door_closed}/>"Every Door"</a>
       <nav>
         <NavLink section=""><Icon name={icons.footprints}/>"Round"</NavLink>
+        <NavLink section="streets"><Icon name={icons.signpost}/>"Streets"</NavLink>
+        <NavLink section="reports"><Icon name={icons.scroll_text}/>"Reports"</NavLink>
         if @me.is_secretary {
           <NavLink section="issues"><Icon name={icons.newspaper}/>"Issues"</NavLink>
           <NavLink section="addresses"><Icon name={icons.book_user}/>"Addresses"</NavLink>

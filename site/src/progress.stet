@@ -1,7 +1,9 @@
 // How far a round has got.
+import icons { Icon }
 import locale
 import time
 import ../../share/standing { Board }
+import ../../src/account
 
 pub view Progress(board: Board) {
   <div class="progress">
@@ -44,4 +46,22 @@ pub view DueDate(due: time.Date) {
       }
     }
   </p>
+}
+
+pub view NoRound() {
+  live me = Server.account.me()
+
+  <div class="empty">
+    <Icon name={icons.newspaper}/>
+    <h1>"No round is open"</h1>
+    if @me?.is_secretary == true {
+      <p>"Bring the addresses up to date, and open a round when the next issue is printed."</p>
+      <div class="row">
+        <a class="button" href="/addresses">"Check the addresses"</a>
+        <a class="button primary" href="/issues">"Open a round"</a>
+      </div>
+    } else {
+      <p>"Put your feet up. The secretary will open one when the next issue is printed."</p>
+    }
+  </div>
 }

@@ -1,0 +1,67 @@
+// A drawing of a street, with its subscribers' doors along the road.
+import locale
+import ../../share/standing { Door, Street }
+
+// One step along the road, with the door on each side of it.
+data Plot { above: Door? = none, below: Door? = none }
+
+// Odd numbers go above the road and even ones below. Doors with nearby numbers face each other.
+fn plots_of(street: Street) -> List<Plot> {
+  var plots = List<Plot>()
+  for door in street.doors {
+    is_above = street.numbering is :in_sequence or door.house.is_odd()
+    if not (plots.last() is some(last) and has_room(last, door, is_above)) { plots.push(Plot {}) }
+    edit plot = plots[plots.size - 1]
+    if is_above { plot.above = door } else { plot.below = door }
+  }
+
+  plots
+}
+
+fn has_room(plot: Plot, door: Door, is_above: Bool) -> Bool {
+  (place, opposite) = if is_above { (plot.above, plot.below) } else { (plot.below, plot.above) }
+  place is none and opposite is some(other) and door.house.number - other.house.number <= 3
+}
+
+pub view StreetPlan(street: Street, front: view(Door) = DoorSign) {
+  <div class="plan" class.one-sided={street.numbering is :in_sequence}>
+    for i, plot in plots_of(street) key i {
+      <div class="plot">
+        <div class="above">
+          if plot.above is some(door) { front(door) }
+        </div>
+        <div class="road"></div>
+        <div class="below">
+          if plot.below is some(door) { front(door) }
+        </div>
+      </div>
+    }
+  </div>
+}
+
+pub view DoorSign(door: Door) {
+  live words = "{door.house.label()}: {standing_of(door)}"
+
+  <span class="door {door.status.name}" role="img" aria-label={@words} data-tip={@words}>
+    {door.house.label()}
+  </span>
+}
+
+fn standing_of(door: Door) -> Text {
+  match door.status {
+    :delivered => "delivered by {locale.list(door.people)}"
+    :claimed => "claimed by {locale.list(door.people)}"
+    :missed => "missed"
+  }
+}
+
+// The secretary's notes on how to find these doors.
+pub view DoorNotes(doors: List<Door>) {
+  if doors.any(door => door.note != "") {
+    <ul class="notes">
+      for door in doors if door.note != "" key door.house.label() {
+        <li><strong>{door.house.label()}</strong>" {door.note}"</li>
+      }
+    </ul>
+  }
+}

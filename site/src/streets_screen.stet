@@ -1,0 +1,38 @@
+// Every street, door by door. A printout of this serves as a walking list.
+import ../../share/house
+import ../../share/standing { Street }
+import ../../src/board
+import ./layout { Heading, Shell }
+import ./progress { NoRound, Progress }
+import ./street_plan { DoorNotes, StreetPlan }
+
+view StreetsScreen() at "/streets" in Shell {
+  live current = await Server.board.current()
+
+  if @current is some(current) {
+    <Heading title="Streets" detail="{current.issue.title}, door by door."/>
+    <Progress board={current}/>
+    for street in current.streets { <StreetCard street={street}/> }
+  } else {
+    <NoRound/>
+  }
+}
+
+pub view StreetCard(street: Street, children: view()) {
+  live left = street.doors.filter(door => door.status is not :delivered)
+
+  <article class="card stack street" aria-label={street.name}>
+    <div class="row">
+      <hgroup>
+        <h2>{street.name}</h2>
+        <p>"{street.count(:delivered)} of {street.doors.size} delivered"</p>
+      </hgroup>
+      children()
+    </div>
+    <StreetPlan street={street}/>
+    if not @left.is_empty() {
+      <p class="left">"Not delivered: {house.list(@left.map(door => door.house))}"</p>
+      <DoorNotes doors={@left}/>
+    }
+  </article>
+}
