@@ -67,13 +67,12 @@ view ClosedRounds(closed: List<Summary>) {
     data_table.column("delivered", "Delivered"),
     data_table.column("missed", "Missed"),
   ]
-  live table = data_table.table(closed, round => round.id, @columns, is_paged: false)
+  live table = data_table.table(closed, round => round.id, @columns)
 
   <data_table.Table
     table={@table}
     label="Earlier issues"
     empty="Closed rounds will be listed here."
-    style.max-height="70vh"
   >
     view cell(round, field) {
       match field {
@@ -82,4 +81,5 @@ view ClosedRounds(closed: List<Summary>) {
       }
     }
   </data_table.Table>
+  if @table.page_count > 1 { <data_table.Footer table={@table}/> }
 }
