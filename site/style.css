@@ -56,6 +56,19 @@ h1, h2, h3, .brand { font-family: var(--font-heading); overflow-wrap: anywhere }
 .door.delivered { border-color: var(--delivered); background: var(--delivered); color: var(--on-delivered) }
 .door.claimed { border: 2px dashed #8a6410; background: var(--claimed); color: var(--on-claimed) }
 
+.stretches {
+  display: grid;
+  grid-template-columns: repeat(auto-fill, minmax(min(100%, 22rem), 1fr));
+  gap: 1rem;
+  margin: 0;
+  padding: 0;
+  list-style: none;
+}
+.stretch { display: flex; flex-direction: column; gap: 0.75rem; margin: 0; padding: 1rem }
+.stretch.mine { border: 2px solid var(--claimed) }
+.stretch .doors { display: flex; flex-wrap: wrap; gap: 0.2rem; padding-bottom: 2px; border-bottom: 0.4rem solid var(--road) }
+.stretch footer { display: flex; flex-wrap: wrap; align-items: center; gap: 0.4rem; margin-top: auto }
+
 .porch { display: grid; gap: 1.5rem; max-width: 26rem; margin: 9vh auto 2rem; padding-inline: 1rem }
 .porch hgroup { text-align: center }
 .terrace { display: flex; justify-content: center; gap: 0.6rem; border-bottom: 0.5rem solid var(--road); zoom: 1.35 }

@@ -1,5 +1,6 @@
 import tasks
-import server/scenarios { kill, start }
+import test_tabs { BrowserTab, css }
+import server/scenarios { becomes_true, kill, start, wait }
 import ../share/house
 import ../share/walk { along }
 import ./board { on_mill_lane, seen_by }
@@ -7,7 +8,7 @@ import ./households { subscribe, unsubscribe }
 import ./people { id_of }
 import ./reports
 import ./rounds { open_round }
-import ./village { Village, in_village }
+import ./village { Village, in_village, mill_lane }
 
 fn held(v: Village) -> List<Text> {
   v.office.send(Server.claims.list()).map(it => "{it.holder}: {house.list(it.houses)}")
@@ -93,5 +94,80 @@ test "a claim goes with its household, its holder's account or its round" with s
     _ = open_round(v.office, "Summer")
     expect v.ann.send(v.claiming("5")) fails e and e.message == "“Spring” has been closed."
     expect held(v).is_empty()
+  })
+}
+
+// ## Through the page
+
+fn figures(tab: BrowserTab) -> List<Text> { tab.texts(css(".figures dd")) }
+
+test "a volunteer claims a stretch, delivers it, undoes that, and gives it back"
+    with scenarios, test_tabs {
+  in_village(v => {
+    bos = v.bo.send(v.report(along(:odd, "5", "5"), "5"))
+    tab = v.ann.open_tab("/")
+    expect tab.texts(css(".free hgroup p"))
+      == ["Odd side · 2 doors", "Odd side · 5 doors", "Odd side · 1 door", "Even side · 3 doors"]
+    expect tab.texts(css(".free .door")).join(" ") == "3 5 1 3 17 17A 41 43 2 4 20"
+
+    tab.click("Claim Mill Lane 1 to 41")
+    expect tab.texts(css(".mine .door")).join(" ") == "1 3 17 17A 41"
+    expect figures(tab) == ["1 of 12", "5", "6"]
+    tab.click("All delivered: Mill Lane 1 to 41")
+    expect figures(tab) == ["6 of 12", "0", "6"] and not tab.is_visible("Yours to deliver")
+
+    // Ann only walked past number 5, so it's missed again without Bo's report.
+    v.bo.send(Server.reports.withdraw(v.round, bos))
+    expect on_mill_lane(seen_by(v.bo), :delivered) == "1 3 17 17A 41"
+
+    tab.click("Undo")
+    expect figures(tab) == ["0 of 12", "5", "7"]
+    tab.click("Give back Mill Lane 1 to 41")
+    expect figures(tab) == ["0 of 12", "0", "12"]
+  })
+}
+
+test "of two who see a stretch as free, the slower is told who has it" with scenarios, test_tabs {
+  in_village(v => {
+    (ann, bo) = (v.ann.open_tab("/"), v.bo.open_tab("/"))
+    bo.set_network(:late_request(2s))
+    bo.click("Claim Mill Lane 2 to 20")
+    ann.click("Claim Mill Lane 2 to 20")
+    expect becomes_true(10s, () => bo.is_visible("Ann has already claimed 2 Mill Lane."))
+    expect becomes_true(10s, () => bo.texts(css(".theirs footer strong")) == ["Ann"])
+    expect bo.count(css(".mine")) == 0 and bo.count(css(".theirs button")) == 0
+
+    office = v.office.open_tab("/")
+    office.click("Release Mill Lane 2 to 20")
+    office.click("Release it")
+    expect becomes_true(15s, () => ann.is_visible("Claim Mill Lane 2 to 20"))
+  })
+}
+
+test "a claim and its report are each saved once, whatever the network does"
+    with scenarios, test_tabs {
+  in_village(v => {
+    tab = v.ann.open_tab("/")
+    is_reply_lost = each(true, false)
+    for button in ["Claim Mill Lane 43", "All delivered: Mill Lane 43"] {
+      tab.set_network(if is_reply_lost { :lost_reply(1) } else { :lost_request(1) })
+      tab.click(button)
+      wait(45s)
+      expect not tab.has_text(css("body"), "already")
+    }
+
+    expect v.ann.send(Server.reports.list(v.round)).size == 1
+  })
+}
+
+test "the first screen says when there's nothing left to claim or deliver"
+    with scenarios, test_tabs {
+  in_village(v => {
+    _ = v.bo.send(v.report(along(:both, "1", "99"), mill_lane))
+    tab = v.ann.open_tab("/")
+    tab.click("Claim Church Row 3 to 5")
+    expect tab.is_visible("Every door that's left has been claimed.")
+    tab.click("All delivered: Church Row 3 to 5")
+    expect tab.is_visible("That's every door. Thank you!")
   })
 }

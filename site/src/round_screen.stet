@@ -1,6 +1,94 @@
-// The first screen, which shows how the open round stands.
+// The first screen, which shows how the open round stands and what's left to walk.
+import icons { Icon }
+import widgets/toasts
+import ../../share/house
+import ../../share/house { House }
+import ../../share/standing { Board, Street }
+import ../../src/board
+import ../../src/claims
+import ./claim_cards { OwnClaim, StretchTitle, TheirClaim, stretch_name }
 import ./layout { Shell }
+import ./progress { DueDate, NoRound, Progress }
 
 view RoundScreen() at "/" in Shell {
-  <h1>"No round is open"</h1>
+  live current = await Server.board.current()
+  live held = await Server.claims.list()
+
+  if @current is some(current) {
+    <title>{current.issue.title}</title>
+    <header>
+      <hgroup><h1>{current.issue.title}</h1><DueDate due={current.issue.due}/></hgroup>
+    </header>
+    <Progress board={current}/>
+    <Claims title="Yours to deliver" current={current} held={@held.filter(it => it.is_mine)}/>
+    <FreeStretches current={current}/>
+    <Claims title="Claimed by others" current={current} held={@held.filter(it => not it.is_mine)}/>
+  } else {
+    <NoRound/>
+  }
+}
+
+view Claims(title: Str, current: Board, held: List<claims.Listed>) {
+  if held.is_empty() { return }
+  <section>
+    <h2>{title}</h2>
+    <ul class="stretches">
+      for one in held {
+        street = current.streets.first_where(it => it.id == one.street_id) else continue
+        if one.is_mine {
+          <OwnClaim round_id={current.round_id} street={street} held={one}/>
+        } else {
+          <TheirClaim street={street} held={one}/>
+        }
+      }
+    </ul>
+  </section>
+}
+
+view FreeStretches(current: Board) {
+  <section>
+    if current.door_count() == 0 {
+      <p class="empty">
+        "There are no addresses yet. They'll appear here when the secretary adds them."
+      </p>
+    } else if current.count(:delivered) == current.door_count() {
+      <div class="empty">
+        <Icon name={icons.party_popper}/>
+        <h2>"That's every door. Thank you!"</h2>
+      </div>
+    } else if current.count(:missed) == 0 {
+      <p class="empty">"Every door that's left has been claimed."</p>
+    } else {
+      <hgroup>
+        <h2>"Fancy a stroll?"</h2>
+        <p>"These doors are still missed. Claim a stretch, and nobody else can take it."</p>
+      </hgroup>
+      <ul class="stretches">
+        for street in current.streets {
+          for houses in street.stretches key house.list(houses) {
+            <FreeStretch round_id={current.round_id} street={street} houses={houses}/>
+          }
+        }
+      </ul>
+    }
+  </section>
+}
+
+view FreeStretch(round_id: Text, street: Street, houses: List<House>) {
+  live name = stretch_name(street, houses)
+
+  fn claim_it() {
+    notice = "{@name} is yours. It's at the top of the page."
+    await Server.claims.add(round_id, street.id, houses)
+    toasts.show(notice, kind: :success)
+  }
+
+  <li class="card stretch free">
+    <StretchTitle street={street} houses={houses}/>
+    <footer>
+      <button aria-label="Claim {@name}" on.click={await claim_it()}>
+        <Icon name={icons.hand}/>"Claim this stretch"
+      </button>
+    </footer>
+  </li>
 }

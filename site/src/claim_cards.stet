@@ -1,0 +1,87 @@
+// The cards for stretches that have been claimed.
+import icons { Icon }
+import widgets/dialog
+import widgets/relative_time { RelativeTime }
+import ../../share/house { House }
+import ../../share/standing { Street }
+import ../../share/stretch
+import ../../src/claims { Listed }
+import ./reporting
+import ./street_plan { DoorNotes, DoorSign }
+
+// Such as "Mill Lane 3 to 17".
+pub fn stretch_name(street: Street, houses: [House]) -> Text {
+  (some(first), some(last)) = (houses.first(), houses.last()) else return street.name
+  if first == last {
+    "{street.name} {first.label()}"
+  } else {
+    "{street.name} {first.label()} to {last.label()}"
+  }
+}
+
+pub view StretchTitle(street: Street, houses: List<House>) {
+  live doors = street.doors.filter(door => houses.has(door.house))
+
+  <hgroup>
+    <h3>{street.name}</h3>
+    <p>
+      if street.numbering is :odd_and_even { "{stretch.side_of(houses).label} · " }
+      {houses.size.with_noun("door", "doors")}
+    </p>
+  </hgroup>
+  <div class="doors">
+    for door in @doors key door.house.label() { <DoorSign door={door}/> }
+  </div>
+  <DoorNotes doors={@doors}/>
+}
+
+pub view OwnClaim(round_id: Text, street: Street, held: Listed) {
+  live name = stretch_name(street, held.houses)
+
+  walk = stretch.walk_for(held.houses, street.houses()) else return
+
+  <li class="card stretch mine">
+    <StretchTitle street={street} houses={held.houses}/>
+    <footer>
+      <button
+        class="primary"
+        aria-label="All delivered: {@name}"
+        on.click={await reporting.send(round_id, street.id, walk, held.houses, "")}
+      >
+        <Icon name={icons.check}/>"All delivered"
+      </button>
+      <button
+        class="ghost"
+        aria-label="Give back {@name}"
+        on.click={await Server.claims.release(held.id)}
+      >
+        "Give back"
+      </button>
+    </footer>
+  </li>
+}
+
+pub view TheirClaim(street: Street, held: Listed) {
+  live name = stretch_name(street, held.houses)
+
+  fn release() {
+    detail = "Let {held.holder} know, in case they're about to walk it."
+    if await dialog.confirm("Release {@name}?", detail, accept: "Release it") {
+      await Server.claims.release(held.id)
+    }
+  }
+
+  <li class="card stretch theirs">
+    <StretchTitle street={street} houses={held.houses}/>
+    <footer>
+      <small class="muted">
+        <strong>{held.holder}</strong>" · "<RelativeTime at={held.at} is_past={true}/>
+      </small>
+      if held.may_release {
+        <button class="ghost end" aria-label="Release {@name}" on.click={await release()}>
+          "Release"
+        </button>
+      }
+    </footer>
+  </li>
+}
