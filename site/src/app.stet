@@ -12,6 +12,7 @@ import ./reset_screens
 import ./round_screen
 import ./sign_in { SignInForm }
 import ./streets_screen
+import ./walk_screen
 
 // The page's settings, which an ordinary app leaves as they are.
 const config = site.Config {}

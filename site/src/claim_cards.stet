@@ -50,6 +50,13 @@ pub view OwnClaim(round_id: Text, street: Street, held: Listed) {
       >
         <Icon name={icons.check}/>"All delivered"
       </button>
+      <a
+        class="button"
+        href={reporting.form_for(round_id, street.id, walk)}
+        aria-label="Only some of {@name}"
+      >
+        "Only some"
+      </a>
       <button
         class="ghost"
         aria-label="Give back {@name}"

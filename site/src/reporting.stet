@@ -1,6 +1,7 @@
-// Sends a report, and then offers to undo it.
+// The two ways to a report: sending it at once, and opening it in the form.
 import widgets/toasts
 import ../../share/address { Note }
+import ../../share/house
 import ../../share/house { House }
 import ../../share/walk { Walk }
 import ../../src/reports
@@ -23,4 +24,10 @@ action offer_undo(round_id: Text, id: Text, door_count: Int) {
   if await toasts.show_with_button(thanks, "Undo", kind: :success) {
     await Server.reports.withdraw(round_id, id)
   }
+}
+
+pub fn form_for(round_id: Str, street_id: Str, walk: Walk) -> Href {
+  (side, from, to) = (walk.side.name, walk.from.label(), walk.to.label())
+  except = house.list(walk.exceptions)
+  "/walk/{round_id}?street={street_id}&side={side}&from={from}&to={to}&except={except}"
 }

@@ -18,6 +18,9 @@ view RoundScreen() at "/" in Shell {
     <title>{current.issue.title}</title>
     <header>
       <hgroup><h1>{current.issue.title}</h1><DueDate due={current.issue.due}/></hgroup>
+      <a class="button primary" href="/walk/{current.round_id}">
+        <Icon name={icons.pen_line}/>"Report a walk"
+      </a>
     </header>
     <Progress board={current}/>
     <Claims title="Yours to deliver" current={current} held={@held.filter(it => it.is_mine)}/>

@@ -1,0 +1,142 @@
+// The form for reporting a walk, which shows the exact doors that it will cover.
+import router
+import ../../share/address { Note }
+import ../../share/house
+import ../../share/house { House }
+import ../../share/standing { Street }
+import ../../share/walk { Side, Walk }
+import ../../src/board
+import ./layout { Field, Heading, Shell }
+import ./reporting
+import ./street_plan { StreetPlan }
+import ./typed_walk { Reading, TypedWalk }
+
+// A link can fill in the street and the walk. The round is in the path, so that a form that's been
+// left open can't report into the next one.
+view WalkScreen(
+  round_id: Text,
+  street: Text = "",
+  side: Side? = none,
+  from: Text = "",
+  to: Text = "",
+  except: Text = "",
+) at "/walk/{round_id}" in Shell {
+  live current = await Server.board.current()
+  live streets = @current?.streets else []
+  var street_id = street
+  var typed = TypedWalk { side, from, to, except }
+
+  <Heading title="Report a walk" detail="Say it as you walked it, and we'll work out the doors."/>
+  if @current?.round_id != round_id {
+    <p class="alert warning">"That round has been closed, so it takes no more reports."</p>
+    return
+  }
+  <div class="card stack">
+    <label class="street-choice">
+      "Street"
+      <select value={edit @street_id}>
+        <option value="">"Choose a street…"</option>
+        for choice in @streets { <option value={choice.id}>{choice.name}</option> }
+      </select>
+    </label>
+    if @streets.first_where(it => it.id == @street_id) is some(chosen) {
+      <WalkForm round_id={round_id} street={chosen} typed={edit @typed}/>
+    }
+  </div>
+}
+
+view WalkForm(round_id: Text, street: Street, edit typed: TypedWalk) {
+  live reading = @typed.read(street.numbering)
+  live covered = if @reading is :walk(walk) { walk.covered(street.houses()) } else { [] }
+
+  fn send(remark: Note) {
+    :walk(walk) = copy @reading else return
+    await reporting.send(round_id, street.id, walk, @covered, remark)
+    router.push("/")
+  }
+
+  <form on.submit={await send(form)}>
+    <div class="route">
+      <div class="segmented" role="group" aria-label="Side of the street">
+        for side in Side.all {
+          <button
+            type="button"
+            aria-pressed={side == @typed.side_on(street.numbering)}
+            on.click={@typed.side = side}
+          >
+            {side.label}
+          </button>
+        }
+      </div>
+      <div class="end-number">
+        <Field label="From number" value={edit @typed.from} autocomplete="off"/>
+      </div>
+      <div class="end-number">
+        <Field label="To number" value={edit @typed.to} autocomplete="off"/>
+      </div>
+      <div class="exceptions">
+        <Field
+          label="Except"
+          value={edit @typed.except}
+          placeholder="Any that you skipped"
+          autocomplete="off"
+        />
+      </div>
+    </div>
+    <p class="muted">"Or tap your first and last doors, and then any that you skipped."</p>
+    <DoorPicker street={street} reading={@reading} on.tap={@typed.tap(value, street.numbering)}/>
+    <div class="summary" role="status">
+      match @reading {
+        :blank => <p class="muted">"The doors that your report covers will be listed here."</p>
+        :problem(message) => <p class="danger">{message}</p>
+        :walk(walk) => <Summary street={street} walk={walk}/>
+      }
+    </div>
+    <Field label="Anything the others should know? (optional)" name="remark" autocomplete="off"/>
+    <footer>
+      <button type="button" on.click={router.push("/")}>"Cancel"</button>
+      <button class="primary" disabled={@covered.is_empty()}>"Send the report"</button>
+    </footer>
+  </form>
+}
+
+view DoorPicker(street: Street, reading: Reading, on.tap: House) {
+  <StreetPlan street={street}>
+    view front(door) {
+      <button
+        type="button"
+        class="plain door choice"
+        class.skipped={reading is :walk(walk) and walk.exceptions.has(door.house)}
+        aria-label="Number {door.house.label()}"
+        aria-pressed={reading is :walk(walk) and walk.covers(door.house)}
+        disabled={reading is :walk(walk) and not walk.side.has(door.house)}
+        on.click={on.tap(door.house)}
+      >
+        {door.house.label()}
+      </button>
+    }
+  </StreetPlan>
+}
+
+view Summary(street: Street, walk: Walk) {
+  live doors = street.doors.filter(door => walk.covers(door.house))
+  live repeats = @doors.filter(door => door.status is :delivered).map(door => door.house)
+  live newcomers = @doors.filter(door => door.is_new).map(door => door.house)
+
+  <h3>{walk.describe(street.name)}</h3>
+  if @doors.is_empty() {
+    <p class="danger">"There are no subscribers on that part of {street.name}."</p>
+  } else {
+    <p>
+      "That's {@doors.size.with_noun("door", "doors")}: {house.list(@doors.map(door => door.house))}."
+    </p>
+  }
+  if not @repeats.is_empty() {
+    <p class="muted">"Already reported, and counted once: {house.list(@repeats)}."</p>
+  }
+  if not @newcomers.is_empty() {
+    <p class="warning">
+      "New since this round opened: {house.list(@newcomers)}. Did you deliver there?"
+    </p>
+  }
+}

@@ -1,0 +1,117 @@
+// Scenes for the form where a volunteer reports a walk.
+import test_tabs { BrowserTab, css }
+import server/scenarios { becomes_true, wait }
+import ../share/walk { along }
+import ./households { subscribe }
+import ./rounds { open_round }
+import ./village { Village, in_village }
+
+fn open_form(v: Village) -> BrowserTab {
+  tab = v.ann.open_tab("/")
+  tab.click("Report a walk")
+  tab.type("Street", "Mill Lane")
+  tab
+}
+
+fn fill(tab: BrowserTab, from: Str, to: Str, except: Str = "") {
+  tab.type("From number", from)
+  tab.type("To number", to)
+  tab.type("Except", except)
+}
+
+fn summary(tab: BrowserTab) -> List<Text> { tab.texts(css(".summary > *")) }
+fn lit(tab: BrowserTab) -> Text { tab.texts(css(".door[aria-pressed=true]")).join(" ") }
+
+test "the odd side of Mill Lane from 3 to 41, except 17" with scenarios, test_tabs {
+  in_village(v => {
+    _ = v.bo.send(v.report(along(:both, "4", "5"), "4 5"))
+    tab = open_form(v)
+    fill(tab, "3", "41", except: "17")
+    expect lit(tab) == "3 5 17A 41"
+    expect summary(tab) == [
+      "Odd side of Mill Lane from 3 to 41, except 17",
+      "That's 4 doors: 3, 5, 17A and 41.",
+      "Already reported, and counted once: 5.",
+    ]
+
+    tab.type("Anything the others should know? (optional)", "The dog was out at 17")
+    tab.click("Send the report")
+    expect tab.texts(css(".figures dd")) == ["5 of 12", "0", "7"]
+    expect tab.texts(css(".free .door")).join(" ") == "3 5 1 17 43 2 20"
+    tab.click("Reports")
+    expect tab.is_visible("“The dog was out at 17”")
+
+    tab.click("Streets")
+    tab.click("Report a walk on Church Row")
+    expect tab.value("From number") == "" and tab.texts(css(".door")) == ["3", "5"]
+  })
+}
+
+test "the side follows the first number until one is chosen" with scenarios, test_tabs {
+  in_village(v => {
+    tab = open_form(v)
+    fill(tab, "20", "3")
+    expect lit(tab) == "4 20"
+    tab.click("Both sides")
+    expect lit(tab) == "3 4 5 17 17A 20"
+    fill(tab, "17a", "")
+    expect summary(tab) == ["17A Mill Lane", "That's 1 door: 17A."]
+  })
+}
+
+test "a walk can be tapped out on the drawing" with scenarios, test_tabs {
+  in_village(v => {
+    tab = open_form(v)
+    for number in ["41", "3", "17A", "5", "17", "17A", "43"] { tab.click("Number {number}") }
+    expect summary(tab)[0] == "Odd side of Mill Lane from 3 to 43, except 5 and 17"
+    expect lit(tab) == "3 17A 41 43" and tab.is_disabled("Number 4")
+  })
+}
+
+test "a mistake is explained, and can't be sent" with scenarios, test_tabs {
+  in_village(v => {
+    tab = open_form(v)
+    mistakes = [
+      ("three", "41", "", "Use house numbers, such as 3 or 17A."),
+      ("3", "41", "5-17", "List each exception by its number, as in 17, 23A."),
+      ("3", "41", "71", "Number 71 isn't on this walk, so it can't be an exception."),
+      ("7", "15", "", "There are no subscribers on that part of Mill Lane."),
+    ]
+    for (from, to, except, message) in mistakes {
+      fill(tab, from, to, except)
+      expect tab.is_visible(message) and tab.is_disabled("Send the report")
+    }
+  })
+}
+
+test "a volunteer reports part of a claim, and keeps the rest" with scenarios, test_tabs {
+  in_village(v => {
+    v.ann.send(v.claiming("1 3 17A 41"))
+    tab = v.ann.open_tab("/")
+    tab.click("Only some of Mill Lane 1 to 41")
+    expect lit(tab) == "1 3 17A 41"
+    tab.click("Number 3")
+    tab.click("Send the report")
+    expect tab.texts(css(".mine .door")) == ["3"]
+  })
+}
+
+test "an open form learns of a new subscriber, and of the round's end" with scenarios, test_tabs {
+  in_village(v => {
+    tab = open_form(v)
+    fill(tab, "3", "9")
+    wait(1s)
+    subscribe(v.office, v.mill, "7")
+    expect becomes_true(
+      15s,
+      () => tab.is_visible("New since this round opened: 7. Did you deliver there?"),
+    )
+
+    v.office.send(Server.rounds.close(v.round))
+    _ = open_round(v.office, "Summer")
+    expect becomes_true(
+      15s,
+      () => tab.is_visible("That round has been closed, so it takes no more reports."),
+    )
+  })
+}
