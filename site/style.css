@@ -20,23 +20,27 @@ h2 { font-size: 1.4rem }
 h3 { font-size: 1.2rem }
 h1, h2, h3, .brand { font-family: var(--font-heading); overflow-wrap: anywhere }
 .brand { font-size: 1.25rem }
+dialog { text-align: start }
+.empty .row { justify-content: center; margin-top: 0.75rem }
 
 .with-aside { display: grid; gap: 2rem; grid-template-columns: minmax(0, 1fr); align-items: start }
 @media (width > 56rem) { .with-aside { grid-template-columns: minmax(0, 1fr) 20rem } }
 
-/* A front door with its number on it. Its fill and its edge both say how it stands. */
+/* A front door under a gable, with its number, its letterbox and its knob. */
 .door {
+  --edge: var(--missed);
   position: relative;
   display: inline-grid;
   justify-content: center;
   align-content: start;
   flex: none;
   box-sizing: border-box;
-  min-width: 2.3rem;
-  height: 3.1rem;
-  padding: 0.55rem 0.2rem 0;
-  border: 2px solid var(--missed);
-  border-radius: 1.15rem 1.15rem 2px 2px;
+  min-width: 2.1rem;
+  height: 2.9rem;
+  margin-top: 0.7rem;
+  padding: 0.25rem 0.1rem 0;
+  border: 2px solid var(--edge);
+  border-radius: 1px;
   background: var(--card);
   color: var(--missed);
   font-size: 0.85rem;
@@ -44,17 +48,29 @@ h1, h2, h3, .brand { font-family: var(--font-heading); overflow-wrap: anywhere }
   line-height: 1.2;
   print-color-adjust: exact;
 }
+.door::before {
+  content: "";
+  position: absolute;
+  inset: auto -5px calc(100% + 3px);
+  height: 0.62rem;
+  background: var(--edge);
+  clip-path: polygon(50% 0, 100% 100%, 0 100%);
+}
 .door::after {
   content: "";
   position: absolute;
-  inset: auto 28% 0.65rem;
-  height: 3px;
-  border-radius: 1px;
-  background: currentColor;
-  opacity: 0.5;
+  inset: 1.35rem 0.15rem 0.4rem;
+  background:
+    radial-gradient(circle, currentColor 2px, transparent 2.5px) right top / 5px 5px no-repeat,
+    linear-gradient(currentColor 0 0) center bottom / 50% 2px no-repeat;
+  opacity: 0.65;
 }
-.door.delivered { border-color: var(--delivered); background: var(--delivered); color: var(--on-delivered) }
-.door.claimed { border: 2px dashed #8a6410; background: var(--claimed); color: var(--on-claimed) }
+.door.delivered { --edge: var(--delivered); background: var(--delivered); color: var(--on-delivered) }
+.door.claimed { --edge: #a67c1c; background: var(--claimed); color: var(--on-claimed) }
+
+.streets { display: grid; grid-template-columns: repeat(auto-fill, minmax(min(100%, 30rem), 1fr)); gap: 1rem }
+.street { margin: 0; align-content: start }
+.street > p { margin: 0 }
 
 .stretches {
   display: grid;
@@ -66,8 +82,9 @@ h1, h2, h3, .brand { font-family: var(--font-heading); overflow-wrap: anywhere }
 }
 .stretch { display: flex; flex-direction: column; gap: 0.75rem; margin: 0; padding: 1rem }
 .stretch.mine { border: 2px solid var(--claimed) }
-.stretch .doors { display: flex; flex-wrap: wrap; gap: 0.2rem; padding-bottom: 2px; border-bottom: 0.4rem solid var(--road) }
-.stretch footer { display: flex; flex-wrap: wrap; align-items: center; gap: 0.4rem; margin-top: auto }
+.stretch .doors { display: flex; flex-wrap: wrap; gap: 0.4rem; padding-bottom: 1px; border-bottom: 0.4rem solid var(--road) }
+.stretch footer { display: flex; flex-wrap: wrap; align-items: center; justify-content: start; gap: 0.3rem; margin-top: auto }
+.stretch.mine footer > * { padding-inline: 0.65rem }
 
 .porch { display: grid; gap: 1.5rem; max-width: 26rem; margin: 9vh auto 2rem; padding-inline: 1rem }
 .porch hgroup { text-align: center }

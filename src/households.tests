@@ -72,7 +72,7 @@ test "the secretary adds a street and its households, edits one and removes anot
 
     expect tab.is_visible("9 Mil Lane is already on the list.")
     tab.click("Done")
-    expect tab.texts(css("td strong")) == ["9", "9A", "10"]
+    expect tab.texts(css("td strong")) == ["9 Mil Lane", "9A Mil Lane", "10 Mil Lane"]
 
     tab.click("Edit Mil Lane")
     tab.type("Street name", "Mill Lane")
@@ -86,7 +86,7 @@ test "the secretary adds a street and its households, edits one and removes anot
     tab.click("Change 9 Mill Lane")
     tab.click("Remove")
     tab.click("Remove it")
-    expect tab.texts(css("td strong")) == ["9A", "10"]
+    expect tab.texts(css("td strong")) == ["9A Mill Lane", "10 Mill Lane"]
     expect tab.texts(css("aside li small")) == ["2 households"]
   })
 }

@@ -53,10 +53,10 @@ view AddressesScreen() at "/addresses" in Shell {
   }
 }
 
-// `position` sorts the doors as they stand in the street, with 9 before 10.
+// `sort_key` puts the doors as they stand in the street, with 9 before 10.
 data Row {
-  position: Int,
-  number: Text,
+  sort_key: Text,
+  address: Text,
   street: Text,
   name: Text,
   note: Text,
@@ -68,8 +68,8 @@ Row is fields.Fields
 fn Row.new(household: households.Listed) -> Row {
   door = household.address.house
   Row {
-    position: door.number * 27 + door.letter,
-    number: door.label(),
+    sort_key: "{household.street} {door.number.zero_pad(4)} {door.label()}",
+    address: "{door.label()} {household.street}",
     street: household.street,
     name: household.details.name,
     note: household.details.note,
@@ -79,25 +79,20 @@ fn Row.new(household: households.Listed) -> Row {
 
 view HouseholdTable(everyone: List<households.Listed>) {
   live columns = [
-    data_table.column("position", "No.", width: 72, searchable: false, also_shows: ["number"]),
-    data_table.column("street", "Street", filter: true),
+    data_table.column("sort_key", "Address", searchable: false, also_shows: ["address"]),
+    data_table.column("street", "Street", filter: true, hidden: true),
     data_table.column("name", "Subscriber", cell_class: "wrap"),
     data_table.column("note", "Note", sortable: false, cell_class: "wrap"),
     data_table.actions_column("Change"),
   ]
   live rows = everyone.map(household => Row(household))
-  live table = data_table.table(
-    @rows,
-    row => "{row.number} {row.street}",
-    @columns,
-    default_sort: "street,position",
-  )
+  live table = data_table.table(@rows, row => row.address, @columns, default_sort: "sort_key")
 
   <DataTable table={@table} label="Households" empty="There are no households yet.">
     view cell(row, field) {
       match field {
-        "position" => <strong>{row.number}</strong>
-        "actions" => <HouseholdMenu household={row.household} label="{row.number} {row.street}"/>
+        "sort_key" => <strong>{row.address}</strong>
+        "actions" => <HouseholdMenu household={row.household} label={row.address}/>
         else => "{@table.cell_text(row, field)}"
       }
     }

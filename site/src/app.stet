@@ -5,7 +5,7 @@ import site
 import ./account_screen
 import ./addresses_screen
 import ./issues_screen
-import ./layout { Porch }
+import ./layout { Layout, Porch }
 import ./people_screen
 import ./reports_screen
 import ./reset_screens
@@ -19,14 +19,16 @@ const config = site.Config {}
 
 // This takes a screen's place if there's no such address, or if a query that the screen awaits is
 // refused.
-view ErrorPage(error: CallError) at else in Porch {
-  // If a session has just ended, the layout is already offering a sign-in.
-  if error.kind is :signed_out and not Server.session_ended {
-    <SignInForm/>
-  } else {
-    <div class="card stack">
-      <h2>{error.message}</h2>
-      <a href="/">"Back to the round"</a>
-    </div>
-  }
+view ErrorPage(error: CallError) at else in Layout {
+  <Porch>
+    // If a session has just ended, the layout is already offering a sign-in.
+    if error.kind is :signed_out and not Server.session_ended {
+      <SignInForm/>
+    } else {
+      <div class="card stack">
+        <h2>{error.message}</h2>
+        <a href="/">"Back to the round"</a>
+      </div>
+    }
+  </Porch>
 }

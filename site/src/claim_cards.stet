@@ -1,5 +1,4 @@
 // The cards for stretches that have been claimed.
-import icons { Icon }
 import widgets/dialog
 import widgets/relative_time { RelativeTime }
 import ../../share/house { House }
@@ -48,7 +47,7 @@ pub view OwnClaim(round_id: Text, street: Street, held: Listed) {
         aria-label="All delivered: {@name}"
         on.click={await reporting.send(round_id, street.id, walk, held.houses, "")}
       >
-        <Icon name={icons.check}/>"All delivered"
+        "All delivered"
       </button>
       <a
         class="button"

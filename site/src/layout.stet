@@ -27,7 +27,7 @@ pub view Layout(children: view()) {
 }
 
 // Goes around the screens that a visitor can reach.
-pub view Porch(children: view()) in Layout {
+pub view Porch(children: view()) {
   <main class="porch">
     <div class="terrace" aria-hidden="true">
       for number in 1..=9 by 2 {

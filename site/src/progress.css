@@ -14,7 +14,7 @@ dt::before {
   vertical-align: -0.1rem;
 }
 dd { margin: 0; font: 600 2.2rem/1.15 var(--font-heading) }
-dd small { color: var(--muted-foreground); font-size: 1.1rem; font-weight: 400 }
+dd small { display: inline; color: var(--muted-foreground); font-size: 1.1rem; font-weight: 400 }
 
 .bar { display: flex; height: 0.8rem; overflow: hidden; border-radius: 0.4rem; background: var(--road) }
 .bar span { background: var(--fill) }

@@ -12,8 +12,15 @@ pub view Progress(board: Board) {
         <dt>"Delivered"</dt>
         <dd>"{board.count(:delivered)}" <small>" of {board.door_count()}"</small></dd>
       </div>
-      <div class="claimed"><dt>"Claimed"</dt><dd>"{board.count(:claimed)}"</dd></div>
-      <div class="missed"><dt>"Need someone"</dt><dd>"{board.count(:missed)}"</dd></div>
+      if board.closed_at is none {
+        <div class="claimed"><dt>"Claimed"</dt><dd>"{board.count(:claimed)}"</dd></div>
+      }
+      <div class="missed">
+        <dt>
+          if board.closed_at is none { "Need someone" } else { "Missed" }
+        </dt>
+        <dd>"{board.count(:missed)}"</dd>
+      </div>
     </dl>
     <div class="bar" aria-hidden="true">
       <span class="delivered" style.flex-grow="{board.count(:delivered)}"></span>

@@ -1,7 +1,7 @@
 /* The plots wrap as words do, so on a phone the road carries on in the next row. */
 .plan { display: grid; grid-template-columns: repeat(auto-fill, minmax(2.9rem, 1fr)); row-gap: 1.25rem }
-.plot { display: grid; grid-template-rows: 3.1rem 1.1rem 3.1rem; gap: 2px; justify-items: center }
-.one-sided .plot { grid-template-rows: 3.1rem 1.1rem 0 }
+.plot { display: grid; grid-template-rows: 3.6rem 1.1rem 3.6rem; gap: 2px; justify-items: center }
+.one-sided .plot { grid-template-rows: 3.6rem 1.1rem 0 }
 .above, .below { display: flex }
 .road {
   justify-self: stretch;

@@ -10,9 +10,9 @@ form { max-width: none }
 }
 
 /* Here a door's color says whether it's in this report, and not how it stands in the round. */
-.door.choice { border-color: var(--muted-foreground); color: var(--foreground); cursor: pointer }
-.door.choice[aria-pressed=true] { border-color: var(--delivered); background: var(--delivered); color: var(--on-delivered) }
-.door.choice.skipped { border-color: var(--missed); color: var(--missed); text-decoration: line-through }
+.door.choice { --edge: var(--muted-foreground); color: var(--foreground); cursor: pointer }
+.door.choice[aria-pressed=true] { --edge: var(--delivered); background: var(--delivered); color: var(--on-delivered) }
+.door.choice.skipped { --edge: var(--missed); color: var(--missed); text-decoration: line-through }
 .door.choice:disabled { opacity: 0.35; cursor: default }
 
 .summary { display: grid; align-content: center; gap: 0.2rem; min-height: 5rem; padding: 0.75rem 1rem; border-inline-start: 4px solid var(--delivered); background: var(--background) }
