@@ -20,6 +20,7 @@ h2 { font-size: 1.4rem }
 h3 { font-size: 1.2rem }
 h1, h2, h3, .brand { font-family: var(--font-heading); overflow-wrap: anywhere }
 .brand { font-size: 1.25rem }
+.card { align-content: start }
 dialog { text-align: start }
 .empty .row { justify-content: center; margin-top: 0.75rem }
 
@@ -69,7 +70,7 @@ dialog { text-align: start }
 .door.claimed { --edge: #a67c1c; background: var(--claimed); color: var(--on-claimed) }
 
 .streets { display: grid; grid-template-columns: repeat(auto-fill, minmax(min(100%, 30rem), 1fr)); gap: 1rem }
-.street { margin: 0; align-content: start }
+.street { margin: 0 }
 .street > p { margin: 0 }
 
 .stretches {

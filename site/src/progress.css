@@ -9,7 +9,6 @@ dt::before {
   height: 0.9rem;
   margin-inline-end: 0.4rem;
   border: 2px solid var(--edge, var(--fill));
-  border-radius: 0.35rem 0.35rem 0 0;
   background: var(--fill);
   vertical-align: -0.1rem;
 }

@@ -37,7 +37,9 @@ view PastRoundScreen(id: Text) at "/issues/{id}" in Shell {
     }
   />
   <Progress board={@past}/>
-  for street in @past.streets { <StreetCard street={street}/> }
+  <div class="streets">
+    for street in @past.streets { <StreetCard street={street}/> }
+  </div>
   <section><h2>"Reports"</h2><ReportList round_id={id}/></section>
 }
 

@@ -12,17 +12,19 @@ view StreetsScreen() at "/streets" in Shell {
   if @current is some(current) {
     <Heading title="Streets" detail="{current.issue.title}, door by door."/>
     <Progress board={current}/>
-    for street in current.streets {
-      <StreetCard street={street}>
-        <a
-          class="button end"
-          href="/walk/{current.round_id}?street={street.id}"
-          aria-label="Report a walk on {street.name}"
-        >
-          "Report a walk"
-        </a>
-      </StreetCard>
-    }
+    <div class="streets">
+      for street in current.streets {
+        <StreetCard street={street}>
+          <a
+            class="button end"
+            href="/walk/{current.round_id}?street={street.id}"
+            aria-label="Report a walk on {street.name}"
+          >
+            "Report a walk"
+          </a>
+        </StreetCard>
+      }
+    </div>
   } else {
     <NoRound/>
   }
