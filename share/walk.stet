@@ -49,8 +49,12 @@ pub fn Walk.covered(self, subscribers: [House]) -> List<House> {
   subscribers.filter(door => @covers(door))
 }
 
-// An exception that isn't on the walk is probably a slip, such as 71 for 17.
+// Says what's probably a slip, such as an exception of 71 for 17.
 pub fn Walk.problem(self) -> Text? {
+  if @from == @to and not @side.has(@from) {
+    return "Number {@from.label()} isn't on the {@side.name} side."
+  }
+
   stray = try @exceptions.first_where(door => not @passes(door))
   "Number {stray.label()} isn't on this walk, so it can't be an exception."
 }

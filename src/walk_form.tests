@@ -71,10 +71,12 @@ test "a walk can be tapped out on the drawing" with scenarios, test_tabs {
 test "a mistake is explained, and can't be sent" with scenarios, test_tabs {
   in_village(v => {
     tab = open_form(v)
+    tab.click("Odd side")
     mistakes = [
       ("three", "41", "", "Use house numbers, such as 3 or 17A."),
       ("3", "41", "5-17", "List each exception by its number, as in 17, 23A."),
       ("3", "41", "71", "Number 71 isn't on this walk, so it can't be an exception."),
+      ("4", "", "", "Number 4 isn't on the odd side."),
       ("7", "15", "", "There are no subscribers on that part of Mill Lane."),
     ]
     for (from, to, except, message) in mistakes {
@@ -113,5 +115,24 @@ test "an open form learns of a new subscriber, and of the round's end" with scen
       15s,
       () => tab.is_visible("That round has been closed, so it takes no more reports."),
     )
+  })
+}
+
+test "a walk that couldn't be sent is still there to send, and is gone once it has been"
+    with scenarios, test_tabs {
+  in_village(v => {
+    tab = open_form(v)
+    fill(tab, "1", "5")
+    tab.set_network(:offline)
+    tab.click("Send the report")
+    wait(1m)
+    expect tab.has_text(css("body"), "The server can't be reached") and lit(tab) == "1 3 5"
+
+    tab.set_network(:ok)
+    tab.click("Send the report")
+    expect becomes_true(30s, () => tab.texts(css(".figures dd")) == ["3 of 12", "0", "9"])
+    tab.click("Report a walk")
+    tab.type("Street", "Mill Lane")
+    expect lit(tab) == ""
   })
 }
