@@ -1,9 +1,13 @@
 import server/access_test { Customer }
 import server/scenarios { anonymous }
 import server/two_worlds
-import ./households { Details, add_street }
+import ../share/walk { along }
+import ./households { Details }
 import ./main { play }
 import ./people { invited, secretary, volunteer }
+import ./village { Village, set_up_village }
+import ./reports
+import ./importing
 
 // The whole society works on one round, so every route is shared. This finds each export by itself,
 // and fails if a volunteer, or someone who has left, can use one that isn't listed for them.
@@ -32,31 +36,46 @@ fn set_up_society(name: Str) -> Customer {
   }
 }
 
-// This plays a scene twice, changing only a secret, and fails if any route then sends an outsider
+// These play a scene twice, changing only a secret, and fail if any route then sends an outsider
 // something different.
 test "only a secretary can tell what a volunteer's email address is" with scenarios {
   set_time_limit(5m)
   two_worlds.run(play, worlds => {
-    (office, bo) = (secretary(), volunteer("Bo"))
+    v = set_up_village()
     _ = worlds.secretly_either(
-      owner: office,
-      outsiders: [bo, anonymous()],
-      () => office.post_call(Server.people.invite("Ann", "ann@example.com", :volunteer)),
-      () => office.post_call(Server.people.invite("Ann", "amy@example.com", :volunteer)),
+      owner: v.office,
+      outsiders: [v.bo, anonymous()],
+      () => v.office.post_call(Server.people.invite("Cy", "cy@example.com", :volunteer)),
+      () => v.office.post_call(Server.people.invite("Cy", "si@example.com", :volunteer)),
     )
+    pry(v)
   })
 }
 
 test "only a secretary can tell what a subscriber's name is" with scenarios {
   set_time_limit(5m)
   two_worlds.run(play, worlds => {
-    (office, bo) = (secretary(), volunteer("Bo"))
-    mill = add_street(office, "Mill Lane", "1")
+    v = set_up_village()
     _ = worlds.secretly_either(
-      owner: office,
-      outsiders: [bo, anonymous()],
-      () => office.post_call(Server.households.add(mill, "3", Details { name: "Mr Birch" })),
-      () => office.post_call(Server.households.add(mill, "3", Details { name: "Dr Cole" })),
+      owner: v.office,
+      outsiders: [v.bo, anonymous()],
+      () => v.office.post_call(Server.households.add(v.mill, "7", Details { name: "Mr Birch" })),
+      () => v.office.post_call(Server.households.add(v.mill, "7", Details { name: "Dr Cole" })),
     )
+    v.bo.send(v.claiming("7"))
+    _ = v.bo.send(v.report(along(:odd, "7", "7"), "7"))
+    pry(v)
   })
+}
+
+// Has the outsiders send the calls whose arguments two_worlds can't make up.
+fn pry(v: Village) {
+  reporting = v.report(along(:odd, "1", "3"), "1 3")
+  id = v.bo.send(reporting)
+  for outsider in [anonymous(), v.bo] {
+    _ = outsider.post_call(reporting)
+    _ = outsider.post_call(Server.reports.withdraw(v.round, id))
+    _ = outsider.post_call(Server.importing.add_list("7 Mill Lane, Mr Birch"))
+    _ = outsider.post_call(Server.importing.load_sample())
+  }
 }

@@ -21,14 +21,14 @@ pub data Village {
 
 pub const mill_lane = "1 2 3 4 5 17 17A 20 41 43"
 
-pub fn in_village(scene: fn(Village)) {
-  play(() => {
-    office = secretary()
-    (mill, church) =
-      (add_street(office, "Mill Lane", mill_lane), add_street(office, "Church Row", "3 5"))
-    round = open_round(office, "Spring")
-    scene(Village { office, ann: volunteer("Ann"), bo: volunteer("Bo"), round, mill, church })
-  })
+pub fn in_village(scene: fn(Village)) { play(() => scene(set_up_village())) }
+
+pub fn set_up_village() -> Village {
+  office = secretary()
+  mill = add_street(office, "Mill Lane", mill_lane)
+  church = add_street(office, "Church Row", "3 5")
+  round = open_round(office, "Spring")
+  Village { office, ann: volunteer("Ann"), bo: volunteer("Bo"), round, mill, church }
 }
 
 // A report from Mill Lane, whose author expects it to cover `doors`.
