@@ -1,6 +1,9 @@
+import calls { Edit }
 import server/access_test { Customer }
 import server/scenarios { anonymous }
 import server/two_worlds
+import ../share/address { Address }
+import ../share/house { one }
 import ../share/walk { along }
 import ./households { Details }
 import ./main { play }
@@ -72,8 +75,10 @@ test "only a secretary can tell what a subscriber's name is" with scenarios {
 fn pry(v: Village) {
   reporting = v.report(along(:odd, "1", "3"), "1 3")
   id = v.bo.send(reporting)
+  (number_7, guess) = (Address { street_id: v.mill, house: one("7") }, Details { name: "Mr Birch" })
   for outsider in [anonymous(), v.bo] {
     _ = outsider.post_call(reporting)
+    _ = outsider.post_call(Server.households.change(number_7, Edit.of(guess, guess)))
     _ = outsider.post_call(Server.reports.withdraw(v.round, id))
     _ = outsider.post_call(Server.importing.add_list("7 Mill Lane, Mr Birch"))
     _ = outsider.post_call(Server.importing.load_sample())
