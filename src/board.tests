@@ -3,6 +3,7 @@ import server/scenarios { TestClient, wait }
 import ../share/house
 import ../share/standing { Status }
 import ../share/walk { along }
+import ./claims
 import ./households { subscribe, unsubscribe }
 import ./reports
 import ./rounds { open_round }
@@ -53,9 +54,10 @@ test "a late round takes reports, a closed one keeps its figures, and the next s
 
     unsubscribe(v.office, v.mill, "3")
     subscribe(v.office, v.mill, "7")
-    _ = open_round(v.office, "Summer", due: "2027-06-01")
-    expect v.office.send(Server.board.one(v.round)) == as_closed
+    summer = open_round(v.office, "Summer", due: "2027-06-01")
     expect on_mill_lane(seen_by(v.ann), :missed) == "1 2 4 5 7 17 17A 20 41 43"
+    v.ann.send(Server.claims.add(summer, v.mill, house.several("2 4")))
+    expect v.office.send(Server.board.one(v.round)) == as_closed
   })
 }
 
@@ -68,6 +70,10 @@ test "a street is drawn with each door on its side, as it stands" with scenarios
 
     tab = v.ann.open_tab("/streets")
     expect tab.texts(css(".figures dd")) == ["5 of 13", "2", "6"]
+    for (part, share) in [("delivered", 5), ("claimed", 2), ("missed", 6)] {
+      expect tab.attribute(css(".bar .{part}"), "style")?.contains("flex-grow: {share}") == true
+    }
+
     expect tab.texts(css(".street hgroup p")) == ["0 of 2 delivered", "5 of 11 delivered"]
     expect tab.texts(css(".door.delivered")) == ["2", "3", "5", "17A", "41"]
     expect tab.texts(css(".below .door")) == ["2", "4", "20", "22"]

@@ -115,6 +115,7 @@ test "a volunteer claims a stretch, delivers it, undoes that, and gives it back"
     expect figures(tab) == ["1 of 12", "5", "6"]
     tab.click("All delivered: Mill Lane 1 to 41")
     expect figures(tab) == ["6 of 12", "0", "6"] and not tab.is_visible("Yours to deliver")
+    expect tab.is_visible("Thank you. That's 5 doors reported.")
 
     // Ann only walked past number 5, so it's missed again without Bo's report.
     v.bo.send(Server.reports.withdraw(v.round, bos))
@@ -169,5 +170,24 @@ test "the first screen says when there's nothing left to claim or deliver"
     expect tab.is_visible("Every door that's left has been claimed.")
     tab.click("All delivered: Church Row 3 to 5")
     expect tab.is_visible("That's every door. Thank you!")
+  })
+}
+
+test "a street that's numbered in sequence has mixed stretches, each with its own notes"
+    with scenarios, test_tabs {
+  in_village(v => {
+    subscribe(v.office, v.mill, "42", note: "Side gate")
+    office = v.office.open_tab("/addresses")
+    office.click("Edit Mill Lane")
+    office.type("How is it numbered?", "In sequence: 1, 2, 3 along one side")
+    office.click("Save")
+
+    tab = v.ann.open_tab("/")
+    expect tab.texts(css(".free hgroup p")) == ["Odd side · 2 doors", "8 doors", "3 doors"]
+    tab.click("Claim Mill Lane 41 to 43")
+    expect tab.texts(css(".mine .notes li")) == ["42 Side gate"]
+      and tab.count(css(".free .notes")) == 0
+    tab.click("All delivered: Mill Lane 41 to 43")
+    expect on_mill_lane(seen_by(v.bo), :delivered) == "41 42 43"
   })
 }
