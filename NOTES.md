@@ -37,6 +37,7 @@ The brief doesn't settle these. Each says what the app does today.
 ## Other rules that a user would notice
 - A house number is from 1 to 9999, and may end in one letter.
 - A range can run either way, so 41 to 3 is the same as 3 to 41. Its ends needn't be subscribers.
+- Until a volunteer chooses a side, the form takes the side of the first number, or both on a street that's numbered in sequence. With no second number, a report is of one door.
 - A report is refused if it covers no subscriber, or if an exception isn't on the walk, since either is probably a slip.
 - A report is refused if the doors that it would cover are no longer the ones that its author was shown.
 - A stretch is on one side of one street, has at most 8 doors, and spans at most 40 house numbers. On a street that's numbered in sequence, such as a green, it takes odd and even numbers together.
@@ -49,3 +50,4 @@ The brief doesn't settle these. Each says what the app does today.
 - A household's address can't be edited. If it moves, remove it and add the new address.
 - A street can be removed only if it has no subscribers and no round mentions it.
 - A pasted list of addresses is added whole or not at all. Addresses that are already listed are left as they are.
+- The sample village can only be loaded into an empty address book.
