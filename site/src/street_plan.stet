@@ -19,8 +19,9 @@ fn plots_of(street: Street) -> List<Plot> {
 }
 
 fn has_room(plot: Plot, door: Door, is_above: Bool) -> Bool {
-  (place, opposite) = if is_above { (plot.above, plot.below) } else { (plot.below, plot.above) }
-  place is none and opposite is some(other) and door.house.number - other.house.number <= 3
+  is_taken = if is_above { plot.above is not none } else { plot.below is not none }
+  opposite = if is_above { plot.below?.house } else { plot.above?.house }
+  not is_taken and opposite is some(other) and door.house.number - other.number <= 3
 }
 
 pub view StreetPlan(street: Street, front: view(Door) = DoorSign) {

@@ -55,6 +55,7 @@ view WalkForm(round_id: Text, street: Street, edit typed: TypedWalk) {
     router.push("/")
   }
 
+  // allow(unchecked-edit): This adds a report, and replaces nothing.
   <form on.submit={await send(form)}>
     <div class="route">
       <div class="segmented" role="group" aria-label="Side of the street">
