@@ -1,12 +1,11 @@
 // Gathers how a round stands, street by street.
 import server/backend { Staff }
 import ../share/address { Address }
-import ../share/house { House }
 import ../share/standing { Board }
 import ../share/standing
 import ./access
 import ./account
-import ./state { Round, State, Street }
+import ./state { Listing, Round, State, Street }
 import ./tally { Entry, Tally }
 
 // This is none between rounds.
@@ -46,16 +45,16 @@ fn street_in(
   street: Street,
 ) -> standing.Street {
   done = tally_of(db, round_id, street_id)
-  entries = houses_in(db, round, street_id).map(house => {
+  entries = listings_in(db, round, street_id).map(listing => {
     household = if round.closing is none {
-      db.households.get(Address { street_id, house }.key())
+      db.households.get(Address { street_id, house: listing.house }.key())
     } else {
       none
     }
 
     Entry {
-      house,
-      people: done.people_at(house).map(id => account.name_of(db, id)),
+      listing,
+      people: done.people_at(listing).map(id => account.name_of(db, id)),
       note: household?.note else "",
       is_new: household is some(found) and found.added_at > round.opened_at,
     }
@@ -64,7 +63,7 @@ fn street_in(
   done.street(street_id, street, entries)
 }
 
-fn houses_in(db: State, round: Round, street_id: Str) -> List<House> {
-  closing = round.closing else return db.houses_on(street_id)
-  closing.addresses.filter(it => it.street_id == street_id).map(it => it.house)
+fn listings_in(db: State, round: Round, street_id: Str) -> List<Listing> {
+  closing = round.closing else return db.listings_on(street_id)
+  closing.addresses.filter(it => it.street_id == street_id)
 }

@@ -1,10 +1,12 @@
+import calls { Edit }
 import test_tabs { css }
-import server/scenarios { TestClient, wait }
+import server/scenarios { TestClient, move_clock, wait }
 import ../share/house
 import ../share/standing { Status }
 import ../share/walk { along }
 import ./claims
 import ./households { subscribe, unsubscribe }
+import ./importing
 import ./reports
 import ./rounds { open_round }
 import ./village { in_village }
@@ -39,6 +41,53 @@ test "someone who subscribes after a walk is still missed" with scenarios {
     unsubscribe(v.office, v.mill, "3")
     expect on_mill_lane(seen_by(v.ann), :missed) == "7 43"
     expect seen_by(v.ann).count(:delivered) == 8
+  })
+}
+
+test "a new household at a door that was reported is missed, until it's reported itself"
+    with scenarios {
+  in_village(v => {
+    _ = v.ann.send(v.report(along(:odd, "1", "5"), "1 3 5"))
+    unsubscribe(v.office, v.mill, "3")
+    move_clock(each(0s, -1h))  // Which came first mustn't be judged by the clock.
+    if each(true, false) {
+      subscribe(v.office, v.mill, "3")
+    } else {
+      _ = v.office.send(Server.importing.add_list("3 Mill Lane, Mr Birch"))
+    }
+
+    expect on_mill_lane(seen_by(v.bo), :delivered) == "1 5"
+    expect house.list(seen_by(v.bo).streets[1].stretches[0]) == "3, 17, 17A, 41 and 43"
+    v.bo.send(v.claiming("3"))
+    expect v.bo.send(Server.claims.list()).map(it => house.list(it.houses)) == ["3"]
+    _ = v.bo.send(v.report(along(:odd, "3", "3"), "3"))
+    expect seen_by(v.bo).streets[1].doors[2].people == ["Bo"]
+  })
+}
+
+test "a household keeps its delivery when its name or its note is edited" with scenarios {
+  in_village(v => {
+    _ = v.ann.send(v.report(along(:odd, "1", "1"), "1"))
+    listed = copy v.office.send(Server.households.list())[0]
+    corrected = households.Details { name: "Mrs Ashe", note: "Porch" }
+    _ = v.office.send(Server.households.change(listed.address, Edit.of(listed.details, corrected)))
+    expect on_mill_lane(seen_by(v.bo), :delivered) == "1"
+  })
+}
+
+test "a closed round keeps the households that it ended with, and a reopened one has today's"
+    with scenarios {
+  in_village(v => {
+    _ = v.ann.send(v.report(along(:odd, "1", "5"), "1 3 5"))
+    unsubscribe(v.office, v.mill, "3")
+    subscribe(v.office, v.mill, "3")
+    v.office.send(Server.rounds.close(v.round))
+    unsubscribe(v.office, v.mill, "5")
+    subscribe(v.office, v.mill, "5")
+    expect on_mill_lane(v.office.send(Server.board.one(v.round)), :delivered) == "1 5"
+
+    v.office.send(Server.rounds.reopen(v.round))
+    expect on_mill_lane(seen_by(v.bo), :delivered) == "1"
   })
 }
 

@@ -38,7 +38,7 @@ export mutation add(
     fail calls.invalid("{door.label()} {street.name} is already on the list.", field: "number")
   }
 
-  db.put_household(Household { address, note: details.note, added_at: tx.now }, details.name)
+  db.add_household(address, details.name, details.note, tx.now)
 }
 
 export mutation change(

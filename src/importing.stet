@@ -4,7 +4,7 @@ import unicode
 import server/backend { Staff, Tx }
 import ../share/address { Address, StreetName }
 import ../share/address_list
-import ./state { Household, State, Street }
+import ./state { State, Street }
 
 // Returns how many were new. Those that are already listed are left as they are.
 export mutation add_list(_: Staff, edit db: State, edit tx: Tx, text: Text) -> Int {
@@ -31,7 +31,7 @@ fn add_lines(edit db: State, edit tx: Tx, text: Str) -> Int {
     }
 
     if db.households.has(address.key()) { continue }
-    db.put_household(Household { address, note: line.note, added_at: tx.now }, line.name)
+    db.add_household(address, line.name, line.note, tx.now)
     added += 1
   }
 

@@ -42,6 +42,7 @@ export mutation add(
     remark,
     author_id: tx.user_id,
     at: tx.now,
+    last_serial: db.last_serial,
   })
 
   id

@@ -6,6 +6,7 @@ fn leaves_office_alone(before: State, after: State, user_id: Str) -> Bool {
   after.names.all_changes(before.names, (id, _, _) => id == user_id)
     and after.streets.all_changes(before.streets, (_, _, _) => false)
     and after.households.all_changes(before.households, (_, _, _) => false)
+    and after.last_serial == before.last_serial
     and after.subscribers.all_changes(before.subscribers, (_, _, _) => false)
     and after.rounds.all_changes(before.rounds, (_, _, _) => false)
 }

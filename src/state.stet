@@ -26,13 +26,22 @@ pub StreetIndexes is store.Indexes<Text, Street> {
 }
 
 // What a volunteer needs to find a letterbox. Who lives behind it is kept apart, and is private.
-pub data Household { address: Address, note: Note, added_at: Moment }
+// Households are numbered as they're added, and `serial` tells one from the next at the same door.
+// It's 0 for those that were saved before they were numbered.
+pub data Household { address: Address, note: Note, added_at: Moment, serial: Int = 0 }
 pub data Subscriber { name: SubscriberName }
+
+// All that a round needs to know of a household.
+pub data Listing { street_id: Text, house: House, serial: Int = 0 }
+
+pub fn Household.listing(self) -> Listing {
+  Listing { street_id: @address.street_id, house: @address.house, serial: @serial }
+}
 
 pub data Round { issue: Issue, opened_at: Moment, closing: Closing? = none }
 
 // An open round follows the address book. A closed one keeps the addresses that it ended with.
-pub data Closing { at: Moment, addresses: List<Address> }
+pub data Closing { at: Moment, addresses: List<Listing> }
 
 pub data RoundIndexes { status: store.Index<Text> }
 
@@ -44,7 +53,8 @@ pub RoundIndexes is store.Indexes<Text, Round> {
 }
 
 // `houses` is the subscribers that the walk covered when it was reported. Someone who subscribes
-// later isn't among them, since the volunteer didn't know to stop there.
+// later isn't covered, since the volunteer didn't know of them. They may have moved into one of
+// those houses, so `last_serial` says which households there had been by then.
 pub data Report {
   street_id: Text,
   walk: Walk,
@@ -53,9 +63,12 @@ pub data Report {
   author_id: Text,
   at: Moment,
   withdrawn_by: Text? = none,
+  last_serial: Int = 0,
 }
 
-pub fn Report.delivers(self, house: House) -> Bool { @withdrawn_by is none and @houses.has(house) }
+pub fn Report.delivers(self, listing: Listing) -> Bool {
+  @withdrawn_by is none and @houses.has(listing.house) and listing.serial <= @last_serial
+}
 
 pub data ReportIndexes { street: store.Index<(Text, Text)> }
 
@@ -81,6 +94,7 @@ pub type State {
   pub names: store.Table<Text, UserName> = store.Table(),
   pub streets: store.Table<Text, Street, store.InMemory, StreetIndexes> = store.Table(),  // by id
   pub households: store.Table<AddressKey, Household> = store.Table(),
+  pub last_serial: Int = 0,  // of the latest household to be added, even if it has left since
   pub subscribers: store.Table<AddressKey, Private<Subscriber>> = store.Table(),
   pub rounds: store.Table<Text, Round, store.InMemory, RoundIndexes> = store.Table(),  // by id
 
@@ -93,9 +107,24 @@ pub type State {
 
 pub State is store.Tables
 
-// The numbers of a street's subscribers, in order.
+// A street's subscribers, in order.
+pub fn State.listings_on(self, street_id: Str) -> List<Listing> {
+  @households.all().under(street_id).values().map(household => household.listing())
+}
+
 pub fn State.houses_on(self, street_id: Str) -> List<House> {
-  @households.all().under(street_id).values().map(household => household.address.house)
+  @listings_on(street_id).map(listing => listing.house)
+}
+
+pub fn State.add_household(
+  edit self,
+  address: Address,
+  name: SubscriberName,
+  note: Note,
+  now: Moment,
+) {
+  @last_serial += 1
+  @put_household(Household { address, note, added_at: now, serial: @last_serial }, name)
 }
 
 pub fn State.put_household(edit self, household: Household, name: SubscriberName) {
@@ -110,7 +139,8 @@ pub fn State.reports_on(self, round_id: Str, street_id: Str) -> List<Report> {
 }
 
 pub fn State.is_delivered(self, round_id: Str, address: Address) -> Bool {
-  @reports_on(round_id, address.street_id).any(report => report.delivers(address.house))
+  household = @households.get(address.key()) else return false
+  @reports_on(round_id, address.street_id).any(report => report.delivers(household.listing()))
 }
 
 pub fn State.free_doors(edit self, keys: [AddressKey]) {
@@ -147,6 +177,7 @@ pub State is saved_state.Stored {
       names: _,
       streets: _,
       households: _,
+      last_serial: _,
       subscribers: _,
       rounds: _,
       reports: _,

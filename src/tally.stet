@@ -1,66 +1,68 @@
 // Works out which of a street's doors are left. No door is ever marked as delivered in the store:
 // that's derived from the reports each time, so overlaps and withdrawals need no bookkeeping.
-import ../share/house { House }
 import ../share/standing { Door, Status }
 import ../share/standing
 import ../share/stretch
-import ./state { Claim, Report, Street }
+import ./state { Claim, Listing, Report, Street }
 
 // All that has been done on one street in one round.
 pub data Tally { reports: List<Report>, claims: List<Claim> }
 
-pub fn Tally.status(self, house: House) -> Status {
+pub fn Tally.status(self, listing: Listing) -> Status {
   spec is_reported = any report in @reports {
-    report.withdrawn_by is none and report.houses.has(house)
+    report.withdrawn_by is none
+      and report.houses.has(listing.house)
+      and listing.serial <= report.last_serial
   }
 
-  spec is_held = any held in @claims { held.address.house == house }
+  spec is_held = any held in @claims { held.address.house == listing.house }
   claim (result == :delivered) == is_reported
   claim (result == :missed) == (not is_reported and not is_held)
 
-  if @reports.any(report => report.delivers(house)) { return :delivered }
-  if @claims.any(held => held.address.house == house) { :claimed } else { :missed }
+  if @reports.any(report => report.delivers(listing)) { return :delivered }
+  if @claims.any(held => held.address.house == listing.house) { :claimed } else { :missed }
 }
 
 // The ids of those who have delivered to a door, or else of whoever has claimed it.
-pub fn Tally.people_at(self, house: House) -> List<Text> {
-  if @status(house) is :claimed {
-    return @claims.filter(held => held.address.house == house).map(held => held.holder_id)
+pub fn Tally.people_at(self, listing: Listing) -> List<Text> {
+  if @status(listing) is :claimed {
+    return @claims.filter(held => held.address.house == listing.house).map(held => held.holder_id)
   }
 
   var ids = List<Text>()
   for report in @reports {
-    if report.delivers(house) and not ids.has(report.author_id) { ids.push(report.author_id) }
+    if report.delivers(listing) and not ids.has(report.author_id) { ids.push(report.author_id) }
   }
 
   ids
 }
 
 // A door as it's shown, but for its status.
-pub data Entry { house: House, people: List<Text>, note: Text, is_new: Bool }
+pub data Entry { listing: Listing, people: List<Text>, note: Text, is_new: Bool }
 
 pub fn Tally.street(self, id: Str, street: Street, entries: [Entry]) -> standing.Street {
   // Each subscriber is one door, however many reports cover it.
   claim result.doors.size == entries.size
   claim every i in 0..entries.size {
-    result.doors[i].house == entries[i].house
-      and result.doors[i].status == @status(entries[i].house)
+    result.doors[i].house == entries[i].listing.house
+      and result.doors[i].status == @status(entries[i].listing)
   }
 
   claim is_permutation(
     result.stretches.flat_map(houses => houses),
-    entries.map(entry => entry.house).filter(house => @status(house) == :missed),
+    entries.filter(entry => @status(entry.listing) == :missed).map(entry => entry.listing.house),
   )
 
-  doors = entries.map((Entry { house, people, note, is_new }) => Door {
-    house,
-    status: @status(house),
+  doors = entries.map((Entry { listing, people, note, is_new }) => Door {
+    house: listing.house,
+    status: @status(listing),
     people,
     note,
     is_new,
   })
 
-  missed = entries.map(entry => entry.house).filter(house => @status(house) == :missed)
+  missed =
+    entries.filter(entry => @status(entry.listing) == :missed).map(entry => entry.listing.house)
   standing.Street {
     id,
     name: street.name,
@@ -71,13 +73,13 @@ pub fn Tally.street(self, id: Str, street: Street, entries: [Entry]) -> standing
 }
 
 // Withdrawing the report at `at` keeps each door that another has delivered, and only those.
-pub proof fn withdrawal_spares_others(before: Tally, after: Tally, at: Int, house: House) {
+pub proof fn withdrawal_spares_others(before: Tally, after: Tally, at: Int, listing: Listing) {
   require after.reports.size == before.reports.size and 0 <= at < before.reports.size
   require after.reports[at].withdrawn_by is not none
   require every i in 0..before.reports.size {
     i == at or identical(after.reports[i], before.reports[i])
   }
 
-  claim (after.status(house) == :delivered)
-    == (any i in 0..before.reports.size { i != at and before.reports[i].delivers(house) })
+  claim (after.status(listing) == :delivered)
+    == (any i in 0..before.reports.size { i != at and before.reports[i].delivers(listing) })
 }
