@@ -109,6 +109,18 @@ pub State is store.Tables
 
 // A street's subscribers, in order.
 pub fn State.listings_on(self, street_id: Str) -> List<Listing> {
+  claim every key: AddressKey {
+    if key.0 == street_id and @households.row(key) is some(household) {
+      result.has(household.listing())
+    }
+  }
+
+  claim every listing in result {
+    any key: AddressKey {
+      key.0 == street_id and @households.row(key)?.listing() == listing
+    }
+  }
+
   @households.all().under(street_id).values().map(household => household.listing())
 }
 
@@ -135,12 +147,37 @@ pub fn State.put_household(edit self, household: Household, name: SubscriberName
 pub fn State.open_round(self) -> (Text, Round)? { @rounds.find(it => it.status, "open") }
 
 pub fn State.reports_on(self, round_id: Str, street_id: Str) -> List<Report> {
+  claim every id: Text {
+    if @reports.row((round_id, id)) is some(report) and report.street_id == street_id {
+      result.has(report)
+    }
+  }
+
+  claim every report in result {
+    report.street_id == street_id and any id: Text { @reports.row((round_id, id)) == report }
+  }
+
   @reports.all_with_key(it => it.street, (round_id, street_id)).values()
 }
 
+pub spec fn State.has_had_newsletter(self, round_id: Str, listing: Listing) -> Bool {
+  any id: Text {
+    @reports.row((round_id, id)) is some(report)
+      and report.withdrawn_by is none
+      and report.street_id == listing.street_id
+      and report.houses.has(listing.house)
+      and listing.serial <= report.last_serial
+  }
+}
+
 pub fn State.is_delivered(self, round_id: Str, address: Address) -> Bool {
+  claim result
+    == (@households.row(address.key()) is some(household)
+      and @has_had_newsletter(round_id, household.listing()))
+
   household = @households.get(address.key()) else return false
-  @reports_on(round_id, address.street_id).any(report => report.delivers(household.listing()))
+  listing = household.listing()
+  @reports_on(round_id, listing.street_id).any(report => report.delivers(listing))
 }
 
 pub fn State.free_doors(edit self, keys: [AddressKey]) {
