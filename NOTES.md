@@ -29,6 +29,7 @@ The brief doesn't settle these. Each says what the app does today.
 - Every missed door that nobody has claimed is in exactly one stretch, and no other door is in any.
 - Two volunteers can't hold claims on the same door, and nobody can take over another's claim.
 - Nobody can claim a door that has had its newsletter.
+- Every saved claim is in the open round, and on a subscriber's door.
 
 ### Rounds and addresses
 - At most one round is open, and only that one takes reports, withdrawals and claims.

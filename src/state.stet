@@ -1,5 +1,6 @@
 // What the server saves, and the rules that it follows. Rows are held in memory, and each change is
 // synced to a log on disk before the reply is sent.
+part invariants
 part rules
 
 import unicode
@@ -180,11 +181,21 @@ pub fn State.is_delivered(self, round_id: Str, address: Address) -> Bool {
   @reports_on(round_id, listing.street_id).any(report => report.delivers(listing))
 }
 
+pub fn State.is_in_a_round(self, street_id: Str) -> Bool {
+  @reports.all().values().any(report => report.street_id == street_id)
+    or @rounds.all().values().any(round => {
+      closing = round.closing else return false
+      closing.addresses.any(listing => listing.street_id == street_id)
+    })
+}
+
 pub fn State.free_doors(edit self, keys: [AddressKey]) {
-  for key in keys {
+  for done, key in keys {
     invariant every other: AddressKey {
       @claims.row(other) is none or identical(@claims.row(other), (old self).claims.row(other))
     }
+
+    invariant every i in 0..done { @claims.row(keys[i]) is none }
 
     @claims.remove(key)
   }
@@ -256,5 +267,53 @@ pub State is saved_state.Stored {
       claims_are_for_missed_doors(before, after),
     )
     proved require kept_free
+
+    // No mutation relies on the invariants below to stop it.
+    if not tx.skips_proof {
+      proved require if before.is_valid() { after.is_valid() }
+    }
+  }
+
+  // This runs after every change too, and on all the rows when a new release first starts.
+  fn invariants(before: State, after: State, edit checks: saved_state.Checks) {
+    State { streets, households, rounds, reports, claims, .. } = after
+
+    households_fit = households.all_changes(
+      before.households,
+      (key, _, household) => household_fits(after, key, household),
+    )
+    checks.guard_rule(
+      "a household is under its own address, and leaves no claim behind",
+      households_fit,
+    )
+
+    claims_fit = claims.all_changes(before.claims, (key, _, held) => claim_fits(after, key, held))
+    checks.guard_rule("every claim is in the open round, and on a subscriber's door", claims_fit)
+
+    rounds_fit = rounds.all_changes(before.rounds, (_, _, round) => round_fits(after, round))
+    checks.guard_rule("a closed round's streets are listed", rounds_fit)
+
+    none_left = rounds.all_changes(
+      before.rounds,
+      (id, _, _) => is_open(after, id) or has_no_claims(after, id),
+    )
+    checks.guard_rule("a round leaves no claim behind when it closes", none_left)
+
+    reports_fit = reports.all_changes(before.reports, (_, _, report) => report_fits(after, report))
+    checks.guard_rule("a report's street is listed", reports_fit)
+
+    streets_stay = streets.all_changes(
+      before.streets,
+      (id, _, street) => street is not none or is_unused(after, id),
+    )
+    checks.guard_rule(
+      "a street stays while it has subscribers, or a round mentions it",
+      streets_stay,
+    )
+
+    // Those tests are enough, both for a change and for the rows that a start finds.
+    all_fit =
+      households_fit and claims_fit and rounds_fit and none_left and reports_fit and streets_stay
+    proved require if before.is_valid() and all_fit and checks.have_passed() { after.is_valid() }
   }
 }

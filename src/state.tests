@@ -4,10 +4,17 @@ import time
 import ../share/house { one, several }
 import ../share/walk { along }
 
-// Ann has delivered to 1 and 3 Mill Lane, and has claimed 5. Sue is the secretary.
+// Ann has delivered to 1 and 3 Mill Lane, and has claimed 5. Sue is the secretary. Church Row's one
+// subscriber left after the winter round, and Forge End's has joined since.
 fn sample_state() -> State {
   var db = State {}
-  db.streets.insert("mill", Street { name: "Mill Lane" })
+  for (id, name) in [
+    ("mill", "Mill Lane"), ("church", "Church Row"), ("forge", "Forge End"), ("empty", "New Road"),
+  ] {
+    db.streets.insert(id, Street { name })
+  }
+
+  db.add_household(Address { street_id: "forge", house: one("1") }, "Mr Dove", "", Moment.epoch())
   for number in ["1", "2", "3", "5", "7"] { db.put_household(household_at(number), "Mrs Ash") }
   db.rounds.insert("winter", round_named("Winter", is_closed: true))
   db.rounds.insert("spring", round_named("Spring"))
@@ -27,7 +34,11 @@ fn round_named(title: round.Title, is_closed: Bool = false) -> Round {
   Round {
     issue: Issue { title, due: time.date(at) },
     opened_at: at,
-    closing: if is_closed { Closing { at, addresses: [] } } else { none },
+    closing: if is_closed {
+      Closing { at, addresses: [Listing { street_id: "church", house: one("1") }] }
+    } else {
+      none
+    },
   }
 }
 
@@ -52,12 +63,21 @@ fn put_claim(edit db: State, number: Str, holder_id: Str) {
 }
 
 fn is_allowed(user_id: Str, make_edit: fn(edit State)) -> Bool {
+  broken_rule(user_id, make_edit) is none
+}
+
+// Rules overlap, so this names the one that has to refuse. Another could hide that it had gone.
+fn breaks(rule: Str, user_id: Str, make_edit: fn(edit State)) -> Bool {
+  broken_rule(user_id, make_edit)?.starts_with(rule) == true
+}
+
+fn broken_rule(user_id: Str, make_edit: fn(edit State)) -> Text? {
   before = sample_state()
   role = if user_id == "sue" { Role.secretary } else { Role.volunteer }
   var after = copy before, tx = saved_state.fake_tx(user_id, Moment.epoch(), role.rank())
   make_edit(edit after)
   saved_state.run_rules(before, after, edit tx)
-  tx.broken_rule is none
+  tx.broken_rule.map(name => "{name}")
 }
 
 test "only a secretary changes the addresses, the rounds or another person's name" {
@@ -71,42 +91,104 @@ test "only a secretary changes the addresses, the rounds or another person's nam
 }
 
 test "a round is never erased, or changed while it's closed" {
-  expect not is_allowed("sue", db => db.rounds.remove(each("winter", "spring")))
-  expect not is_allowed("sue", db => db.rounds.put("winter", round_named("Yule", is_closed: true)))
-  expect not is_allowed("bo", db => db.reports.put(("winter", "2"), report_by("bo")))
+  rule = "a round is never erased"
+  expect breaks(rule, "sue", db => db.rounds.remove(each("winter", "spring")))
+  expect breaks(rule, "sue", db => db.rounds.put("winter", round_named("Yule", is_closed: true)))
+  expect breaks(rule, "bo", db => db.reports.put(("winter", "2"), report_by("bo")))
 }
 
 test "a report covers exactly the subscribers on its walk" {
+  rule = "a report covers exactly"
   expect is_allowed("bo", db => db.reports.put(("spring", "2"), report_by("bo")))
   doors = each("1", "1 2 3", "1 3 5", "1 3 7", "1 3 3A")
-  expect not is_allowed("bo", db => db.reports.put(("spring", "2"), report_by("bo", doors)))
+  expect breaks(rule, "bo", db => db.reports.put(("spring", "2"), report_by("bo", doors)))
 }
 
 test "a report is in its author's name, and can only be withdrawn, by them or a secretary" {
+  rule = "a report is in its author's name"
   (who, may) = each(("ann", true), ("sue", true), ("bo", false))
   expect is_allowed(who, db => db.reports.put(("spring", "1"), report_by("ann", withdrawn_by: who)))
     == may
-  expect not is_allowed(
+  expect breaks(
+    rule,
     who,
     db => db.reports.put(("spring", "1"), report_by("ann", "1", withdrawn_by: who)),
   )
-  expect not is_allowed(who, db => db.reports.remove(("spring", "1")))
-  expect not is_allowed(who, db => db.reports.put(("spring", "2"), report_by("cy")))
+  expect breaks(rule, who, db => db.reports.remove(("spring", "1")))
+  expect breaks(rule, who, db => db.reports.put(("spring", "2"), report_by("cy")))
 }
 
 test "a claim is in its holder's name, and can only be released, by them or a secretary" {
+  rule = "a claim is in its holder's name"
   (who, may) = each(("ann", true), ("sue", true), ("bo", false))
   expect is_allowed(who, db => db.claims.remove(door("5").key())) == may
   expect is_allowed(who, db => put_claim(edit db, "7", who))
-  expect not is_allowed(who, db => put_claim(edit db, "7", "cy"))
+  expect breaks(rule, who, db => put_claim(edit db, "7", "cy"))
 }
 
 test "a door that's held can't be taken over, or claimed again under another key" {
   who = each("bo", "sue")
-  expect not is_allowed(who, db => db.claims.put(door(each("5", "7")).key(), claim_on("5", who)))
+  (number, rule) = each(("5", "a claim is in its holder's name"), ("7", "only a subscriber's door"))
+  expect breaks(rule, who, db => db.claims.put(door(number).key(), claim_on("5", who)))
 }
 
 test "only a subscriber's door that's still missed can be claimed" {
-  expect not is_allowed("bo", db => put_claim(edit db, each("3", "9"), "bo"))
-  expect not is_allowed("bo", db => db.claims.put(door("7").key(), claim_on("7", "bo", "winter")))
+  rule = "only a subscriber's door"
+  expect breaks(rule, "bo", db => put_claim(edit db, each("3", "9"), "bo"))
+  expect breaks(rule, "bo", db => db.claims.put(door("7").key(), claim_on("7", "bo", "winter")))
+}
+
+// ## Invariants
+
+fn close_spring(edit db: State) {
+  addresses = db.households.all().values().map(household => household.listing())
+  db.rounds.put("spring", Round {
+    ..round_named("Spring"),
+    closing: Closing { at: Moment.epoch(), addresses },
+  })
+}
+
+fn remove_households(edit db: State) {
+  db.claims.remove(door("5").key())
+  for key in db.households.all().keys() { db.households.remove(key) }
+}
+
+test "a household is under its own address, on a street that's listed" {
+  rule = "a household is under its own address"
+  expect breaks(rule, "sue", db => db.households.put(door("9").key(), household_at("7")))
+  nowhere = Address { street_id: "nowhere", house: one("9") }
+  expect breaks(rule, "sue", db => db.add_household(nowhere, "Mr Birch", "", Moment.epoch()))
+}
+
+test "no claim is left behind by its household or its round" {
+  expect breaks("a household is under", "sue", db => db.households.remove(door("5").key()))
+  expect breaks("a round leaves no claim", "sue", db => close_spring(edit db))
+  expect is_allowed("sue", db => {
+    close_spring(edit db)
+    db.claims.remove(door("5").key())
+  })
+}
+
+test "a claim can't be made by the change that closes its round, or removes its household" {
+  expect breaks("every claim is in the open round", "sue", db => {
+    db.claims.remove(door("5").key())
+    put_claim(edit db, "7", "sue")
+    close_spring(edit db)
+  })
+
+  expect breaks("a household is under", "sue", db => {
+    put_claim(edit db, "7", "sue")
+    db.households.remove(door("7").key())
+  })
+}
+
+test "a street stays while it has subscribers, or a report or a closed round mentions it" {
+  rule = "a street stays"
+  expect breaks(rule, "sue", db => db.streets.remove(each("mill", "church", "forge")))
+  expect breaks(rule, "sue", db => {
+    remove_households(edit db)
+    db.streets.remove("mill")
+  })
+
+  expect is_allowed("sue", db => db.streets.remove("empty"))
 }

@@ -42,20 +42,11 @@ export mutation remove(_: Staff, edit db: State, id: Text) {
     fail calls.invalid("{street.name} still has subscribers.")
   }
 
-  if is_in_a_round(db, id) {
+  if db.is_in_a_round(id) {
     fail calls.invalid("{street.name} is part of a round's record, so it has to stay.")
   }
 
   db.streets.remove(id)
-}
-
-fn is_in_a_round(db: State, id: Str) -> Bool {
-  db.reports.all().values().any(report => report.street_id == id)
-    or db.rounds.all()
-      .values()
-      .any(
-        round => round.closing is some(closing) and closing.addresses.any(it => it.street_id == id)
-      )
 }
 
 fn check_name_is_free(db: State, id: Str, name: Str) {
