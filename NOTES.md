@@ -33,6 +33,7 @@ The brief doesn't settle these. Each says what the app does today.
 
 ### Rounds and addresses
 - At most one round is open, and only that one takes reports, withdrawals and claims.
+- A round closes with exactly the addresses of that moment, and their streets stay listed.
 - A closed round's figures stay as they were, whatever happens to the addresses.
 - No door and no street is listed twice.
 

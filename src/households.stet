@@ -49,7 +49,7 @@ export mutation change(
 ) -> Details {
   saved = access.household(db, address)
   changed = details.over(listed(db, staff, saved).details)
-  db.put_household(Household { ..saved, note: changed.note }, changed.name)
+  db.put_household(Household { ..saved, address, note: changed.note }, changed.name)
   changed
 }
 

@@ -2,7 +2,7 @@
 import calls
 import unicode
 import server/backend { Staff, Tx }
-import ../share/address { Address, StreetName }
+import ../share/address { Address, AddressKey, StreetName }
 import ../share/address_list
 import ./state { State, Street }
 
@@ -25,6 +25,14 @@ export mutation load_sample(_: Staff, edit db: State, edit tx: Tx) {
 fn add_lines(edit db: State, edit tx: Tx, text: Str) -> Int {
   var added = 0
   for line in address_list.parse(text) {
+    invariant db.last_serial >= (old db).last_serial
+    invariant every key: AddressKey {
+      identical(db.households.row(key), (old db).households.row(key))
+        or ((old db).households.row(key) is none
+          and db.households.row(key) is some(joined)
+          and joined.serial > (old db).last_serial)
+    }
+
     address = Address {
       street_id: find_or_add_street(edit db, edit tx, line.street),
       house: line.house,

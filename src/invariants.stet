@@ -10,7 +10,9 @@ pub spec fn State.is_valid(self) -> Bool {
 spec fn State.has_valid_households(self) -> Bool {
   every key: AddressKey {
     if @households.row(key) is some(household) {
-      key == household.address.key() and @streets.row(key.0) is not none
+      key == household.address.key()
+        and @streets.row(key.0) is not none
+        and household.serial <= @last_serial
     }
   }
 }
@@ -35,7 +37,9 @@ spec fn State.has_valid_records(self) -> Bool {
     }
   })
     and (every key: (Text, Text) {
-      if @reports.row(key) is some(report) { @streets.row(report.street_id) is not none }
+      if @reports.row(key) is some(report) {
+        @streets.row(report.street_id) is not none and report.last_serial <= @last_serial
+      }
     })
 }
 
@@ -45,7 +49,7 @@ pub proof fn new_state_is_valid() { claim State {}.is_valid() }
 
 fn household_fits(db: State, key: AddressKey, row: Household?) -> Bool {
   household = row else return not db.claims.has(key)
-  key == household.address.key() and db.streets.has(key.0)
+  key == household.address.key() and db.streets.has(key.0) and household.serial <= db.last_serial
 }
 
 fn claim_fits(db: State, key: AddressKey, row: Claim?) -> Bool {
@@ -60,7 +64,7 @@ fn round_fits(db: State, row: Round?) -> Bool {
 
 fn report_fits(db: State, row: Report?) -> Bool {
   report = row else return true
-  db.streets.has(report.street_id)
+  db.streets.has(report.street_id) and report.last_serial <= db.last_serial
 }
 
 fn is_unused(db: State, street_id: Str) -> Bool {

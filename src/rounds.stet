@@ -32,7 +32,7 @@ export mutation change(
 
 export mutation close(_: Staff, edit db: State, edit tx: Tx, id: Text) {
   saved = access.open_round(db, id)
-  addresses = db.households.all().values().map(household => household.listing())
+  addresses = db.listings()
   db.rounds.put(id, Round { ..saved, closing: Closing { at: tx.now, addresses } })
   db.free_doors(db.claims.all().keys())
 }

@@ -22,6 +22,22 @@ fn keeps_closed_rounds(before: State, after: State) -> Bool {
   }) and after.reports.all_changes(before.reports, (key, _, _) => is_open(before, key.0))
 }
 
+fn rounds_close_on_all_addresses(before: State, after: State) -> Bool {
+  after.rounds.all_changes(before.rounds, (_, _, new_round) => {
+    closing = new_round?.closing else return true
+    closing.addresses == after.listings()
+  })
+}
+
+fn serials_are_fresh(before: State, after: State) -> Bool {
+  after.last_serial >= before.last_serial
+    and after.households.all_changes(before.households, (_, old_household, new_household) => {
+      household = new_household else return true
+      was = old_household else return household.serial > before.last_serial
+      household.serial == was.serial
+    })
+}
+
 fn is_open(db: State, round_id: Str) -> Bool {
   db.rounds.get(round_id) is some(round) and round.closing is none
 }
@@ -31,6 +47,7 @@ fn reports_are_exact(before: State, after: State) -> Bool {
     before.reports,
     (_, old_report, new_report) => match (old_report, new_report) {
       (none, some(added)) => added.houses == added.walk.covered(before.houses_on(added.street_id))
+        and added.last_serial == before.last_serial
       else => true
     },
   )

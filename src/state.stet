@@ -1,6 +1,7 @@
 // What the server saves, and the rules that it follows. Rows are held in memory, and each change is
 // synced to a log on disk before the reply is sent.
 part invariants
+part promises
 part rules
 
 import unicode
@@ -108,6 +109,17 @@ pub type State {
 
 pub State is store.Tables
 
+// Every subscriber in the village.
+pub fn State.listings(self) -> List<Listing> {
+  claim result == @households.entries().map(((_, household)) => Listing {
+    street_id: household.address.street_id,
+    house: household.address.house,
+    serial: household.serial,
+  })
+
+  @households.all().values().map(household => household.listing())
+}
+
 // A street's subscribers, in order.
 pub fn State.listings_on(self, street_id: Str) -> List<Listing> {
   claim every key: AddressKey {
@@ -159,16 +171,6 @@ pub fn State.reports_on(self, round_id: Str, street_id: Str) -> List<Report> {
   }
 
   @reports.all_with_key(it => it.street, (round_id, street_id)).values()
-}
-
-pub spec fn State.has_had_newsletter(self, round_id: Str, listing: Listing) -> Bool {
-  any id: Text {
-    @reports.row((round_id, id)) is some(report)
-      and report.withdrawn_by is none
-      and report.street_id == listing.street_id
-      and report.houses.has(listing.house)
-      and listing.serial <= report.last_serial
-  }
 }
 
 pub fn State.is_delivered(self, round_id: Str, address: Address) -> Bool {
@@ -244,6 +246,18 @@ pub State is saved_state.Stored {
     )
     proved require kept_history
 
+    kept_addresses = tx.keeps_rule(
+      "a round closes with exactly the addresses of that moment",
+      rounds_close_on_all_addresses(before, after),
+    )
+    proved require kept_addresses
+
+    kept_serials = tx.keeps_rule(
+      "a new household has a new serial, and keeps it",
+      serials_are_fresh(before, after),
+    )
+    proved require kept_serials
+
     kept_coverage = tx.keeps_rule(
       "a report covers exactly the subscribers on its walk",
       reports_are_exact(before, after),
@@ -268,9 +282,13 @@ pub State is saved_state.Stored {
     )
     proved require kept_free
 
-    // No mutation relies on the invariants below to stop it.
+    // These are only proved. No mutation relies on the invariants below to stop it, and none does
+    // any of the harm that promises.stet rules out.
     if not tx.skips_proof {
       proved require if before.is_valid() { after.is_valid() }
+      proved require if before.is_valid() { new_reports_deliver_their_walks(before, after) }
+      proved require if before.is_valid() { newcomers_are_missed(before, after) }
+      proved require closed_rounds_stand(before, after)
     }
   }
 
@@ -283,7 +301,7 @@ pub State is saved_state.Stored {
       (key, _, household) => household_fits(after, key, household),
     )
     checks.guard_rule(
-      "a household is under its own address, and leaves no claim behind",
+      "a household is under its own address, has a serial that was given out, and leaves no claim",
       households_fit,
     )
 
@@ -300,7 +318,10 @@ pub State is saved_state.Stored {
     checks.guard_rule("a round leaves no claim behind when it closes", none_left)
 
     reports_fit = reports.all_changes(before.reports, (_, _, report) => report_fits(after, report))
-    checks.guard_rule("a report's street is listed", reports_fit)
+    checks.guard_rule(
+      "a report's street is listed, and it knows of no household to come",
+      reports_fit,
+    )
 
     streets_stay = streets.all_changes(
       before.streets,

@@ -51,6 +51,7 @@ fn report_by(author_id: Str, doors: Str = "1 3", withdrawn_by: Text? = none) -> 
     author_id,
     at: Moment.epoch(),
     withdrawn_by,
+    last_serial: 1,
   }
 }
 
@@ -87,6 +88,7 @@ test "only a secretary changes the addresses, the rounds or another person's nam
   expect is_allowed(who, db => db.streets.put("green", Street { name: "The Green" })) == may
   expect is_allowed(who, db => db.households.remove(door("7").key())) == may
   expect is_allowed(who, db => db.put_household(household_at("7"), "Mr Birch")) == may
+  expect is_allowed(who, db => { db.last_serial += 1 }) == may
   expect is_allowed(who, db => db.rounds.put("spring", round_named("Easter"))) == may
 }
 
@@ -95,6 +97,44 @@ test "a round is never erased, or changed while it's closed" {
   expect breaks(rule, "sue", db => db.rounds.remove(each("winter", "spring")))
   expect breaks(rule, "sue", db => db.rounds.put("winter", round_named("Yule", is_closed: true)))
   expect breaks(rule, "bo", db => db.reports.put(("winter", "2"), report_by("bo")))
+}
+
+test "a round closes with exactly the addresses of that moment" {
+  all = sample_state().listings()
+  (first, stranger) = (copy all[0], Listing { street_id: "mill", house: one("9") })
+  (addresses, is_exact) = each(
+    (copy all, true),
+    (all[1..].list(), false),
+    (all + [first], false),
+    (all + [stranger], false),
+    ([Listing { ..first, serial: 0 }] + all[1..], false),
+  )
+  expect breaks("a round closes with exactly", "sue", db => {
+    db.claims.remove(door("5").key())
+    close_spring(edit db, addresses)
+  }) != is_exact
+}
+
+test "a new household has a new serial, and keeps it" {
+  rule = "a new household has a new serial"
+  expect is_allowed("sue", db => db.add_household(door("9"), "Mr Birch", "", Moment.epoch()))
+  (number, serial) = each(("9", 0), ("9", 1), ("7", 1))
+  expect breaks(
+    rule,
+    "sue",
+    db => db.put_household(Household { ..household_at(number), serial }, "Mr Birch"),
+  )
+  expect breaks(rule, "sue", db => { db.last_serial = 0 })
+  expect breaks(
+    "a household is under",
+    "sue",
+    db => db.put_household(Household { ..household_at("9"), serial: 2 }, "Mr Birch"),
+  )
+}
+
+test "a report covers the households of its moment, and no later one" {
+  report = Report { ..report_by("bo"), last_serial: each(0, 2) }
+  expect breaks("a report covers exactly", "bo", db => db.reports.put(("spring", "2"), report))
 }
 
 test "a report covers exactly the subscribers on its walk" {
@@ -140,8 +180,7 @@ test "only a subscriber's door that's still missed can be claimed" {
 
 // ## Invariants
 
-fn close_spring(edit db: State) {
-  addresses = db.households.all().values().map(household => household.listing())
+fn close_spring(edit db: State, addresses: List<Listing>) {
   db.rounds.put("spring", Round {
     ..round_named("Spring"),
     closing: Closing { at: Moment.epoch(), addresses },
@@ -155,16 +194,20 @@ fn remove_households(edit db: State) {
 
 test "a household is under its own address, on a street that's listed" {
   rule = "a household is under its own address"
-  expect breaks(rule, "sue", db => db.households.put(door("9").key(), household_at("7")))
+  expect breaks(rule, "sue", db => db.households.put(door("1").key(), household_at("7")))
   nowhere = Address { street_id: "nowhere", house: one("9") }
   expect breaks(rule, "sue", db => db.add_household(nowhere, "Mr Birch", "", Moment.epoch()))
 }
 
 test "no claim is left behind by its household or its round" {
   expect breaks("a household is under", "sue", db => db.households.remove(door("5").key()))
-  expect breaks("a round leaves no claim", "sue", db => close_spring(edit db))
+  expect breaks(
+    "a round leaves no claim",
+    "sue",
+    db => close_spring(edit db, sample_state().listings()),
+  )
   expect is_allowed("sue", db => {
-    close_spring(edit db)
+    close_spring(edit db, sample_state().listings())
     db.claims.remove(door("5").key())
   })
 }
@@ -173,7 +216,7 @@ test "a claim can't be made by the change that closes its round, or removes its 
   expect breaks("every claim is in the open round", "sue", db => {
     db.claims.remove(door("5").key())
     put_claim(edit db, "7", "sue")
-    close_spring(edit db)
+    close_spring(edit db, sample_state().listings())
   })
 
   expect breaks("a household is under", "sue", db => {

@@ -1,0 +1,56 @@
+// What people rely on, said of the saved rows themselves. These share no lookup with the mutations
+// or with rules.stet, so a slip in one can't change both the code and what it's judged by.
+part of state
+
+// Whether a standing report of this round names the household's door, and came after it joined.
+pub spec fn State.has_had_newsletter(self, round_id: Str, listing: Listing) -> Bool {
+  any id: Text {
+    @reports.row((round_id, id)) is some(report)
+      and report.withdrawn_by is none
+      and report.street_id == listing.street_id
+      and report.houses.has(listing.house)
+      and listing.serial <= report.last_serial
+  }
+}
+
+// A new report covers each subscriber on its walk and no other door.
+spec fn new_reports_deliver_their_walks(before: State, after: State) -> Bool {
+  every round_id: Text {
+    every id: Text {
+      if before.reports.row((round_id, id)) is none
+          and after.reports.row((round_id, id)) is some(added) {
+        every house: House {
+          if before.households.row((added.street_id, house.number, house.letter))
+              is some(household) {
+            added.houses.has(house) == added.walk.covers(house)
+              and household.serial <= added.last_serial
+          } else {
+            not added.houses.has(house)
+          }
+        }
+      }
+    }
+  }
+}
+
+// Nobody who has just subscribed is taken to have had a newsletter, whoever lived there before.
+spec fn newcomers_are_missed(before: State, after: State) -> Bool {
+  every key: AddressKey {
+    if before.households.row(key) is none and after.households.row(key) is some(household) {
+      every round_id: Text { not after.has_had_newsletter(round_id, household.listing()) }
+    }
+  }
+}
+
+// While a round stays closed, it keeps its addresses and its reports.
+spec fn closed_rounds_stand(before: State, after: State) -> Bool {
+  every round_id: Text {
+    if before.rounds.row(round_id)?.closing is some(closing) {
+      after.rounds.row(round_id) is some(round)
+        and (round.closing is none or round.closing == closing)
+        and every id: Text {
+          after.reports.row((round_id, id)) == before.reports.row((round_id, id))
+        }
+    }
+  }
+}
