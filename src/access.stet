@@ -29,6 +29,10 @@ pub fn subscriber_name(db: State, staff: Staff, address: Address) -> SubscriberN
 }
 
 pub fn round(db: State, rank: Int, id: Str) -> Round {
+  claim succeeds
+    == (db.rounds.row(id) is some(saved)
+      and (saved.closing is none or rank >= Role.secretary.rank()))
+
   found = db.rounds.get(id) else fail calls.not_found("There's no such round.")
   if found.closing is not none and not roles.is_secretary(rank) {
     fail calls.forbidden("Only the secretary can look at a closed round.")

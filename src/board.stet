@@ -1,12 +1,12 @@
 // Gathers how a round stands, street by street.
 import server/backend { Staff }
 import ../share/address { Address }
-import ../share/standing { Board }
+import ../share/standing { Board, Status }
 import ../share/standing
 import ./access
 import ./account
 import ./state { Listing, Round, State, Street }
-import ./tally { Entry, Tally }
+import ./tally { Entry, Tally, offers_its_missed_doors }
 
 // This is none between rounds.
 export query current(db: State) -> Board? {
@@ -19,9 +19,31 @@ export query one(staff: Staff, db: State, round_id: Text) -> Board {
 }
 
 pub fn of(db: State, round_id: Str, round: Round) -> Board {
-  streets = db.streets
-    .all_by(it => it.name)
-    .map(row => street_in(db, round_id, round, row.key(), row.value()))
+  claim if db.is_valid() {
+    every street in result.streets { is_as_saved(db, round_id, round, street) }
+  }
+
+  claim if db.is_valid() and round.closing is none {
+    every street in result.streets { has_no_door_twice(street) }
+  }
+
+  claim every street in result.streets { offers_its_missed_doors(street) }
+
+  // No street that has a subscriber is left out.
+  claim if db.is_valid() {
+    every listing: Listing {
+      if takes_part(db, round, listing) and db.streets.row(listing.street_id) is not none {
+        any street in result.streets { street.id == listing.street_id }
+      }
+    }
+  }
+
+  listed = db.streets.all_by(it => it.name).to_list()
+  prove every id: Text {
+    if db.streets.row(id) is some(street) { listed.has((id, street)) }
+  }
+
+  streets = listed.map(((id, street)) => street_in(db, round_id, round, id, street))
   Board {
     round_id,
     issue: round.issue,
@@ -30,7 +52,54 @@ pub fn of(db: State, round_id: Str, round: Round) -> Board {
   }
 }
 
+// An open round follows the address book, and a closed one the addresses that it ended with.
+spec fn takes_part(db: State, round: Round, listing: Listing) -> Bool {
+  if round.closing is some(closing) { return closing.addresses.has(listing) }
+  db.households.row((listing.street_id, listing.house.number, listing.house.letter))
+      is some(household)
+    and household.serial == listing.serial
+}
+
+spec fn saved_status(db: State, round_id: Str, listing: Listing) -> Status {
+  if db.has_had_newsletter(round_id, listing) { return :delivered }
+  held = db.claims.row((listing.street_id, listing.house.number, listing.house.letter))
+  if held?.round_id == round_id { :claimed } else { :missed }
+}
+
+// The street's doors are its households in this round, and each stands as the saved rows say.
+spec fn is_as_saved(db: State, round_id: Str, round: Round, street: standing.Street) -> Bool {
+  (every listing: Listing {
+    if listing.street_id == street.id and takes_part(db, round, listing) {
+      any door in street.doors {
+        door.house == listing.house and door.status == saved_status(db, round_id, listing)
+      }
+    }
+  })
+    and every door in street.doors {
+      any listing: Listing {
+        listing.street_id == street.id
+          and takes_part(db, round, listing)
+          and door.house == listing.house
+          and door.status == saved_status(db, round_id, listing)
+      }
+    }
+}
+
+spec fn has_no_door_twice(street: standing.Street) -> Bool {
+  every i in 0..street.doors.size {
+    every j in 0..i { street.doors[i].house != street.doors[j].house }
+  }
+}
+
 fn tally_of(db: State, round_id: Str, street_id: Str) -> Tally {
+  claim if db.is_valid() {
+    every listing: Listing {
+      if listing.street_id == street_id {
+        result.status(listing) == saved_status(db, round_id, listing)
+      }
+    }
+  }
+
   Tally {
     reports: db.reports_on(round_id, street_id),
     claims: db.claims.all().under(street_id).values().filter(held => held.round_id == round_id),
@@ -44,6 +113,11 @@ fn street_in(
   street_id: Str,
   street: Street,
 ) -> standing.Street {
+  claim result.id == street_id
+  claim if db.is_valid() { is_as_saved(db, round_id, round, result) }
+  claim if db.is_valid() and round.closing is none { has_no_door_twice(result) }
+  claim offers_its_missed_doors(result)
+
   done = tally_of(db, round_id, street_id)
   entries = listings_in(db, round, street_id).map(listing => {
     household = if round.closing is none {
@@ -64,6 +138,12 @@ fn street_in(
 }
 
 fn listings_in(db: State, round: Round, street_id: Str) -> List<Listing> {
+  claim if db.is_valid() {
+    every listing: Listing {
+      result.has(listing) == (listing.street_id == street_id and takes_part(db, round, listing))
+    }
+  }
+
   closing = round.closing else return db.listings_on(street_id)
   closing.addresses.filter(it => it.street_id == street_id)
 }

@@ -54,3 +54,23 @@ spec fn closed_rounds_stand(before: State, after: State) -> Bool {
     }
   }
 }
+
+// Nobody is sent to a door that has had its newsletter.
+spec fn new_claims_are_missed(before: State, after: State) -> Bool {
+  every key: AddressKey {
+    if before.claims.row(key) is none and after.claims.row(key) is some(held) {
+      after.households.row(key) is some(household)
+        and not after.has_had_newsletter(held.round_id, household.listing())
+    }
+  }
+}
+
+spec fn one_round_is_open_at_most(db: State) -> Bool {
+  every a: Text {
+    every b: Text {
+      if db.rounds.row(a) is some(first) and db.rounds.row(b) is some(second) {
+        a == b or first.closing is not none or second.closing is not none
+      }
+    }
+  }
+}

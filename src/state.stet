@@ -122,6 +122,12 @@ pub fn State.listings(self) -> List<Listing> {
 
 // A street's subscribers, in order.
 pub fn State.listings_on(self, street_id: Str) -> List<Listing> {
+  claim if @is_valid() {
+    every i in 0..result.size {
+      every j in 0..i { result[i].house != result[j].house }
+    }
+  }
+
   claim every key: AddressKey {
     if key.0 == street_id and @households.row(key) is some(household) {
       result.has(household.listing())
@@ -134,7 +140,17 @@ pub fn State.listings_on(self, street_id: Str) -> List<Listing> {
     }
   }
 
-  @households.all().under(street_id).values().map(household => household.listing())
+  rows = @households.all().under(street_id).to_list()
+  spec keys = rows.map(row => row.0)
+  prove every i in 0..rows.size {
+    every j in 0..i { keys[i] != keys[j] }
+  }
+
+  prove every i in 0..rows.size {
+    keys[i].0 == street_id and @households.row(keys[i]) == rows[i].1
+  }
+
+  rows.map(((_, household)) => household.listing())
 }
 
 pub fn State.houses_on(self, street_id: Str) -> List<House> {
@@ -288,7 +304,9 @@ pub State is saved_state.Stored {
       proved require if before.is_valid() { after.is_valid() }
       proved require if before.is_valid() { new_reports_deliver_their_walks(before, after) }
       proved require if before.is_valid() { newcomers_are_missed(before, after) }
+      proved require if before.is_valid() { new_claims_are_missed(before, after) }
       proved require closed_rounds_stand(before, after)
+      proved require if one_round_is_open_at_most(before) { one_round_is_open_at_most(after) }
     }
   }
 

@@ -40,6 +40,14 @@ pub fn Tally.people_at(self, listing: Listing) -> List<Text> {
 // A door as it's shown, but for its status.
 pub data Entry { listing: Listing, people: List<Text>, note: Text, is_new: Bool }
 
+// Each missed door is in exactly one stretch, and no other door is in any.
+pub spec fn offers_its_missed_doors(street: standing.Street) -> Bool {
+  is_permutation(
+    street.stretches.flat_map(houses => houses),
+    street.doors.filter(door => door.status == :missed).map(door => door.house),
+  )
+}
+
 pub fn Tally.street(self, id: Str, street: Street, entries: [Entry]) -> standing.Street {
   // Each subscriber is one door, however many reports cover it.
   claim result.doors.size == entries.size
@@ -48,10 +56,7 @@ pub fn Tally.street(self, id: Str, street: Street, entries: [Entry]) -> standing
       and result.doors[i].status == @status(entries[i].listing)
   }
 
-  claim is_permutation(
-    result.stretches.flat_map(houses => houses),
-    entries.filter(entry => @status(entry.listing) == :missed).map(entry => entry.listing.house),
-  )
+  claim offers_its_missed_doors(result)
 
   doors = entries.map((Entry { listing, people, note, is_new }) => Door {
     house: listing.house,
@@ -61,8 +66,7 @@ pub fn Tally.street(self, id: Str, street: Street, entries: [Entry]) -> standing
     is_new,
   })
 
-  missed =
-    entries.filter(entry => @status(entry.listing) == :missed).map(entry => entry.listing.house)
+  missed = doors.filter(door => door.status == :missed).map(door => door.house)
   standing.Street {
     id,
     name: street.name,
