@@ -12,30 +12,79 @@ pub fn group(doors: [House], numbering: Numbering) -> List<List<House>> {
   claim every stretch in result { is_short(stretch) }
 
   // Nobody is sent back and forth across the road.
-  claim if numbering == :odd_and_even {
-    every stretch in result {
-      every door in stretch { door.number % 2 == stretch[0].number % 2 }
+  claim every stretch in result { keeps_to_one_side(stretch, numbering) }
+
+  // Doors that make one stroll aren't split up, so a stretch that's offered can be claimed whole.
+  claim if is_short(doors) and keeps_to_one_side(doors, numbering) { result.size == 1 }
+
+  // Given doors in order, a stretch only ends when no later door on its pavement would fit in it.
+  claim if is_in_order(doors) {
+    every j in 0..result.size {
+      every i in 0..j {
+        (numbering == :odd_and_even and result[i][0].number % 2 != result[j][0].number % 2)
+          or is_full_before(result[i], result[j][0])
+      }
     }
   }
 
-  match numbering {
-    :in_sequence => split(doors)
-    :odd_and_even =>
-      split(doors.filter(door => door.is_odd())) + split(doors.filter(door => not door.is_odd()))
-  }
+  if numbering is :in_sequence { return split(doors) }
+  (odd, even) = (doors.filter(door => door.is_odd()), doors.filter(door => not door.is_odd()))
+  prove if is_in_order(doors) { is_in_order(odd) }
+  prove if is_in_order(doors) { is_in_order(even) }
+  (odd_stretches, even_stretches) = (split(odd), split(even))
+  prove every stretch in odd_stretches { stretch[0].number % 2 == 1 }
+  prove every stretch in even_stretches { stretch[0].number % 2 == 0 }
+  odd_stretches + even_stretches
 }
 
 spec fn is_short(stretch: [House]) -> Bool {
   1 <= stretch.size <= 8 and every door in stretch { 0 <= door.number - stretch[0].number <= 40 }
 }
 
+spec fn keeps_to_one_side(stretch: [House], numbering: Numbering) -> Bool {
+  numbering == :in_sequence or every door in stretch { door.number % 2 == stretch[0].number % 2 }
+}
+
+spec fn is_in_order(doors: [House]) -> Bool {
+  every j in 0..doors.size {
+    every i in 0..j { doors[i].number <= doors[j].number }
+  }
+}
+
+spec fn is_full_before(stretch: [House], door: House) -> Bool {
+  stretch.size == 8 or door.number - stretch[0].number > 40
+}
+
 // Goes up one pavement, and starts a new stretch whenever the next door won't fit.
 fn split(doors: [House]) -> List<List<House>> {
   claim result.flat_map(stretch => stretch) == doors
   claim every stretch in result { is_short(stretch) }
+  claim if is_short(doors) { result.size == 1 }
+  claim if is_in_order(doors) {
+    every j in 0..result.size {
+      every i in 0..j { is_full_before(result[i], result[j][0]) }
+    }
+  }
 
   var stretches = List<List<House>>(), current = List<House>()
-  for door in doors {
+  for done, door in doors {
+    invariant if is_short(doors) { stretches.is_empty() and current == doors[..done] }
+    invariant if done > 0 {
+      0 < current.size <= done and current[0] == doors[done - current.size]
+    } else {
+      current.is_empty() and stretches.is_empty()
+    }
+
+    invariant if is_in_order(doors) {
+      every earlier in stretches { is_full_before(earlier, current[0]) }
+    }
+
+    invariant if is_in_order(doors) {
+      every j in 0..stretches.size {
+        every i in 0..j { is_full_before(stretches[i], stretches[j][0]) }
+      }
+    }
+
     if current.first() is some(first)
         and (current.size == max_doors or not (0 <= door.number - first.number <= max_span)) {
       stretches.push(current)
