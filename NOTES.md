@@ -6,6 +6,7 @@ The brief doesn't settle these. Each says what the app does today.
 - **Does "3 to 41" include 41A?** No, since 41A comes after 41. It does include 17A, and "except 17" leaves out only 17. The form shows the exact doors before a report is sent.
 - **What about a house with a name and no number?** A range needs numbers. The secretary lists it under its neighbour's number with a letter, and puts its name in the note for volunteers.
 - **Does an earlier report cover someone who subscribes during a round?** No. The volunteer didn't know about them, so their door is still missed. That holds even if another household at the same door was reported and has left since. So to correct a name, edit the household: one that's removed and added again counts as new.
+- **When are two street names the same street?** When they differ only in case, spacing, apostrophes, full stops, commas, hyphens or invisible characters. So St. Mary’s Close is St Marys Close. But "Mill Ln" isn't Mill Lane, and Greenway isn't Green Way. Twins that were saved before this rule stay, until the secretary moves their households or renames one.
 - **Does a claim run out?** No, since its holder may be out walking it. Everyone sees how old it is, and the secretary can release it.
 
 ## Rules that always hold

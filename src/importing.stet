@@ -1,6 +1,5 @@
 // Adding many households at once.
 import calls
-import unicode
 import server/backend { Staff, Tx }
 import ../share/address { Address, AddressKey, StreetName }
 import ../share/address_list
@@ -25,6 +24,10 @@ export mutation load_sample(_: Staff, edit db: State, edit tx: Tx) {
 fn add_lines(edit db: State, edit tx: Tx, text: Str) -> Int {
   var added = 0
   for line in address_list.parse(text) {
+    invariant every key: Text {
+      db.streets_spelled(key) <= max(1, (old db).streets_spelled(key))
+    }
+
     invariant db.last_serial >= (old db).last_serial
     invariant every key: AddressKey {
       identical(db.households.row(key), (old db).households.row(key))
@@ -47,7 +50,11 @@ fn add_lines(edit db: State, edit tx: Tx, text: Str) -> Int {
 }
 
 fn find_or_add_street(edit db: State, edit tx: Tx, name: StreetName) -> Text {
-  if db.streets.find(it => it.name, unicode.name_key(name)) is some((id, _)) { return id }
+  claim every key: Text {
+    db.streets_spelled(key) <= max(1, (old db).streets_spelled(key))
+  }
+
+  if db.street_named(name) is some(id) { return id }
   id = tx.new_id()
   db.streets.insert(id, Street { name })
   id

@@ -11,6 +11,15 @@ fn leaves_office_alone(before: State, after: State, user_id: Str) -> Bool {
     and after.rounds.all_changes(before.rounds, (_, _, _) => false)
 }
 
+fn streets_are_distinct(before: State, after: State) -> Bool {
+  after.streets.all_new_values(
+    before.streets,
+    street => street_name.key(street.name),
+    key => after.streets.count_by(it => it.spelling, key)
+      <= max(1, before.streets.count_by(it => it.spelling, key)),
+  )
+}
+
 fn keeps_closed_rounds(before: State, after: State) -> Bool {
   after.rounds.all_changes(before.rounds, (_, old_round, new_round) => {
     was = old_round else return true

@@ -14,6 +14,7 @@ import ../share/house { House }
 import ../share/round { Issue }
 import ../share/walk { Walk }
 import ./roles { Role }
+import ./street_name
 
 // A form shows the message that follows each `where`.
 pub type UserName = Text
@@ -21,10 +22,15 @@ pub type UserName = Text
 
 pub data Street { name: StreetName, numbering: Numbering = :odd_and_even }
 
-pub data StreetIndexes { name: store.Index<Text> }
+// `spelling` isn't unique, or the server couldn't start on twins that an earlier release let in.
+// A rule keeps new ones out.
+pub data StreetIndexes { name: store.Index<Text>, spelling: store.Index<Text> }
 
 pub StreetIndexes is store.Indexes<Text, Street> {
-  fn add_keys(edit self, _id: Text, row: Street) { @name.add_unique(unicode.name_key(row.name)) }
+  fn add_keys(edit self, _id: Text, row: Street) {
+    @name.add_unique(unicode.name_key(row.name))
+    @spelling.add(street_name.key(row.name))
+  }
 }
 
 // What a volunteer needs to find a letterbox. Who lives behind it is kept apart, and is private.
@@ -108,6 +114,18 @@ pub type State {
 }
 
 pub State is store.Tables
+
+pub spec fn State.streets_spelled(self, key: Text) -> Int {
+  @streets.rows_with(it => it.spelling, key).size()
+}
+
+// The id of the street that has this name, however it's typed. Of twins, it's the closer match.
+pub fn State.street_named(self, name: Str) -> Text? {
+  alike = @streets.all_with_key(it => it.spelling, street_name.key(name)).to_list()
+  closest =
+    alike.first_where(((_, street)) => unicode.name_key(street.name) == unicode.name_key(name))
+  (closest else try alike.first()).0
+}
 
 // Every subscriber in the village.
 pub fn State.listings(self) -> List<Listing> {
@@ -255,6 +273,9 @@ pub State is saved_state.Stored {
       roles.is_secretary(tx.role) or leaves_office_alone(before, after, tx.user_id),
     )
     proved require kept_office
+
+    kept_streets = tx.keeps_rule("no street is listed twice", streets_are_distinct(before, after))
+    proved require kept_streets
 
     kept_history = tx.keeps_rule(
       "a round is never erased, or changed while it's closed",

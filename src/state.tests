@@ -92,6 +92,24 @@ test "only a secretary changes the addresses, the rounds or another person's nam
   expect is_allowed(who, db => db.rounds.put("spring", round_named("Easter"))) == may
 }
 
+test "no street is listed twice" {
+  id = each("new", "church")
+  expect breaks("no street is listed twice", "sue", db => db.streets.put(id, Street {
+    name: "Mill  Lane",
+  }))
+}
+
+test "twin streets that an earlier release saved are found, and can be edited" {
+  var before = sample_state()
+  before.streets.insert("twin", Street { name: "Mill  Lane" })
+  expect before.street_named("mill lane") == "mill" and before.street_named("mill  lane") == "twin"
+
+  var after = copy before, tx = saved_state.fake_tx("sue", Moment.epoch(), Role.secretary.rank())
+  after.streets.put("twin", Street { name: "Mill  Lane", numbering: :in_sequence })
+  saved_state.run_rules(before, after, edit tx)
+  expect tx.broken_rule is none
+}
+
 test "a round is never erased, or changed while it's closed" {
   rule = "a round is never erased"
   expect breaks(rule, "sue", db => db.rounds.remove(each("winter", "spring")))

@@ -1,6 +1,5 @@
 // The secretary's list of streets.
 import calls { Edit }
-import unicode
 import server/backend { Staff, Tx }
 import ../share/address { Numbering, StreetName }
 import ./access
@@ -50,8 +49,7 @@ export mutation remove(_: Staff, edit db: State, id: Text) {
 }
 
 fn check_name_is_free(db: State, id: Str, name: Str) {
-  if db.streets.find(it => it.name, unicode.name_key(name)) is some((other_id, other))
-      and other_id != id {
-    fail calls.invalid("{other.name} is already on the list.", field: "name")
+  if db.street_named(name) is some(other_id) and other_id != id {
+    fail calls.invalid("{access.street(db, other_id).name} is already on the list.", field: "name")
   }
 }

@@ -1,6 +1,7 @@
 import server/scenarios
 import ../share/walk { along }
 import ./households { add_street, unsubscribe }
+import ./importing
 import ./main { play }
 import ./people { secretary, volunteer }
 import ./village { in_village, mill_lane }
@@ -14,6 +15,34 @@ test "a street is listed once, however its name is typed" with scenarios {
       and e.message == "Mill Lane is already on the list."
     expect volunteer("Ann").send(Server.streets.add(Details { name: "The Green" })) fails e
       and e.kind is :forbidden
+  })
+}
+
+test "no way of typing a street's name makes a second street, by form, renaming or paste"
+    with scenarios {
+  play(() => {
+    office = secretary()
+    (_, other) =
+      (add_street(office, "St Mary's Close", "15"), add_street(office, "Mill Lane", "15"))
+    for name in ["St  Mary's Close", "St Mary’s Close", "St. Marys\u{a0}Close"] {
+      renaming = Edit.of(Details { name: "Mill Lane" }, Details { name })
+      expect office.send(Server.streets.add(Details { name })) fails e
+        and e.message == "St Mary's Close is already on the list."
+      expect office.send(Server.streets.change(other, renaming)) fails e
+        and e.message == "St Mary's Close is already on the list."
+      expect office.send(Server.importing.add_list("15 {name}, Mr G")) == 0
+    }
+
+    pasted = "15 Mill  Lane, Mr G\n17 Mill  Lane, Mr H\n1 King's Road, Mr J\n1 King’s Road, Mr J"
+    expect office.send(Server.importing.add_list(pasted)) == 2
+    expect office.send(Server.streets.list()).map(it => "{it.details.name}: {it.household_count}")
+      == ["King's Road: 1", "Mill Lane: 2", "St Mary's Close: 1"]
+
+    // A street may still be given another spelling of its own name.
+    respelled = Details { name: "Mill-Lane" }
+    expect office.send(
+      Server.streets.change(other, Edit.of(Details { name: "Mill Lane" }, respelled))
+    ) == respelled
   })
 }
 
