@@ -1,124 +1,383 @@
-// Plays random evenings on the real server, beside a plain model of Mill Lane, and compares the two
-// after each step. The model has its own arithmetic, so keep it apart from the code that it checks.
+// Plays random evenings on the real server, beside a plain model of the village, and compares the
+// two after each step. The model has its own arithmetic, so keep it apart from the code that it
+// checks.
+import calls { Edit, ExportCall }
 import random
-import server/scenarios { TestClient }
-import ../share/house { House, one }
+import time
+import server/scenarios { TestClient, kill, start, wait }
+import ../share/house { House }
+import ../share/round { Issue }
+import ../share/standing { Board }
 import ../share/walk { Side, Walk }
-import ./board { seen_by }
+import ./account { signed_in }
+import ./board
 import ./claims
-import ./households { subscribe, unsubscribe }
+import ./households { add_street, subscribe, unsubscribe }
+import ./importing
+import ./main { play }
+import ./people { id_of, secretary, volunteer }
 import ./reports
-import ./village { Village, in_village }
+import ./rounds
+import ./streets
 
-const last_number = 24
+// ## The model
 
-data Entry { id: Text, owner: Text, doors: List<Int> }
-data Model { subscribers: List<Int>, reports: List<Entry> = [], claims: List<Entry> = [] }
+// A door is ten times its number, plus 1 for A or 2 for B. Every street draws on these, which lie
+// on both sides of the 40 numbers that a stretch may span.
+const all_doors: List<Int> = [
+  10, 11, 20, 30, 31, 32, 40, 41, 50, 60, 70, 90, 110, 130, 170, 171, 200, 410, 411, 420, 430, 440,
+]
 
-fn Model.status(self, door: Int) -> Text {
-  if @reports.any(it => it.doors.has(door)) { return "delivered" }
-  if @claims.any(it => it.doors.has(door)) { "claimed" } else { "missed" }
+const street_names: List<Text> = ["Church Row", "Mill Lane", "The Green"]
+const names: List<Text> = ["Ann", "Bo", "The secretary"]
+const bo = 1
+const office = 2
+
+fn number_of(door: Int) -> Int { door / 10 }
+fn label_of(door: Int) -> Text { "{door / 10}{["", "A", "B"][door % 10]}" }
+fn house_of(door: Int) -> House { House { number: door / 10, letter: door % 10 } }
+
+// No two households are ever equal, even at the same door.
+data Home { street: Int, door: Int, joined_in_step: Int }
+
+// A report that stands, or a claim.
+data Entry { id: Text, owner: Int, homes: List<Home> }
+
+data ModelRound {
+  id: Text,
+  opened_in_step: Int,
+  reports: List<Entry> = [],
+  ended_with: List<Home>? = none,
 }
 
-fn houses(numbers: [Int]) -> List<House> { numbers.map(number => one("{number}")) }
+data Model {
+  people: List<TestClient>,
+  street_ids: List<Text>,
+  is_in_sequence: List<Bool> = [false, false, false],
+  homes: List<Home> = [],
+  rounds: List<ModelRound> = [],
+  claims: List<Entry> = [],
+  step: Int = 0,
+}
 
-// Who acts, and the numbers that they happen to pick.
-data Turn { name: Text, client: TestClient, from: Int, to: Int, choice: Int }
+fn Model.latest(self) -> Int { @rounds.size - 1 }
+fn Model.is_open(self, round: Int) -> Bool { @rounds[round].ended_with is none }
 
-fn Model.report(edit self, v: Village, turn: Turn) {
+fn Model.homes_on(self, round: Int, street: Int) -> List<Home> {
+  (@rounds[round].ended_with else @homes).filter(it => it.street == street).sorted_by(it => it.door)
+}
+
+fn Model.status(self, round: Int, home: Home) -> Text {
+  if @rounds[round].reports.any(it => it.homes.has(home)) { return "delivered" }
+  if @is_open(round) and @claims.any(it => it.homes.has(home)) { "claimed" } else { "missed" }
+}
+
+fn Model.stretches(self, round: Int, street: Int) -> List<List<Home>> {
+  missed = @homes_on(round, street).filter(it => @status(round, it) == "missed")
+  var found = List<List<Home>>()
+  for parity in [1, 0] {
+    var left = missed.filter(
+      it => parity == if @is_in_sequence[street] { 1 } else { number_of(it.door) % 2 }
+    )
+    while not left.is_empty() {
+      within_reach = left.count(it => number_of(it.door) <= number_of(left[0].door) + 40)
+      found.push(left[..min(within_reach, 8)].list())
+      left.remove_range(0, min(within_reach, 8))
+    }
+  }
+
+  found
+}
+
+// ## Steps
+
+// Who acts, and what they happen to pick. `round` is usually the latest.
+data Turn { person: Int, round: Int, street: Int, from: Int, to: Int, choice: Int }
+
+fn Model.expect_refused<T: Owned>(self, person: Int, call: ExportCall<T>, status: Int = 400) {
+  expect @people[person].post_call(call).status() == status
+}
+
+fn Model.report(edit self, turn: Turn) {
   side = Side.all[turn.choice % 3]
-  var passed = List<Int>()
-  for number in min(turn.from, turn.to)..=max(turn.from, turn.to) {
-    if side == :both or (side == :odd) == (number % 2 == 1) { passed.push(number) }
+  passed = all_doors.filter(door => {
+    min(turn.from, turn.to) <= door <= max(turn.from, turn.to)
+      and (side == :both or (side == :odd) == (number_of(door) % 2 == 1))
+  })
+
+  skipped = passed.filter(door => (door * 3 + number_of(door) + turn.choice) % 7 < 3)
+  homes = @homes_on(turn.round, turn.street)
+    .filter(it => passed.has(it.door) and not skipped.has(it.door))
+  reporting = Server.reports.add(
+    @rounds[turn.round].id,
+    @street_ids[turn.street],
+    Walk {
+      side,
+      from: house_of(turn.from),
+      to: house_of(turn.to),
+      exceptions: skipped.map(house_of),
+    },
+    homes.map(it => house_of(it.door)),
+    "",
+  )
+  if homes.is_empty() or not @is_open(turn.round) { return @expect_refused(turn.person, reporting) }
+  id = @people[turn.person].send(reporting)
+  @rounds[turn.round].reports.push(Entry { id, owner: turn.person, homes })
+}
+
+fn Model.withdraw(edit self, turn: Turn) {
+  count = @rounds[turn.round].reports.size
+  if count == 0 { return }
+  report = copy @rounds[turn.round].reports[turn.choice % count]
+  withdrawing = Server.reports.withdraw(@rounds[turn.round].id, report.id)
+  if not @is_open(turn.round) { return @expect_refused(turn.person, withdrawing) }
+  if turn.person != report.owner and turn.person != office {
+    return @expect_refused(turn.person, withdrawing, status: 403)
   }
 
-  skipped = passed.filter(number => (number + turn.choice) % 5 < 2)
-  doors = passed.filter(number => @subscribers.has(number) and not skipped.has(number))
-  walk = Walk { side, from: one("{turn.from}"), to: one("{turn.to}"), exceptions: houses(skipped) }
-  reporting = Server.reports.add(v.round, v.mill, walk, houses(doors), "")
-  if doors.is_empty() {
-    expect turn.client.send(reporting) fails e and e.kind is :invalid
+  @people[turn.person].send(withdrawing)
+  @rounds[turn.round].reports.retain(it => it.id != report.id)
+}
+
+// Half of the time it's a stretch that's on offer, and otherwise neighbours that may not be free.
+fn Model.claim_doors(edit self, turn: Turn) {
+  offered = @stretches(turn.round, turn.street)
+  homes = if turn.choice % 2 == 0 and not offered.is_empty() {
+    copy offered[turn.choice / 2 % offered.size]
   } else {
-    @reports.push(Entry { id: turn.client.send(reporting), owner: turn.name, doors })
-  }
-}
-
-fn Model.withdraw(edit self, v: Village, turn: Turn) {
-  if @reports.is_empty() { return }
-  withdrawn = @reports.remove(turn.choice % @reports.size)
-  v.office.send(Server.reports.withdraw(v.round, withdrawn.id))
-}
-
-fn Model.claim_doors(edit self, v: Village, turn: Turn) {
-  doors =
-    @subscribers.filter(it => turn.from <= it <= turn.from + 4 and it % 2 == turn.from % 2).sorted()
-  claiming = Server.claims.add(v.round, v.mill, houses(doors))
-  if doors.is_empty() or doors.any(door => @status(door) != "missed") {
-    expect turn.client.send(claiming) fails e and e.kind is :invalid
-    return
+    @homes_on(turn.round, turn.street).filter(it => {
+      turn.from <= it.door <= turn.from + 45 and number_of(it.door) % 2 == number_of(turn.from) % 2
+    })
   }
 
-  turn.client.send(claiming)
-  id = turn.client.send(Server.claims.list()).last()?.id else panic("it isn't listed")
-  @claims.push(Entry { id, owner: turn.name, doors })
+  claiming = Server.claims.add(
+    @rounds[turn.round].id,
+    @street_ids[turn.street],
+    homes.map(it => house_of(it.door)),
+  )
+  if not @is_open(turn.round)
+      or homes.is_empty()
+      or homes.any(it => @status(turn.round, it) != "missed") {
+    return @expect_refused(turn.person, claiming)
+  }
+
+  @people[turn.person].send(claiming)
+  id = @people[office].send(Server.claims.list()).last()?.id else panic("it isn't listed")
+  @claims.push(Entry { id, owner: turn.person, homes })
 }
 
 fn Model.release(edit self, turn: Turn) {
-  at = @claims.find_where(it => it.owner == turn.name) else return
-  turn.client.send(Server.claims.release(@claims.remove(at).id))
-}
-
-fn Model.toggle_subscriber(edit self, v: Village, door: Int) {
-  if not @subscribers.has(door) {
-    subscribe(v.office, v.mill, "{door}")
-    return @subscribers.push(door)
+  if @claims.is_empty() { return }
+  held = copy @claims[turn.choice % @claims.size]
+  if turn.person != held.owner and turn.person != office {
+    return @expect_refused(turn.person, Server.claims.release(held.id), status: 403)
   }
 
-  unsubscribe(v.office, v.mill, "{door}")
-  @subscribers.retain(it => it != door)
-  for edit held in @claims { held.doors.retain(it => it != door) }
+  @people[turn.person].send(Server.claims.release(held.id))
+  @claims.retain(it => it.id != held.id)
 }
 
-fn Model.compare(self, v: Village) {
-  street = copy seen_by(v.ann).streets[1]
-  doors = @subscribers.sorted()
-  expect street.doors.map(it => "{it.house.label()} {it.status.name}")
-    == doors.map(it => "{it} {@status(it)}")
-  expect street.stretches.flat_map(it => it).sorted()
-    == houses(doors.filter(it => @status(it) == "missed"))
+// A household leaves, or one joins, or one takes another's place.
+fn Model.change_household(edit self, turn: Turn) {
+  (street_id, label) = (copy @street_ids[turn.street], label_of(turn.from))
+  if @homes.find_where(it => it.street == turn.street and it.door == turn.from) is some(at) {
+    unsubscribe(@people[office], street_id, label)
+    leaver = @homes.remove(at)
+    for edit held in @claims { held.homes.retain(it => it != leaver) }
+    @claims.retain(it => not it.homes.is_empty())
+    if turn.choice % 3 == 0 { return }
+  }
 
-  to_do = @claims.map(
-    held => (copy held.owner, houses(held.doors.filter(it => @status(it) == "claimed")))
-  )
-  expect v.bo.send(Server.claims.list()).map(it => (copy it.holder, copy it.houses))
-    == to_do.filter(it => not it.1.is_empty())
+  if turn.choice % 2 == 0 {
+    subscribe(@people[office], street_id, label)
+  } else {
+    line = "{label} {street_names[turn.street].lower_ascii().replace(" ", "  ")}, Mr Birch"
+    expect @people[office].send(Server.importing.add_list(line)) == 1
+  }
+
+  @homes.push(Home { street: turn.street, door: turn.from, joined_in_step: @step })
+}
+
+fn Model.renumber(edit self, street: Int) {
+  details = [false, true].map(is_in_sequence => streets.Details {
+    name: street_names[street],
+    numbering: if is_in_sequence { :in_sequence } else { :odd_and_even },
+  })
+
+  (was, now) = if @is_in_sequence[street] { (1, 0) } else { (0, 1) }
+  renumbering = Server.streets.change(@street_ids[street], Edit.of(details[was], details[now]))
+  _ = @people[office].send(renumbering)
+  @is_in_sequence[street] = not @is_in_sequence[street]
+}
+
+fn Model.open(edit self) {
+  issue = Issue { title: "No. {@step}", due: time.date(Clock.now() + 720h) }
+  if not @rounds.is_empty() and @is_open(@latest()) {
+    return @expect_refused(office, Server.rounds.open(issue))
+  }
+
+  id = @people[office].send(Server.rounds.open(issue))
+  @rounds.push(ModelRound { id, opened_in_step: @step })
+}
+
+fn Model.close(edit self, round: Int) {
+  closing = Server.rounds.close(@rounds[round].id)
+  if not @is_open(round) { return @expect_refused(office, closing) }
+  @people[office].send(closing)
+  @rounds[round].ended_with = copy @homes
+  @claims.clear()
+}
+
+fn Model.reopen(edit self, round: Int) {
+  reopening = Server.rounds.reopen(@rounds[round].id)
+  if round != @latest() or @is_open(round) { return @expect_refused(office, reopening) }
+  @people[office].send(reopening)
+  @rounds[round].ended_with = none
+}
+
+fn Model.suspend_bo(edit self) {
+  id = id_of(@people[office], "Bo")
+  for is_disabled in [true, false] {
+    @people[office].send(Server.people.set_disabled(id, is_disabled))
+  }
+
+  @people[bo] = signed_in("bo")
+  @claims.retain(it => it.owner != bo)
+}
+
+// ## Comparing
+
+fn Model.door_line(self, round: Int, home: Home) -> Text {
+  status = @status(round, home)
+  entries = if status == "claimed" { @claims } else { @rounds[round].reports }
+  walkers = Set.of(entries.filter(it => it.homes.has(home)).map(it => copy names[it.owner]))
+  is_new = @is_open(round) and home.joined_in_step > @rounds[round].opened_in_step
+  "{label_of(home.door)} {status} {walkers.keys().join("+")} {is_new}"
+}
+
+fn Model.expect_board(self, round: Int, shown: Board) {
+  with_doors = [0, 1, 2].filter(street => not @homes_on(round, street).is_empty())
+  expect shown.round_id == @rounds[round].id
+  expect shown.streets.map(it => copy it.id) == with_doors.map(it => copy @street_ids[it])
+  for at, street in with_doors {
+    expect shown.streets[at].doors.map(
+      it => "{it.house.label()} {it.status.name} {it.people.join("+")} {it.is_new}"
+    ) == @homes_on(round, street).map(it => @door_line(round, it))
+    expect shown.streets[at].stretches
+      == @stretches(round, street).map(homes => homes.map(it => house_of(it.door)))
+  }
+}
+
+fn Model.compare(self, turn: Turn) {
+  viewer = @people[turn.person]
+  current = viewer.send(Server.board.current())
+  expect (current is not none) == @is_open(@latest())
+  if current is some(shown) { @expect_board(@latest(), shown) }
+
+  earlier = turn.choice % @rounds.size
+  @expect_board(earlier, @people[office].send(Server.board.one(@rounds[earlier].id)))
+
+  var figures = List<(Int, Int)>()
+  for round in reverse 0..@rounds.size {
+    homes = @rounds[round].ended_with else continue
+    delivered = homes.count(it => @status(round, it) == "delivered")
+    figures.push((delivered, homes.size - delivered))
+  }
+
+  expect @people[office].send(Server.rounds.closed()).map(it => (it.delivered, it.missed))
+    == figures
+
+  to_do = @claims.map(held => {
+    left = held.homes.filter(it => @status(@latest(), it) == "claimed")
+    (
+      copy names[held.owner],
+      copy @street_ids[held.homes[0].street],
+      left.map(it => house_of(it.door)),
+    )
+  })
+
+  expect viewer.send(Server.claims.list())
+      .map(it => (copy it.holder, copy it.street_id, copy it.houses))
+    == to_do.filter(it => not it.2.is_empty())
+}
+
+// ## Playing
+
+fn set_up_model() -> Model {
+  clients = [volunteer("Ann"), volunteer("Bo"), secretary()].list()
+  var model = Model {
+    street_ids: street_names.map(name => add_street(clients[office], name, "")),
+    people: clients,
+  }
+
+  // Church Row has so few subscribers that it may lose them all.
+  for at, door in all_doors {
+    if door == 30 {
+      model.homes.push(Home { street: 0, door, joined_in_step: 0 })
+    }
+
+    if at % 7 != 6 {
+      model.homes.push(Home { street: 1, door, joined_in_step: 0 })
+    }
+
+    if at % 3 != 1 {
+      model.homes.push(Home { street: 2, door, joined_in_step: 0 })
+    }
+  }
+
+  lines = model.homes.map(it => "{label_of(it.door)} {street_names[it.street]}, Mrs Ash")
+  _ = model.people[office].send(Server.importing.add_list(lines.join("\n")))
+  model.renumber(2)
+  model.open()
+  model
+}
+
+fn play_evenings(seed: Int, steps: Int) {
+  play(() => {
+    var model = set_up_model(), rng = random.new(seed)
+    for step in 1..=steps {
+      model.step = step
+      wait(1s)
+      turn = Turn {
+        person: rng.below(3),
+        round: if rng.below(10) == 0 { rng.below(model.rounds.size) } else { model.latest() },
+        street: [0, 1, 1, 2, 2][rng.below(5)],
+        from: all_doors[rng.below(all_doors.size)],
+        to: all_doors[rng.below(all_doors.size)],
+        choice: rng.below(420),
+      }
+
+      // Little can be done between rounds, so those spells are kept short.
+      is_time_to_open = not model.is_open(model.latest()) and rng.below(4) == 0
+      match if is_time_to_open { 38 + rng.below(2) } else { rng.below(40) } {
+        0..=7 => model.report(turn)
+        8..=11 => model.withdraw(turn)
+        12..=20 => model.claim_doors(turn)
+        21..=24 => model.release(turn)
+        25..=32 => model.change_household(turn)
+        33 => model.renumber(turn.street)
+        34 => model.suspend_bo()
+        35 => {
+          kill()
+          start([])
+        }
+        36..=37 => model.close(turn.round)
+        38 => model.reopen(turn.round)
+        else => model.open()
+      }
+
+      model.compare(turn)
+    }
+  })
 }
 
 test "the server agrees with a plain model, whatever order things happen in" with scenarios {
+  set_time_limit(5m)
+  play_evenings(each(1..9), steps: 150)
+}
+
+// `stet test --for` tries other seeds here.
+test "the server agrees with a plain model on other evenings" (seed: u32) with scenarios {
   set_time_limit(2m)
-  seed = each(1..9)
-  in_village(v => {
-    unsubscribe(v.office, v.mill, "17A")  // Letters have their own tests.
-    var model = Model { subscribers: [1, 2, 3, 4, 5, 17, 20, 41, 43] }, rng = random.new(seed)
-    for _ in 0..80 {
-      (name, client) = if rng.below(2) == 0 { ("Ann", v.ann) } else { ("Bo", v.bo) }
-      turn = Turn {
-        name,
-        client,
-        from: rng.below(last_number) + 1,
-        to: rng.below(last_number) + 1,
-        choice: rng.below(60),
-      }
-
-      match rng.below(10) {
-        0..=1 => model.report(v, turn)
-        2..=3 => model.withdraw(v, turn)
-        4..=6 => model.claim_doors(v, turn)
-        7 => model.release(turn)
-        else => model.toggle_subscriber(v, turn.from)
-      }
-
-      model.compare(v)
-    }
-  })
+  play_evenings(seed, steps: 40)
 }
