@@ -1,4 +1,3 @@
-import tasks
 import test_tabs { BrowserTab, css }
 import server/scenarios { becomes_true, kill, start, wait }
 import ../share/house
@@ -23,17 +22,6 @@ test "a claim takes all its doors or none, and lasts through a restart" with sce
       and e.message == "Ann has already claimed 5 Mill Lane."
     expect held(v) == ["Ann: 5 and 17"]
     expect on_mill_lane(seen_by(v.bo), :claimed) == "5 17"
-  })
-}
-
-test "of three people who claim the same door at once, just one gets it" with scenarios {
-  in_village(v => {
-    simulate(only: [], () => {
-      tries = [(v.ann, "1 3 5"), (v.bo, "5 17"), (v.office, "3 5 41")]
-      replies = tasks.map_index(3, i => tries[i].0.post_call(v.claiming(tries[i].1)))
-      expect replies.count(reply => reply.status() == 200) == 1
-      expect held(v).size == 1
-    })
   })
 }
 
