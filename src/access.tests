@@ -5,6 +5,8 @@ import server/two_worlds
 import ../share/address { Address }
 import ../share/house { one }
 import ../share/walk { along }
+import ./board
+import ./claims
 import ./households { Details }
 import ./main { play }
 import ./people { invited, secretary, volunteer }
@@ -57,18 +59,38 @@ test "only a secretary can tell what a volunteer's email address is" with scenar
 
 test "only a secretary can tell what a subscriber's name is" with scenarios {
   set_time_limit(5m)
+  is_pasted = each(false, true)
   two_worlds.run(play, worlds => {
     v = set_up_village()
     _ = worlds.secretly_either(
       owner: v.office,
       outsiders: [v.bo, anonymous()],
-      () => v.office.post_call(Server.households.add(v.mill, "7", Details { name: "Mr Birch" })),
-      () => v.office.post_call(Server.households.add(v.mill, "7", Details { name: "Dr Cole" })),
+      () => add_number_7(v, "Mr Birch", is_pasted),
+      () => add_number_7(v, "Dr Cole", is_pasted),
     )
+
+    // A door that is missed, claimed or delivered has replies of its own, so each is tried.
+    look_at_number_7(v)
     v.bo.send(v.claiming("7"))
+    look_at_number_7(v)
+    expect v.bo.send(v.claiming("7")) fails e and e.message.contains("already claimed")
     _ = v.bo.send(v.report(along(:odd, "7", "7"), "7"))
     pry(v)
   })
+}
+
+fn add_number_7(v: Village, name: Str, is_pasted: Bool) -> scenarios.Reply {
+  if is_pasted {
+    return v.office.post_call(Server.importing.add_list("7 Mill Lane, {name}"))
+  }
+
+  v.office.post_call(Server.households.add(v.mill, "7", Details { name }))
+}
+
+fn look_at_number_7(v: Village) {
+  _ = v.bo.send(Server.board.current())
+  _ = v.bo.send(Server.claims.list())
+  expect v.bo.send(v.report(along(:odd, "5", "7"), "5")) fails e and e.kind is :invalid
 }
 
 // Has the outsiders send the calls whose arguments two_worlds can't make up.

@@ -72,8 +72,7 @@ fn breaks(rule: Str, user_id: Str, make_edit: fn(edit State)) -> Bool {
   broken_rule(user_id, make_edit)?.starts_with(rule) == true
 }
 
-fn broken_rule(user_id: Str, make_edit: fn(edit State)) -> Text? {
-  before = sample_state()
+fn broken_rule(user_id: Str, make_edit: fn(edit State), before: State = sample_state()) -> Text? {
   role = if user_id == "sue" { Role.secretary } else { Role.volunteer }
   var after = copy before, tx = saved_state.fake_tx(user_id, Moment.epoch(), role.rank())
   make_edit(edit after)
@@ -104,10 +103,8 @@ test "twin streets that an earlier release saved are found, and can be edited" {
   before.streets.insert("twin", Street { name: "Mill  Lane" })
   expect before.street_named("mill lane") == "mill" and before.street_named("mill  lane") == "twin"
 
-  var after = copy before, tx = saved_state.fake_tx("sue", Moment.epoch(), Role.secretary.rank())
-  after.streets.put("twin", Street { name: "Mill  Lane", numbering: :in_sequence })
-  saved_state.run_rules(before, after, edit tx)
-  expect tx.broken_rule is none
+  renumbered = Street { name: "Mill  Lane", numbering: :in_sequence }
+  expect broken_rule("sue", db => db.streets.put("twin", renumbered), before: before) is none
 }
 
 test "a round is never erased, or changed while it's closed" {
@@ -252,4 +249,16 @@ test "a street stays while it has subscribers, or a report or a closed round men
   })
 
   expect is_allowed("sue", db => db.streets.remove("empty"))
+}
+
+test "a report or a closed round can't mention a street that isn't listed" {
+  astray = Report { ..report_by("bo", doors: ""), street_id: "nowhere" }
+  expect breaks("a report's street is listed", "bo", db => db.reports.put(("spring", "2"), astray))
+
+  // The other rules keep a change from leading here, so this starts from rows that are damaged.
+  var damaged = sample_state()
+  damaged.streets.remove("forge")
+  damaged.claims.remove(door("5").key())
+  expect broken_rule("sue", db => close_spring(edit db, damaged.listings()), before: damaged)
+    == "a closed round's streets are listed"
 }
