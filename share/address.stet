@@ -21,3 +21,8 @@ pub data Address { street_id: Text, house: House }
 pub type AddressKey = (Text, Int, Int)
 
 pub fn Address.key(self) -> AddressKey { (@street_id, @house.number, @house.letter) }
+
+// No two doors share a key, so 17 and 17A can't take each other's household or claim.
+pub proof fn keys_tell_doors_apart(a: Address, b: Address) {
+  claim (a.key() == b.key()) == (a == b)
+}

@@ -1,6 +1,7 @@
 // What the server saves, and the rules that it follows. Rows are held in memory, and each change is
 // synced to a log on disk before the reply is sent.
 part invariants
+part lookups
 part promises
 part rules
 
@@ -43,6 +44,10 @@ pub data Subscriber { name: SubscriberName }
 pub data Listing { street_id: Text, house: House, serial: Int = 0 }
 
 pub fn Household.listing(self) -> Listing {
+  // The code and its rules both call this, so only this claim would notice a slip in it.
+  claim Address { street_id: result.street_id, house: result.house } == @address
+  claim result.serial == @serial
+
   Listing { street_id: @address.street_id, house: @address.house, serial: @serial }
 }
 
@@ -115,66 +120,6 @@ pub type State {
 
 pub State is store.Tables
 
-pub spec fn State.streets_spelled(self, key: Text) -> Int {
-  @streets.rows_with(it => it.spelling, key).size()
-}
-
-// The id of the street that has this name, however it's typed. Of twins, it's the closer match.
-pub fn State.street_named(self, name: Str) -> Text? {
-  alike = @streets.all_with_key(it => it.spelling, street_name.key(name)).to_list()
-  closest =
-    alike.first_where(((_, street)) => unicode.name_key(street.name) == unicode.name_key(name))
-  (closest else try alike.first()).0
-}
-
-// Every subscriber in the village.
-pub fn State.listings(self) -> List<Listing> {
-  claim result == @households.entries().map(((_, household)) => Listing {
-    street_id: household.address.street_id,
-    house: household.address.house,
-    serial: household.serial,
-  })
-
-  @households.all().values().map(household => household.listing())
-}
-
-// A street's subscribers, in order.
-pub fn State.listings_on(self, street_id: Str) -> List<Listing> {
-  claim if @is_valid() {
-    every i in 0..result.size {
-      every j in 0..i { result[i].house != result[j].house }
-    }
-  }
-
-  claim every key: AddressKey {
-    if key.0 == street_id and @households.row(key) is some(household) {
-      result.has(household.listing())
-    }
-  }
-
-  claim every listing in result {
-    any key: AddressKey {
-      key.0 == street_id and @households.row(key)?.listing() == listing
-    }
-  }
-
-  rows = @households.all().under(street_id).to_list()
-  spec keys = rows.map(row => row.0)
-  prove every i in 0..rows.size {
-    every j in 0..i { keys[i] != keys[j] }
-  }
-
-  prove every i in 0..rows.size {
-    keys[i].0 == street_id and @households.row(keys[i]) == rows[i].1
-  }
-
-  rows.map(((_, household)) => household.listing())
-}
-
-pub fn State.houses_on(self, street_id: Str) -> List<House> {
-  @listings_on(street_id).map(listing => listing.house)
-}
-
 pub fn State.add_household(
   edit self,
   address: Address,
@@ -189,40 +134,6 @@ pub fn State.add_household(
 pub fn State.put_household(edit self, household: Household, name: SubscriberName) {
   @subscribers.put(household.address.key(), Private("secretary", Subscriber { name }))
   @households.put(household.address.key(), household)
-}
-
-pub fn State.open_round(self) -> (Text, Round)? { @rounds.find(it => it.status, "open") }
-
-pub fn State.reports_on(self, round_id: Str, street_id: Str) -> List<Report> {
-  claim every id: Text {
-    if @reports.row((round_id, id)) is some(report) and report.street_id == street_id {
-      result.has(report)
-    }
-  }
-
-  claim every report in result {
-    report.street_id == street_id and any id: Text { @reports.row((round_id, id)) == report }
-  }
-
-  @reports.all_with_key(it => it.street, (round_id, street_id)).values()
-}
-
-pub fn State.is_delivered(self, round_id: Str, address: Address) -> Bool {
-  claim result
-    == (@households.row(address.key()) is some(household)
-      and @has_had_newsletter(round_id, household.listing()))
-
-  household = @households.get(address.key()) else return false
-  listing = household.listing()
-  @reports_on(round_id, listing.street_id).any(report => report.delivers(listing))
-}
-
-pub fn State.is_in_a_round(self, street_id: Str) -> Bool {
-  @reports.all().values().any(report => report.street_id == street_id)
-    or @rounds.all().values().any(round => {
-      closing = round.closing else return false
-      closing.addresses.any(listing => listing.street_id == street_id)
-    })
 }
 
 pub fn State.free_doors(edit self, keys: [AddressKey]) {

@@ -1,0 +1,94 @@
+// Finding rows. The mutations and rules.stet both use these, so a slip here would get past a rule.
+// That's why they claim which rows they find.
+part of state
+
+// How many streets have a name with this `street_name.key`.
+pub spec fn State.streets_spelled(self, key: Text) -> Int {
+  @streets.rows_with(it => it.spelling, key).size()
+}
+
+// The id of the street that has this name, however it's typed. Of twins, it's the closer match.
+pub fn State.street_named(self, name: Str) -> Text? {
+  alike = @streets.all_with_key(it => it.spelling, street_name.key(name)).to_list()
+  closest =
+    alike.first_where(((_, street)) => unicode.name_key(street.name) == unicode.name_key(name))
+  (closest else try alike.first()).0
+}
+
+// Every subscriber in the village.
+pub fn State.listings(self) -> List<Listing> {
+  claim result == @households.entries().map(((_, household)) => household.listing())
+
+  @households.all().values().map(household => household.listing())
+}
+
+// A street's subscribers, in order.
+pub fn State.listings_on(self, street_id: Str) -> List<Listing> {
+  claim if @is_valid() {
+    every i in 0..result.size {
+      every j in 0..i { result[i].house != result[j].house }
+    }
+  }
+
+  claim every key: AddressKey {
+    if key.0 == street_id and @households.row(key) is some(household) {
+      result.has(household.listing())
+    }
+  }
+
+  claim every listing in result {
+    any key: AddressKey {
+      key.0 == street_id and @households.row(key)?.listing() == listing
+    }
+  }
+
+  rows = @households.all().under(street_id).to_list()
+  spec keys = rows.map(row => row.0)
+  prove every i in 0..rows.size {
+    every j in 0..i { keys[i] != keys[j] }
+  }
+
+  prove every i in 0..rows.size {
+    keys[i].0 == street_id and @households.row(keys[i]) == rows[i].1
+  }
+
+  rows.map(((_, household)) => household.listing())
+}
+
+pub fn State.houses_on(self, street_id: Str) -> List<House> {
+  @listings_on(street_id).map(listing => listing.house)
+}
+
+pub fn State.open_round(self) -> (Text, Round)? { @rounds.find(it => it.status, "open") }
+
+pub fn State.reports_on(self, round_id: Str, street_id: Str) -> List<Report> {
+  claim every id: Text {
+    if @reports.row((round_id, id)) is some(report) and report.street_id == street_id {
+      result.has(report)
+    }
+  }
+
+  claim every report in result {
+    report.street_id == street_id and any id: Text { @reports.row((round_id, id)) == report }
+  }
+
+  @reports.all_with_key(it => it.street, (round_id, street_id)).values()
+}
+
+pub fn State.is_delivered(self, round_id: Str, address: Address) -> Bool {
+  claim result
+    == (@households.row(address.key()) is some(household)
+      and @has_had_newsletter(round_id, household.listing()))
+
+  household = @households.get(address.key()) else return false
+  listing = household.listing()
+  @reports_on(round_id, listing.street_id).any(report => report.delivers(listing))
+}
+
+pub fn State.is_in_a_round(self, street_id: Str) -> Bool {
+  @reports.all().values().any(report => report.street_id == street_id)
+    or @rounds.all().values().any(round => {
+      closing = round.closing else return false
+      closing.addresses.any(listing => listing.street_id == street_id)
+    })
+}
