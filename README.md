@@ -9,25 +9,40 @@ Open http://127.0.0.1:8081 and sign in, as the secretary. Under Addresses, paste
 Nobody joins without an invitation. Any secretary can demote or disable another. NOTES.md has the rules and the open questions.
 
 ## What's proved
-`stet prove` shows these for every input. The first six are also checked on every change that's saved.
+`stet prove` shows these for every input. It takes Stet's store on trust, and no mutation may skip a proof.
 
-- A new report covers exactly the street's subscribers that are within its range and on its side, minus its exceptions. Looking up a street's subscribers is only tested.
+Of every change that's saved:
+- A new report covers exactly the street's saved subscribers that are within its range and on its side, minus its exceptions.
+- A household that has just been added has had no newsletter, even if an earlier one at its door had.
 - A report is in its author's name, and is never edited or erased. Only they or a secretary can withdraw it.
 - A door has at most one claim, which is in its holder's name and can't be taken over. Only they or a secretary can release it.
-- A door can be claimed only if it subscribes, the round is open, and none of the reports that were found has delivered to it.
-- A closed round and its reports can't change, unless it's reopened.
+- A door can't be claimed once it has had its newsletter. Every saved claim is in the open round and on a subscriber's door, so none is left behind when the round closes or the household leaves.
+- At most one round is open. It closes with exactly the addresses of that moment. Those and its reports then can't change unless it's reopened, and their streets can't be removed.
+- No door has two households. No street is added or renamed so that its name has the same key as another's. Which spellings share a key is only tested.
 - Only a secretary changes the addresses or the rounds.
-- Given a street's subscribers, reports and claims, each subscriber is one door, which is delivered just when a standing report covers it. So overlaps count once, and a withdrawal leaves the other reports' deliveries. Each door that's neither delivered nor claimed is in exactly one stretch, and no other is in any.
-- A stretch has 1 to 8 doors and spans at most 40 numbers. Where odd and even face each other, it keeps to one side.
+
+`State.rules` and `State.invariants` also check these at run time, on every change, and the store itself refuses a second open round. The invariants are checked on all the saved rows when a new release first starts. Twin streets that an earlier release saved are let through.
+
+Of what's worked out from those rows:
+- A round's board has each of its households, and no other door. In an open round, no street has a door twice.
+- A door on it is delivered just when a standing report of that round covers that household. Otherwise it's claimed just when someone holds it in that round. So overlaps count once, and a withdrawal leaves the other reports' deliveries.
+- Each missed door on it is in exactly one stretch, and no other door is in any.
+- Given a street's missed doors and its numbering, a stretch has 1 to 8 doors, spans at most 40 numbers, and keeps to one side where odd and even face each other. Doors that make one such stretch aren't split up. If they come in order, a stretch ends only where no later door on its side would fit. That the board passes them in order, with the right numbering, is only tested.
 - The walk that's worked out for "All delivered" covers the given doors, and no other subscriber.
-- One function alone can read a saved subscriber's name, and it refuses anyone but a secretary.
+- One function alone can read a saved subscriber's name, and it refuses anyone but a secretary. That a name isn't copied elsewhere as it's saved is only tested.
 
 ## What's only tested
-Everything else is left to `stet test --scripts`. That includes finding a street's reports and claims in the store, adding up the figures, reading typed numbers and pasted lists, having one round open at a time, who may read what, and all that the page shows. The scenes cover races, lost replies, stale screens and restarts. src/model.tests compares the server with a plain model, and test/large_village.py runs the built server with 4,000 subscribers.
+Everything else is left to `stet test --scripts`. That includes that a valid request is accepted and saved as it was sent, choosing which round to show, adding up the figures, the lists of reports and claims, the names beside a door, releasing a disabled account's claims, reading typed numbers and pasted lists, who may call what, and all that the page shows.
+
+- src/model.tests compares the server with a plain model, over three streets, lettered houses and many rounds.
+- src/races.tests races claims and reports against each other and the secretary, each some 200 times under `--thorough`.
+- src/state.tests breaks each rule and invariant on purpose.
+- src/access.tests looks for any reply that tells a volunteer a subscriber's name or an email address.
+- Other scenes cover lost replies, stale screens and restarts, and test/large_village.py runs the built server with 4,000 subscribers.
 
 ## The code
 - share/ has what both sides work out. Start with walk.stet and stretch.stet.
-- src/ is the server. state.stet has the data, rules.stet the rules on it, and access.stet who may do what. tally.stet turns reports into doors.
+- src/ is the server. state.stet has the data, and lookups.stet finds its rows. rules.stet says how they may change, invariants.stet how they agree, promises.stet what people rely on, and access.stet who may do what. tally.stet turns reports into doors.
 - site/ is the page, with a file for each screen.
 
 After changing a saved type, run `stet accept`.

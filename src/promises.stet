@@ -1,5 +1,5 @@
-// What people rely on, said of the saved rows themselves. These share no lookup with the mutations
-// or with rules.stet, so a slip in one can't change both the code and what it's judged by.
+// What people rely on, said of the saved rows themselves. These use none of lookups.stet, so a slip
+// there can't change both the code and what it's judged by.
 part of state
 
 // Whether a standing report of this round names the household's door, and came after it joined.
