@@ -10,7 +10,7 @@ test "the Round link leads back to the first screen" with scenarios, test_tabs {
   in_village(v => {
     tab = v.ann.open_tab("/streets")
     tab.click("Round")
-    expect tab.address() == "/" and tab.texts(css("nav [aria-current]")) == ["Round"]
+    expect tab.address() == "/" and tab.texts(css("header nav [aria-current]")) == ["Round"]
   })
 }
 
@@ -21,10 +21,11 @@ test "each link in the header leads to its screen, and is marked there" with sce
       ("Round", "Spring"), ("Streets", "Streets"), ("Reports", "Reports"), ("Issues", "Issues"),
       ("Addresses", "Addresses"), ("People", "People"),
     ]
-    expect tab.count(css("nav a")) == sections.size
+    expect tab.count(css("header nav a")) == sections.size
     for (link, heading) in sections {
-      tab.click(css("nav a", text: link))
-      expect tab.texts(css("h1")) == [heading] and tab.texts(css("nav [aria-current]")) == [link]
+      tab.click(css("header nav a", text: link))
+      expect tab.texts(css("h1")) == [heading]
+        and tab.texts(css("header nav [aria-current]")) == [link]
     }
   })
 }

@@ -52,13 +52,13 @@ pub view Shell(children: view()) in Layout {
     <header>
       <a class="brand" href="/"><Icon name={icons.door_closed}/>"Every Door"</a>
       <nav>
-        <NavLink section=""><Icon name={icons.footprints}/>"Round"</NavLink>
-        <NavLink section="streets"><Icon name={icons.signpost}/>"Streets"</NavLink>
-        <NavLink section="reports"><Icon name={icons.scroll_text}/>"Reports"</NavLink>
+        <NavLink to="/"><Icon name={icons.footprints}/>"Round"</NavLink>
+        <NavLink to="/streets"><Icon name={icons.signpost}/>"Streets"</NavLink>
+        <NavLink to="/reports"><Icon name={icons.scroll_text}/>"Reports"</NavLink>
         if @me.is_secretary {
-          <NavLink section="issues"><Icon name={icons.newspaper}/>"Issues"</NavLink>
-          <NavLink section="addresses"><Icon name={icons.book_user}/>"Addresses"</NavLink>
-          <NavLink section="people"><Icon name={icons.users}/>"People"</NavLink>
+          <NavLink to="/issues"><Icon name={icons.newspaper}/>"Issues"</NavLink>
+          <NavLink to="/addresses"><Icon name={icons.book_user}/>"Addresses"</NavLink>
+          <NavLink to="/people"><Icon name={icons.users}/>"People"</NavLink>
         }
       </nav>
       <div class="row">
@@ -75,10 +75,10 @@ pub view Shell(children: view()) in Layout {
   </div>
 }
 
-view NavLink(section: Str, children: view()) {
-  live is_current = (router.segments().first() else "") == section
+view NavLink(to: Href, children: view()) {
+  live is_current = to.text() == "/{router.segments().first() else ""}"
 
-  <a href="/{section}" aria-current={if @is_current { "page" }}>
+  <a href={to} aria-current={if @is_current { "page" }}>
     children()
   </a>
 }
