@@ -68,6 +68,16 @@ test "a walk can be tapped out on the drawing" with scenarios, test_tabs {
   })
 }
 
+test "a tap beyond a walk that ends across the road keeps to its side" with scenarios, test_tabs {
+  in_village(v => {
+    tab = open_form(v)
+    fill(tab, "4", "1")
+    expect lit(tab) == "2 4"
+    tab.click("Number 20")
+    expect lit(tab) == "2 4 20"
+  })
+}
+
 test "a mistake is explained, and can't be sent" with scenarios, test_tabs {
   in_village(v => {
     tab = open_form(v)
