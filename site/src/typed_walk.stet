@@ -42,6 +42,9 @@ pub fn TypedWalk.tap(edit self, door: House, numbering: Numbering) {
     :walk(so_far) => {
       ends = [so_far.from, so_far.to, door].sorted()
       (@from, @to) = (ends[0].label(), ends[2].label())
+
+      // The first number may now be across the road, and the side mustn't follow it there.
+      if @side_on(numbering) != so_far.side { @side = so_far.side }
     }
   }
 }
