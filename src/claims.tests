@@ -149,6 +149,26 @@ test "a claim and its report are each saved once, whatever the network does"
   })
 }
 
+test "a report that arrives late doesn't tick off a household that has just taken another's door"
+    with scenarios, test_tabs {
+  in_village(v => {
+    v.ann.send(v.claiming("1 3"))
+    tab = v.ann.open_tab("/")
+    tab.set_network(:late_request(5s))
+    tab.click("All delivered: Mill Lane 1 to 3")
+    unsubscribe(v.office, v.mill, "3")
+    subscribe(v.office, v.mill, "3")
+    wait(6s)
+    expect on_mill_lane(seen_by(v.bo), :delivered) == ""
+    expect tab.has_text(css("body"), "The subscribers on Mill Lane have just changed.")
+
+    tab.set_network(:ok)
+    expect becomes_true(15s, () => tab.is_visible("All delivered: Mill Lane 1"))
+    tab.click("All delivered: Mill Lane 1")
+    expect on_mill_lane(seen_by(v.bo), :delivered) == "1"
+  })
+}
+
 test "the first screen says when there's nothing left to claim or deliver"
     with scenarios, test_tabs {
   in_village(v => {
