@@ -98,7 +98,8 @@ fn Model.expect_refused<T: Owned>(self, person: Int, call: ExportCall<T>, status
   expect @people[person].post_call(call).status() == status
 }
 
-fn Model.report(edit self, turn: Turn) {
+// A late report was filled in before the secretary changed the household at one of its ends.
+fn Model.report(edit self, turn: Turn, is_late: Bool) {
   side = Side.all[turn.choice % 3]
   passed = all_doors.filter(door => {
     min(turn.from, turn.to) <= door <= max(turn.from, turn.to)
@@ -106,8 +107,8 @@ fn Model.report(edit self, turn: Turn) {
   })
 
   skipped = passed.filter(door => (door * 3 + number_of(door) + turn.choice) % 7 < 3)
-  homes = @homes_on(turn.round, turn.street)
-    .filter(it => passed.has(it.door) and not skipped.has(it.door))
+  doors = passed.filter(door => not skipped.has(door))
+  homes = @homes_on(turn.round, turn.street).filter(it => doors.has(it.door))
   reporting = Server.reports.add(
     @rounds[turn.round].id,
     @street_ids[turn.street],
@@ -120,7 +121,12 @@ fn Model.report(edit self, turn: Turn) {
     homes.map(it => house_of(it.door)),
     "",
   )
-  if homes.is_empty() or not @is_open(turn.round) { return @expect_refused(turn.person, reporting) }
+  if is_late { @change_household(turn) }
+  is_as_shown = homes == @homes_on(turn.round, turn.street).filter(it => doors.has(it.door))
+  if homes.is_empty() or not @is_open(turn.round) or not is_as_shown {
+    return @expect_refused(turn.person, reporting)
+  }
+
   id = @people[turn.person].send(reporting)
   @rounds[turn.round].reports.push(Entry { id, owner: turn.person, homes })
 }
@@ -350,11 +356,12 @@ fn play_evenings(seed: Int, steps: Int) {
       // Little can be done between rounds, so those spells are kept short.
       is_time_to_open = not model.is_open(model.latest()) and rng.below(4) == 0
       match if is_time_to_open { 38 + rng.below(2) } else { rng.below(40) } {
-        0..=7 => model.report(turn)
+        0..=7 => model.report(turn, is_late: false)
         8..=11 => model.withdraw(turn)
         12..=20 => model.claim_doors(turn)
         21..=24 => model.release(turn)
-        25..=32 => model.change_household(turn)
+        25..=28 => model.change_household(turn)
+        29..=32 => model.report(turn, is_late: true)
         33 => model.renumber(turn.street)
         34 => model.suspend_bo()
         35 => {
