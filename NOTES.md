@@ -43,7 +43,7 @@ The brief doesn't settle these. Each says what the app does today.
 - A range can run either way, so 41 to 3 is the same as 3 to 41. Its ends needn't be subscribers.
 - Until a volunteer chooses a side, the form takes the side of the first number, or both on a street that's numbered in sequence. With no second number, a report is of one door.
 - A report is refused if it covers no subscriber, or if an exception isn't on the walk, since either is probably a slip.
-- A report is refused if the doors that it would cover are no longer the ones that its author was shown.
+- A report is refused if the households that it would cover are no longer the ones that its author was shown, even if a newcomer has only taken another's door.
 - A stretch is on one side of one street, has at most 8 doors, and spans at most 40 house numbers. It ends only where the next missed door won't fit. On a street that's numbered in sequence, such as a green, it takes odd and even numbers together.
 - A claim takes all of a stretch's doors or none.
 - Anyone may report a door that someone else has claimed. If that report is withdrawn, the claim stands again, unless it has been released.

@@ -2,7 +2,8 @@ import calls { Edit }
 import test_tabs { css }
 import server/scenarios { TestClient, move_clock, wait }
 import ../share/house
-import ../share/standing { Status }
+import ../share/house { House }
+import ../share/standing { Shown, Status }
 import ../share/walk { along }
 import ./claims
 import ./households { subscribe, unsubscribe }
@@ -13,6 +14,12 @@ import ./village { in_village }
 
 pub fn seen_by(person: TestClient) -> Board {
   person.send(Server.board.current()) else panic("no round is open")
+}
+
+// What a screen that's loaded now would send with a report of these doors.
+pub fn shown_now(office: TestClient, round_id: Str, street_id: Str, houses: [House]) -> Shown {
+  street = office.send(Server.board.one(round_id)).streets.first_where(it => it.id == street_id)
+  Shown { houses: houses.list(), last_serial: street?.last_serial else 0 }
 }
 
 // The numbers on Mill Lane that have this status.

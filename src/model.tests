@@ -11,6 +11,7 @@ import ../share/standing { Board }
 import ../share/walk { Side, Walk }
 import ./account { signed_in }
 import ./board
+import ./board { shown_now }
 import ./claims
 import ./households { add_street, subscribe, unsubscribe }
 import ./importing
@@ -109,16 +110,17 @@ fn Model.report(edit self, turn: Turn, is_late: Bool) {
   skipped = passed.filter(door => (door * 3 + number_of(door) + turn.choice) % 7 < 3)
   doors = passed.filter(door => not skipped.has(door))
   homes = @homes_on(turn.round, turn.street).filter(it => doors.has(it.door))
+  (round_id, street_id) = (copy @rounds[turn.round].id, copy @street_ids[turn.street])
   reporting = Server.reports.add(
-    @rounds[turn.round].id,
-    @street_ids[turn.street],
+    round_id,
+    street_id,
     Walk {
       side,
       from: house_of(turn.from),
       to: house_of(turn.to),
       exceptions: skipped.map(house_of),
     },
-    homes.map(it => house_of(it.door)),
+    shown_now(@people[office], round_id, street_id, homes.map(it => house_of(it.door))),
     "",
   )
   if is_late { @change_household(turn) }

@@ -5,8 +5,8 @@ import tasks
 import server/scenarios { TestClient, wait }
 import ../share/house
 import ../share/house { several }
-import ../share/walk { along }
-import ./board { on_mill_lane, seen_by }
+import ../share/walk { Walk, along }
+import ./board { on_mill_lane, seen_by, shown_now }
 import ./claims
 import ./households
 import ./importing
@@ -33,6 +33,10 @@ fn in_lane(scene: fn(Lane)) {
 
 fn Lane.claiming(self, doors: Str) -> ExportCall<()> {
   Server.claims.add(@round, @mill, several(doors))
+}
+
+fn Lane.reporting(self, walk: Walk, doors: Str) -> ExportCall<Text> {
+  Server.reports.add(@round, @mill, walk, shown_now(@office, @round, @mill, several(doors)), "")
 }
 
 fn Lane.held(self) -> List<Text> {
@@ -109,7 +113,7 @@ test "a claim that's made as its holder is disabled doesn't stand" (timing: Timi
 
 test "a report that's sent as its round closes is counted just if it's accepted" (timing: Timing) {
   in_lane(lane => {
-    reporting = Server.reports.add(lane.round, lane.mill, along(:odd, "1", "3"), several("1 3"), "")
+    reporting = lane.reporting(along(:odd, "1", "3"), "1 3")
     statuses = lane.race(timing, reporting, Server.rounds.close(lane.round))
     delivered = on_mill_lane(lane.office.send(Server.board.one(lane.round)), :delivered)
     expect (statuses == (200, 200) and delivered == "1 3")
@@ -119,7 +123,7 @@ test "a report that's sent as its round closes is counted just if it's accepted"
 
 test "a report that's sent as a household joins never covers it" (timing: Timing) {
   in_lane(lane => {
-    reporting = Server.reports.add(lane.round, lane.mill, along(:odd, "5", "9"), several("5"), "")
+    reporting = lane.reporting(along(:odd, "5", "9"), "5")
     statuses = lane.race(timing, reporting, Server.importing.add_list("7 Mill Lane, Birch"))
     delivered = on_mill_lane(seen_by(lane.ann), :delivered)
     expect (statuses == (200, 200) and delivered == "5")

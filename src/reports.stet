@@ -3,20 +3,21 @@ import calls
 import server/backend { Tx, User }
 import ../share/address { Note }
 import ../share/house { House }
+import ../share/standing { Shown }
 import ../share/walk { Walk }
 import ./access
 import ./account
 import ./state { Report, State }
 
-// `shown` is the doors that the volunteer was told this would cover. If the secretary has added one
-// since, it mustn't be ticked off unseen.
+// If the secretary has added a household to the walk since it was `shown`, that mustn't be ticked
+// off unseen, even at a door that had another.
 export mutation add(
   edit db: State,
   edit tx: Tx,
   round_id: Text,
   street_id: Text,
   walk: Walk,
-  shown: List<House>,
+  shown: Shown,
   remark: Note,
 ) -> Text {
   _ = access.open_round(db, round_id)
@@ -24,7 +25,9 @@ export mutation add(
   if walk.problem() is some(problem) { fail calls.invalid(problem) }
 
   houses = walk.covered(db.houses_on(street_id))
-  if houses != shown {
+  has_newcomer = db.listings_on(street_id)
+    .any(listing => listing.serial > shown.last_serial and walk.covers(listing.house))
+  if houses != shown.houses or has_newcomer {
     fail calls.invalid(
       "The subscribers on {street.name} have just changed. Check the doors, and send it again."
     )

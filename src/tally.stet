@@ -73,6 +73,7 @@ pub fn Tally.street(self, id: Str, street: Street, entries: [Entry]) -> standing
     numbering: street.numbering,
     doors,
     stretches: stretch.group(missed, street.numbering),
+    last_serial: entries.map(entry => entry.listing.serial).max() else 0,
   }
 }
 

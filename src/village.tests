@@ -3,6 +3,7 @@ import calls { ExportCall }
 import server/scenarios { TestClient }
 import ../share/house { several }
 import ../share/walk { Walk }
+import ./board { shown_now }
 import ./claims
 import ./households { add_street }
 import ./main { play }
@@ -33,7 +34,7 @@ pub fn set_up_village() -> Village {
 
 // A report from Mill Lane, whose author expects it to cover `doors`.
 pub fn Village.report(self, walk: Walk, doors: Str) -> ExportCall<Text> {
-  Server.reports.add(@round, @mill, walk, several(doors), "")
+  Server.reports.add(@round, @mill, walk, shown_now(@office, @round, @mill, several(doors)), "")
 }
 
 pub fn Village.claiming(self, doors: Str) -> ExportCall<()> {

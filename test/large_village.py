@@ -49,8 +49,9 @@ def fill_village():
 
     round_id = open_round("Spring")
     walk = {"side": "odd", "from": {"number": 3}, "to": {"number": 41}, "exceptions": houses([17])}
-    shown = houses(number for number in range(3, 42, 2) if number != 17)
+    doors = houses(number for number in range(3, 42, 2) if number != 17)
     for street in call("board/current")["streets"]:
+        shown = {"houses": doors, "last_serial": street["last_serial"]}
         call("reports/add", round_id=round_id, street_id=street["id"], walk=walk, shown=shown, remark="")
         call("claims/add", round_id=round_id, street_id=street["id"], houses=houses([2, 4, 6]))
 

@@ -45,7 +45,7 @@ pub view OwnClaim(round_id: Text, street: Street, held: Listed) {
       <button
         class="primary"
         aria-label="All delivered: {@name}"
-        on.click={await reporting.send(round_id, street.id, walk, held.houses, "")}
+        on.click={await reporting.send(round_id, street.id, walk, street.shown(held.houses), "")}
       >
         "All delivered"
       </button>

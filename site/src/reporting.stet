@@ -2,7 +2,7 @@
 import widgets/toasts
 import ../../share/address { Note }
 import ../../share/house
-import ../../share/house { House }
+import ../../share/standing { Shown }
 import ../../share/walk { Walk }
 import ../../src/reports
 
@@ -10,11 +10,11 @@ pub fn send(
   take round_id: Text,
   take street_id: Text,
   take walk: Walk,
-  take shown: List<House>,
+  take shown: Shown,
   take remark: Note,
 ) {
   id = await Server.reports.add(round_id, street_id, walk, shown, remark)
-  offer_undo(round_id, id, shown.size)
+  offer_undo(round_id, id, shown.houses.size)
 }
 
 action offer_undo(round_id: Text, id: Text, door_count: Int) {

@@ -51,7 +51,7 @@ view WalkForm(round_id: Text, street: Street, edit typed: TypedWalk) {
 
   fn send(remark: Note) {
     :walk(walk) = copy @reading else return
-    await reporting.send(round_id, street.id, walk, @covered, remark)
+    await reporting.send(round_id, street.id, walk, street.shown(@covered), remark)
     router.push("/")
   }
 
