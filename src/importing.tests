@@ -3,6 +3,7 @@ import server/scenarios
 import ./households { add_street }
 import ./main { play }
 import ./people { secretary }
+import ./streets
 
 test "a pasted list adds what's new, once its mistakes are mended" with scenarios, test_tabs {
   play(() => {
@@ -32,6 +33,18 @@ test "a list with a mistake adds nothing" with scenarios {
     expect office.send(Server.importing.add_list("1 Mill Lane, Ash\n2 Mill Lane")) fails e
       and e.message.starts_with("Line 2")
     expect office.send(Server.households.list()).is_empty()
+  })
+}
+
+test "the letter of a house number doesn't start a new street" with scenarios {
+  play(() => {
+    office = secretary()
+    _ = add_street(office, "Mill Lane", "3")
+    line = each("17 A Mill Lane, Mrs Ash", "17 A\tMill Lane\tMrs Ash")
+    expect office.send(Server.importing.add_list("5 Mill Lane, Dr Cole\n{line}")) fails e
+      and e.message.contains("such as 17A")
+    expect office.send(Server.streets.list()).map(it => "{it.details.name}: {it.household_count}")
+      == ["Mill Lane: 1"]
   })
 }
 
