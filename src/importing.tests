@@ -1,5 +1,6 @@
 import test_tabs { css }
 import server/scenarios
+import ./households
 import ./households { add_street }
 import ./main { play }
 import ./people { secretary }
@@ -45,6 +46,28 @@ test "the letter of a house number doesn't start a new street" with scenarios {
       and e.message.contains("such as 17A")
     expect office.send(Server.streets.list()).map(it => "{it.details.name}: {it.household_count}")
       == ["Mill Lane: 1"]
+  })
+}
+
+test "however its number is written, a pasted household is on its own street or is refused"
+    with scenarios {
+  play(() => {
+    office = secretary()
+    endings = [
+      "", "A", "b", "(a)", "A.", "-A", "/1", "½", "1/2", "- 19", "-19", "& 19", "and 19", "to 19",
+      " 19A",
+    ]
+    for ending in endings {
+      for gap in ["", " ", ", "] {
+        for rest in [" Mill Lane, Mrs Ash", ", Mill Lane, Mrs Ash", "\tMill Lane\tMrs Ash"] {
+          _ = office.post_call(Server.importing.add_list("17{gap}{ending}{rest}"))
+        }
+      }
+    }
+
+    expect office.send(Server.streets.list()).map(it => it.details.name) == ["Mill Lane"]
+    expect office.send(Server.households.list()).map(it => it.address.house.label())
+      == ["17", "17A", "17B"]
   })
 }
 
