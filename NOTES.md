@@ -54,4 +54,5 @@ The brief doesn't settle these. Each says what the app does today.
 - A household's address can't be edited. If it moves, remove it and add the new address.
 - A street can be removed only if it has no subscribers and no round mentions it.
 - A pasted list of addresses is added whole or not at all. Addresses that are already listed are left as they are.
+- A pasted list adds the streets that are new, but is refused if one's name starts like the rest of a house number, as in "17 A Mill Lane" or "17 & 19 Mill Lane". A street that's really called so, such as Y Maes, has to be added first.
 - The sample village can only be loaded into an empty address book.

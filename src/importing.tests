@@ -49,6 +49,15 @@ test "the letter of a house number doesn't start a new street" with scenarios {
   })
 }
 
+test "a street whose name does start like a number takes a list once it has been added"
+    with scenarios {
+  play(() => {
+    office = secretary()
+    _ = add_street(office, "Y Maes", "")
+    expect office.send(Server.importing.add_list("17 Y Maes, Mrs Ash")) == 1
+  })
+}
+
 test "however its number is written, a pasted household is on its own street or is refused"
     with scenarios {
   play(() => {
