@@ -28,3 +28,13 @@ test "a mistake is reported with its line" {
 test "any text is read or refused" (text: Text) {
   _ = parse(text) catch _ { return }
 }
+
+test "a name with a comma stays whole in the quotes that a phone types" {
+  expect parse("17 Mill Lane, “Ash, Jane”").map(it => "{it.name}|{it.note}") == ["Ash, Jane|"]
+}
+
+test "quotation marks inside a spreadsheet's cells are kept" {
+  expect parse("17 Mill Lane\tMrs \"Bunty\" Ash\tThe sign says, \"The Forge\"")
+      .map(it => "{it.name}|{it.note}")
+    == [`Mrs "Bunty" Ash|The sign says, "The Forge"`]
+}
