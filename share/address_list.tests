@@ -38,3 +38,48 @@ test "quotation marks inside a spreadsheet's cells are kept" {
       .map(it => "{it.name}|{it.note}")
     == [`Mrs "Bunty" Ash|The sign says, "The Forge"`]
 }
+
+type Words = List<Word> where 1 <= it.size <= 4
+
+table Word   | text: Str {
+  plain      | "Ash"
+  comma      | "Jane,"
+  quoted     | `"Bunty"`
+  curly      | "“Rose”"
+  apostrophe | "O’Neil's"
+  inches     | `2"`
+}
+
+fn text_of(words: Words) -> Text { words.map(word => word.text).join(" ") }
+
+// The name mustn't spill into the note, which volunteers see.
+fn expect_read_as(line: Str, name: Str, note: Str) {
+  expect parse(line).map(it => "{it.street}|{it.name}|{it.note}") == ["Mill Lane|{name}|{note}"]
+}
+
+test "a spreadsheet's cells are read as they're written" (name: Words, note: Words) {
+  // A cell that's all in quotes loses them, so each has a word outside.
+  (name_cell, note_cell) = ("Mrs {text_of(name)}", "{text_of(note)} gate")
+  expect_read_as("17 Mill Lane\t{name_cell}\t{note_cell}", name_cell, note_cell)
+}
+
+test "what's typed in quotes is one cell, whichever quotes and spaces are around it" (
+  name: Words,
+  note: Words,
+) {
+  gap = each("", " ", "  ")
+  cells = [text_of(name), text_of(note)]
+  quoted = cells.map(cell => "{gap}\"{cell.replace(`"`, `""`)}\"{gap}")
+  expect_read_as("17 Mill Lane,{quoted.join(",")}", cells[0], cells[1])
+  expect_read_as("17 Mill Lane,{gap}“Ash, Jane”{gap},{quoted[1]}", "Ash, Jane", cells[1])
+  expect_read_as("17 Mill Lane,{gap}Mrs “Ash, Jane”,{quoted[1]}", "Mrs “Ash, Jane”", cells[1])
+}
+
+test "a line is refused if its quotes leave it unclear where a cell ends" {
+  line = each(
+    `17 Mill Lane, Mrs "Ash, Jane"`,
+    "17 Mill Lane, “Ash, Jane",
+    "17 Mill Lane\tMrs Ash\t\"Side gate\n2 dogs, both friendly\"",
+  )
+  expect parse(line) fails e and e.message.starts_with("Line 1: its quotation marks")
+}
