@@ -43,12 +43,7 @@ fn parse_line(line: Str) -> Line fails calls.CallError {
 
 // Splits a line, with the house number in a cell of its own and no blank cells at the end.
 fn cells_of(line: Str) -> List<Text> fails calls.CallError {
-  separator: csv.Separator = if line.has('\t') { '\t' } else { ',' }
-  rows = csv.rows(csv.repair(line.replace(`, "`, `,"`), separator), separator) catch _ {
-    fail calls.invalid("its quotation marks don't match.")
-  }
-
-  var cells: List<Text> = rows.flat_map(row => row).map(cell => Text(unicode.trim(cell)))
+  var cells = if line.has('\t') { pasted_cells(line) } else { typed_cells(line) }
   while cells.last() == "" { _ = cells.pop() }
   first = copy (cells.first() else return cells)
   if first.cut(' ') is (number, some(street)) {
@@ -57,4 +52,44 @@ fn cells_of(line: Str) -> List<Text> fails calls.CallError {
   }
 
   cells
+}
+
+// A spreadsheet puts tabs between its cells, and leaves the quotation marks inside them as they
+// are.
+fn pasted_cells(line: Str) -> List<Text> fails calls.CallError {
+  split(line, '\t', :allow_stray).map(cell => Text(unicode.trim(cell)))
+}
+
+// Here a stray quotation mark may mean that a name has been cut at its comma, and has spilled into
+// the note that volunteers see. So plain ones go around a whole cell, and curly ones have to close.
+fn typed_cells(line: Str) -> List<Text> fails calls.CallError {
+  var cells = List<Text>(), pieces = List<Text>(), is_in_curly_quotes = false
+  for piece in split(line, ',', :strict) {
+    for c in piece.chars {
+      if c is '“' | '”' { is_in_curly_quotes = c == '“' }
+    }
+
+    pieces.push(piece)
+    if is_in_curly_quotes { continue }
+    cell = Text(unicode.trim(pieces.join(",")))
+    cells.push(if pieces.size > 1 { without_curly_quotes(cell) } else { cell })
+    pieces.clear()
+  }
+
+  if is_in_curly_quotes { fail calls.invalid(unclear_quotes) }
+  cells
+}
+
+fn without_curly_quotes(cell: Str) -> Text {
+  inside = cell.strip_prefix("“")?.strip_suffix("”") else return cell
+  if inside.contains("”") { cell } else { unicode.trim(inside) }
+}
+
+const unclear_quotes = "its quotation marks have to go around a whole name or note, on one line."
+
+fn split(line: Str, separator: csv.Separator, quotes: csv.QuoteMode) -> List<Text>
+    fails calls.CallError {
+  repaired = csv.repair(line, separator, csv.Leniency { quotes, trim_around_quotes: true })
+  rows = csv.rows(repaired, separator) catch _ { fail calls.invalid(unclear_quotes) }
+  rows.flat_map(row => row)
 }
