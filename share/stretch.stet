@@ -37,11 +37,11 @@ pub fn group(doors: [House], numbering: Numbering) -> List<List<House>> {
   odd_stretches + even_stretches
 }
 
-spec fn is_short(stretch: [House]) -> Bool {
+pub spec fn is_short(stretch: [House]) -> Bool {
   1 <= stretch.size <= 8 and every door in stretch { 0 <= door.number - stretch[0].number <= 40 }
 }
 
-spec fn keeps_to_one_side(stretch: [House], numbering: Numbering) -> Bool {
+pub spec fn keeps_to_one_side(stretch: [House], numbering: Numbering) -> Bool {
   numbering == :in_sequence or every door in stretch { door.number % 2 == stretch[0].number % 2 }
 }
 

@@ -1,4 +1,5 @@
 // Gathers how a round stands, street by street.
+import unicode
 import server/backend { Staff }
 import ../share/address { Address }
 import ../share/standing { Board, Status }
@@ -29,6 +30,17 @@ pub fn of(db: State, round_id: Str, round: Round) -> Board {
 
   claim every street in result.streets { offers_its_missed_doors(street) }
 
+  // A door is known by its street, so no street is shown twice or under another's name.
+  claim every i in 0..result.streets.size {
+    every j in 0..i { result.streets[i].id != result.streets[j].id }
+  }
+
+  claim every street in result.streets {
+    db.streets.row(street.id) is some(saved)
+      and street.name == saved.name
+      and street.numbering == saved.numbering
+  }
+
   // No street that has a subscriber is left out.
   claim if db.is_valid() {
     every listing: Listing {
@@ -38,12 +50,27 @@ pub fn of(db: State, round_id: Str, round: Round) -> Board {
     }
   }
 
-  listed = db.streets.all_by(it => it.name).to_list()
+  by_id = db.streets.all().to_list()
+  spec keys = by_id.map(row => row.0)
+  prove every i in 0..by_id.size {
+    every j in 0..i { keys[i] != keys[j] }
+  }
+
+  listed = by_id.sorted_by(((_, street)) => unicode.name_key(street.name))
   prove every id: Text {
     if db.streets.row(id) is some(street) { listed.has((id, street)) }
   }
 
+  spec ids = listed.map(row => row.0)
+  prove every i in 0..listed.size {
+    every j in 0..i { ids[i] != ids[j] }
+  }
+
   streets = listed.map(((id, street)) => street_in(db, round_id, round, id, street))
+  prove every i in 0..streets.size {
+    every j in 0..i { streets[i].id != streets[j].id }
+  }
+
   Board {
     round_id,
     issue: round.issue,
@@ -114,6 +141,7 @@ fn street_in(
   street: Street,
 ) -> standing.Street {
   claim result.id == street_id
+  claim result.name == street.name and result.numbering == street.numbering
   claim if db.is_valid() { is_as_saved(db, round_id, round, result) }
   claim if db.is_valid() and round.closing is none { has_no_door_twice(result) }
   claim offers_its_missed_doors(result)

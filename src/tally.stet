@@ -40,12 +40,16 @@ pub fn Tally.people_at(self, listing: Listing) -> List<Text> {
 // A door as it's shown, but for its status.
 pub data Entry { listing: Listing, people: List<Text>, note: Text, is_new: Bool }
 
-// Each missed door is in exactly one stretch, and no other door is in any.
+// Each missed door is in exactly one stretch, and no other door is in any. Each stretch is short,
+// and suits the street's numbering.
 pub spec fn offers_its_missed_doors(street: standing.Street) -> Bool {
   is_permutation(
     street.stretches.flat_map(houses => houses),
     street.doors.filter(door => door.status == :missed).map(door => door.house),
   )
+    and every houses in street.stretches {
+      stretch.is_short(houses) and stretch.keeps_to_one_side(houses, street.numbering)
+    }
 }
 
 pub fn Tally.street(self, id: Str, street: Street, entries: [Entry]) -> standing.Street {
@@ -57,6 +61,7 @@ pub fn Tally.street(self, id: Str, street: Street, entries: [Entry]) -> standing
   }
 
   claim offers_its_missed_doors(result)
+  claim result.name == street.name and result.numbering == street.numbering
 
   doors = entries.map((Entry { listing, people, note, is_new }) => Door {
     house: listing.house,
