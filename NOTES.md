@@ -7,6 +7,10 @@ The brief doesn't settle these. Each says what the app does today.
 - **What about a house with a name and no number?** A range needs numbers. The secretary lists it under its neighbour's number with a letter, and puts its name in the note for volunteers.
 - **Does an earlier report cover someone who subscribes during a round?** No. The volunteer didn't know about them, so their door is still missed. That holds even if another household at the same door was reported and has left since. So to correct a name, edit the household: one that's removed and added again counts as new.
 - **When are two street names the same street?** When they differ only in case, spacing, apostrophes, full stops, commas, hyphens or invisible characters. So St. Mary’s Close is St Marys Close. But "Mill Ln" isn't Mill Lane, and Greenway isn't Green Way. Twins that were saved before this rule stay, until the secretary moves their households or renames one.
+- **Should a pasted list say which streets it will add?** It doesn't. So "3 Mill Ln" adds a second street with no warning, and number 3 can then be claimed on each. A comma outside quotes always ends a cell, so "17 Mill Lane, Ash, Jane" makes Jane a note for volunteers. The preview does show each note.
+- **May two accounts have the same name?** Yes, and anyone may change their own. So a volunteer who calls themselves Ann, or The secretary, reports and claims under that name, and the page doesn't tell the two apart.
+- **Should reopening a round ask first?** It doesn't. The round then follows today's addresses, and the ones that it closed with are gone for good.
+- **Is there a limit on reports?** No, since every volunteer was invited. One with a script could send reports with thousands of exceptions each, until the list of reports is too large to load or the server's memory is full. Disabling the account stops more, but reports are never erased.
 - **Does a claim run out?** No, since its holder may be out walking it. Everyone sees how old it is, and the secretary can release it.
 
 ## Rules that always hold
@@ -16,7 +20,7 @@ The brief doesn't settle these. Each says what the app does today.
 - A volunteer sees the open round: its doors, their notes, and everyone's reports and claims.
 - A volunteer never sees a subscriber's name, or anyone's email address.
 - Only a secretary changes the addresses, opens or closes a round, looks at a closed one, or manages accounts. A secretary can also do all that a volunteer can.
-- Nobody reports or claims in someone else's name.
+- Nobody reports or claims under someone else's account.
 - Only its author or a secretary can withdraw a report. Only its holder or a secretary can release a claim.
 
 ### Reports
@@ -41,7 +45,7 @@ The brief doesn't settle these. Each says what the app does today.
 ## Other rules that a user would notice
 - A house number is from 1 to 9999, and may end in one letter.
 - A range can run either way, so 41 to 3 is the same as 3 to 41. Its ends needn't be subscribers.
-- Until a volunteer chooses a side, the form takes the side of the first number, or both on a street that's numbered in sequence. With no second number, a report is of one door.
+- Until a volunteer chooses a side, the form takes the side of the first number, or both on a street that's numbered in sequence. Once a walk has begun, a tap never changes its side. With no second number, a report is of one door.
 - A report is refused if it covers no subscriber, or if an exception isn't on the walk, since either is probably a slip.
 - A report is refused if the households that it would cover are no longer the ones that its author was shown, even if a newcomer has only taken another's door.
 - A stretch is on one side of one street, has at most 8 doors, and spans at most 40 house numbers. It ends only where the next missed door won't fit. On a street that's numbered in sequence, such as a green, it takes odd and even numbers together.
@@ -49,10 +53,11 @@ The brief doesn't settle these. Each says what the app does today.
 - Anyone may report a door that someone else has claimed. If that report is withdrawn, the claim stands again, unless it has been released.
 - A claimed door that's left out of a report stays claimed, until it's delivered or given back.
 - Closing a round releases all claims. Disabling an account releases that person's, and keeps their reports.
-- A round can't be given a date that has passed, but stays open after its date until the secretary closes it.
+- A round can't be given a date that has passed in every time zone, but stays open after its date until the secretary closes it.
 - The latest round can be reopened, and then follows today's addresses.
 - A household's address can't be edited. If it moves, remove it and add the new address.
 - A street can be removed only if it has no subscribers and no round mentions it.
 - A pasted list of addresses is added whole or not at all. Addresses that are already listed are left as they are.
+- In a pasted list, each household is on one line. A line with tabs is a spreadsheet's row. In any other, plain or curly quotes keep a comma inside a name or a note.
 - A pasted list adds the streets that are new, but is refused if one's name starts like the rest of a house number, as in "17 A Mill Lane" or "17 & 19 Mill Lane". A street that's really called so, such as Y Maes, has to be added first.
 - The sample village can only be loaded into an empty address book.

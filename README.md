@@ -14,27 +14,30 @@ Nobody joins without an invitation. Any secretary can demote or disable another.
 Of every change that's saved:
 - A new report covers exactly the street's saved subscribers that are within its range and on its side, minus its exceptions.
 - A household that has just been added has had no newsletter, even if an earlier one at its door had.
-- A report is in its author's name, and is never edited or erased. Only they or a secretary can withdraw it.
-- A door has at most one claim, which is in its holder's name and can't be taken over. Only they or a secretary can release it.
+- A report is saved under its author's account, and is never edited or erased. Only they or a secretary can withdraw it.
+- A door has at most one claim, which is saved under its holder's account and can't be taken over. Only they or a secretary can release it.
 - A door can't be claimed once it has had its newsletter. Every saved claim is in the open round and on a subscriber's door, so none is left behind when the round closes or the household leaves.
 - At most one round is open. It closes with exactly the addresses of that moment. Those and its reports then can't change unless it's reopened, and their streets can't be removed.
-- No door has two households. No street is added or renamed so that its name has the same key as another's. Which spellings share a key is only tested.
+- No door has two households. No street is added or renamed to a spelling of another's name. Which spellings count as the same is only tested.
 - Only a secretary changes the addresses or the rounds.
+
+The page shows an account by whatever name its owner has chosen, so two people can look the same there.
 
 `State.rules` and `State.invariants` also check these at run time, on every change, and the store itself refuses a second open round. The invariants are checked on all the saved rows when a new release first starts. Twin streets that an earlier release saved are let through.
 
 Of what's worked out from those rows:
-- A round's board has each of its households, and no other door. In an open round, no street has a door twice.
+- A round's board has each of its households, and no other door. Each street is on it once, under its own name. In an open round, no street has a door twice.
 - A door on it is delivered just when a standing report of that round covers that household. Otherwise it's claimed just when someone holds it in that round. So overlaps count once, and a withdrawal leaves the other reports' deliveries.
 - Each missed door on it is in exactly one stretch, and no other door is in any.
-- Given a street's missed doors and its numbering, a stretch has 1 to 8 doors, spans at most 40 numbers, and keeps to one side where odd and even face each other. Doors that make one such stretch aren't split up. If they come in order, a stretch ends only where no later door on its side would fit. That the board passes them in order, with the right numbering, is only tested.
+- Each stretch on it has 1 to 8 doors, spans at most 40 numbers, and keeps to one side where odd and even face each other.
+- Given a street's missed doors in order, a stretch ends only where no later door on its side would fit. That the board passes them in order is only tested.
 - The walk that's worked out for "All delivered" covers the given doors, and no other subscriber.
 - One function alone can read a saved subscriber's name, and it refuses anyone but a secretary. That a name isn't copied elsewhere as it's saved is only tested.
 
 ## What's only tested
-Everything else is left to `stet test --scripts`. That includes that a valid request is accepted and saved as it was sent, choosing which round to show, adding up the figures, the lists of reports and claims, the names beside a door, releasing a disabled account's claims, reading typed numbers and pasted lists, who may call what, and all that the page shows.
+Everything else is left to `stet test --scripts`. That includes that a valid request is accepted and saved as it was sent, refusing a report from a screen that's out of date, choosing which round to show, adding up the figures, the lists of reports and claims, the names beside a door, releasing a disabled account's claims, reading typed numbers, taps and pasted lists, who may call what, and all that the page shows.
 
-- src/model.tests compares the server with a plain model, over three streets, lettered houses and many rounds.
+- src/model.tests compares the server with a plain model, over three streets, lettered houses, late reports and many rounds.
 - src/races.tests races claims and reports against each other and the secretary, each some 200 times under `--thorough`.
 - src/state.tests breaks each rule and invariant on purpose.
 - src/access.tests looks for any reply that tells a volunteer a subscriber's name or an email address.
