@@ -5,6 +5,7 @@ import ./households { add_street }
 import ./main { play }
 import ./people { secretary }
 import ./streets
+import ./village { in_hamlet }
 
 test "a pasted list adds what's new, once its mistakes are mended" with scenarios, test_tabs {
   play(() => {
@@ -86,5 +87,22 @@ test "the sample village is only loaded into an empty address book" with scenari
     office.open_tab("/addresses").click("Load a sample village")
     expect office.send(Server.households.list()).size == 61
     expect office.send(Server.importing.load_sample()) fails e and e.kind is :invalid
+  })
+}
+
+// ## Notes
+
+test "a list with a cell after a name is refused whole, unless it's said to have notes"
+    with scenarios {
+  in_hamlet(v => {
+    list = "7 Mill Lane, Mr Oak\n21 Mill Lane, Little Wick, Mrs Ash".replace(", ", each(", ", "\t"))
+    expect v.office.send(Server.importing.add_list(list)) fails e
+      and e.message.starts_with("Line 2: there's something after the name")
+    expect v.office.send(Server.households.list()).size == 4
+
+    plain = "19 Mill Lane, \"Ash, Jane\"\n23, Mill Lane, Mrs Elm,"
+    expect v.office.send(Server.importing.add_list(plain)) == 2
+    expect v.office.send(Server.households.list())[3..5].map(it => it.details)
+      == [households.Details { name: "Ash, Jane" }, households.Details { name: "Mrs Elm" }]
   })
 }

@@ -24,10 +24,13 @@ pub const mill_lane = "1 2 3 4 5 17 17A 20 41 43"
 
 pub fn in_village(scene: fn(Village)) { play(() => scene(set_up_village())) }
 
-pub fn set_up_village() -> Village {
+// The only subscribers here are at 3, 5, 17 and 41 Mill Lane.
+pub fn in_hamlet(scene: fn(Village)) { play(() => scene(set_up_village("3 5 17 41", ""))) }
+
+pub fn set_up_village(on_mill_lane: Str = mill_lane, on_church_row: Str = "3 5") -> Village {
   office = secretary()
-  mill = add_street(office, "Mill Lane", mill_lane)
-  church = add_street(office, "Church Row", "3 5")
+  mill = add_street(office, "Mill Lane", on_mill_lane)
+  church = add_street(office, "Church Row", on_church_row)
   round = open_round(office, "Spring")
   Village { office, ann: volunteer("Ann"), bo: volunteer("Bo"), round, mill, church }
 }
