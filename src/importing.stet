@@ -7,8 +7,24 @@ import ./state { State, Street }
 import ./street_name
 
 // Returns how many were new. Those that are already listed are left as they are.
-export mutation add_list(_: Staff, edit db: State, edit tx: Tx, text: Text) -> Int {
+export mutation add_list(
+  _: Staff,
+  edit db: State,
+  edit tx: Tx,
+  text: Text,
+  has_notes: Bool = false,
+) -> Int {
+  // Volunteers are given nothing new to read, unless the secretary has said that the list has
+  // notes.
+  claim has_notes or adds_no_note(old db, db)
+
   add_lines(edit db, edit tx, text)
+}
+
+spec fn adds_no_note(before: State, after: State) -> Bool {
+  every key: AddressKey {
+    (after.households.row(key)?.note else "") == (before.households.row(key)?.note else "")
+  }
 }
 
 const sample_village: Str = embed "sample_village.csv"
