@@ -8,12 +8,17 @@ import ./house { House }
 
 pub data Line { house: House, street: StreetName, name: SubscriberName, note: Note }
 
-// Each line is an address, a name and perhaps a note. The house number may have a cell to itself.
-pub fn parse(text: Str) -> List<Line> fails calls.CallError {
+// Each line is an address, a name and, if the list `has_notes`, perhaps a note. The house number
+// may have a cell to itself.
+pub fn parse(text: Str, has_notes: Bool) -> List<Line> fails calls.CallError {
+  claim if succeeds and not has_notes {
+    every line in result { line.note == "" }
+  }
+
   var lines = List<Line>()
   for index, line in text.lines() {
     if line.replace(",", "").is_blank() { continue }
-    lines.push(parse_line(line) catch problem {
+    lines.push(parse_line(line, has_notes) catch problem {
       fail calls.invalid("Line {index + 1}: {problem.message}")
     })
   }
@@ -21,7 +26,7 @@ pub fn parse(text: Str) -> List<Line> fails calls.CallError {
   lines
 }
 
-fn parse_line(line: Str) -> Line fails calls.CallError {
+fn parse_line(line: Str, has_notes: Bool) -> Line fails calls.CallError {
   var cells = cells_of(line)
   if cells.size > 4 {
     fail calls.invalid(
@@ -37,8 +42,19 @@ fn parse_line(line: Str) -> Line fails calls.CallError {
       else fail calls.invalid("give the street, in up to 60 characters."),
     name: SubscriberName.of(cells[2])
       else fail calls.invalid("give the subscriber's name, in up to 100 characters."),
-    note: Note.of(cells[3]) else fail calls.invalid("keep the note to 200 characters."),
+    note: note_in(cells[3], has_notes),
   }
+}
+
+// The cell may as well be half of a name, or an email address, and only the secretary can tell.
+fn note_in(cell: Str, has_notes: Bool) -> Note fails calls.CallError {
+  if cell != "" and not has_notes {
+    fail calls.invalid(
+      "there's something after the name. If it's a note for every volunteer, tick the box. If not, take it out, or put quotes around a name that has a comma."
+    )
+  }
+
+  Note.of(cell) else fail calls.invalid("keep the note to 200 characters.")
 }
 
 // Splits a line, with the house number in a cell of its own and no blank cells at the end.

@@ -6,7 +6,7 @@ test "a line can be typed, or pasted from a spreadsheet" {
     `17A,Mill Lane,Mrs Ash,"Side gate, on the left",,`,
     "\n17a\tMill Lane \tMrs Ash\tSide gate, on the left\r\n\t\t\r\n",
   )
-  expect parse(text) == [
+  expect parse(text, has_notes: true) == [
     Line {
       house: one("17A"),
       street: "Mill Lane",
@@ -17,24 +17,25 @@ test "a line can be typed, or pasted from a spreadsheet" {
 }
 
 test "a mistake is reported with its line" {
-  expect parse("1 Mill Lane, Ash\n\nRose Cottage, Birch") fails e
+  expect parse("1 Mill Lane, Ash\n\nRose Cottage, Birch", has_notes: true) fails e
     and e.message.starts_with("Line 3: start with a house number")
-  expect parse("1 Mill Lane") fails e
+  expect parse("1 Mill Lane", has_notes: true) fails e
     and e.message.starts_with("Line 1: give the subscriber's name")
-  expect parse("1 Mill Lane, Ash, Side gate, 555 0100") fails e
+  expect parse("1 Mill Lane, Ash, Side gate, 555 0100", has_notes: true) fails e
     and e.message.starts_with("Line 1: there's more")
 }
 
-test "any text is read or refused" (text: Text) {
-  _ = parse(text) catch _ { return }
+test "any text is read or refused" (text: Text, has_notes: Bool) {
+  _ = parse(text, has_notes) catch _ { return }
 }
 
 test "a name with a comma stays whole in the quotes that a phone types" {
-  expect parse("17 Mill Lane, “Ash, Jane”").map(it => "{it.name}|{it.note}") == ["Ash, Jane|"]
+  expect parse("17 Mill Lane, “Ash, Jane”", has_notes: true).map(it => "{it.name}|{it.note}")
+    == ["Ash, Jane|"]
 }
 
 test "quotation marks inside a spreadsheet's cells are kept" {
-  expect parse("17 Mill Lane\tMrs \"Bunty\" Ash\tThe sign says, \"The Forge\"")
+  expect parse("17 Mill Lane\tMrs \"Bunty\" Ash\tThe sign says, \"The Forge\"", has_notes: true)
       .map(it => "{it.name}|{it.note}")
     == [`Mrs "Bunty" Ash|The sign says, "The Forge"`]
 }
@@ -54,7 +55,8 @@ fn text_of(words: Words) -> Text { words.map(word => word.text).join(" ") }
 
 // The name mustn't spill into the note, which volunteers see.
 fn expect_read_as(line: Str, name: Str, note: Str) {
-  expect parse(line).map(it => "{it.street}|{it.name}|{it.note}") == ["Mill Lane|{name}|{note}"]
+  expect parse(line, has_notes: true).map(it => "{it.street}|{it.name}|{it.note}")
+    == ["Mill Lane|{name}|{note}"]
 }
 
 test "a spreadsheet's cells are read as they're written" (name: Words, note: Words) {
@@ -81,5 +83,21 @@ test "a line is refused if its quotes leave it unclear where a cell ends" {
     "17 Mill Lane, “Ash, Jane",
     "17 Mill Lane\tMrs Ash\t\"Side gate\n2 dogs, both friendly\"",
   )
-  expect parse(line) fails e and e.message.starts_with("Line 1: its quotation marks")
+  expect parse(line, has_notes: true) fails e
+    and e.message.starts_with("Line 1: its quotation marks")
+}
+
+test "a list without notes is refused at the first line that has one, and otherwise reads the same" (
+  notes: List<Words?>,
+) {
+  gap = each(", ", "\t")
+  cells =
+    notes.map(note => if note is some(words) { text_of(words).replace(`"`, `""`) } else { "" })
+  text = cells.map(cell => "17 Mill Lane{gap}Mrs Ash{gap}\"{cell}\"").join("\n")
+  if notes.find_where(note => note is not none) is some(at) {
+    expect parse(text, has_notes: false) fails e
+      and e.message.starts_with("Line {at + 1}: there's something after the name")
+  } else {
+    expect parse(text, has_notes: false) == parse(text, has_notes: true)
+  }
 }

@@ -18,7 +18,7 @@ export mutation add_list(
   // notes.
   claim has_notes or adds_no_note(old db, db)
 
-  add_lines(edit db, edit tx, text)
+  add_lines(edit db, edit tx, text, has_notes)
 }
 
 spec fn adds_no_note(before: State, after: State) -> Bool {
@@ -35,12 +35,13 @@ export mutation load_sample(_: Staff, edit db: State, edit tx: Tx) {
   }
 
   db.streets.insert(tx.new_id(), Street { name: "The Green", numbering: :in_sequence })
-  _ = add_lines(edit db, edit tx, sample_village)
+  _ = add_lines(edit db, edit tx, sample_village, has_notes: true)
 }
 
-fn add_lines(edit db: State, edit tx: Tx, text: Str) -> Int {
+fn add_lines(edit db: State, edit tx: Tx, text: Str, has_notes: Bool) -> Int {
   var added = 0
-  for line in address_list.parse(text) {
+  for line in address_list.parse(text, has_notes) {
+    invariant has_notes or adds_no_note(old db, db)
     invariant every key: Text {
       db.streets_spelled(key) <= max(1, (old db).streets_spelled(key))
     }

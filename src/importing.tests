@@ -7,6 +7,8 @@ import ./people { secretary }
 import ./streets
 import ./village { in_hamlet }
 
+const notes_box = "The cell after the name is a note for every volunteer"
+
 test "a pasted list adds what's new, once its mistakes are mended" with scenarios, test_tabs {
   play(() => {
     office = secretary()
@@ -21,6 +23,7 @@ test "a pasted list adds what's new, once its mistakes are mended" with scenario
       "One household on each line",
       "3 Mill Lane, Mr Birch\n5 mill lane, Dr Cole, Porch\n1 The Green, Mr Dove",
     )
+    tab.click(notes_box)
     expect tab.texts(css("dialog li small")) == ["Volunteers will see: Porch"]
     tab.click("Add them")
     expect tab.is_visible("Added 2 households (1 already listed).")
@@ -43,7 +46,7 @@ test "the letter of a house number doesn't start a new street" with scenarios {
     office = secretary()
     _ = add_street(office, "Mill Lane", "3")
     line = each("17 A Mill Lane, Mrs Ash", "17 A\tMill Lane\tMrs Ash")
-    expect office.send(Server.importing.add_list("5 Mill Lane, Dr Cole\n{line}")) fails e
+    expect office.send(Server.importing.add_list("5 Mill Lane, Dr Cole\n{line}", true)) fails e
       and e.message.contains("such as 17A")
     expect office.send(Server.streets.list()).map(it => "{it.details.name}: {it.household_count}")
       == ["Mill Lane: 1"]
@@ -70,7 +73,7 @@ test "however its number is written, a pasted household is on its own street or 
     for ending in endings {
       for gap in ["", " ", ", "] {
         for rest in [" Mill Lane, Mrs Ash", ", Mill Lane, Mrs Ash", "\tMill Lane\tMrs Ash"] {
-          _ = office.post_call(Server.importing.add_list("17{gap}{ending}{rest}"))
+          _ = office.post_call(Server.importing.add_list("17{gap}{ending}{rest}", true))
         }
       }
     }
@@ -86,6 +89,7 @@ test "the sample village is only loaded into an empty address book" with scenari
     office = secretary()
     office.open_tab("/addresses").click("Load a sample village")
     expect office.send(Server.households.list()).size == 61
+    expect office.send(Server.households.list()).count(it => it.details.note != "") == 8
     expect office.send(Server.importing.load_sample()) fails e and e.kind is :invalid
   })
 }
@@ -104,5 +108,54 @@ test "a list with a cell after a name is refused whole, unless it's said to have
     expect v.office.send(Server.importing.add_list(plain)) == 2
     expect v.office.send(Server.households.list())[3..5].map(it => it.details)
       == [households.Details { name: "Ash, Jane" }, households.Details { name: "Mrs Elm" }]
+  })
+}
+
+test "the dialog takes notes once its box is ticked, and volunteers see just those"
+    with scenarios, test_tabs {
+  in_hamlet(v => {
+    tab = v.office.open_tab("/addresses")
+    tab.click("Paste a list")
+    tab.type(
+      "One household on each line",
+      "7 Mill Lane, Mr Oak\n21 Mill Lane, Little Wick, Mrs Ash",
+    )
+    expect tab.texts(css("dialog .alert")) == [
+      "Line 2: there's something after the name. If it's a note for every volunteer, tick the box. If not, take it out, or put quotes around a name that has a comma.",
+    ]
+    expect tab.is_disabled("Add them")
+
+    tab.type("One household on each line", "7 Mill Lane, Mr Oak, Use the side gate")
+    tab.click(notes_box)
+    tab.click("Add them")
+    anns = v.ann.open_tab("/streets")
+    expect anns.texts(css(".notes li")) == ["7 Use the side gate"]
+    expect not anns.screen().contains("Mr Oak")
+
+    tab.click("Paste a list")
+    expect not tab.is_checked(notes_box)
+  })
+}
+
+// A page puts back what was entered in a form that's been left.
+test "the box is off whenever the dialog opens, however it was left" with scenarios, test_tabs {
+  in_hamlet(v => {
+    tab = v.office.open_tab("/")
+    tab.click("Addresses")
+    tab.click("Paste a list")
+    tab.type("One household on each line", "7 Mill Lane, Mr Oak, Use the side gate")
+    tab.click(notes_box)
+    match each("cancel", "escape", "reload", "back") {
+      "cancel" => tab.click("Cancel")
+      "escape" => tab.press("escape")
+      "reload" => tab.reload()
+      else => {
+        tab.back()
+        tab.click("Addresses")
+      }
+    }
+
+    tab.click("Paste a list")
+    expect not tab.is_checked(notes_box)
   })
 }

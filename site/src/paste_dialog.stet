@@ -7,20 +7,21 @@ import ../../src/importing
 
 type Reading = lines(List<Line>) | problem(Text)
 
-fn read_list(text: Str) -> Reading {
-  :lines(address_list.parse(text) catch error { return :problem(error.message) })
+fn read_list(text: Str, has_notes: Bool) -> Reading {
+  :lines(address_list.parse(text, has_notes) catch error { return :problem(error.message) })
 }
 
 pub view PasteDialog(on.close) {
   var text = ""
-  live reading = read_list(@text)
+  var has_notes = false
+  live reading = read_list(@text, @has_notes)
   live count = if @reading is :lines(lines) { lines.size } else { 0 }
 
   <dialog.Dialog aria-label="Add a list" on.close={on.close()}>
     <form
       on.submit={
         sent = @count
-        added = await Server.importing.add_list(@text)
+        added = await Server.importing.add_list(@text, @has_notes)
         skipped = if added < sent { " ({sent - added} already listed)" } else { "" }
         toasts.show("Added {added.with_noun("household", "households")}{skipped}.", kind: :success)
         on.close()
@@ -28,15 +29,19 @@ pub view PasteDialog(on.close) {
     >
       <h2>"Add a list"</h2>
       <p class="muted">
-        "Type it, or paste it from a spreadsheet: the address, the subscriber's name, and any note for volunteers."
+        "Type it, or paste it from a spreadsheet: the address, and then the subscriber's name."
       </p>
       <label>
         "One household on each line"
         <textarea
           class="pasted"
           value={edit @text}
-          placeholder="17 Mill Lane, Mrs Ash, Use the side gate"
+          placeholder="17 Mill Lane, Mrs Ash{if @has_notes { ", Use the side gate" } else { "" }}"
         ></textarea>
+      </label>
+      <label>
+        <input type="checkbox" checked={edit @has_notes}/>
+        "The cell after the name is a note for every volunteer"
       </label>
       match @reading {
         :problem(message) => <p class="alert warning" role="status">{message}</p>
