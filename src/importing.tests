@@ -159,3 +159,24 @@ test "the box is off whenever the dialog opens, however it was left" with scenar
     expect not tab.is_checked(notes_box)
   })
 }
+
+// ## New streets
+
+test "the preview lists each street that the list will add, with its households"
+    with scenarios, test_tabs {
+  in_hamlet(v => {
+    tab = v.office.open_tab("/addresses")
+    tab.click("Paste a list")
+    lines = [
+      "3 Mill Ln, Mr Oak", "9 mill lane, Mr Fir", "1 St. Mary's Close, Ms Yew",
+      "2 St Marys Close, Mr Box", "2 St Marys Close, Mr Box",
+    ]
+    tab.type("One household on each line", lines.join("\n"))
+    expect tab.texts(css(".new-streets li"))
+      == ["Mill Ln: 1 household", "St. Mary's Close: 2 households"]
+    expect not tab.is_visible("No street is new.")
+
+    tab.type("One household on each line", lines[1])
+    expect tab.is_visible("No street is new.") and tab.count(css(".new-streets")) == 0
+  })
+}
