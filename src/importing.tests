@@ -180,3 +180,45 @@ test "the preview lists each street that the list will add, with its households"
     expect tab.is_visible("No street is new.") and tab.count(css(".new-streets")) == 0
   })
 }
+
+// Mill Lane has subscribers, and Church Row is listed with none.
+table Spelling | text: Str {
+  listed       | "Mill Lane"
+  respelled    | "MILL-lane."
+  unused       | "church  row"
+  shortened    | "Mill Ln"
+  stopped      | "mill ln."
+  curly        | "King’s Road"
+  plain        | "Kings Road"
+  joined       | "KingsRoad"
+}
+
+table Number | text: Str {
+  three      | "3"
+  padded     | "03"
+  lettered   | "3a"
+  nine       | "9"
+}
+
+type Doors = List<(Number, Spelling)> where 1 <= it.size <= 12
+
+test "a list adds just the streets that its preview listed, and as many households on each" (
+  doors: Doors,
+) with scenarios, test_tabs {
+  play(() => {
+    office = secretary()
+    known = [add_street(office, "Mill Lane", "3"), add_street(office, "Church Row", "")]
+    tab = office.open_tab("/addresses")
+    tab.click("Paste a list")
+    lines = doors.map(((number, street)) => "{number.text} {street.text}, Mr Oak")
+    tab.type("One household on each line", lines.join("\n"))
+    (previewed, says_none) =
+      (tab.texts(css(".new-streets li")), tab.is_visible("No street is new."))
+
+    tab.click("Add them")
+    added = office.send(Server.streets.list())
+      .filter(it => not known.has(it.id))
+      .map(it => "{it.details.name}: {it.household_count.with_noun("household", "households")}")
+    expect previewed.sorted() == added.sorted() and says_none == added.is_empty()
+  })
+}
