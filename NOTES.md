@@ -7,7 +7,6 @@ The brief doesn't settle these. Each says what the app does today.
 - **What about a house with a name and no number?** A range needs numbers. The secretary lists it under its neighbour's number with a letter, and puts its name in the note for volunteers.
 - **Does an earlier report cover someone who subscribes during a round?** No. The volunteer didn't know about them, so their door is still missed. That holds even if another household at the same door was reported and has left since. So to correct a name, edit the household: one that's removed and added again counts as new.
 - **When are two street names the same street?** When they differ only in case, spacing, apostrophes, full stops, commas, hyphens or invisible characters. So St. Mary’s Close is St Marys Close. But "Mill Ln" isn't Mill Lane, and Greenway isn't Green Way. Twins that were saved before this rule stay, until the secretary moves their households or renames one.
-- **Should a pasted list say which streets it will add?** It doesn't. So "3 Mill Ln" adds a second street with no warning, and number 3 can then be claimed on each.
 - **May two accounts have the same name?** Yes, and anyone may change their own. So a volunteer who calls themselves Ann, or The secretary, reports and claims under that name, and the page doesn't tell the two apart.
 - **Should reopening a round ask first?** It doesn't. The round then follows today's addresses, and the ones that it closed with are gone for good.
 - **Is there a limit on reports?** No, since every volunteer was invited. One with a script could send reports with thousands of exceptions each, until the list of reports is too large to load or the server's memory is full. Disabling the account stops more, but reports are never erased.
@@ -61,5 +60,6 @@ The brief doesn't settle these. Each says what the app does today.
 - A pasted list of addresses is added whole or not at all. Addresses that are already listed are left as they are.
 - In a pasted list, each household is on one line. A line with tabs is a spreadsheet's row. In any other, plain or curly quotes keep a comma inside a name or a note.
 - The box that says that a pasted list has notes is off whenever the dialog opens. While it's off, a list with anything in the cell after a name is refused, even if that address is already listed. The refusal names the first line with this or any other mistake.
+- Above its households, a pasted list's preview names each street that it will add, once and as it's first spelled, with its number of households. A door that's in the list twice counts once. If no street is new, it says so.
 - A pasted list adds the streets that are new, but is refused if one's name starts like the rest of a house number, as in "17 A Mill Lane" or "17 & 19 Mill Lane". A street that's really called so, such as Y Maes, has to be added first.
 - The sample village can only be loaded into an empty address book.

@@ -5,6 +5,7 @@ import unicode
 import ./address { Note, StreetName, SubscriberName }
 import ./house
 import ./house { House }
+import ./street_name
 
 pub data Line { house: House, street: StreetName, name: SubscriberName, note: Note }
 
@@ -24,6 +25,31 @@ pub fn parse(text: Str, has_notes: Bool) -> List<Line> fails calls.CallError {
   }
 
   lines
+}
+
+pub data NewStreet { name: Text, houses: Set<House> = Set() }
+
+// The streets that these lines will add to the `listed` ones, each as it's first spelled.
+pub fn new_streets(lines: [Line], listed: [Text]) -> List<NewStreet> fails calls.CallError {
+  known = Set.of(listed.map(name => street_name.key(name)))
+  var found = Map<Text, NewStreet>()
+  for line in lines {
+    key = street_name.key(line.street)
+    if known.has(key) { continue }
+    if not found.has(key) { check_new_street(line.street) }
+    edit street = found.get_or_insert(key, NewStreet { name: line.street })
+    _ = street.houses.add(line.house)
+  }
+
+  found.values()
+}
+
+pub fn check_new_street(name: Str) fails calls.CallError {
+  if street_name.starts_like_a_number(name) {
+    fail calls.invalid(
+      "“{name}” looks as if it starts with part of a house number. Give each household one number with no space in it, such as 17A. If that's really the street's name, add the street first."
+    )
+  }
 }
 
 fn parse_line(line: Str, has_notes: Bool) -> Line fails calls.CallError {

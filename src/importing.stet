@@ -4,7 +4,6 @@ import server/backend { Staff, Tx }
 import ../share/address { Address, AddressKey, StreetName }
 import ../share/address_list
 import ./state { State, Street }
-import ./street_name
 
 // Returns how many were new. Those that are already listed are left as they are.
 export mutation add_list(
@@ -73,12 +72,7 @@ fn find_or_add_street(edit db: State, edit tx: Tx, name: StreetName) -> Text {
   }
 
   if db.street_named(name) is some(id) { return id }
-  if street_name.starts_like_a_number(name) {
-    fail calls.invalid(
-      "“{name}” looks as if it starts with part of a house number. Give each household one number with no space in it, such as 17A. If that's really the street's name, add the street first."
-    )
-  }
-
+  address_list.check_new_street(name)
   id = tx.new_id()
   db.streets.insert(id, Street { name })
   id

@@ -1,5 +1,5 @@
 import test_tabs { css }
-import server/scenarios
+import server/scenarios { becomes_true }
 import ./households
 import ./households { add_street }
 import ./main { play }
@@ -220,5 +220,21 @@ test "a list adds just the streets that its preview listed, and as many househol
       .filter(it => not known.has(it.id))
       .map(it => "{it.details.name}: {it.household_count.with_noun("household", "households")}")
     expect previewed.sorted() == added.sorted() and says_none == added.is_empty()
+  })
+}
+
+test "the preview promises no street that the server would refuse" with scenarios, test_tabs {
+  in_hamlet(v => {
+    tab = v.office.open_tab("/addresses")
+    tab.click("Paste a list")
+    tab.type("One household on each line", "1 Forge End, Mr Oak\n17 Y Maes, Mrs Ash")
+    expect tab.has_text(
+      css("dialog"),
+      "“Y Maes” looks as if it starts with part of a house number.",
+    )
+    expect tab.count(css(".new-streets")) == 0 and tab.is_disabled("Add them")
+
+    _ = add_street(v.office, "Y Maes", "")
+    expect becomes_true(15s, () => tab.texts(css(".new-streets li")) == ["Forge End: 1 household"])
   })
 }

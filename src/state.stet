@@ -13,9 +13,9 @@ import server/store
 import ../share/address { Address, AddressKey, Note, Numbering, StreetName, SubscriberName }
 import ../share/house { House }
 import ../share/round { Issue }
+import ../share/street_name
 import ../share/walk { Walk }
 import ./roles { Role }
-import ./street_name
 
 // A form shows the message that follows each `where`.
 pub type UserName = Text

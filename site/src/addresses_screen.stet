@@ -47,7 +47,12 @@ view AddressesScreen() at "/addresses" in Shell {
     }
     <StreetList listed={@all_streets}/>
   </div>
-  if @is_pasting { <PasteDialog on.close={@is_pasting = false}/> }
+  if @is_pasting {
+    <PasteDialog
+      street_names={@all_streets.map(street => street.details.name)}
+      on.close={@is_pasting = false}
+    />
+  }
   if @is_adding {
     <NewHouseholdDialog choices={@all_streets} on.close={@is_adding = false}/>
   }

@@ -2,20 +2,25 @@
 import widgets/dialog
 import widgets/toasts
 import ../../share/address_list
-import ../../share/address_list { Line }
+import ../../share/address_list { Line, NewStreet }
 import ../../src/importing
 
-type Reading = lines(List<Line>) | problem(Text)
+type Reading = lines(List<Line>, List<NewStreet>) | problem(Text)
 
-fn read_list(text: Str, has_notes: Bool) -> Reading {
-  :lines(address_list.parse(text, has_notes) catch error { return :problem(error.message) })
+fn read_list(text: Str, has_notes: Bool, street_names: [Text]) -> Reading {
+  {
+    lines = address_list.parse(text, has_notes)
+    Reading.lines(lines, address_list.new_streets(lines, street_names))
+  } catch error {
+    :problem(error.message)
+  }
 }
 
-pub view PasteDialog(on.close) {
+pub view PasteDialog(street_names: List<Text>, on.close) {
   var text = ""
   var has_notes = false
-  live reading = read_list(@text, @has_notes)
-  live count = if @reading is :lines(lines) { lines.size } else { 0 }
+  live reading = read_list(@text, @has_notes, street_names)
+  live count = if @reading is :lines(lines, _) { lines.size } else { 0 }
 
   <dialog.Dialog aria-label="Add a list" on.close={on.close()}>
     <form
@@ -45,7 +50,10 @@ pub view PasteDialog(on.close) {
       </label>
       match @reading {
         :problem(message) => <p class="alert warning" role="status">{message}</p>
-        :lines(lines) => <Preview lines={lines}/>
+        :lines(lines, streets) => {
+          if not lines.is_empty() { <NewStreets streets={streets}/> }
+          <Preview lines={lines}/>
+        }
       }
       <footer>
         <button type="button" on.click={on.close()}>"Cancel"</button>
@@ -53,6 +61,23 @@ pub view PasteDialog(on.close) {
       </footer>
     </form>
   </dialog.Dialog>
+}
+
+view NewStreets(streets: List<NewStreet>) {
+  if streets.is_empty() {
+    <p class="muted">"No street is new."</p>
+  } else {
+    <div class="alert warning new-streets">
+      <strong>
+        "{streets.size.with_noun("new street", "new streets")}. Check the spelling."
+      </strong>
+      <ul class="pasted">
+        for street in streets key street.name {
+          <li>"{street.name}: {street.houses.size.with_noun("household", "households")}"</li>
+        }
+      </ul>
+    </div>
+  }
 }
 
 view Preview(lines: List<Line>) {
