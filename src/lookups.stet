@@ -2,6 +2,17 @@
 // That's why they claim which rows they find.
 part of state
 
+// The ids of the accounts that have this name, however it's typed.
+pub fn State.accounts_named(self, name: Str) -> List<Text> {
+  claim every id: Text {
+    result.has(id)
+      == (@names.row(id) is some(saved) and user_name.key(saved) == user_name.key(name))
+  }
+
+  key = user_name.key(name)
+  @names.all().to_list().filter(((_, saved)) => user_name.key(saved) == key).map(row => row.0)
+}
+
 // How many streets have a name with this `street_name.key`.
 pub spec fn State.streets_spelled(self, key: Text) -> Int {
   @streets.rows_with(it => it.spelling, key).size()

@@ -11,6 +11,15 @@ fn leaves_office_alone(before: State, after: State, user_id: Str) -> Bool {
     and after.rounds.all_changes(before.rounds, (_, _, _) => false)
 }
 
+// Twins that an earlier release saved can keep their name, in any spelling.
+fn names_are_own(before: State, after: State) -> Bool {
+  after.names.all_changes(before.names, (id, old_name, new_name) => {
+    name = new_name else return true
+    (old_name is some(was) and user_name.key(was) == user_name.key(name))
+      or after.accounts_named(name).all(other => other == id)
+  })
+}
+
 fn streets_are_distinct(before: State, after: State) -> Bool {
   after.streets.all_new_values(
     before.streets,

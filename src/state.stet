@@ -16,6 +16,7 @@ import ../share/round { Issue }
 import ../share/street_name
 import ../share/walk { Walk }
 import ./roles { Role }
+import ./user_name
 
 // A form shows the message that follows each `where`.
 pub type UserName = Text
@@ -185,6 +186,9 @@ pub State is saved_state.Stored {
     )
     proved require kept_office
 
+    kept_names = tx.keeps_rule("no account is given another's name", names_are_own(before, after))
+    proved require kept_names
+
     kept_streets = tx.keeps_rule("no street is listed twice", streets_are_distinct(before, after))
     proved require kept_streets
 
@@ -237,6 +241,7 @@ pub State is saved_state.Stored {
       proved require if before.is_valid() { new_reports_deliver_their_walks(before, after) }
       proved require if before.is_valid() { newcomers_are_missed(before, after) }
       proved require if before.is_valid() { new_claims_are_missed(before, after) }
+      proved require no_names_become_alike(before, after)
       proved require closed_rounds_stand(before, after)
       proved require if one_round_is_open_at_most(before) { one_round_is_open_at_most(after) }
     }

@@ -91,6 +91,21 @@ test "only a secretary changes the addresses, the rounds or another person's nam
   expect is_allowed(who, db => db.rounds.put("spring", round_named("Easter"))) == may
 }
 
+test "no account is given another's name, but twins that an earlier release saved can keep theirs" {
+  var before = sample_state()
+  for id in ["ann", "twin"] { before.names.insert(id, "Ann") }
+  before.names.insert("bo", "Bo")
+
+  rule = "no account is given another's name"
+  for (id, name) in [("bo", " aNN "), ("new", "Ann"), ("twin", "Bo")] {
+    expect broken_rule("sue", db => db.names.put(id, name), before: before) == rule
+  }
+
+  for (id, name) in [("bo", "BO"), ("new", "Ann B"), ("twin", "ANN"), ("twin", "Ann B")] {
+    expect broken_rule("sue", db => db.names.put(id, name), before: before) is none
+  }
+}
+
 test "no street is listed twice" {
   id = each("new", "church")
   expect breaks("no street is listed twice", "sue", db => db.streets.put(id, Street {

@@ -68,9 +68,7 @@ view NewStreets(streets: List<NewStreet>) {
     <p class="muted">"No street is new."</p>
   } else {
     <div class="alert warning new-streets">
-      <strong>
-        "{streets.size.with_noun("new street", "new streets")}. Check the spelling."
-      </strong>
+      <strong>"{streets.size.with_noun("new street", "new streets")}. Check the spelling."</strong>
       <ul class="pasted">
         for street in streets key street.name {
           <li>"{street.name}: {street.houses.size.with_noun("household", "households")}"</li>
