@@ -7,7 +7,7 @@ The brief doesn't settle these. Each says what the app does today.
 - **What about a house with a name and no number?** A range needs numbers. The secretary lists it under its neighbour's number with a letter, and puts its name in the note for volunteers.
 - **Does an earlier report cover someone who subscribes during a round?** No. The volunteer didn't know about them, so their door is still missed. That holds even if another household at the same door was reported and has left since. So to correct a name, edit the household: one that's removed and added again counts as new.
 - **When are two street names the same street?** When they differ only in case, spacing, apostrophes, full stops, commas, hyphens or invisible characters. So St. Mary’s Close is St Marys Close. But "Mill Ln" isn't Mill Lane, and Greenway isn't Green Way. Twins that were saved before this rule stay, until the secretary moves their households or renames one.
-- **May two accounts have the same name?** Yes, and anyone may change their own. So a volunteer who calls themselves Ann, or The secretary, reports and claims under that name, and the page doesn't tell the two apart.
+- **Is Jo Ann the same name as Joann?** Yes. Names that differ only in spacing are the same, and a space can be too thin to see, so none counts. Streets differ here, since Greenway isn't Green Way.
 - **Should reopening a round ask first?** It doesn't. The round then follows today's addresses, and the ones that it closed with are gone for good.
 - **Is there a limit on reports?** No, since every volunteer was invited. One with a script could send reports with thousands of exceptions each, until the list of reports is too large to load or the server's memory is full. Disabling the account stops more, but reports are never erased.
 - **Does a claim run out?** No, since its holder may be out walking it. Everyone sees how old it is, and the secretary can release it.
@@ -21,6 +21,7 @@ The brief doesn't settle these. Each says what the app does today.
 - Nothing in a pasted list becomes a note for volunteers unless the secretary has said that the list has notes.
 - Only a secretary changes the addresses, opens or closes a round, looks at a closed one, or manages accounts. A secretary can also do all that a volunteer can.
 - Nobody reports or claims under someone else's account.
+- No change gives an account a name that another account has, even an invited or disabled one. Names are the same if they differ only in case, spacing or invisible characters.
 - Only its author or a secretary can withdraw a report. Only its holder or a secretary can release a claim.
 
 ### Reports
@@ -63,3 +64,6 @@ The brief doesn't settle these. Each says what the app does today.
 - Above its households, a pasted list's preview names each street that it will add, once and as it's first spelled, with its number of households. A door that's in the list twice counts once. If no street is new, it says so.
 - A pasted list adds the streets that are new, but is refused if one's name starts like the rest of a house number, as in "17 A Mill Lane" or "17 & 19 Mill Lane". A street that's really called so, such as Y Maes, has to be added first.
 - The sample village can only be loaded into an empty address book.
+- People may respell their own name, and an address can be invited again under the name that it has. A withdrawn invitation frees its name.
+- Accounts that were saved with the same name both work, and each can respell it. Once one has taken another name, it can't go back.
+- A secretary that ADMIN_EMAIL adds is never refused for their name. They get the first free one of "The secretary", "The secretary 2", "The secretary 3" and so on.

@@ -20,8 +20,18 @@ export query me(user: User, db: State) -> Me {
 
 export mutation rename(user: User, edit db: State, name: Edit<UserName>) -> UserName {
   new_name = name.over(own_name(db, user))
-  db.names.put(user.id, new_name)
+  set_name(edit db, user.id, new_name)
   new_name
+}
+
+// People may respell their own name, even one that an earlier release also gave to someone else.
+pub fn set_name(edit db: State, user_id: Str, name: UserName) {
+  holders = db.accounts_named(name)
+  if not holders.is_empty() and not holders.has(user_id) {
+    fail calls.invalid("Someone else has that name. Add a surname or an initial.", field: "name")
+  }
+
+  db.names.put(user_id, name)
 }
 
 export mutation sign_in(edit session: Session, email: Text, password: Password) by anyone {

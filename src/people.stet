@@ -21,8 +21,22 @@ pub fn add_first_secretary() {
     "ADMIN_PASSWORD",
     database,
     Role.secretary.rank(),
-    (draft, admin) => { draft.state.names.insert(admin.id, "The secretary") },
+    (draft, admin) => {
+      draft.state.names.insert(admin.id, free_secretary_name(draft.state))
+    },
   )
+}
+
+fn free_secretary_name(db: State) -> UserName {
+  claim db.accounts_named(result).is_empty()
+
+  var name: UserName = "The secretary", number = 1
+  while not db.accounts_named(name).is_empty() {
+    number += 1
+    name = "The secretary {number}"
+  }
+
+  name
 }
 
 pub data Person {
@@ -61,7 +75,7 @@ Invitation is backend.Change {
   fn save(self, staff: Staff, edit db: State, edit tx: Tx) {
     member = password_reset.invite(edit tx, @email, members.as_staff(staff), database)
     members.set_role(edit tx, member.id, @role.rank(), members.as_staff(staff), database)
-    db.names.put(member.id, @name)
+    account.set_name(edit db, member.id, @name)
   }
 }
 

@@ -11,7 +11,7 @@ import ./claims
 import ./households
 import ./importing
 import ./main { play }
-import ./people { invited, secretary, volunteer }
+import ./people { invited, names_listed, renaming, secretary, volunteer }
 import ./reports
 import ./rounds { open_round }
 
@@ -128,5 +128,17 @@ test "a report that's sent as a household joins never covers it" (timing: Timing
     delivered = on_mill_lane(seen_by(lane.ann), :delivered)
     expect (statuses == (200, 200) and delivered == "5")
       or (statuses == (400, 200) and delivered == "")
+  })
+}
+
+test "of a rename and an invitation that want the same name at once, just one gets it" (
+  timing: Timing,
+) {
+  in_lane(lane => {
+    inviting = Server.people.invite("cy", "cy@example.com", :volunteer)
+    statuses = lane.race(timing, renaming("Ann", "Cy"), inviting)
+    names = names_listed(lane.office)
+    expect (statuses == (200, 400) and names == ["The secretary", "Cy"])
+      or (statuses == (400, 200) and names == ["The secretary", "Ann", "cy"])
   })
 }
