@@ -1,9 +1,11 @@
 import test_tabs { css }
 import server/scenarios { TestClient, wait }
 import ../share/walk { along }
+import ./board { on_mill_lane, seen_by }
+import ./households { subscribe, unsubscribe }
 import ./main { play }
 import ./people { secretary }
-import ./village { in_village }
+import ./village { in_hamlet, in_village }
 
 // A scene starts on 2027-03-01.
 fn issue_of(title: round.Title, due: Str) -> Issue {
@@ -78,5 +80,31 @@ test "the secretary edits a round, closes it, reopens it, and opens the next"
     tab.close()
     wait(72h)
     expect v.office.open_tab("/issues").is_visible("2 days overdue")
+  })
+}
+
+// ## Reopening
+
+test "Reopen asks first, and says how many households have joined and left"
+    with scenarios, test_tabs {
+  in_hamlet(v => {
+    _ = v.ann.send(v.report(along(:odd, "3", "41", except: "5 17"), "3 41"))
+    v.office.send(Server.rounds.close(v.round))
+    unsubscribe(v.office, v.mill, "41")
+    for number in ["7", "9"] { subscribe(v.office, v.mill, number) }
+
+    tab = v.office.open_tab("/issues")
+    tab.click("Reopen Spring")
+    expect tab.is_visible(
+      "The round will follow today's addresses, and its figures with them. Since it closed, 2 households have joined and 1 has left."
+    )
+    tab.click("Cancel")
+    expect v.ann.send(Server.board.current()) is none
+    expect v.office.send(Server.rounds.closed()).map(it => (it.delivered, it.missed)) == [(2, 2)]
+
+    tab.click("Reopen Spring")
+    tab.click("Reopen it")
+    expect on_mill_lane(seen_by(v.ann), :delivered) == "3"
+    expect on_mill_lane(seen_by(v.ann), :missed) == "5 7 9 17"
   })
 }
