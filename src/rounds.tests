@@ -108,3 +108,49 @@ test "Reopen asks first, and says how many households have joined and left"
     expect on_mill_lane(seen_by(v.ann), :missed) == "5 7 9 17"
   })
 }
+
+test "no one click on the Issues screen changes a round, open or closed" with scenarios, test_tabs {
+  in_hamlet(v => {
+    if each(true, false) { v.office.send(Server.rounds.close(v.round)) }
+    unsubscribe(v.office, v.mill, "41")
+    as_it_was = v.office.send(Server.board.one(v.round))
+    tab = v.office.open_tab("/issues")
+    for label in tab.texts(css("main button")) {
+      tab.click(css("main button", text: label))
+      expect v.office.send(Server.board.one(v.round)) == as_it_was
+      tab.reload()
+    }
+  })
+}
+
+// Each of these doors loses its household if it has one, and otherwise gains one.
+type Moves = List<Door> where it.size <= 10
+type Door = Int where 3 <= it <= 6
+
+test "Reopen counts every household that has joined or left, and Cancel changes nothing" (
+  moves: Moves,
+) with scenarios, test_tabs {
+  in_hamlet(v => {
+    v.office.send(Server.rounds.close(v.round))
+    as_closed = v.office.send(Server.board.one(v.round))
+    var stayers: List<Int> = [3, 5], newcomers = List<Int>()
+    for door in moves {
+      if stayers.has(door) or newcomers.has(door) {
+        unsubscribe(v.office, v.mill, "{door}")
+        stayers.retain(it => it != door)
+        newcomers.retain(it => it != door)
+      } else {
+        subscribe(v.office, v.mill, "{door}")
+        newcomers.push(door)
+      }
+    }
+
+    tab = v.office.open_tab("/issues")
+    tab.click("Reopen Spring")
+    joined = newcomers.size.with_noun("household has", "households have")
+    left = (2 - stayers.size).with_noun("has", "have")
+    expect tab.screen().contains("Since it closed, {joined} joined and {left} left.")
+    tab.click("Cancel")
+    expect v.office.send(Server.board.one(v.round)) == as_closed
+  })
+}
