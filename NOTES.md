@@ -8,7 +8,6 @@ The brief doesn't settle these. Each says what the app does today.
 - **Does an earlier report cover someone who subscribes during a round?** No. The volunteer didn't know about them, so their door is still missed. That holds even if another household at the same door was reported and has left since. So to correct a name, edit the household: one that's removed and added again counts as new.
 - **When are two street names the same street?** When they differ only in case, spacing, apostrophes, full stops, commas, hyphens or invisible characters. So St. Mary’s Close is St Marys Close. But "Mill Ln" isn't Mill Lane, and Greenway isn't Green Way. Twins that were saved before this rule stay, until the secretary moves their households or renames one.
 - **Is Jo Ann the same name as Joann?** Yes. Names that differ only in spacing are the same, and a space can be too thin to see, so none counts. Streets differ here, since Greenway isn't Green Way.
-- **Should reopening a round ask first?** It doesn't. The round then follows today's addresses, and the ones that it closed with are gone for good.
 - **Is there a limit on reports?** No, since every volunteer was invited. One with a script could send reports with thousands of exceptions each, until the list of reports is too large to load or the server's memory is full. Disabling the account stops more, but reports are never erased.
 - **Does a claim run out?** No, since its holder may be out walking it. Everyone sees how old it is, and the secretary can release it.
 
@@ -55,7 +54,7 @@ The brief doesn't settle these. Each says what the app does today.
 - A claimed door that's left out of a report stays claimed, until it's delivered or given back.
 - Closing a round releases all claims. Disabling an account releases that person's, and keeps their reports.
 - A round can't be given a date that has passed in every time zone, but stays open after its date until the secretary closes it.
-- The latest round can be reopened, and then follows today's addresses.
+- The latest round can be reopened, and then follows today's addresses. Reopen asks first, and says how many households have joined and left since it closed. One that replaced another at the same door counts as one of each, and one that joined and left again isn't counted. If those counts change before the secretary accepts, the round stays closed.
 - A household's address can't be edited. If it moves, remove it and add the new address.
 - A street can be removed only if it has no subscribers and no round mentions it.
 - A pasted list of addresses is added whole or not at all. Addresses that are already listed are left as they are.

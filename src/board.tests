@@ -9,7 +9,7 @@ import ./claims
 import ./households { subscribe, unsubscribe }
 import ./importing
 import ./reports
-import ./rounds { open_round }
+import ./rounds { open_round, reopen_call }
 import ./village { in_village }
 
 pub fn seen_by(person: TestClient) -> Board {
@@ -93,7 +93,7 @@ test "a closed round keeps the households that it ended with, and a reopened one
     subscribe(v.office, v.mill, "5")
     expect on_mill_lane(v.office.send(Server.board.one(v.round)), :delivered) == "1 5"
 
-    v.office.send(Server.rounds.reopen(v.round))
+    v.office.send(reopen_call(v.round, joined: 1, left: 1))
     expect on_mill_lane(seen_by(v.bo), :delivered) == "1"
   })
 }

@@ -19,6 +19,7 @@ import ./main { play }
 import ./people { id_of, secretary, volunteer }
 import ./reports
 import ./rounds
+import ./rounds { reopen_call }
 import ./streets
 
 // ## The model
@@ -237,7 +238,12 @@ fn Model.close(edit self, round: Int) {
 }
 
 fn Model.reopen(edit self, round: Int) {
-  reopening = Server.rounds.reopen(@rounds[round].id)
+  ended_with = copy (@rounds[round].ended_with else @homes)
+  reopening = reopen_call(
+    @rounds[round].id,
+    joined: @homes.count(it => not ended_with.has(it)),
+    left: ended_with.count(it => not @homes.has(it)),
+  )
   if round != @latest() or @is_open(round) { return @expect_refused(office, reopening) }
   @people[office].send(reopening)
   @rounds[round].ended_with = none

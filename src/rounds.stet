@@ -1,5 +1,5 @@
 // The secretary opens a round for each issue, and closes it when the walking is done.
-import calls { Edit }
+import calls { Edit, Seen }
 import fields
 import time
 import server/backend { Staff, Tx }
@@ -37,14 +37,34 @@ export mutation close(_: Staff, edit db: State, edit tx: Tx, id: Text) {
   db.free_doors(db.claims.all().keys())
 }
 
-export mutation reopen(_: Staff, edit db: State, id: Text) {
+// How today's households differ from those that a round closed with. One that has replaced another
+// at the same door counts as one of each.
+pub data Reopening { round_id: Text, joined: Int, left: Int }
+
+export query reopening(_: Staff, db: State, id: Text) -> Reopening { reopening_of(db, id) }
+
+// The addresses that the round closed with are gone after this, so it has to be as it was `seen`.
+export mutation reopen(_: Staff, edit db: State, seen: Seen<Reopening>) {
+  id = seen.value.round_id
+  seen.check_unchanged(
+    reopening_of(db, id),
+    message: "The addresses have just changed. Press Reopen again to see how.",
+  )
+  _ = db.rounds.update(id, saved => { saved.closing = none })
+}
+
+// Fails if the round can't be reopened.
+fn reopening_of(db: State, id: Str) -> Reopening {
   check_none_open(db)
   saved = db.rounds.get(id) else fail calls.not_found("There's no such round.")
   if db.rounds.all().after(id).count() > 0 {
     fail calls.invalid("Only the latest round can be reopened.")
   }
 
-  db.rounds.put(id, Round { ..saved, closing: none })
+  ended_with = saved.closing?.addresses else panic("no round is open")
+  today = Set.of(db.listings())
+  stayed = ended_with.count(listing => today.has(listing))
+  Reopening { round_id: id, joined: today.size - stayed, left: ended_with.size - stayed }
 }
 
 pub data Summary { id: Text, title: Text, closed_at: Moment, delivered: Int, missed: Int }

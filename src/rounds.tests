@@ -1,3 +1,4 @@
+import calls { ExportCall }
 import test_tabs { css }
 import server/scenarios { TestClient, wait }
 import ../share/walk { along }
@@ -16,6 +17,11 @@ pub fn open_round(office: TestClient, title: round.Title, due: Str = "2027-03-08
   office.send(Server.rounds.open(issue_of(title, due)))
 }
 
+// From a secretary who was told that so many households have joined and left.
+pub fn reopen_call(round_id: Str, joined: Int = 0, left: Int = 0) -> ExportCall<()> {
+  Server.rounds.reopen(Seen.of(Reopening { round_id, joined, left }))
+}
+
 test "one round is open at a time, and only the latest can be reopened" with scenarios {
   play(() => {
     office = secretary()
@@ -26,12 +32,10 @@ test "one round is open at a time, and only the latest can be reopened" with sce
       and e.message == "“Spring” has been closed."
 
     summer = open_round(office, "Summer")
-    expect office.send(Server.rounds.reopen(spring)) fails e
-      and e.message.starts_with("“Summer” is open")
+    expect office.send(reopen_call(spring)) fails e and e.message.starts_with("“Summer” is open")
     office.send(Server.rounds.close(summer))
-    expect office.send(Server.rounds.reopen(spring)) fails e
-      and e.message.starts_with("Only the latest")
-    office.send(Server.rounds.reopen(summer))
+    expect office.send(reopen_call(spring)) fails e and e.message.starts_with("Only the latest")
+    office.send(reopen_call(summer))
     expect open_round(office, "Autumn") fails e and e.message.starts_with("“Summer” is open")
   })
 }
@@ -69,6 +73,7 @@ test "the secretary edits a round, closes it, reopens it, and opens the next"
     tab.click("Close it")
     expect tab.texts(css("tbody td"))[2..] == ["3", "9"]
     tab.click("Reopen Spring")
+    tab.click("Reopen it")
     expect tab.texts(css(".figures dd")) == ["3 of 12", "0", "9"]
 
     tab.click("Close the round")
@@ -106,6 +111,24 @@ test "Reopen asks first, and says how many households have joined and left"
     tab.click("Reopen it")
     expect on_mill_lane(seen_by(v.ann), :delivered) == "3"
     expect on_mill_lane(seen_by(v.ann), :missed) == "5 7 9 17"
+  })
+}
+
+test "a round stays closed if the counts change while the secretary is being asked"
+    with scenarios, test_tabs {
+  in_hamlet(v => {
+    v.office.send(Server.rounds.close(v.round))
+    tab = v.office.open_tab("/issues")
+    tab.click("Reopen Spring")
+    unsubscribe(v.office, v.mill, "41")
+    tab.click("Reopen it")
+    expect tab.is_visible("The addresses have just changed. Press Reopen again to see how.")
+    expect v.ann.send(Server.board.current()) is none
+
+    tab.click("Reopen Spring")
+    expect tab.screen().contains("0 households have joined and 1 has left.")
+    tab.click("Reopen it")
+    expect on_mill_lane(seen_by(v.ann), :missed) == "3 5 17"
   })
 }
 

@@ -1,4 +1,5 @@
 // Where the secretary opens and closes each issue's round, and looks back at earlier ones.
+import calls { Seen }
 import extra/data_table
 import widgets/dialog
 import ../../share/standing { Board }
@@ -22,11 +23,27 @@ view IssuesScreen() at "/issues" in Shell {
     <header>
       <h2>"Earlier issues"</h2>
       if @current is none and @closed.first() is some(latest) {
-        <button on.click={await Server.rounds.reopen(latest.id)}>"Reopen {latest.title}"</button>
+        <ReopenButton round={latest}/>
       }
     </header>
     <ClosedRounds closed={@closed}/>
   </section>
+}
+
+view ReopenButton(round: Summary) {
+  fn reopen() {
+    question = "Reopen {round.title}?"
+    changes = await Server.rounds.reopening(round.id)
+    joined = changes.joined.with_noun("household has", "households have")
+    left = changes.left.with_noun("has", "have")
+    detail = "The round will follow today's addresses, and its figures with them. Since it closed, {joined} joined and {left} left."
+    if await dialog.confirm(question, detail, accept: "Reopen it") {
+      // allow(unchecked-edit): This was fetched once, for the question, and is never refreshed.
+      await Server.rounds.reopen(Seen.of(changes))
+    }
+  }
+
+  <button on.click={await reopen()}>"Reopen {round.title}"</button>
 }
 
 view OpenRound(current: Board) {
