@@ -1,10 +1,11 @@
 import test_tabs { css }
 import server/scenarios { kill, start }
 import ../share/house
+import ../share/house { one }
 import ../share/walk { along }
 import ./households { subscribe }
 import ./rounds { open_round }
-import ./village { in_village }
+import ./village { in_hamlet, in_village }
 
 test "a report is saved once, even if it's sent again after a restart" with scenarios {
   in_village(v => {
@@ -68,6 +69,38 @@ test "a closed round takes no reports or withdrawals, even once the next is open
     expect v.ann.send(Server.reports.withdraw(summer, id)) fails e and e.kind is :not_found
     expect v.ann.send(Server.reports.list(v.round)) fails e and e.kind is :forbidden
     expect v.ann.send(Server.reports.list(summer)).is_empty()
+  })
+}
+
+// ## Exceptions
+
+test "each exception is saved once, in door order" with scenarios {
+  in_hamlet(v => {
+    exceptions = List.filled(each(2, 30_000), one("17")) + [one("5")]
+    _ = v.ann.send(v.report(Walk { ..along(:odd, "3", "41"), exceptions }, "3 41"))
+    saved = copy v.bo.send(Server.reports.list(v.round))[0]
+    expect saved.description == "Odd side of Mill Lane from 3 to 41, except 5 and 17"
+    expect house.list(saved.houses) == "3 and 41"
+  })
+}
+
+fn odd_numbers(from: Int, to: Int) -> Text {
+  List.filled_by((to - from) / 2 + 1, i => "{from + 2 * i}").join(" ")
+}
+
+const too_many = "101 of those exceptions aren't subscribers on Mill Lane, and a report can have at most 100 such. List just the subscribers that you skipped."
+
+test "at most 100 exceptions can be doors that don't subscribe" with scenarios {
+  in_hamlet(v => {
+    subscribe(v.office, v.church, "301")  // A subscriber on another street doesn't count.
+    too_long = along(:odd, "3", "999", except: "17 {odd_numbers(101, 301)}")
+    expect v.ann.send(v.report(too_long, "3 5 41")) fails e and e.message == too_many
+    expect v.bo.send(Server.reports.list(v.round)).is_empty()
+
+    longest = along(:odd, "3", "999", except: "17 {odd_numbers(101, 299)}")
+    _ = v.ann.send(v.report(longest, "3 5 41"))
+    expect v.bo.send(Server.reports.list(v.round)).map(it => house.list(it.houses))
+      == ["3, 5 and 41"]
   })
 }
 
