@@ -71,6 +71,20 @@ fn reports_are_exact(before: State, after: State) -> Bool {
   )
 }
 
+// This is only asked of a new report, so that any that an earlier release saved can be withdrawn.
+fn exceptions_are_bounded(before: State, after: State) -> Bool {
+  after.reports.all_changes(before.reports, (_, old_report, new_report) => {
+    (none, some(added)) = (old_report, new_report) else return true
+    skipped = added.walk.exceptions
+    for i in 1..skipped.size {
+      if skipped[i - 1] >= skipped[i] { return false }
+    }
+
+    skipped.count(house => not before.households.has((added.street_id, house.number, house.letter)))
+      <= 100
+  })
+}
+
 fn reports_are_own(before: State, after: State, user_id: Str, rank: Int) -> Bool {
   after.reports.all_changes(before.reports, (_, old_report, new_report) => {
     report = new_report else return false

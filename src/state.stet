@@ -216,6 +216,12 @@ pub State is saved_state.Stored {
     )
     proved require kept_coverage
 
+    kept_exceptions = tx.keeps_rule(
+      "a report's exceptions are in order, once each, and at most 100 aren't subscribers",
+      exceptions_are_bounded(before, after),
+    )
+    proved require kept_exceptions
+
     kept_authors = tx.keeps_rule(
       "a report is in its author's name, and can only be withdrawn, by them or a secretary",
       reports_are_own(before, after, tx.user_id, tx.role),

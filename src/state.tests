@@ -174,6 +174,25 @@ test "a report covers exactly the subscribers on its walk" {
   expect breaks(rule, "bo", db => db.reports.put(("spring", "2"), report_by("bo", doors)))
 }
 
+fn report_except(exceptions: List<House>) -> Report {
+  Report { ..report_by("bo"), walk: Walk { ..along(:odd, "1", "999"), exceptions } }
+}
+
+test "a report's exceptions are in order, once each, and at most 100 aren't subscribers" {
+  (five, seven, others) = (one("5"), one("7"), List.filled_by(101, i => one("{101 + 2 * i}")))
+  longest = report_except([five, seven] + others[..100])
+  expect is_allowed("bo", db => db.reports.put(("spring", "2"), longest))
+
+  report = report_except(each([seven, five].list(), [five, seven, seven], [five, seven] + others))
+  expect breaks("a report's exceptions", "bo", db => db.reports.put(("spring", "2"), report))
+
+  // One that an earlier release saved can still be withdrawn.
+  var before = sample_state()
+  before.reports.insert(("spring", "2"), report)
+  withdrawn = Report { ..report, withdrawn_by: "bo" }
+  expect broken_rule("bo", db => db.reports.put(("spring", "2"), withdrawn), before: before) is none
+}
+
 test "a report is in its author's name, and can only be withdrawn, by them or a secretary" {
   rule = "a report is in its author's name"
   (who, may) = each(("ann", true), ("sue", true), ("bo", false))
