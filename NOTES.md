@@ -8,7 +8,6 @@ The brief doesn't settle these. Each says what the app does today.
 - **Does an earlier report cover someone who subscribes during a round?** No. The volunteer didn't know about them, so their door is still missed. That holds even if another household at the same door was reported and has left since. So to correct a name, edit the household: one that's removed and added again counts as new.
 - **When are two street names the same street?** When they differ only in case, spacing, apostrophes, full stops, commas, hyphens or invisible characters. So St. Mary’s Close is St Marys Close. But "Mill Ln" isn't Mill Lane, and Greenway isn't Green Way. Twins that were saved before this rule stay, until the secretary moves their households or renames one.
 - **Is Jo Ann the same name as Joann?** Yes. Names that differ only in spacing are the same, and a space can be too thin to see, so none counts. Streets differ here, since Greenway isn't Green Way.
-- **Is there a limit on reports?** No, since every volunteer was invited. One with a script could send reports with thousands of exceptions each, until the list of reports is too large to load or the server's memory is full. Disabling the account stops more, but reports are never erased.
 - **Does a claim run out?** No, since its holder may be out walking it. Everyone sees how old it is, and the secretary can release it.
 
 ## Rules that always hold
@@ -47,6 +46,8 @@ The brief doesn't settle these. Each says what the app does today.
 - A range can run either way, so 41 to 3 is the same as 3 to 41. Its ends needn't be subscribers.
 - Until a volunteer chooses a side, the form takes the side of the first number, or both on a street that's numbered in sequence. Once a walk has begun, a tap never changes its side. With no second number, a report is of one door.
 - A report is refused if it covers no subscriber, or if an exception isn't on the walk, since either is probably a slip.
+- Each of a report's exceptions is saved once, in door order. A report is refused if more than 100 different exceptions aren't subscribers' doors on that street. Reports that were saved before this rule stay as they are.
+- There's no limit on the subscribers' doors that a report excepts, or on the number of reports.
 - A report is refused if the households that it would cover are no longer the ones that its author was shown, even if a newcomer has only taken another's door.
 - A stretch is on one side of one street, has at most 8 doors, and spans at most 40 house numbers. It ends only where the next missed door won't fit. On a street that's numbered in sequence, such as a green, it takes odd and even numbers together.
 - A claim takes all of a stretch's doors or none.

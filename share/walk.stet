@@ -49,6 +49,16 @@ pub fn Walk.covered(self, subscribers: [House]) -> List<House> {
   subscribers.filter(door => @covers(door))
 }
 
+// The same walk, with each exception once, in door order.
+pub fn Walk.tidied(self) -> Walk {
+  claim every door: House { result.covers(door) == @covers(door) }
+  claim every i in 1..result.exceptions.size { result.exceptions[i - 1] < result.exceptions[i] }
+
+  var exceptions = @exceptions.sorted()
+  exceptions.dedup()
+  Walk { ..self, exceptions }
+}
+
 // Says what's probably a slip, such as an exception of 71 for 17.
 pub fn Walk.problem(self) -> Text? {
   if @from == @to and not @side.has(@from) {

@@ -119,7 +119,7 @@ fn Model.report(edit self, turn: Turn, is_late: Bool) {
       side,
       from: house_of(turn.from),
       to: house_of(turn.to),
-      exceptions: skipped.map(house_of),
+      exceptions: (skipped.reversed() + skipped).map(house_of),  // in no order, and repeated
     },
     shown_now(@people[office], round_id, street_id, homes.map(it => house_of(it.door))),
     "",

@@ -1,7 +1,7 @@
 // Volunteers' reports of where they've walked.
 import calls
 import server/backend { Tx, User }
-import ../share/address { Note }
+import ../share/address { Address, Note }
 import ../share/house { House }
 import ../share/standing { Shown }
 import ../share/walk { Walk }
@@ -20,13 +20,23 @@ export mutation add(
   shown: Shown,
   remark: Note,
 ) -> Text {
+  // Tidying the exceptions changes nothing about which doors the volunteer has reported.
+  claim if succeeds {
+    db.reports.row((round_id, result)) is some(saved)
+      and saved.street_id == street_id
+      and every door: House { saved.walk.covers(door) == walk.covers(door) }
+  }
+
   _ = access.open_round(db, round_id)
   street = access.street(db, street_id)
   if walk.problem() is some(problem) { fail calls.invalid(problem) }
 
-  houses = walk.covered(db.houses_on(street_id))
+  tidy = walk.tidied()
+  check_exceptions(db, street_id, street.name, tidy.exceptions)
+
+  houses = tidy.covered(db.houses_on(street_id))
   has_newcomer = db.listings_on(street_id)
-    .any(listing => listing.serial > shown.last_serial and walk.covers(listing.house))
+    .any(listing => listing.serial > shown.last_serial and tidy.covers(listing.house))
   if houses != shown.houses or has_newcomer {
     fail calls.invalid(
       "The subscribers on {street.name} have just changed. Check the doors, and send it again."
@@ -40,7 +50,7 @@ export mutation add(
   id = tx.new_id()
   db.reports.insert((round_id, id), Report {
     street_id,
-    walk,
+    walk: tidy,
     houses,
     remark,
     author_id: tx.user_id,
@@ -49,6 +59,19 @@ export mutation add(
   })
 
   id
+}
+
+const max_other_exceptions = 100
+
+// A volunteer may name a door that they skipped without knowing whether it subscribes. But everyone
+// downloads each report, so there's a limit on those that don't.
+fn check_exceptions(db: State, street_id: Str, street_name: Str, exceptions: [House]) {
+  others = exceptions.count(house => not db.households.has(Address { street_id, house }.key()))
+  if others > max_other_exceptions {
+    fail calls.invalid(
+      "{others.with_commas()} of those exceptions aren't subscribers on {street_name}, and a report can have at most {max_other_exceptions} such. List just the subscribers that you skipped."
+    )
+  }
 }
 
 export mutation withdraw(edit db: State, edit tx: Tx, round_id: Text, id: Text) {

@@ -4,6 +4,7 @@ import ../share/house
 import ../share/house { one }
 import ../share/walk { along }
 import ./households { subscribe }
+import ./importing
 import ./rounds { open_round }
 import ./village { in_hamlet, in_village }
 
@@ -104,7 +105,28 @@ test "at most 100 exceptions can be doors that don't subscribe" with scenarios {
   })
 }
 
+test "neither subscribers' doors nor repeats count towards that limit" with scenarios {
+  in_hamlet(v => {
+    doors = odd_numbers(501, 899)
+    lines = doors.words().list().map(number => "{number} Mill Lane, Mr Oak")
+    _ = v.office.send(Server.importing.add_list(lines.join("\n")))
+    once = along(:odd, "3", "999", except: "{odd_numbers(101, 299)} {doors}")
+    twice = Walk { ..once, exceptions: once.exceptions.reversed() + once.exceptions }
+    _ = v.ann.send(v.report(twice, "3 5 17 41"))
+    expect v.bo.send(Server.reports.list(v.round))[0].description == once.describe("Mill Lane")
+  })
+}
+
 // ## Through the page
+
+test "the form says why it can't take so many exceptions" with scenarios, test_tabs {
+  in_hamlet(v => {
+    tab = v.ann.open_tab("/walk/{v.round}?street={v.mill}&from=3&to=999")
+    tab.type("Except", odd_numbers(101, 301))
+    tab.click("Send the report")
+    expect tab.is_visible(too_many)
+  })
+}
 
 test "a volunteer reads everyone's reports, and withdraws their own" with scenarios, test_tabs {
   in_village(v => {
