@@ -1,10 +1,10 @@
 // Scenes for the form where a volunteer reports a walk.
 import test_tabs { BrowserTab, css }
-import server/scenarios { becomes_true, wait }
+import server/scenarios { becomes_true, move_clock, wait }
 import ../share/walk { along }
 import ./households { subscribe }
 import ./rounds { open_round }
-import ./village { Village, in_village }
+import ./village { Village, in_hamlet, in_village }
 
 fn open_form(v: Village) -> BrowserTab {
   tab = v.ann.open_tab("/")
@@ -125,6 +125,27 @@ test "an open form learns of a new subscriber, and of the round's end" with scen
       15s,
       () => tab.is_visible("That round has been closed, so it takes no more reports."),
     )
+  })
+}
+
+fn warnings_for_3_to_41(v: Village) -> List<Text> {
+  tab = open_form(v)
+  fill(tab, "3", "41")
+  warnings = tab.texts(css(".summary .warning"))
+  tab.click("Cancel")
+  warnings
+}
+
+test "just those who joined after the round opened are new, though the clock is put back"
+    with scenarios, test_tabs {
+  in_hamlet(v => {
+    move_clock(-48h)
+    subscribe(v.office, v.mill, "7")
+    expect warnings_for_3_to_41(v) == ["New since this round opened: 7. Did you deliver there?"]
+
+    v.office.send(Server.rounds.close(v.round))
+    _ = open_round(v.office, "Summer")
+    expect warnings_for_3_to_41(v).is_empty()
   })
 }
 
