@@ -4,7 +4,7 @@
 import calls { Edit, ExportCall }
 import random
 import time
-import server/scenarios { TestClient, kill, start, wait }
+import server/scenarios { TestClient, kill, move_clock, start, wait }
 import ../share/house { House }
 import ../share/round { Issue }
 import ../share/standing { Board }
@@ -348,10 +348,19 @@ fn set_up_model() -> Model {
 
 fn play_evenings(seed: Int, steps: Int) {
   play(() => {
-    var model = set_up_model(), rng = random.new(seed)
+    var model = set_up_model(), rng = random.new(seed), clock_error = 0s
     for step in 1..=steps {
       model.step = step
-      wait(1s)
+
+      // The model goes by its steps, so nothing may depend on the server's clock. That may stand
+      // still, or jump to anywhere within two days of the right time.
+      wait(1s * rng.below(2))
+      if rng.below(5) == 0 {
+        jump = 1h * (rng.below(97) - 48) - clock_error
+        move_clock(jump)
+        clock_error += jump
+      }
+
       turn = Turn {
         person: rng.below(3),
         round: if rng.below(10) == 0 { rng.below(model.rounds.size) } else { model.latest() },
