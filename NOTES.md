@@ -49,6 +49,7 @@ The brief doesn't settle these. Each says what the app does today.
 - Each of a report's exceptions is saved once, in door order. A report is refused if more than 100 different exceptions aren't subscribers' doors on that street. Reports that were saved before this rule stay as they are.
 - There's no limit on the subscribers' doors that a report excepts, or on the number of reports.
 - A report is refused if the households that it would cover are no longer the ones that its author was shown, even if a newcomer has only taken another's door.
+- The form calls a household new just if it was added after the round first opened, whatever the server's clock said. A round that was saved before this rule still goes by the clock.
 - A stretch is on one side of one street, has at most 8 doors, and spans at most 40 house numbers. It ends only where the next missed door won't fit. On a street that's numbered in sequence, such as a green, it takes odd and even numbers together.
 - A claim takes all of a stretch's doors or none.
 - Anyone may report a door that someone else has claimed. If that report is withdrawn, the claim stands again, unless it has been released.

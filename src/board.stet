@@ -158,7 +158,7 @@ fn street_in(
       listing,
       people: done.people_at(listing).map(id => account.name_of(db, id)),
       note: household?.note else "",
-      is_new: household is some(found) and found.added_at > round.opened_at,
+      is_new: household is some(found) and round.opened_before(found),
     }
   })
 

@@ -12,7 +12,7 @@ export mutation open(_: Staff, edit db: State, edit tx: Tx, issue: Issue) -> Tex
   check_none_open(db)
   check_not_past(issue.due, tx.now)
   id = tx.new_id()
-  db.rounds.insert(id, Round { issue, opened_at: tx.now })
+  db.rounds.insert(id, Round { issue, opened_at: tx.now, last_serial: db.last_serial })
   id
 }
 

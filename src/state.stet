@@ -52,7 +52,20 @@ pub fn Household.listing(self) -> Listing {
   Listing { street_id: @address.street_id, house: @address.house, serial: @serial }
 }
 
-pub data Round { issue: Issue, opened_at: Moment, closing: Closing? = none }
+// `last_serial` says which households there had been when the round opened. It's none for a round
+// that was saved before that was kept.
+pub data Round {
+  issue: Issue,
+  opened_at: Moment,
+  closing: Closing? = none,
+  last_serial: Int? = none,
+}
+
+// The clock can be put back, so it's only asked where there's nothing else to go by.
+pub fn Round.opened_before(self, household: Household) -> Bool {
+  last_serial = @last_serial else return household.added_at > @opened_at
+  household.serial > last_serial
+}
 
 // An open round follows the address book. A closed one keeps the addresses that it ended with.
 pub data Closing { at: Moment, addresses: List<Listing> }
