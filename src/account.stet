@@ -3,6 +3,7 @@ import calls { Edit }
 import server/backend { Password, Session, User }
 import ./roles
 import ./state { database, State }
+import ./user_name
 
 pub type UserName = state.UserName
 
@@ -26,6 +27,15 @@ export mutation rename(user: User, edit db: State, name: Edit<UserName>) -> User
 
 // People may respell their own name, even one that an earlier release also gave to someone else.
 pub fn set_name(edit db: State, user_id: Str, name: UserName) {
+  // The rule would hold if every name were refused, so this says exactly when one can be had.
+  spec is_own =
+    (old db).names.row(user_id) is some(was) and user_name.key(was) == user_name.key(name)
+  spec is_taken = any other: Text {
+    (old db).names.row(other) is some(theirs) and user_name.key(theirs) == user_name.key(name)
+  }
+
+  claim succeeds == (is_own or not is_taken)
+
   holders = db.accounts_named(name)
   if not holders.is_empty() and not holders.has(user_id) {
     fail calls.invalid("Someone else has that name. Add a surname or an initial.", field: "name")

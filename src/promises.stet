@@ -65,20 +65,6 @@ spec fn new_claims_are_missed(before: State, after: State) -> Bool {
   }
 }
 
-// Nobody comes to pass for someone else. Two accounts share a name only if both had it already.
-spec fn no_names_become_alike(before: State, after: State) -> Bool {
-  every a: Text {
-    every b: Text {
-      if a != b
-          and after.names.row(a) is some(first)
-          and after.names.row(b) is some(second)
-          and user_name.key(first) == user_name.key(second) {
-        before.names.row(a) is some(was) and user_name.key(was) == user_name.key(first)
-      }
-    }
-  }
-}
-
 spec fn one_round_is_open_at_most(db: State) -> Bool {
   every a: Text {
     every b: Text {

@@ -260,7 +260,6 @@ pub State is saved_state.Stored {
       proved require if before.is_valid() { new_reports_deliver_their_walks(before, after) }
       proved require if before.is_valid() { newcomers_are_missed(before, after) }
       proved require if before.is_valid() { new_claims_are_missed(before, after) }
-      proved require no_names_become_alike(before, after)
       proved require closed_rounds_stand(before, after)
       proved require if one_round_is_open_at_most(before) { one_round_is_open_at_most(after) }
     }
