@@ -1,44 +1,12 @@
 #!/usr/bin/env python3
 """Runs the built server for a village of 4,000 subscribers, and kills it in the middle of a round."""
-import json
-import os
-import subprocess
-import time
-import urllib.request
-import uuid
+from built_server import call, houses, running
 
-URL = os.environ["URL"]
-EMAIL, PASSWORD = "secretary@example.com", "a-long-enough-password"
 STREETS, DOORS, EARLIER_ISSUES = 40, 100, 40
-client = urllib.request.build_opener(urllib.request.ProxyHandler({}), urllib.request.HTTPCookieProcessor())
-
-
-def start():
-    settings = {**os.environ, "ADMIN_EMAIL": EMAIL, "ADMIN_PASSWORD": PASSWORD}
-    server = subprocess.Popen([os.environ["PROGRAM"]], env=settings)
-    for _ in range(300):
-        try:
-            client.open(f"{URL}/healthz", timeout=5).close()
-            return server
-        except OSError:
-            time.sleep(0.1)
-    server.kill()
-    raise SystemExit("The server didn't start.")
-
-
-def call(name, **arguments):
-    headers = {"content-type": "application/json", "origin": URL, "idempotency-key": uuid.uuid4().hex}
-    request = urllib.request.Request(f"{URL}/_calls/{name}", json.dumps(arguments).encode(), headers)
-    with client.open(request, timeout=30) as reply:
-        return json.loads(reply.read() or "null")
 
 
 def open_round(title):
     return call("rounds/open", issue={"title": title, "due": "2999-01-01"})
-
-
-def houses(numbers):
-    return [{"number": number} for number in numbers]
 
 
 def fill_village():
@@ -65,10 +33,5 @@ def check_village():
 
 
 for stage in (fill_village, check_village):
-    server = start()
-    try:
-        call("account/sign_in", email=EMAIL, password=PASSWORD)
+    with running():
         stage()
-    finally:
-        server.kill()
-        server.wait()
