@@ -16,7 +16,12 @@ def fill_village():
         call("rounds/close", id=open_round(f"No. {issue}"))
 
     round_id = open_round("Spring")
-    walk = {"side": "odd", "from": {"number": 3}, "to": {"number": 41}, "exceptions": houses([17])}
+    call("rounds/close", id=round_id)
+    reopening = call("rounds/reopening", id=round_id)
+    assert (reopening["joined"], reopening["left"]) == (0, 0), reopening
+    call("rounds/reopen", seen=reopening)
+
+    walk = {"side": "odd", "from": {"number": 3}, "to": {"number": 41}, "exceptions": houses([17] * 50_000)}
     doors = houses(number for number in range(3, 42, 2) if number != 17)
     for street in call("board/current")["streets"]:
         shown = {"houses": doors, "last_serial": street["last_serial"]}
@@ -29,6 +34,8 @@ def check_village():
     counts = [statuses.count(status) for status in ("delivered", "claimed", "missed")]
     assert counts == [STREETS * 19, STREETS * 3, STREETS * 78], counts
     assert [issue["missed"] for issue in call("rounds/closed")] == [STREETS * DOORS] * EARLIER_ISSUES
+    reports = call("reports/list", round_id=call("board/current")["round_id"])
+    assert [report["description"].endswith("to 41, except 17") for report in reports] == [True] * STREETS
     assert len(call("households/list")) == STREETS * DOORS
 
 
