@@ -3,12 +3,8 @@
 ## Open questions
 The brief doesn't settle these. Each says what the app does today.
 
-- **Does "3 to 41" include 41A?** No, since 41A comes after 41. It does include 17A, and "except 17" leaves out only 17. The form shows the exact doors before a report is sent.
 - **What about a house with a name and no number?** A range needs numbers. The secretary lists it under its neighbour's number with a letter, and puts its name in the note for volunteers.
-- **Does an earlier report cover someone who subscribes during a round?** No. The volunteer didn't know about them, so their door is still missed. That holds even if another household at the same door was reported and has left since. So to correct a name, edit the household: one that's removed and added again counts as new.
-- **When are two street names the same street?** When they differ only in case, spacing, apostrophes, full stops, commas, hyphens or invisible characters. So St. Mary’s Close is St Marys Close. But "Mill Ln" isn't Mill Lane, and Greenway isn't Green Way. Twins that were saved before this rule stay, until the secretary moves their households or renames one.
 - **Is Jo Ann the same name as Joann?** Yes. Names that differ only in spacing are the same, and a space can be too thin to see, so none counts. Streets differ here, since Greenway isn't Green Way.
-- **Does a claim run out?** No, since its holder may be out walking it. Everyone sees how old it is, and the secretary can release it.
 
 ## Rules that always hold
 
@@ -24,7 +20,7 @@ The brief doesn't settle these. Each says what the app does today.
 
 ### Reports
 - A report covers only subscribers within its range and on its stated side, minus its exceptions. It covers all of those.
-- A report never covers a household that was added after it.
+- A report never covers a household that was added after it, even if another at the same door was reported and has left since.
 - Overlapping reports count a door once.
 - Withdrawing a report leaves every other report's deliveries intact.
 - A report is never edited or erased. It can only be withdrawn.
@@ -43,6 +39,7 @@ The brief doesn't settle these. Each says what the app does today.
 
 ## Other rules that a user would notice
 - A house number is from 1 to 9999, and may end in one letter.
+- 41A comes after 41, so "3 to 41" doesn't include it. It does include 17A, and "except 17" leaves out only 17.
 - A range can run either way, so 41 to 3 is the same as 3 to 41. Its ends needn't be subscribers.
 - Until a volunteer chooses a side, the form takes the side of the first number, or both on a street that's numbered in sequence. Once a walk has begun, a tap never changes its side. With no second number, a report is of one door.
 - A report is refused if it covers no subscriber, or if an exception isn't on the walk, since either is probably a slip.
@@ -54,10 +51,13 @@ The brief doesn't settle these. Each says what the app does today.
 - A claim takes all of a stretch's doors or none.
 - Anyone may report a door that someone else has claimed. If that report is withdrawn, the claim stands again, unless it has been released.
 - A claimed door that's left out of a report stays claimed, until it's delivered or given back.
+- A claim never runs out, since its holder may be out walking it. Everyone sees how old it is, and the secretary can release it.
 - Closing a round releases all claims. Disabling an account releases that person's, and keeps their reports.
 - A round can't be given a date that has passed in every time zone, but stays open after its date until the secretary closes it.
 - The latest round can be reopened, and then follows today's addresses. Reopen asks first, and says how many households have joined and left since it closed. One that replaced another at the same door counts as one of each, and one that joined and left again isn't counted. If those counts change before the secretary accepts, the round stays closed.
 - A household's address can't be edited. If it moves, remove it and add the new address.
+- Someone who subscribes during a round is missed until they're reported. So to correct a name, edit the household: one that's removed and added again counts as new.
+- Two street names are the same street when they differ only in case, spacing, apostrophes, full stops, commas, hyphens or invisible characters. So St. Mary’s Close is St Marys Close. But "Mill Ln" isn't Mill Lane, and Greenway isn't Green Way. Twins that were saved before this rule stay, until the secretary moves their households or renames one.
 - A street can be removed only if it has no subscribers and no round mentions it.
 - A pasted list of addresses is added whole or not at all. Addresses that are already listed are left as they are.
 - In a pasted list, each household is on one line. A line with tabs is a spreadsheet's row. In any other, plain or curly quotes keep a comma inside a name or a note.

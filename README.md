@@ -8,22 +8,31 @@ Open http://127.0.0.1:8081 and sign in, as the secretary. Under Addresses, paste
 
 Nobody joins without an invitation. Any secretary can demote or disable another. NOTES.md has the rules and the open questions.
 
+## Limits
+- The notes in a pasted list aren't checked for names. Once the secretary ticks its box, every volunteer sees whatever is in the cell after the name.
+- "Mill Ln" isn't Mill Lane. A pasted list's preview names the streets that it will add, and it's for the secretary to spot a slip there.
+- Names that merely look alike are different names, such as Zoe and Zoë, or Ann with a Latin A and with a Cyrillic one.
+
 ## What's proved
 `stet prove` shows these for every input. It takes Stet's store on trust, and no mutation may skip a proof.
 
 Of every change that's saved:
 - A new report covers exactly the street's saved subscribers that are within its range and on its side, minus its exceptions.
+- Its exceptions are saved once each, in door order, and at most 100 of them aren't subscribers' doors.
 - A household that has just been added has had no newsletter, even if an earlier one at its door had.
 - A report is saved under its author's account, and is never edited or erased. Only they or a secretary can withdraw it.
 - A door has at most one claim, which is saved under its holder's account and can't be taken over. Only they or a secretary can release it.
 - A door can't be claimed once it has had its newsletter. Every saved claim is in the open round and on a subscriber's door, so none is left behind when the round closes or the household leaves.
 - At most one round is open. It closes with exactly the addresses of that moment. Those and its reports then can't change unless it's reopened, and their streets can't be removed.
 - No door has two households. No street is added or renamed to a spelling of another's name. Which spellings count as the same is only tested.
+- No account is given a name that another has, though twins that were already saved may respell theirs. Which names count as the same is only tested.
 - Only a secretary changes the addresses or the rounds.
 
-The page shows an account by whatever name its owner has chosen, so two people can look the same there.
+`State.rules` and `State.invariants` also check these at run time, on every change, and the store itself refuses a second open round. The invariants are checked on all the saved rows when a new release first starts. Twin streets, twin names and long lists of exceptions that an earlier release saved are let through.
 
-`State.rules` and `State.invariants` also check these at run time, on every change, and the store itself refuses a second open round. The invariants are checked on all the saved rows when a new release first starts. Twin streets that an earlier release saved are let through.
+Of a request:
+- A pasted list adds or changes no note, unless it's sent as having notes. That the page's box is off when it opens, and that such a list is refused, are only tested.
+- A report is saved on the street that was sent, with a walk that covers just the doors that the one that was sent does.
 
 Of what's worked out from those rows:
 - A round's board has each of its households, and no other door. Each street is on it once, under its own name. In an open round, no street has a door twice.
@@ -35,13 +44,14 @@ Of what's worked out from those rows:
 - One function alone can read a saved subscriber's name, and it refuses anyone but a secretary. That a name isn't copied elsewhere as it's saved is only tested.
 
 ## What's only tested
-Everything else is left to `stet test --scripts`. That includes that a valid request is accepted and saved as it was sent, refusing a report from a screen that's out of date, choosing which round to show, adding up the figures, the lists of reports and claims, the names beside a door, releasing a disabled account's claims, reading typed numbers, taps and pasted lists, who may call what, and all that the page shows.
+Everything else is left to `stet test --scripts`. That includes that a valid request is accepted and saved as it was sent, refusing a report from a screen that's out of date, choosing which round to show, adding up the figures, the lists of reports and claims, the names beside a door, releasing a disabled account's claims, reading typed numbers, taps and pasted lists, the new streets in a preview, the question before reopening and its counts, who is new in a round, the name that ADMIN_EMAIL's secretary gets, who may call what, and all that the page shows.
 
-- src/model.tests compares the server with a plain model, over three streets, lettered houses, late reports and many rounds.
-- src/races.tests races claims and reports against each other and the secretary, each some 200 times under `--thorough`.
+- src/model.tests compares the server with a plain model, over three streets, lettered houses, late reports, many rounds and a clock that jumps.
+- src/races.tests races claims, reports and names against each other and the secretary, each some 200 times under `--thorough`.
 - src/state.tests breaks each rule and invariant on purpose.
 - src/access.tests looks for any reply that tells a volunteer a subscriber's name or an email address.
 - Other scenes cover lost replies, stale screens and restarts, and test/large_village.py runs the built server with 4,000 subscribers.
+- test/earlier_data.py runs it on data that an earlier release saved, with two volunteers called Ann.
 
 ## The code
 - share/ has what both sides work out. Start with walk.stet and stretch.stet.
@@ -59,5 +69,5 @@ For a hosting service, run `stet release --verify --target x86_64-linux-gnu` and
 - HOST=0.0.0.0 serves other machines, and PORT is 8080 by default. HOSTS lists the names that people call it by, separated by commas, such as notes.example.com or a router's nas.lan or nas.fritz.box. The server refuses any other, apart from an address or a local name such as localhost.
 - STET_BEHIND_PROXY=https says that a proxy in front of it handles TLS. With no proxy, as on a local network, set it to `none`. Passwords and cookies then travel unencrypted.
 - DATA is the folder that it saves in, which has to be on a disk that lasts. After the first start, set DATA_THERE=1, so that it won't start empty if that disk is missing. Back it up with `out/backup --from FOLDER --to NEW_FOLDER`, and never with cp.
-- ADMIN_EMAIL and ADMIN_PASSWORD add the first secretary. Use an address that's yours, since its mail can reset the password. If no secretary can sign in, a new address adds another.
+- ADMIN_EMAIL and ADMIN_PASSWORD add the first secretary. Use an address that's yours, since its mail can reset the password. If no secretary can sign in, a new address adds another, under the first free name, such as "The secretary 2".
 - SMTP is the mail relay's HOST:PORT, and SMTP_LOGIN is user:password@HOST if it needs a login. MAIL_FROM is the sender's address, and SITE_URL is where a mail's links lead.

@@ -13,8 +13,7 @@ export mutation add_list(
   text: Text,
   has_notes: Bool = false,
 ) -> Int {
-  // Volunteers are given nothing new to read, unless the secretary has said that the list has
-  // notes.
+  // Nothing becomes a note for volunteers unless the secretary has said that the list has notes.
   claim has_notes or adds_no_note(old db, db)
 
   add_lines(edit db, edit tx, text, has_notes)
