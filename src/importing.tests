@@ -211,7 +211,7 @@ test "a list adds just the streets that its preview listed, and as many househol
     tab = office.open_tab("/addresses")
     tab.click("Paste a list")
     lines = doors.map(((number, street)) => "{number.text} {street.text}, Mr Oak")
-    tab.type("One household on each line", lines.join("\n"))
+    tab.paste("One household on each line", lines.join("\n"))
     (previewed, says_none) =
       (tab.texts(css(".new-streets li")), tab.is_visible("No street is new."))
 
