@@ -3,8 +3,8 @@
 ## Open questions
 The brief doesn't settle these. Each says what the app does today.
 
-- **What about a house with a name and no number?** A range needs numbers. The secretary lists it under its neighbour's number with a letter, and puts its name in the note for volunteers.
-- **Is Jo Ann the same name as Joann?** Yes. Names that differ only in spacing are the same, and a space can be too thin to see, so none counts. Streets differ here, since Greenway isn't Green Way.
+- **What if a volunteer has chosen a side, and then starts at an unplaced house?** A first tap on one takes both sides, whatever was chosen. If its name is typed, the chosen side stands, and the house isn't covered.
+- **Is `Rose Cottage, 9 Mill Lane` in a pasted list a house or a flat?** A flat at 9, since it's written just as `Flat 2, 9 Mill Lane` is. The preview says which it has read.
 
 ## Rules that always hold
 
@@ -13,13 +13,14 @@ The brief doesn't settle these. Each says what the app does today.
 - A volunteer sees the open round: its doors, their notes, and everyone's reports and claims.
 - A volunteer never sees a subscriber's name, or anyone's email address.
 - Nothing in a pasted list becomes a note for volunteers unless the secretary has said that the list has notes.
-- Only a secretary changes the addresses, opens or closes a round, looks at a closed one, or manages accounts. A secretary can also do all that a volunteer can.
+- Nothing in a pasted list becomes a flat's label or a house's name unless the secretary has said that the list has them.
+- Only a secretary changes the addresses or a house's place, opens or closes a round, looks at a closed one, or manages accounts. A secretary can also do all that a volunteer can.
 - Nobody reports or claims under someone else's account.
-- No change gives an account a name that another account has, even an invited or disabled one. Names are the same if they differ only in case, spacing or invisible characters.
+- No change gives an account a name that another account has, even an invited or disabled one. Names are the same if they differ only in case, spacing or invisible characters, so Jo Ann is Joann.
 - Only its author or a secretary can withdraw a report. Only its holder or a secretary can release a claim.
 
 ### Reports
-- A report covers only subscribers within its range and on its stated side, minus its exceptions. It covers all of those.
+- A report covers only subscribers within its range and on its stated side, minus its exceptions. It covers all of those, flats and named houses included.
 - A report never covers a household that was added after it, even if another at the same door was reported and has left since.
 - Overlapping reports count a door once.
 - Withdrawing a report leaves every other report's deliveries intact.
@@ -35,35 +36,51 @@ The brief doesn't settle these. Each says what the app does today.
 - At most one round is open, and only that one takes reports, withdrawals and claims.
 - A round closes with exactly the addresses of that moment, and their streets stay listed.
 - A closed round's figures stay as they were, whatever happens to the addresses.
-- No door and no street is listed twice.
+- Changing a house's place never changes whether it has had its newsletter, who has claimed it, or any closed round.
+- No door and no street is listed twice. Two flats at one number can't share a label, nor two houses on one street a name.
 
 ## Other rules that a user would notice
 - A house number is from 1 to 9999, and may end in one letter.
-- 41A comes after 41, so "3 to 41" doesn't include it. It does include 17A, and "except 17" leaves out only 17.
-- A range can run either way, so 41 to 3 is the same as 3 to 41. Its ends needn't be subscribers.
-- Until a volunteer chooses a side, the form takes the side of the first number, or both on a street that's numbered in sequence. Once a walk has begun, a tap never changes its side. With no second number, a report is of one door.
-- A report is refused if it covers no subscriber, or if an exception isn't on the walk, since either is probably a slip.
-- Each of a report's exceptions is saved once, in door order. A report is refused if more than 100 different exceptions aren't subscribers' doors on that street. Reports that were saved before this rule stay as they are.
+- A flat has a number and a label, and a named house has only a name. Number 9 and each of its flats are separate doors.
+- Labels and names start with a letter, have up to 40 characters and no comma, and are compared as street names are. Extra spaces in one are dropped.
+- The secretary may place a named house after a number, such as 17 or 17A, which needn't subscribe, and may change or clear its place at any time. It's on that number's side, or on neither if it has no place. Addresses marks the unplaced houses.
+- A street runs in this order: 17, the flats at 17, the houses after 17, 17A, and so on, with the unplaced houses last. Ties go in the order that the households were added.
+- 41A comes after 41, so "3 to 41" doesn't include it. It does include 17A, and "except 17" doesn't leave that out.
+- As an end or an exception, a number stands for itself and all its flats, but not for a house after it. `9 itself` means that door without its flats.
+- A flat or a named house can be an end or an exception. It's typed as `9 Flat 2` or `Rose Cottage`, with commas between exceptions, and is refused if it doesn't subscribe. A list of plain numbers needs no commas.
+- A label or a name that would read as something else, such as a flat called Itself or And 11, is typed in single quotes: `9 'Itself'`.
+- A range takes in all that its ends stand for, and everything between them, on its side. So an unplaced house is covered only by a walk on both sides that has an unplaced house as an end.
+- A tap means just the door that was tapped. Tapping one door of an excepted number takes back that door alone.
+- A range can run either way, so 41 to 3 is the same as 3 to 41. A number at its end needn't be a subscriber's.
+- Until a volunteer chooses a side, the form takes the side of its first end, or both if that's an unplaced house or the street is numbered in sequence. Once a walk has begun, a tap never changes its side. With no second end, a report is of all that the first stands for.
+- Changing the report form's street clears its ends and exceptions. Its side stays as it was chosen.
+- A report is refused if it covers no subscriber, or if an exception isn't on the walk, since either is probably a slip. A number is on the walk if any part of what it stands for is.
+- Each of a report's exceptions is saved once, in door order. A report is refused if more than 100 different exceptions stand for no subscriber's door on that street. Reports that were saved before this rule stay as they are.
 - There's no limit on the subscribers' doors that a report excepts, or on the number of reports.
-- A report is refused if the households that it would cover are no longer the ones that its author was shown, even if a newcomer has only taken another's door.
+- A report is refused if the households that it would cover are no longer the ones that its author was shown, even if a newcomer has only taken another's door. A house that has moved meanwhile only matters if it changes which those are, or takes an exception off the walk.
 - The form calls a household new just if it was added after the round first opened, whatever the server's clock said. A round that was saved before this rule still goes by the clock.
 - A stretch is on one side of one street, has at most 8 doors, and spans at most 40 house numbers. It ends only where the next missed door won't fit. On a street that's numbered in sequence, such as a green, it takes odd and even numbers together.
+- Stretches follow the street's order. Each flat is one door, and a placed house counts as its number for the span. Unplaced houses make stretches of their own, of up to 8.
+- "All delivered" and "Only some" work for every claim, even after one of its houses has been moved. The walk then runs from its first door to its last, on both sides if need be, except for everyone else's.
 - A claim takes all of a stretch's doors or none.
 - Anyone may report a door that someone else has claimed. If that report is withdrawn, the claim stands again, unless it has been released.
 - A claimed door that's left out of a report stays claimed, until it's delivered or given back.
 - A claim never runs out, since its holder may be out walking it. Everyone sees how old it is, and the secretary can release it.
 - Closing a round releases all claims. Disabling an account releases that person's, and keeps their reports.
 - A round can't be given a date that has passed in every time zone, but stays open after its date until the secretary closes it.
-- The latest round can be reopened, and then follows today's addresses. Reopen asks first, and says how many households have joined and left since it closed. One that replaced another at the same door counts as one of each, and one that joined and left again isn't counted. If those counts change before the secretary accepts, the round stays closed.
-- A household's address can't be edited. If it moves, remove it and add the new address.
+- The latest round can be reopened, and then follows today's addresses. Reopen asks first, and says how many households have joined and left since it closed. One that replaced another at the same door counts as one of each, and one that joined and left again isn't counted. Nor is a house that has only changed its place. If those counts change before the secretary accepts, the round stays closed.
+- A household's address can't be edited, and that includes its label or its name. If it moves, remove it and add the new address.
 - Someone who subscribes during a round is missed until they're reported. So to correct a name, edit the household: one that's removed and added again counts as new.
 - Two street names are the same street when they differ only in case, spacing, apostrophes, full stops, commas, hyphens or invisible characters. So St. Mary’s Close is St Marys Close. But "Mill Ln" isn't Mill Lane, and Greenway isn't Green Way. Twins that were saved before this rule stay, until the secretary moves their households or renames one.
 - A street can be removed only if it has no subscribers and no round mentions it.
-- A pasted list of addresses is added whole or not at all. Addresses that are already listed are left as they are.
+- A pasted list of addresses is added whole or not at all. Addresses that are already listed are left as they are, so a house keeps its place.
+- A pasted list takes `Flat 2, 9 Mill Lane, Mr Oak`, `Rose Cottage, Mill Lane, Mrs Ash` and `Rose Cottage (after 17), Mill Lane, Mrs Ash`. In a spreadsheet's row, such an address may be one cell or two. The preview shows each label, name and place.
+- The box that says that a pasted list has house names or flats is off whenever the dialog opens. While it's off, a list with a line that starts with a letter is refused, even if that address is already listed.
 - In a pasted list, each household is on one line. A line with tabs is a spreadsheet's row. In any other, plain or curly quotes keep a comma inside a name or a note.
 - The box that says that a pasted list has notes is off whenever the dialog opens. While it's off, a list with anything in the cell after a name is refused, even if that address is already listed. The refusal names the first line with this or any other mistake.
 - Above its households, a pasted list's preview names each street that it will add, once and as it's first spelled, with its number of households. A door that's in the list twice counts once. If no street is new, it says so.
 - A pasted list adds the streets that are new, but is refused if one's name starts like the rest of a house number, as in "17 A Mill Lane" or "17 & 19 Mill Lane". A street that's really called so, such as Y Maes, has to be added first.
+- On a phone, labels and names can be read in full wherever a door is drawn, and toasts leave the bottom navigation clear.
 - The sample village can only be loaded into an empty address book.
 - People may respell their own name, and an address can be invited again under the name that it has. A withdrawn invitation frees its name.
 - Accounts that were saved with the same name both work, and each can respell it. Once one has taken another name, it can't go back.
