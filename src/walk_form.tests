@@ -167,3 +167,14 @@ test "a walk that couldn't be sent is still there to send, and is gone once it h
     expect lit(tab) == ""
   })
 }
+
+test "the toast after a report leaves a phone's navigation clear" with scenarios, test_tabs {
+  in_hamlet(v => {
+    tab = open_form(v)
+    tab.resize(each(390, 768, 769), 800)
+    fill(tab, "3", "41")
+    tab.click("Send the report")
+    expect tab.has_text(css(".toast"), "Thank you. That's 4 doors reported.")
+    expect not tab.bounding_box(css(".toast")).overlaps(tab.bounding_box(css("header > nav")))
+  })
+}
