@@ -78,6 +78,17 @@ test "a tap beyond a walk that ends across the road keeps to its side" with scen
   })
 }
 
+test "changing the street clears the ends and the exceptions" with scenarios, test_tabs {
+  in_village(v => {
+    tab = open_form(v)
+    fill(tab, "3", "41", except: "5")
+    if each(false, true) { tab.type("Street", "Choose a street…") }
+    tab.type("Street", "Church Row")
+    expect [tab.value("From number"), tab.value("To number"), tab.value("Except")] == ["", "", ""]
+    expect lit(tab) == "" and tab.is_disabled("Send the report")
+  })
+}
+
 test "a mistake is explained, and can't be sent" with scenarios, test_tabs {
   in_village(v => {
     tab = open_form(v)

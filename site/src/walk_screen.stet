@@ -34,7 +34,7 @@ view WalkScreen(
   <div class="card stack">
     <label class="street-choice">
       "Street"
-      <select value={edit @street_id}>
+      <select value={edit @street_id} on.change={@typed = TypedWalk { side: @typed.side }}>
         <option value="">"Choose a street…"</option>
         for choice in @streets { <option value={choice.id}>{choice.name}</option> }
       </select>
