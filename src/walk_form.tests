@@ -89,6 +89,15 @@ test "changing the street clears the ends and the exceptions" with scenarios, te
   })
 }
 
+test "a reload keeps the street and the walk" with scenarios, test_tabs {
+  in_village(v => {
+    tab = open_form(v)
+    fill(tab, "3", "41", except: "5")
+    tab.reload()
+    expect becomes_true(5s, () => lit(tab) == "3 17 17A 41")
+  })
+}
+
 test "a mistake is explained, and can't be sent" with scenarios, test_tabs {
   in_village(v => {
     tab = open_form(v)

@@ -26,6 +26,12 @@ view WalkScreen(
   var street_id = street
   var typed = TypedWalk { side, from, to, except }
 
+  // A reload chooses the street again, and only puts the typing back if that changes nothing.
+  fn clear_walk() {
+    cleared = TypedWalk { side: @typed.side }
+    if @typed != cleared { @typed = cleared }
+  }
+
   <Heading title="Report a walk" detail="Say it as you walked it, and we'll work out the doors."/>
   if @current?.round_id != round_id {
     <p class="alert warning">"That round has been closed, so it takes no more reports."</p>
@@ -34,7 +40,7 @@ view WalkScreen(
   <div class="card stack">
     <label class="street-choice">
       "Street"
-      <select value={edit @street_id} on.change={@typed = TypedWalk { side: @typed.side }}>
+      <select value={edit @street_id} on.change={clear_walk()}>
         <option value="">"Choose a street…"</option>
         for choice in @streets { <option value={choice.id}>{choice.name}</option> }
       </select>
