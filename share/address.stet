@@ -17,10 +17,10 @@ pub type Note = Text where it.char_count() <= 200, "Keep the note to 200 charact
 
 pub data Address { street_id: Text, house: House }
 
-// Under this key, a street's doors are next to each other in a table, in order.
-pub type AddressKey = (Text, Int, Int)
+// Under this key, a street's doors are next to each other in a table, and so are a number's flats.
+pub type AddressKey = (Text, Int, Int, Text)
 
-pub fn Address.key(self) -> AddressKey { (@street_id, @house.number, @house.letter) }
+pub fn Address.key(self) -> AddressKey { (@street_id, @house.number, @house.letter, @house.name) }
 
 // No two doors share a key, so 17 and 17A can't take each other's household or claim.
 pub proof fn keys_tell_doors_apart(a: Address, b: Address) {

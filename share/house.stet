@@ -1,25 +1,76 @@
-// House numbers, such as 17 and 17A, and how people write them.
+// The doors of a street, such as 17, 17A, 9 Flat 2 and Rose Cottage, and how people write them.
+import unicode
+import ./street_name
 
-pub type Number = Int where 1 <= it <= 9999
-pub type Letter = Int where 0 <= it <= 26  // 0 for no letter, 1 for A, and so on
+pub type Number = Int where 0 <= it <= 9999       // 0 for a named house
+pub type Letter = Int where 0 <= it <= 26         // 0 for no letter, 1 for A, and so on
+pub type Name = Text where it.char_count() <= 40  // a flat's label or a house's name, if any
 
-// Houses compare in the order that they're passed: 17, 17A, 17B, 18.
-pub data House { number: Number, letter: Letter = 0 }
+// Plain numbers compare in the order that they're passed: 17, 17A, 17B, 18.
+pub data House { number: Number, letter: Letter = 0, name: Name = "" }
+  where number > 0 or (letter == 0 and name != "")
 
 pub House is Ordered
 
-pub fn House.is_odd(self) -> Bool { @number % 2 == 1 }
+pub type HouseNumber = House where it.name == ""
 
-pub fn House.label(self) -> Text {
+pub fn House.is_odd(self) -> Bool { @number % 2 == 1 }
+pub fn House.is_named(self) -> Bool { @number == 0 }
+pub fn House.is_flat(self) -> Bool { @number > 0 and @name != "" }
+
+// Such as "17A". A flat's label isn't part of it.
+pub fn House.number_label(self) -> Text {
   if @letter == 0 { "{@number}" } else { "{@number}{Char(u8('A') + u8(@letter - 1))}" }
 }
 
-pub fn parse(text: Str) -> House? {
+pub fn House.label(self) -> Text {
+  if @is_named() { return @name }
+  if @is_flat() { "{@number_label()} {@name}" } else { @number_label() }
+}
+
+// As it's written on an envelope.
+pub fn House.on(self, street: Str) -> Text {
+  if @is_named() { return "{@name}, {street}" }
+  if @is_flat() { "{@name}, {@number_label()} {street}" } else { "{@number_label()} {street}" }
+}
+
+pub type Spelling = (Int, Int, Text)
+
+// It's the same for every way of typing one door.
+pub fn House.spelling(self) -> Spelling {
+  (@number, @letter, if @name == "" { "" } else { street_name.key(@name) })
+}
+
+pub fn parse(text: Str) -> HouseNumber? {
   typed = text.trim().upper_ascii()
   last = try typed.bytes.last()
   letter = if last is 'A'..='Z' { Int(last - 'A') + 1 } else { 0 }
   digits = if letter == 0 { typed[..] } else { typed.first_bytes(typed.size - 1) }
-  House { number: try Number.of(try digits.parse_digits(10)), letter }
+  number = try Number.of(try digits.parse_digits(10))
+  if number == 0 { none } else { House { number, letter } }
+}
+
+// `rule` finishes a sentence that begins "A house name or a flat's label".
+pub data BadName { rule: Text }
+
+pub fn parse_name(text: Str) -> Name fails BadName {
+  claim if succeeds { result != "" }
+
+  name = unicode.words(text).join(" ")
+
+  // A few letters are invisible or look like apostrophes, and a name's key leaves those out.
+  if name == ""
+      or not starts_with_a_letter(name)
+      or not starts_with_a_letter(street_name.key(name)) {
+    fail BadName { rule: "has to start with a letter" }
+  }
+
+  if name.has(',') { fail BadName { rule: "can't have a comma" } }
+  Name.of(name) else fail BadName { rule: "can have up to 40 characters" }
+}
+
+pub fn starts_with_a_letter(text: Str) -> Bool {
+  not unicode.split_prefix_where(text, unicode.is_letter).0.is_empty()
 }
 
 // Reads a list such as "17, 23a and 25". It's none if any of it isn't a house number.

@@ -1,7 +1,7 @@
 // Gathers how a round stands, street by street.
 import unicode
 import server/backend { Staff }
-import ../share/address { Address }
+import ../share/address { Address, AddressKey }
 import ../share/standing { Board, Status }
 import ../share/standing
 import ./access
@@ -79,17 +79,19 @@ pub fn of(db: State, round_id: Str, round: Round) -> Board {
   }
 }
 
+spec fn key_of(listing: Listing) -> AddressKey {
+  (listing.street_id, listing.house.number, listing.house.letter, listing.house.name)
+}
+
 // An open round follows the address book, and a closed one the addresses that it ended with.
 spec fn takes_part(db: State, round: Round, listing: Listing) -> Bool {
   if round.closing is some(closing) { return closing.addresses.has(listing) }
-  db.households.row((listing.street_id, listing.house.number, listing.house.letter))
-      is some(household)
-    and household.serial == listing.serial
+  db.households.row(key_of(listing)) is some(household) and household.serial == listing.serial
 }
 
 spec fn saved_status(db: State, round_id: Str, listing: Listing) -> Status {
   if db.has_had_newsletter(round_id, listing) { return :delivered }
-  held = db.claims.row((listing.street_id, listing.house.number, listing.house.letter))
+  held = db.claims.row(key_of(listing))
   if held?.round_id == round_id { :claimed } else { :missed }
 }
 

@@ -36,7 +36,7 @@ export mutation add(
     }
 
     address = Address { street_id, house }
-    check_free(db, round_id, address, "{house.label()} {street.name}")
+    check_free(db, round_id, address, house.on(street.name))
     db.claims.insert(address.key(), Claim {
       id,
       round_id,

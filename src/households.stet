@@ -3,6 +3,7 @@ import calls { Edit, Seen }
 import server/backend { Staff, Tx }
 import ../share/address { Address, Note, SubscriberName }
 import ../share/house
+import ../share/house { House, Name }
 import ./access
 import ./state { Household, State }
 
@@ -22,6 +23,7 @@ export query list(staff: Staff, db: State) -> List<Listed> {
   db.households.all().values().map(household => listed(db, staff, household))
 }
 
+// A flat has a number and a label. With no number, the label is a house's name.
 export mutation add(
   _: Staff,
   edit db: State,
@@ -29,16 +31,31 @@ export mutation add(
   street_id: Text,
   number: Text,
   details: Details,
+  label: Text = "",
 ) {
   street = access.street(db, street_id)
-  door = house.parse(number)
-    else fail calls.invalid("Enter a house number, such as 17 or 17A.", field: "number")
-  address = Address { street_id, house: door }
-  if db.households.has(address.key()) {
-    fail calls.invalid("{door.label()} {street.name} is already on the list.", field: "number")
+  address = Address { street_id, house: read_door(number, label) }
+  if db.door_at(address) is some(twin) {
+    field = if label == "" { "number" } else { "label" }
+    fail calls.invalid("{twin.on(street.name)} is already on the list.", field: field)
   }
 
   db.add_household(address, details.name, details.note, tx.now)
+}
+
+fn read_door(number: Str, label: Str) -> House {
+  if number == "" and label != "" { return House { number: 0, name: read_name(label) } }
+  door = house.parse(number)
+    else fail calls.invalid("Enter a house number, such as 17 or 17A.", field: "number")
+  if label == "" { door } else { House { ..door, name: read_name(label) } }
+}
+
+fn read_name(label: Str) -> Name {
+  claim if succeeds { result != "" }
+
+  house.parse_name(label) catch bad {
+    fail calls.invalid("A house name or a flat's label {bad.rule}.", field: "label")
+  }
 }
 
 export mutation change(

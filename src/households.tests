@@ -16,6 +16,13 @@ pub fn subscribe(office: TestClient, street_id: Str, number: Str, note: Str = ""
   office.send(Server.households.add(street_id, number, Details { name: "Mrs Ash", note }))
 }
 
+// The door is written as "17A", "9 Flat 2" or "Rose Cottage".
+pub fn add_door(office: TestClient, street_id: Str, door: Str) {
+  house = one(door)
+  number = if house.is_named() { "" } else { house.number_label() }
+  office.send(Server.households.add(street_id, number, Details { name: "Mrs Ash" }, house.name))
+}
+
 pub fn unsubscribe(office: TestClient, street_id: Str, number: Str) {
   address = Address { street_id, house: one(number) }
   everyone = office.send(Server.households.list())
@@ -88,5 +95,61 @@ test "the secretary adds a street and its households, edits one and removes anot
     tab.click("Remove it")
     expect tab.texts(css("td strong")) == ["9A Mill Lane", "10 Mill Lane"]
     expect tab.texts(css("aside li small")) == ["2 households"]
+  })
+}
+
+// ## Flats and named houses
+
+test "two flats at one number can't share a label, nor two houses on one street a name"
+    with scenarios {
+  play(() => {
+    office = secretary()
+    (mill, back) = (add_street(office, "Mill Lane", ""), add_street(office, "Back Lane", ""))
+    for door in ["9 Flat 1", "9", "9A Flat 1", "Flat 1", "St Mary's"] {
+      for street in [mill, back] { add_door(office, street, door) }
+    }
+
+    expect add_door(office, mill, "09 FLAT-1") fails e
+      and e.message == "Flat 1, 9 Mill Lane is already on the list."
+    expect add_door(office, mill, "st. marys") fails e
+      and e.message == "St Mary's, Mill Lane is already on the list."
+
+    unsubscribe(office, mill, "9")
+    unsubscribe(office, mill, "St Mary's")
+    add_door(office, mill, "St Marys")
+    expect office.send(Server.households.list()).size == 9
+  })
+}
+
+test "the form adds a flat and a named house, and says why it refuses a name"
+    with scenarios, test_tabs {
+  play(() => {
+    office = secretary()
+    _ = add_street(office, "Mill Lane", "")
+    tab = office.open_tab("/addresses")
+    tab.click("Add a household")
+    tab.type("What kind of door?", "A flat")
+    tab.type("House number", "9")
+    tab.type("Flat's label", "Flat 2")
+    tab.type("Subscriber's name", "Mr Oak")
+    tab.click("Add")
+
+    tab.type("What kind of door?", "A house with only a name")
+    tab.type("Subscriber's name", "Mrs Ash")
+    for (name, rule) in [
+      ("2nd House", "has to start with a letter"),
+      ("Rose, The", "can't have a comma"),
+      ("The Old Methodist Chapel and Schoolhouses", "can have up to 40 characters"),
+    ] {
+      tab.type("House name", name)
+      tab.click("Add")
+      expect tab.is_visible("A house name or a flat's label {rule}.")
+    }
+
+    tab.type("House name", "Rose Cottage")
+    tab.click("Add")
+    tab.click("Done")
+    expect tab.texts(css("td strong")).sorted()
+      == ["Flat 2, 9 Mill Lane", "Rose Cottage, Mill Lane"]
   })
 }

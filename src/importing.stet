@@ -57,7 +57,7 @@ fn add_lines(edit db: State, edit tx: Tx, text: Str, has_notes: Bool) -> Int {
       house: line.house,
     }
 
-    if db.households.has(address.key()) { continue }
+    if db.door_at(address) is not none { continue }
     db.add_household(address, line.name, line.note, tx.now)
     added += 1
   }

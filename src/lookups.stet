@@ -26,6 +26,17 @@ pub fn State.street_named(self, name: Str) -> Text? {
   (closest else try alike.first()).0
 }
 
+// The subscriber's door at this address, however its label or its name is typed.
+pub fn State.door_at(self, address: Address) -> House? {
+  household = if address.house.name == "" {
+    try @households.get(address.key())
+  } else {
+    (try @households.find(it => it.spelling, (address.street_id, address.house.spelling()))).1
+  }
+
+  household.address.house
+}
+
 // Every subscriber in the village.
 pub fn State.listings(self) -> List<Listing> {
   claim result == @households.entries().map(((_, household)) => household.listing())
@@ -33,7 +44,7 @@ pub fn State.listings(self) -> List<Listing> {
   @households.all().values().map(household => household.listing())
 }
 
-// A street's subscribers, in order.
+// A street's subscribers.
 pub fn State.listings_on(self, street_id: Str) -> List<Listing> {
   claim if @is_valid() {
     every i in 0..result.size {

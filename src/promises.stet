@@ -20,7 +20,7 @@ spec fn new_reports_deliver_their_walks(before: State, after: State) -> Bool {
       if before.reports.row((round_id, id)) is none
           and after.reports.row((round_id, id)) is some(added) {
         every house: House {
-          if before.households.row((added.street_id, house.number, house.letter))
+          if before.households.row((added.street_id, house.number, house.letter, house.name))
               is some(household) {
             added.houses.has(house) == added.walk.covers(house)
               and household.serial <= added.last_serial

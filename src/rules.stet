@@ -80,8 +80,9 @@ fn exceptions_are_bounded(before: State, after: State) -> Bool {
       if skipped[i - 1] >= skipped[i] { return false }
     }
 
-    skipped.count(house => not before.households.has((added.street_id, house.number, house.letter)))
-      <= 100
+    skipped.count(
+      house => not before.households.has((added.street_id, house.number, house.letter, house.name))
+    ) <= 100
   })
 }
 

@@ -11,7 +11,7 @@ import server/private_rows { Private }
 import server/saved_state { Tx }
 import server/store
 import ../share/address { Address, AddressKey, Note, Numbering, StreetName, SubscriberName }
-import ../share/house { House }
+import ../share/house { House, Spelling }
 import ../share/round { Issue }
 import ../share/street_name
 import ../share/walk { Walk }
@@ -40,6 +40,16 @@ pub StreetIndexes is store.Indexes<Text, Street> {
 // It's 0 for those that were saved before they were numbered.
 pub data Household { address: Address, note: Note, added_at: Moment, serial: Int = 0 }
 pub data Subscriber { name: SubscriberName }
+
+// A table's key has a label or a name as it was spelled, and this finds it by any other spelling.
+pub data HouseholdIndexes { spelling: store.Index<(Text, Spelling)> }
+
+pub HouseholdIndexes is store.Indexes<AddressKey, Household> {
+  fn add_keys(edit self, _key: AddressKey, row: Household) {
+    Address { street_id, house } = row.address
+    if house.name != "" { @spelling.add_unique((street_id, house.spelling())) }
+  }
+}
 
 // All that a round needs to know of a household.
 pub data Listing { street_id: Text, house: House, serial: Int = 0 }
@@ -120,7 +130,8 @@ pub type State {
   // By user id. Show these to others, and not email addresses.
   pub names: store.Table<Text, UserName> = store.Table(),
   pub streets: store.Table<Text, Street, store.InMemory, StreetIndexes> = store.Table(),  // by id
-  pub households: store.Table<AddressKey, Household> = store.Table(),
+  pub households: store.Table<AddressKey, Household, store.InMemory, HouseholdIndexes> =
+    store.Table(),
   pub last_serial: Int = 0,  // of the latest household to be added, even if it has left since
   pub subscribers: store.Table<AddressKey, Private<Subscriber>> = store.Table(),
   pub rounds: store.Table<Text, Round, store.InMemory, RoundIndexes> = store.Table(),  // by id
@@ -132,7 +143,14 @@ pub type State {
   pub claims: store.Table<AddressKey, Claim, store.InMemory, ClaimIndexes> = store.Table(),
 }
 
-pub State is store.Tables
+pub State is store.Tables {
+  households as store.key_version(2, by: with_no_name)
+  subscribers as store.key_version(2, by: with_no_name)
+  claims as store.key_version(2, by: with_no_name)
+}
+
+// Every door used to have a plain number.
+fn with_no_name(old: (Text, Int, Int)) -> AddressKey? { (old.0, old.1, old.2, "") }
 
 pub fn State.add_household(
   edit self,

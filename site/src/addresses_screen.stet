@@ -74,7 +74,7 @@ fn Row.new(household: households.Listed) -> Row {
   door = household.address.house
   Row {
     sort_key: "{household.street} {door.number.zero_pad(4)} {door.label()}",
-    address: "{door.label()} {household.street}",
+    address: door.on(household.street),
     street: household.street,
     name: household.details.name,
     note: household.details.note,

@@ -6,11 +6,18 @@ import ../../src/households
 import ../../src/streets
 import ./layout { Field }
 
-const note_hint = "Rose Cottage. Use the side gate."
+const note_hint = "Use the side gate."
+
+table Kind | title: Str {
+  numbered | "A house with a number"
+  flat     | "A flat"
+  named    | "A house with only a name"
+}
 
 // This stays open, and on the same street, so that several households can be added in a row.
 pub view NewHouseholdDialog(choices: List<streets.Listed>, on.close) {
   var street_id = choices.first()?.id else ""
+  var kind = Kind.numbered
 
   <dialog.Dialog aria-label="New household" on.close={on.close()}>
     <div class="stack">
@@ -21,15 +28,42 @@ pub view NewHouseholdDialog(choices: List<streets.Listed>, on.close) {
           for street in choices { <option value={street.id}>{street.details.name}</option> }
         </select>
       </label>
+      <label>
+        "What kind of door?"
+        <select value={edit @kind}>
+          for choice in Kind.all { <option value={choice.name}>{choice.title}</option> }
+        </select>
+      </label>
       <form
         on.submit={
           await Server.households.add(@street_id, form)
           form.reset()
           toasts.show("Added to the list.", kind: :success)
-          Window.focus("house-number")
+          Window.focus("door")
         }
       >
-        <Field label="House number" id="house-number" name="number" required autocomplete="off"/>
+        if @kind is :named {
+          <input type="hidden" name="number" value=""/>
+          <Field
+            label="House name"
+            id="door"
+            name="label"
+            placeholder="Rose Cottage"
+            required
+            autocomplete="off"
+          />
+        } else {
+          <Field label="House number" id="door" name="number" required autocomplete="off"/>
+        }
+        if @kind is :flat {
+          <Field
+            label="Flat's label"
+            name="label"
+            placeholder="Flat 2"
+            required
+            autocomplete="off"
+          />
+        }
         <Field label="Subscriber's name" name="name" required autocomplete="off"/>
         <Field label="Note for volunteers" name="note" placeholder={note_hint} autocomplete="off"/>
         <footer>
