@@ -6,7 +6,8 @@ pub type Number = Int where 0 <= it <= 9999       // 0 for a named house
 pub type Letter = Int where 0 <= it <= 26         // 0 for no letter, 1 for A, and so on
 pub type Name = Text where it.char_count() <= 40  // a flat's label or a house's name, if any
 
-// Plain numbers compare in the order that they're passed: 17, 17A, 17B, 18.
+// Plain numbers compare in the order that they're passed: 17, 17A, 17B, 18. Where there are
+// flats or named houses, home.stet has the street's order.
 pub data House { number: Number, letter: Letter = 0, name: Name = "" }
   where number > 0 or (letter == 0 and name != "")
 

@@ -7,7 +7,7 @@ import ../share/house { one }
 import ../share/walk { along }
 import ./board
 import ./claims
-import ./households { Details }
+import ./households { Details, add_door, add_street, placing }
 import ./main { play }
 import ./people { invited, secretary, volunteer }
 import ./village { Village, set_up_village }
@@ -31,6 +31,11 @@ fn set_up_society(name: Str) -> Customer {
   expect signed_out.post("/_calls/sign_out", "").status() == 204
   (leaver, leaver_id) = invited("left-{name}", :secretary)
   office.send(Server.people.set_disabled(leaver_id, true))
+
+  // The test can't make up a place that would be accepted.
+  street_id = add_street(office, "{name} Lane", "")
+  add_door(office, street_id, "Rose Cottage after 17")
+  _ = office.send(placing(office, street_id, "Rose Cottage", "5"))
   Customer {
     people: [office, copy walker],
     refused: [

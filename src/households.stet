@@ -3,11 +3,13 @@ import calls { Edit, Seen }
 import server/backend { Staff, Tx }
 import ../share/address { Address, Note, SubscriberName }
 import ../share/house
-import ../share/house { House, Name }
+import ../share/house { House, HouseNumber, Name }
 import ./access
 import ./state { Household, State }
 
-pub data Details { name: SubscriberName, note: Note = "" }
+// `place` is the number that a named house is placed after, as it's typed.
+pub data Details { name: SubscriberName, note: Note = "", place: Text = "" }
+
 pub data Listed { address: Address, street: Text, details: Details }
 
 fn listed(db: State, staff: Staff, household: Household) -> Listed {
@@ -15,12 +17,20 @@ fn listed(db: State, staff: Staff, household: Household) -> Listed {
   Listed {
     address,
     street: access.street(db, address.street_id).name,
-    details: Details { name: access.subscriber_name(db, staff, address), note: household.note },
+    details: Details {
+      name: access.subscriber_name(db, staff, address),
+      note: household.note,
+      place: household.place?.label() else "",
+    },
   }
 }
 
+// Each street's households are together, in its order.
 export query list(staff: Staff, db: State) -> List<Listed> {
-  db.households.all().values().map(household => listed(db, staff, household))
+  db.households.all()
+    .values()
+    .sorted_by(it => (it.address.street_id[..], it.listing().home().position()))
+    .map(household => listed(db, staff, household))
 }
 
 // A flat has a number and a label. With no number, the label is a house's name.
@@ -40,7 +50,8 @@ export mutation add(
     fail calls.invalid("{twin.on(street.name)} is already on the list.", field: field)
   }
 
-  db.add_household(address, details.name, details.note, tx.now)
+  place = read_place(address.house, details.place)
+  db.add_household(address, details.name, details.note, tx.now, place)
 }
 
 fn read_door(number: Str, label: Str) -> House {
@@ -58,6 +69,17 @@ fn read_name(label: Str) -> Name {
   }
 }
 
+fn read_place(door: House, after: Str) -> HouseNumber? {
+  if after.is_blank() { return none }
+  if not door.is_named() {
+    fail calls.invalid("Only a house with no number can be placed after one.", field: "place")
+  }
+
+  place = house.parse(after)
+    else fail calls.invalid("Enter a number such as 17 or 17A, or leave it blank.", field: "place")
+  place
+}
+
 export mutation change(
   staff: Staff,
   edit db: State,
@@ -66,8 +88,9 @@ export mutation change(
 ) -> Details {
   saved = access.household(db, address)
   changed = details.over(listed(db, staff, saved).details)
-  db.put_household(Household { ..saved, address, note: changed.note }, changed.name)
-  changed
+  place = read_place(address.house, changed.place)
+  db.put_household(Household { ..saved, address, note: changed.note, place }, changed.name)
+  Details { ..changed, place: place?.label() else "" }
 }
 
 export mutation remove(staff: Staff, edit db: State, seen: Seen<Listed>) {

@@ -1,9 +1,11 @@
+import calls { ExportCall }
 import test_tabs { css }
 import server/scenarios { TestClient }
 import ../share/house { one, several }
 import ./main { play }
 import ./people { secretary }
 import ./streets
+import ./village { in_lane_with_names }
 
 // Adds a street with a subscriber at each of these numbers, and returns its id.
 pub fn add_street(office: TestClient, name: Str, numbers: Str) -> Text {
@@ -16,18 +18,35 @@ pub fn subscribe(office: TestClient, street_id: Str, number: Str, note: Str = ""
   office.send(Server.households.add(street_id, number, Details { name: "Mrs Ash", note }))
 }
 
-// The door is written as "17A", "9 Flat 2" or "Rose Cottage".
+// The door is written as "17A", "9 Flat 2", "The Forge" or "Rose Cottage after 17".
 pub fn add_door(office: TestClient, street_id: Str, door: Str) {
-  house = one(door)
+  (label, after) = door.cut_text(" after ")
+  house = one(label)
   number = if house.is_named() { "" } else { house.number_label() }
-  office.send(Server.households.add(street_id, number, Details { name: "Mrs Ash" }, house.name))
+  office.send(
+    Server.households.add(
+      street_id,
+      number,
+      Details { name: "Mrs Ash", place: after else "" },
+      house.name,
+    )
+  )
+}
+
+fn listed_at(office: TestClient, street_id: Str, door: Str) -> Listed {
+  address = Address { street_id, house: one(door) }
+  everyone = office.send(Server.households.list())
+  everyone.first_where(it => it.address == address) else panic("not listed")
+}
+
+// The call that places a house after a number, or clears its place.
+pub fn placing(office: TestClient, street_id: Str, door: Str, after: Str) -> ExportCall<Details> {
+  Listed { address, details, .. } = listed_at(office, street_id, door)
+  Server.households.change(address, Edit.of(details, Details { ..details, place: after }))
 }
 
 pub fn unsubscribe(office: TestClient, street_id: Str, number: Str) {
-  address = Address { street_id, house: one(number) }
-  everyone = office.send(Server.households.list())
-  found = everyone.first_where(it => it.address == address) else panic("not listed")
-  office.send(Server.households.remove(Seen.of(found)))
+  office.send(Server.households.remove(Seen.of(listed_at(office, street_id, number))))
 }
 
 test "a door is listed once, on a street that exists" with scenarios {
@@ -151,5 +170,71 @@ test "the form adds a flat and a named house, and says why it refuses a name"
     tab.click("Done")
     expect tab.texts(css("td strong")).sorted()
       == ["Flat 2, 9 Mill Lane", "Rose Cottage, Mill Lane"]
+  })
+}
+
+test "a new flat or house goes after those that are there, and a twin is refused"
+    with scenarios, test_tabs {
+  in_lane_with_names(v => {
+    tab = v.office.open_tab("/addresses")
+    tab.click("Add a household")
+    tab.type("What kind of door?", "A flat")
+    for (number, label) in [("9", "FLAT-1"), ("17", "Flat 1")] {
+      tab.type("House number", number)
+      tab.type("Flat's label", label)
+      tab.type("Subscriber's name", "Mr Oak")
+      tab.click("Add")
+      expect tab.is_visible("Flat 1, 9 Mill Lane is already on the list.") == (number == "9")
+    }
+
+    tab.type("What kind of door?", "A house with only a name")
+    for (name, after) in [("the forge", "3"), ("Ash House", "17")] {
+      tab.type("House name", name)
+      tab.type("After which number?", after)
+      tab.type("Subscriber's name", "Mr Oak")
+      tab.click("Add")
+      expect tab.is_visible("The Forge, Mill Lane is already on the list.") == (after == "3")
+    }
+
+    tab.click("Done")
+    expect tab.texts(css("td strong")).join("; ").replace(" Mill Lane", "")
+      == "3; 4; 9; Flat 1, 9; Flat 2, 9; 17; Flat 1, 17; Rose Cottage,; Ash House,; 17A; 41; Mill House,; The Forge,; Rose and Crown,"
+    expect tab.texts(css(".place")) == ["After 17", "After 17", "After 41", "No place", "No place"]
+  })
+}
+
+test "the secretary places a house, and clears another's place" with scenarios, test_tabs {
+  in_lane_with_names(v => {
+    tab = v.office.open_tab("/addresses")
+    for (name, after) in [("The Forge", " 5a"), ("Rose Cottage", "")] {
+      tab.click("Change {name}, Mill Lane")
+      tab.click("Edit")
+      tab.type("After which number?", "five")
+      tab.click("Save")
+      expect tab.is_visible("Enter a number such as 17 or 17A, or leave it blank.")
+      tab.type("After which number?", after)
+      tab.click("Save")
+    }
+
+    expect tab.texts(css("td:has(.place)")) == [
+      "The Forge, Mill Lane After 5A",
+      "Mill House, Mill Lane After 41",
+      "Rose Cottage, Mill Lane No place",
+      "Rose and Crown, Mill Lane No place",
+    ]
+  })
+}
+
+test "only a secretary gives a place, and only to a named house" with scenarios {
+  in_lane_with_names(v => {
+    as_it_was = v.office.send(Server.households.list())
+    expect v.ann.send(placing(v.office, v.mill, "The Forge", "5")) fails e and e.kind is :forbidden
+    for door in ["3", "9 Flat 1"] {
+      expect v.office.send(placing(v.office, v.mill, door, "5")) fails e
+        and e.message == "Only a house with no number can be placed after one."
+    }
+
+    expect add_door(v.office, v.mill, "7 after 5") fails e and e.kind is :invalid
+    expect v.office.send(Server.households.list()) == as_it_was
   })
 }

@@ -6,7 +6,7 @@ import server/backend { Staff, Tx }
 import ../share/round { Issue }
 import ./access
 import ./board
-import ./state { Closing, Round, State }
+import ./state { Closing, Listing, Round, State }
 
 export mutation open(_: Staff, edit db: State, edit tx: Tx, issue: Issue) -> Text {
   check_none_open(db)
@@ -62,8 +62,10 @@ fn reopening_of(db: State, id: Str) -> Reopening {
   }
 
   ended_with = saved.closing?.addresses else panic("no round is open")
-  today = Set.of(db.listings())
-  stayed = ended_with.count(listing => today.has(listing))
+
+  // A house that has only changed its place is the same household.
+  today = Set.of(db.listings().map(listing => Listing { ..listing, place: none }))
+  stayed = ended_with.count(listing => today.has(Listing { ..listing, place: none }))
   Reopening { round_id: id, joined: today.size - stayed, left: ended_with.size - stayed }
 }
 

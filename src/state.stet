@@ -11,7 +11,8 @@ import server/private_rows { Private }
 import server/saved_state { Tx }
 import server/store
 import ../share/address { Address, AddressKey, Note, Numbering, StreetName, SubscriberName }
-import ../share/house { House, Spelling }
+import ../share/home { Home }
+import ../share/house { House, HouseNumber, Spelling }
 import ../share/round { Issue }
 import ../share/street_name
 import ../share/walk { Walk }
@@ -37,8 +38,16 @@ pub StreetIndexes is store.Indexes<Text, Street> {
 
 // What a volunteer needs to find a letterbox. Who lives behind it is kept apart, and is private.
 // Households are numbered as they're added, and `serial` tells one from the next at the same door.
-// It's 0 for those that were saved before they were numbered.
-pub data Household { address: Address, note: Note, added_at: Moment, serial: Int = 0 }
+// It's 0 for those that were saved before they were numbered. `place` is the number that a named
+// house comes after.
+pub data Household {
+  address: Address,
+  note: Note,
+  added_at: Moment,
+  serial: Int = 0,
+  place: HouseNumber? = none,
+}
+
 pub data Subscriber { name: SubscriberName }
 
 // A table's key has a label or a name as it was spelled, and this finds it by any other spelling.
@@ -52,14 +61,20 @@ pub HouseholdIndexes is store.Indexes<AddressKey, Household> {
 }
 
 // All that a round needs to know of a household.
-pub data Listing { street_id: Text, house: House, serial: Int = 0 }
+pub data Listing { street_id: Text, house: House, serial: Int = 0, place: HouseNumber? = none }
+
+pub fn Listing.home(self) -> Home {
+  claim result.house == @house and result.place == @place and result.serial == @serial
+
+  Home { house: @house, place: @place, serial: @serial }
+}
 
 pub fn Household.listing(self) -> Listing {
   // The code and its rules both call this, so only this claim would notice a slip in it.
   claim Address { street_id: result.street_id, house: result.house } == @address
-  claim result.serial == @serial
+  claim result.serial == @serial and result.place == @place
 
-  Listing { street_id: @address.street_id, house: @address.house, serial: @serial }
+  Listing { street_id: @address.street_id, house: @address.house, serial: @serial, place: @place }
 }
 
 // `last_serial` says which households there had been when the round opened. It's none for a round
@@ -158,9 +173,10 @@ pub fn State.add_household(
   name: SubscriberName,
   note: Note,
   now: Moment,
+  place: HouseNumber? = none,
 ) {
   @last_serial += 1
-  @put_household(Household { address, note, added_at: now, serial: @last_serial }, name)
+  @put_household(Household { address, note, added_at: now, serial: @last_serial, place }, name)
 }
 
 pub fn State.put_household(edit self, household: Household, name: SubscriberName) {

@@ -5,7 +5,7 @@ import ../share/house { several }
 import ../share/walk { Walk }
 import ./board { shown_now }
 import ./claims
-import ./households { add_street }
+import ./households { add_door, add_street, placing }
 import ./main { play }
 import ./people { secretary, volunteer }
 import ./reports
@@ -27,6 +27,19 @@ pub fn in_village(scene: fn(Village)) { play(() => scene(set_up_village())) }
 // The only subscribers here are at 3, 5, 17 and 41 Mill Lane.
 pub fn in_hamlet(scene: fn(Village)) { play(() => scene(set_up_village("3 5 17 41", ""))) }
 
+const lane_with_names = "3, 4, 9, 9 Flat 1, 9 Flat 2, 17, Rose Cottage after 17, 17A, 41, Mill House after 41, The Forge, Rose and Crown"
+
+// Mill Lane has those twelve subscribers, added in that order, and is the only street.
+pub fn in_lane_with_names(scene: fn(Village)) {
+  play(() => {
+    office = secretary()
+    mill = add_street(office, "Mill Lane", "")
+    for door in lane_with_names.split_text(", ") { add_door(office, mill, door) }
+    round = open_round(office, "Spring")
+    scene(Village { office, ann: volunteer("Ann"), bo: volunteer("Bo"), round, mill, church: "" })
+  })
+}
+
 pub fn set_up_village(on_mill_lane: Str = mill_lane, on_church_row: Str = "3 5") -> Village {
   office = secretary()
   mill = add_street(office, "Mill Lane", on_mill_lane)
@@ -42,4 +55,8 @@ pub fn Village.report(self, walk: Walk, doors: Str) -> ExportCall<Text> {
 
 pub fn Village.claiming(self, doors: Str) -> ExportCall<()> {
   Server.claims.add(@round, @mill, several(doors))
+}
+
+pub fn Village.place(self, door: Str, after: Str) {
+  _ = @office.send(placing(@office, @mill, door, after))
 }

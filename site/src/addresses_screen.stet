@@ -70,10 +70,10 @@ data Row {
 
 Row is fields.Fields
 
-fn Row.new(household: households.Listed) -> Row {
+fn Row.new(household: households.Listed, index: Int) -> Row {
   door = household.address.house
   Row {
-    sort_key: "{household.street} {door.number.zero_pad(4)} {door.label()}",
+    sort_key: "{household.street} {index.zero_pad(9)}",
     address: door.on(household.street),
     street: household.street,
     name: household.details.name,
@@ -82,26 +82,43 @@ fn Row.new(household: households.Listed) -> Row {
   }
 }
 
+fn Row.id(self) -> Text {
+  "{@household.address.street_id} {@household.address.house.label()}"
+}
+
 view HouseholdTable(everyone: List<households.Listed>) {
   live columns = [
-    data_table.column("sort_key", "Address", searchable: false, also_shows: ["address"]),
+    data_table.column("sort_key", "Address", cell_class: "wrap", searchable: false, also_shows: [
+      "address",
+    ]),
     data_table.column("street", "Street", filter: true, hidden: true),
     data_table.column("name", "Subscriber", cell_class: "wrap"),
     data_table.column("note", "Note", sortable: false, cell_class: "wrap"),
     data_table.actions_column("Change"),
   ]
-  live rows = everyone.map(household => Row(household))
-  live table = data_table.table(@rows, row => row.address, @columns, default_sort: "sort_key")
+  live rows = List.filled_by(everyone.size, i => Row(everyone[i], i))
+  live table = data_table.table(@rows, row => row.id(), @columns, default_sort: "sort_key")
 
   <DataTable table={@table} label="Households" empty="There are no households yet.">
     view cell(row, field) {
       match field {
-        "sort_key" => <strong>{row.address}</strong>
+        "sort_key" => <span>
+          <strong>{row.address}</strong>" "<Place household={row.household}/>
+        </span>
         "actions" => <HouseholdMenu household={row.household} label={row.address}/>
         else => "{@table.cell_text(row, field)}"
       }
     }
   </DataTable>
+}
+
+view Place(household: households.Listed) {
+  if not household.address.house.is_named() { return }
+  if household.details.place == "" {
+    <span class="place badge warning">"No place"</span>
+  } else {
+    <span class="place badge">"After {household.details.place}"</span>
+  }
 }
 
 view HouseholdMenu(household: households.Listed, label: Str) {

@@ -7,6 +7,8 @@ import ../../src/streets
 import ./layout { Field }
 
 const note_hint = "Use the side gate."
+const place_label = "After which number?"
+const place_hint = "Leave it blank for no place"
 
 table Kind | title: Str {
   numbered | "A house with a number"
@@ -52,6 +54,7 @@ pub view NewHouseholdDialog(choices: List<streets.Listed>, on.close) {
             required
             autocomplete="off"
           />
+          <Field label={place_label} name="place" placeholder={place_hint} autocomplete="off"/>
         } else {
           <Field label="House number" id="door" name="number" required autocomplete="off"/>
         }
@@ -88,6 +91,9 @@ pub view HouseholdEditor(household: households.Listed, title: Str, on.close) {
       }
     >
       <h2>{title}</h2>
+      if household.address.house.is_named() {
+        <Field label={place_label} value={edit @draft.place} placeholder={place_hint}/>
+      }
       <Field label="Subscriber's name" value={edit @draft.name} required/>
       <Field label="Note for volunteers" value={edit @draft.note} placeholder={note_hint}/>
       <footer>
