@@ -1,24 +1,29 @@
 // How a round stands, as the server sends it to the page.
 import ./address { Numbering }
-import ./house { House }
+import ./home { Home }
+import ./house { House, HouseNumber }
 import ./round { Issue }
 
 pub type Status = delivered | claimed | missed
 
 pub data Door {
   house: House,
+  place: HouseNumber?,
+  serial: Int,
   status: Status,
   people: List<Text>,  // who delivered here, or who has claimed it
   note: Text,
   is_new: Bool,  // whether they subscribed after the round opened
 }
 
+pub fn Door.home(self) -> Home { Home { house: @house, place: @place, serial: @serial } }
+
 pub data Street {
   key id: Text,
   name: Text,
   numbering: Numbering,
-  doors: List<Door>,
-  stretches: List<List<House>>,
+  doors: List<Door>,  // in the street's order
+  stretches: List<List<Home>>,
   last_serial: Int,  // of its newest household, so any that's added later has a higher one
 }
 
@@ -29,6 +34,11 @@ pub data Shown { houses: List<House>, last_serial: Int }
 pub data Board { round_id: Text, issue: Issue, closed_at: Moment?, streets: List<Street> }
 
 pub fn Street.houses(self) -> List<House> { @doors.map(door => door.house) }
+
+// The doors of these houses, in the street's order.
+pub fn Street.doors_of(self, houses: [House]) -> List<Door> {
+  @doors.filter(door => houses.has(door.house))
+}
 
 pub fn Street.shown(self, houses: [House]) -> Shown {
   Shown { houses: houses.list(), last_serial: @last_serial }

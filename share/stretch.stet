@@ -1,18 +1,22 @@
 // Groups a street's missed doors into stretches that are short enough for an evening stroll.
 import ./address { Numbering }
+import ./home { Home }
 import ./house { House }
 import ./walk { Side, Walk }
 
 const max_doors = 8
 const max_span = 40  // in house numbers, which is some twenty houses along one side
 
-pub fn group(doors: [House], numbering: Numbering) -> List<List<House>> {
+pub fn group(doors: [Home], numbering: Numbering) -> List<List<Home>> {
   // No door is lost, repeated or made up.
   claim is_permutation(result.flat_map(stretch => stretch), doors)
   claim every stretch in result { is_short(stretch) }
 
   // Nobody is sent back and forth across the road.
   claim every stretch in result { keeps_to_one_side(stretch, numbering) }
+
+  // Nobody knows how far an unplaced house is from the numbers.
+  claim every stretch in result { keeps_unplaced_apart(stretch) }
 
   // Doors that make one stroll aren't split up, so a stretch that's offered can be claimed whole.
   claim if is_short(doors) and keeps_to_one_side(doors, numbering) { result.size == 1 }
@@ -21,7 +25,7 @@ pub fn group(doors: [House], numbering: Numbering) -> List<List<House>> {
   claim if is_in_order(doors) {
     every j in 0..result.size {
       every i in 0..j {
-        (numbering == :odd_and_even and result[i][0].number % 2 != result[j][0].number % 2)
+        (numbering == :odd_and_even and result[i][0].number() % 2 != result[j][0].number() % 2)
           or is_full_before(result[i], result[j][0])
       }
     }
@@ -32,31 +36,37 @@ pub fn group(doors: [House], numbering: Numbering) -> List<List<House>> {
   prove if is_in_order(doors) { is_in_order(odd) }
   prove if is_in_order(doors) { is_in_order(even) }
   (odd_stretches, even_stretches) = (split(odd), split(even))
-  prove every stretch in odd_stretches { stretch[0].number % 2 == 1 }
-  prove every stretch in even_stretches { stretch[0].number % 2 == 0 }
+  prove every stretch in odd_stretches { stretch[0].number() % 2 == 1 }
+  prove every stretch in even_stretches { stretch[0].number() % 2 == 0 }
   odd_stretches + even_stretches
 }
 
-pub spec fn is_short(stretch: [House]) -> Bool {
-  1 <= stretch.size <= 8 and every door in stretch { 0 <= door.number - stretch[0].number <= 40 }
+pub spec fn is_short(stretch: [Home]) -> Bool {
+  1 <= stretch.size <= 8
+    and every door in stretch { 0 <= door.number() - stretch[0].number() <= 40 }
 }
 
-pub spec fn keeps_to_one_side(stretch: [House], numbering: Numbering) -> Bool {
-  numbering == :in_sequence or every door in stretch { door.number % 2 == stretch[0].number % 2 }
+pub spec fn keeps_to_one_side(stretch: [Home], numbering: Numbering) -> Bool {
+  numbering == :in_sequence
+    or every door in stretch { door.number() % 2 == stretch[0].number() % 2 }
 }
 
-spec fn is_in_order(doors: [House]) -> Bool {
+pub spec fn keeps_unplaced_apart(stretch: [Home]) -> Bool {
+  every door in stretch { door.is_unplaced() == stretch[0].is_unplaced() }
+}
+
+spec fn is_in_order(doors: [Home]) -> Bool {
   every j in 0..doors.size {
-    every i in 0..j { doors[i].number <= doors[j].number }
+    every i in 0..j { doors[i].number() <= doors[j].number() }
   }
 }
 
-spec fn is_full_before(stretch: [House], door: House) -> Bool {
-  stretch.size == 8 or door.number - stretch[0].number > 40
+spec fn is_full_before(stretch: [Home], door: Home) -> Bool {
+  stretch.size == 8 or door.number() - stretch[0].number() > 40
 }
 
 // Goes up one pavement, and starts a new stretch whenever the next door won't fit.
-fn split(doors: [House]) -> List<List<House>> {
+fn split(doors: [Home]) -> List<List<Home>> {
   claim result.flat_map(stretch => stretch) == doors
   claim every stretch in result { is_short(stretch) }
   claim if is_short(doors) { result.size == 1 }
@@ -66,7 +76,7 @@ fn split(doors: [House]) -> List<List<House>> {
     }
   }
 
-  var stretches = List<List<House>>(), current = List<House>()
+  var stretches = List<List<Home>>(), current = List<Home>()
   for done, door in doors {
     invariant if is_short(doors) { stretches.is_empty() and current == doors[..done] }
     invariant if done > 0 {
@@ -86,7 +96,7 @@ fn split(doors: [House]) -> List<List<House>> {
     }
 
     if current.first() is some(first)
-        and (current.size == max_doors or not (0 <= door.number - first.number <= max_span)) {
+        and (current.size == max_doors or not (0 <= door.number() - first.number() <= max_span)) {
       stretches.push(current)
       current = []
     }

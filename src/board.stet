@@ -86,7 +86,9 @@ spec fn key_of(listing: Listing) -> AddressKey {
 // An open round follows the address book, and a closed one the addresses that it ended with.
 spec fn takes_part(db: State, round: Round, listing: Listing) -> Bool {
   if round.closing is some(closing) { return closing.addresses.has(listing) }
-  db.households.row(key_of(listing)) is some(household) and household.serial == listing.serial
+  db.households.row(key_of(listing)) is some(household)
+    and household.serial == listing.serial
+    and household.place == listing.place
 }
 
 spec fn saved_status(db: State, round_id: Str, listing: Listing) -> Status {
@@ -100,7 +102,7 @@ spec fn is_as_saved(db: State, round_id: Str, round: Round, street: standing.Str
   (every listing: Listing {
     if listing.street_id == street.id and takes_part(db, round, listing) {
       any door in street.doors {
-        door.house == listing.house and door.status == saved_status(db, round_id, listing)
+        door.home() == listing.home() and door.status == saved_status(db, round_id, listing)
       }
     }
   })
@@ -108,7 +110,7 @@ spec fn is_as_saved(db: State, round_id: Str, round: Round, street: standing.Str
       any listing: Listing {
         listing.street_id == street.id
           and takes_part(db, round, listing)
-          and door.house == listing.house
+          and door.home() == listing.home()
           and door.status == saved_status(db, round_id, listing)
       }
     }
@@ -175,5 +177,5 @@ fn listings_in(db: State, round: Round, street_id: Str) -> List<Listing> {
   }
 
   closing = round.closing else return db.listings_on(street_id)
-  closing.addresses.filter(it => it.street_id == street_id)
+  closing.addresses.filter(it => it.street_id == street_id).sorted_by(it => it.home().position())
 }

@@ -1,6 +1,7 @@
 import calls { Edit }
 import test_tabs { css }
 import server/scenarios { TestClient, move_clock, wait }
+import ../share/home { Home }
 import ../share/house
 import ../share/house { House }
 import ../share/standing { Shown, Status }
@@ -10,7 +11,7 @@ import ./households { subscribe, unsubscribe }
 import ./importing
 import ./reports
 import ./rounds { open_round, reopen_call }
-import ./village { in_village }
+import ./village { in_lane_with_names, in_village }
 
 pub fn seen_by(person: TestClient) -> Board {
   person.send(Server.board.current()) else panic("no round is open")
@@ -21,6 +22,8 @@ pub fn shown_now(office: TestClient, round_id: Str, street_id: Str, houses: [Hou
   street = office.send(Server.board.one(round_id)).streets.first_where(it => it.id == street_id)
   Shown { houses: houses.list(), last_serial: street?.last_serial else 0 }
 }
+
+fn listed(homes: [Home]) -> Text { house.list(homes.map(it => it.house)) }
 
 // The numbers on Mill Lane that have this status.
 pub fn on_mill_lane(board: Board, status: Status) -> Text {
@@ -34,7 +37,7 @@ test "overlapping reports count a door once, and withdrawing one leaves the othe
     _ = v.bo.send(v.report(along(:both, "2", "5"), "2 3 4 5"))
     expect on_mill_lane(seen_by(v.bo), :missed) == "1 17 20 43"
     expect seen_by(v.bo).count(:delivered) == 6  // Church Row's 3 and 5 aren't among them.
-    expect seen_by(v.bo).streets[1].stretches.map(it => house.list(it)) == ["1 and 17", "43", "20"]
+    expect seen_by(v.bo).streets[1].stretches.map(listed) == ["1 and 17", "43", "20"]
 
     v.ann.send(Server.reports.withdraw(v.round, anns))
     expect on_mill_lane(seen_by(v.bo), :delivered) == "2 3 4 5"
@@ -64,7 +67,7 @@ test "a new household at a door that was reported is missed, until it's reported
     }
 
     expect on_mill_lane(seen_by(v.bo), :delivered) == "1 5"
-    expect house.list(seen_by(v.bo).streets[1].stretches[0]) == "3, 17, 17A, 41 and 43"
+    expect listed(seen_by(v.bo).streets[1].stretches[0]) == "3, 17, 17A, 41 and 43"
     v.bo.send(v.claiming("3"))
     expect v.bo.send(Server.claims.list()).map(it => house.list(it.houses)) == ["3"]
     _ = v.bo.send(v.report(along(:odd, "3", "3"), "3"))
@@ -75,9 +78,9 @@ test "a new household at a door that was reported is missed, until it's reported
 test "a household keeps its delivery when its name or its note is edited" with scenarios {
   in_village(v => {
     _ = v.ann.send(v.report(along(:odd, "1", "1"), "1"))
-    listed = copy v.office.send(Server.households.list())[0]
+    first = copy v.office.send(Server.households.list())[0]
     corrected = households.Details { name: "Mrs Ashe", note: "Porch" }
-    _ = v.office.send(Server.households.change(listed.address, Edit.of(listed.details, corrected)))
+    _ = v.office.send(Server.households.change(first.address, Edit.of(first.details, corrected)))
     expect on_mill_lane(seen_by(v.bo), :delivered) == "1"
   })
 }
@@ -151,5 +154,27 @@ test "the secretary looks back at a closed round" with scenarios, test_tabs {
     expect tab.texts(css(".left")) == ["Not delivered: 3 and 5", "Not delivered: 41 and 43"]
     expect tab.count(css(".reports li")) == 1 and tab.count(css(".reports button")) == 0
     expect v.ann.open_tab("/streets").is_visible("No round is open")
+  })
+}
+
+// ## Flats and named houses
+
+test "stretches follow the street's order, and each flat is a door to claim" with scenarios {
+  in_lane_with_names(v => {
+    stretches = copy seen_by(v.ann).streets[0].stretches
+    expect stretches.map(listed) == [
+      "3, 9, 9 Flat 1, 9 Flat 2, 17, Rose Cottage, 17A and 41",
+      "Mill House",
+      "4",
+      "The Forge and Rose and Crown",
+    ]
+
+    v.ann.send(Server.claims.add(v.round, v.mill, stretches[0].map(it => it.house)))
+    expect v.bo.send(v.claiming("9 Flat 2")) fails e
+      and e.message == "Ann has already claimed Flat 2, 9 Mill Lane."
+    for doors in ["4, Mill House", "4, The Forge", "Mill House, The Forge"] {
+      expect v.bo.send(v.claiming(doors)) fails e
+        and e.message.starts_with("Those doors aren't one")
+    }
   })
 }

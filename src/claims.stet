@@ -18,7 +18,13 @@ export mutation add(
 ) {
   _ = access.open_round(db, round_id)
   street = access.street(db, street_id)
-  if stretch.group(houses, street.numbering).size != 1 {
+  homes = houses.map(house => {
+    household = db.households.get(Address { street_id, house }.key())
+      else fail calls.invalid("{house.on(street.name)} no longer subscribes.")
+    household.listing().home()
+  })
+
+  if stretch.group(homes, street.numbering).size != 1 {
     fail calls.invalid("Those doors aren't one stretch. Choose one from the list.")
   }
 

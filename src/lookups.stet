@@ -44,7 +44,7 @@ pub fn State.listings(self) -> List<Listing> {
   @households.all().values().map(household => household.listing())
 }
 
-// A street's subscribers.
+// A street's subscribers, in its order.
 pub fn State.listings_on(self, street_id: Str) -> List<Listing> {
   claim if @is_valid() {
     every i in 0..result.size {
@@ -74,7 +74,7 @@ pub fn State.listings_on(self, street_id: Str) -> List<Listing> {
     keys[i].0 == street_id and @households.row(keys[i]) == rows[i].1
   }
 
-  rows.map(((_, household)) => household.listing())
+  rows.map(((_, household)) => household.listing()).sorted_by(it => it.home().position())
 }
 
 pub fn State.houses_on(self, street_id: Str) -> List<House> {

@@ -277,7 +277,7 @@ fn Model.expect_board(self, round: Int, shown: Board) {
     expect shown.streets[at].doors.map(
       it => "{it.house.label()} {it.status.name} {it.people.join("+")} {it.is_new}"
     ) == @homes_on(round, street).map(it => @door_line(round, it))
-    expect shown.streets[at].stretches
+    expect shown.streets[at].stretches.map(homes => homes.map(it => it.house))
       == @stretches(round, street).map(homes => homes.map(it => house_of(it.door)))
   }
 }

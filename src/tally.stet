@@ -44,11 +44,13 @@ pub data Entry { listing: Listing, people: List<Text>, note: Text, is_new: Bool 
 // and suits the street's numbering.
 pub spec fn offers_its_missed_doors(street: standing.Street) -> Bool {
   is_permutation(
-    street.stretches.flat_map(houses => houses),
-    street.doors.filter(door => door.status == :missed).map(door => door.house),
+    street.stretches.flat_map(homes => homes),
+    street.doors.filter(door => door.status == :missed).map(door => door.home()),
   )
-    and every houses in street.stretches {
-      stretch.is_short(houses) and stretch.keeps_to_one_side(houses, street.numbering)
+    and every homes in street.stretches {
+      stretch.is_short(homes)
+        and stretch.keeps_to_one_side(homes, street.numbering)
+        and stretch.keeps_unplaced_apart(homes)
     }
 }
 
@@ -56,7 +58,7 @@ pub fn Tally.street(self, id: Str, street: Street, entries: [Entry]) -> standing
   // Each subscriber is one door, however many reports cover it.
   claim result.doors.size == entries.size
   claim every i in 0..entries.size {
-    result.doors[i].house == entries[i].listing.house
+    result.doors[i].home() == entries[i].listing.home()
       and result.doors[i].status == @status(entries[i].listing)
   }
 
@@ -65,13 +67,15 @@ pub fn Tally.street(self, id: Str, street: Street, entries: [Entry]) -> standing
 
   doors = entries.map((Entry { listing, people, note, is_new }) => Door {
     house: listing.house,
+    place: listing.place,
+    serial: listing.serial,
     status: @status(listing),
     people,
     note,
     is_new,
   })
 
-  missed = doors.filter(door => door.status == :missed).map(door => door.house)
+  missed = doors.filter(door => door.status == :missed).map(door => door.home())
   standing.Street {
     id,
     name: street.name,

@@ -24,7 +24,7 @@ def doors(round_id):
 
 def stretches(round_id):
     streets = call("board/one", round_id=round_id)["streets"]
-    return [labels(stretch) for street in streets for stretch in street["stretches"]]
+    return [labels(home["house"] for home in stretch) for street in streets for stretch in street["stretches"]]
 
 
 def reports(round_id):

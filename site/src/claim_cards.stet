@@ -10,21 +10,24 @@ import ./street_plan { DoorNotes, DoorSign }
 
 // Such as "Mill Lane 3 to 17".
 pub fn stretch_name(street: Street, houses: [House]) -> Text {
-  (some(first), some(last)) = (houses.first(), houses.last()) else return street.name
-  if first == last {
-    "{street.name} {first.label()}"
-  } else {
-    "{street.name} {first.label()} to {last.label()}"
-  }
+  doors = street.doors_of(houses)
+  (some(first), some(last)) = (doors.first()?.house, doors.last()?.house) else return street.name
+  start = "{street.name}{if first.is_named() { "," } else { "" }} {first.label()}"
+  if first == last { start } else { "{start} to {last.label()}" }
 }
 
 pub view StretchTitle(street: Street, houses: List<House>) {
-  live doors = street.doors.filter(door => houses.has(door.house))
+  live doors = street.doors_of(houses)
+  live homes = @doors.map(door => door.home())
 
   <hgroup>
     <h3>{street.name}</h3>
     <p>
-      if street.numbering is :odd_and_even { "{stretch.side_of(houses).label} · " }
+      if @homes.all(home => home.is_unplaced()) {
+        "No place on the street · "
+      } else if street.numbering is :odd_and_even {
+        "{stretch.side_of(houses).label} · "
+      }
       {houses.size.with_noun("door", "doors")}
     </p>
   </hgroup>

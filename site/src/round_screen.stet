@@ -68,7 +68,8 @@ view FreeStretches(current: Board) {
       </hgroup>
       <ul class="stretches">
         for street in current.streets {
-          for houses in street.stretches key house.list(houses) {
+          for houses in street.stretches.map(homes => homes.map(it => it.house))
+              key house.list(houses) {
             <FreeStretch round_id={current.round_id} street={street} houses={houses}/>
           }
         }
