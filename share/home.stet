@@ -37,6 +37,11 @@ pub fn Home.position(self) -> Position {
   }
 }
 
+// Given a number's position, this is after all of its flats, and before any house that follows it.
+pub fn Position.past_its_flats(self) -> Position {
+  Position { ..self, rank: 1, serial: Int.max_value() }
+}
+
 // The street's order, as the society would put it.
 pub spec fn comes_before(a: Home, b: Home) -> Bool {
   match (at_number(a), at_number(b)) {
@@ -63,4 +68,10 @@ pub spec fn at_number(home: Home) -> (Int, Int)? {
 
 pub proof fn positions_follow_the_street(a: Home, b: Home) {
   claim (a.position() < b.position()) == comes_before(a, b)
+}
+
+pub spec fn has_no_house_twice(homes: [Home]) -> Bool {
+  every i in 0..homes.size {
+    every j in 0..i { homes[i].house != homes[j].house }
+  }
 }

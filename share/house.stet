@@ -29,6 +29,11 @@ pub fn House.label(self) -> Text {
   if @is_flat() { "{@number_label()} {@name}" } else { @number_label() }
 }
 
+// Such as "Number 17", to begin a sentence.
+pub fn House.title(self) -> Text {
+  if @is_named() { @name } else { "Number {@label()}" }
+}
+
 // As it's written on an envelope.
 pub fn House.on(self, street: Str) -> Text {
   if @is_named() { return "{@name}, {street}" }
@@ -87,8 +92,9 @@ pub fn parse_list(text: Str) -> List<House>? {
 }
 
 // Writes a list such as "17, 23A and 25".
-pub fn list(houses: [House]) -> Text {
-  labels = houses.map(it => it.label())
+pub fn list(houses: [House]) -> Text { listed(houses.map(it => it.label())) }
+
+pub fn listed(labels: [Text]) -> Text {
   if labels.size < 2 { return labels.join("") }
   "{labels[..labels.size - 1].join(", ")} and {labels[labels.size - 1]}"
 }

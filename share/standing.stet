@@ -33,7 +33,7 @@ pub data Shown { houses: List<House>, last_serial: Int }
 
 pub data Board { round_id: Text, issue: Issue, closed_at: Moment?, streets: List<Street> }
 
-pub fn Street.houses(self) -> List<House> { @doors.map(door => door.house) }
+pub fn Street.homes(self) -> List<Home> { @doors.map(door => door.home()) }
 
 // The doors of these houses, in the street's order.
 pub fn Street.doors_of(self, houses: [House]) -> List<Door> {

@@ -1,7 +1,8 @@
 // Groups a street's missed doors into stretches that are short enough for an evening stroll.
 import ./address { Numbering }
-import ./home { Home }
+import ./home { Home, has_no_house_twice }
 import ./house { House }
+import ./term
 import ./walk { Side, Walk }
 
 const max_doors = 8
@@ -108,20 +109,37 @@ fn split(doors: [Home]) -> List<List<Home>> {
   stretches
 }
 
-pub fn side_of(doors: [House]) -> Side {
-  if doors.all(door => door.is_odd()) { return :odd }
-  if doors.any(door => door.is_odd()) { :both } else { :even }
+pub fn side_of(doors: [Home]) -> Side {
+  claim every door in doors { result.has(door) }
+
+  if doors.all(door => Side.odd.has(door)) { return :odd }
+  if doors.all(door => Side.even.has(door)) { :even } else { :both }
 }
 
-// The walk that delivers to just these doors. The street's other subscribers along the way become
-// its exceptions, so that nobody is credited with a door that they only walked past.
-pub fn walk_for(doors: [House], subscribers: [House]) -> Walk? {
-  claim (result is none) == doors.is_empty()
-  claim if result is some(walked) {
-    every door in subscribers { walked.covers(door) == doors.has(door) }
+// The walk that delivers to just these houses, wherever they are on the street by now. Its other
+// subscribers along the way become exceptions, so that nobody is credited with a door that they
+// only walked past.
+pub fn walk_for(houses: [House], subscribers: [Home]) -> Walk? {
+  claim (result is none) == (every door in subscribers { not houses.has(door.house) })
+  claim if result is some(walked) and has_no_house_twice(subscribers) {
+    every door in subscribers {
+      walked.covered(subscribers).has(door.house) == houses.has(door.house)
+    }
   }
 
-  route = Walk { side: side_of(doors), from: try doors.min(), to: try doors.max() }
-  exceptions = subscribers.filter(door => route.passes(door) and not doors.has(door))
-  Walk { ..route, exceptions }
+  doors = subscribers.filter(door => houses.has(door.house))
+  (first, last) = (try doors.min_by(it => it.position()), try doors.max_by(it => it.position()))
+  side = side_of(doors)
+  passed = subscribers.filter(door => {
+    side.has(door)
+      and first.position() <= door.position() <= last.position()
+      and not houses.has(door.house)
+  })
+
+  Walk {
+    side,
+    from: term.just(first.house, subscribers),
+    to: term.just(last.house, subscribers),
+    exceptions: passed.map(door => term.just(door.house, subscribers)),
+  }
 }

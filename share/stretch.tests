@@ -19,5 +19,9 @@ test "unplaced houses make stretches of their own, of up to 8" {
     == ["9998 and Yew", "A, B, C, D, E, F, G and H", "I"]
 }
 
-expect walk_for(several("3 9 11"), several("1 3 4 5 9 11 13"))?.describe("Mill Lane")
+expect walk_for(several("3 9 11"), homes("1 3 4 5 9 11 13"))?.describe("Mill Lane")
   == "Odd side of Mill Lane from 3 to 11, except 5"
+
+expect walk_for(several("Ash, 3, Elm"), homes("3, 3 Top, 5, 5 Top, Ash after 4, Box, Elm, Yew"))
+    ?.describe("Mill Lane")
+  == "Both sides of Mill Lane from 3 itself to Elm, except 3 Top, 5 itself, 5 Top and Box"

@@ -77,8 +77,22 @@ pub fn State.listings_on(self, street_id: Str) -> List<Listing> {
   rows.map(((_, household)) => household.listing()).sorted_by(it => it.home().position())
 }
 
-pub fn State.houses_on(self, street_id: Str) -> List<House> {
-  @listings_on(street_id).map(listing => listing.house)
+pub fn State.homes_on(self, street_id: Str) -> List<Home> {
+  @listings_on(street_id).map(listing => listing.home())
+}
+
+// Whether a term stands for any subscriber's door.
+pub fn State.has_subscriber(self, street_id: Str, term: Term) -> Bool {
+  claim result == (any name: Text {
+    (term.takes_flats() or name == term.name)
+      and @households.row((street_id, term.number, term.letter, name)) is not none
+  })
+
+  if term.takes_flats() {
+    return @households.count_under((street_id, term.number, term.letter)) > 0
+  }
+
+  @households.has((street_id, term.number, term.letter, term.name))
 }
 
 pub fn State.open_round(self) -> (Text, Round)? { @rounds.find(it => it.status, "open") }

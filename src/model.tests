@@ -8,6 +8,7 @@ import server/scenarios { TestClient, kill, move_clock, start, wait }
 import ../share/house { House }
 import ../share/round { Issue }
 import ../share/standing { Board }
+import ../share/term { Term }
 import ../share/walk { Side, Walk }
 import ./account { signed_in }
 import ./board
@@ -117,9 +118,10 @@ fn Model.report(edit self, turn: Turn, is_late: Bool) {
     street_id,
     Walk {
       side,
-      from: house_of(turn.from),
-      to: house_of(turn.to),
-      exceptions: (skipped.reversed() + skipped).map(house_of),  // in no order, and repeated
+      from: Term(house_of(turn.from)),
+      to: Term(house_of(turn.to)),
+      // in no order, and repeated
+      exceptions: (skipped.reversed() + skipped).map(it => Term(house_of(it))),
     },
     shown_now(@people[office], round_id, street_id, homes.map(it => house_of(it.door))),
     "",

@@ -19,18 +19,30 @@ spec fn new_reports_deliver_their_walks(before: State, after: State) -> Bool {
     every id: Text {
       if before.reports.row((round_id, id)) is none
           and after.reports.row((round_id, id)) is some(added) {
-        every house: House {
-          if before.households.row((added.street_id, house.number, house.letter, house.name))
-              is some(household) {
-            added.houses.has(house) == added.walk.covers(house)
-              and household.serial <= added.last_serial
-          } else {
-            not added.houses.has(house)
+        match (
+          end_on(before, added.street_id, added.walk.from),
+          end_on(before, added.street_id, added.walk.to),
+        ) {
+          (some(from), some(to)) => every house: House {
+            if before.households.row((added.street_id, house.number, house.letter, house.name))
+                is some(household) {
+              added.houses.has(house) == added.walk.takes_in(household.listing().home(), from, to)
+                and household.serial <= added.last_serial
+            } else {
+              not added.houses.has(house)
+            }
           }
+          else => false
         }
       }
     }
   }
+}
+
+// Where a walk's end is. A flat or a named house has to subscribe.
+spec fn end_on(db: State, street_id: Str, end: Term) -> Home? {
+  if end.name == "" { return Home { house: end.house() } }
+  db.households.row((street_id, end.number, end.letter, end.name))?.listing().home()
 }
 
 // Nobody who has just subscribed is taken to have had a newsletter, whoever lived there before.

@@ -1,9 +1,10 @@
 // Volunteers' reports of where they've walked.
 import calls
 import server/backend { Tx, User }
-import ../share/address { Address, Note }
+import ../share/address { Note }
 import ../share/house { House }
 import ../share/standing { Shown }
+import ../share/term { Term }
 import ../share/walk { Walk }
 import ./access
 import ./account
@@ -24,20 +25,20 @@ export mutation add(
   claim if succeeds {
     db.reports.row((round_id, result)) is some(saved)
       and saved.street_id == street_id
-      and every door: House { saved.walk.covers(door) == walk.covers(door) }
+      and saved.walk.says_the_same_as(walk)
   }
 
   _ = access.open_round(db, round_id)
   street = access.street(db, street_id)
-  if walk.problem() is some(problem) { fail calls.invalid(problem) }
-
-  tidy = walk.tidied()
+  subscribers = db.homes_on(street_id)
+  tidy = walk.tidied(subscribers)
+  if tidy.problem(subscribers) is some(problem) { fail calls.invalid(problem) }
   check_exceptions(db, street_id, street.name, tidy.exceptions)
 
-  houses = tidy.covered(db.houses_on(street_id))
-  has_newcomer = db.listings_on(street_id)
-    .any(listing => listing.serial > shown.last_serial and tidy.covers(listing.house))
-  if houses != shown.houses or has_newcomer {
+  // A house that has only moved along the walk is still one that the volunteer was shown.
+  houses = tidy.covered(subscribers)
+  has_newcomer = subscribers.any(door => door.serial > shown.last_serial and houses.has(door.house))
+  if houses.sorted() != shown.houses.sorted() or has_newcomer {
     fail calls.invalid(
       "The subscribers on {street.name} have just changed. Check the doors, and send it again."
     )
@@ -65,8 +66,8 @@ const max_other_exceptions = 100
 
 // A volunteer may name a door that they skipped without knowing whether it subscribes. But everyone
 // downloads each report, so there's a limit on those that don't.
-fn check_exceptions(db: State, street_id: Str, street_name: Str, exceptions: [House]) {
-  others = exceptions.count(house => not db.households.has(Address { street_id, house }.key()))
+fn check_exceptions(db: State, street_id: Str, street_name: Str, exceptions: [Term]) {
+  others = exceptions.count(term => not db.has_subscriber(street_id, term))
   if others > max_other_exceptions {
     fail calls.invalid(
       "{others.with_commas()} of those exceptions aren't subscribers on {street_name}, and a report can have at most {max_other_exceptions} such. List just the subscribers that you skipped."

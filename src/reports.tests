@@ -1,7 +1,7 @@
 import test_tabs { css }
 import server/scenarios { kill, start }
 import ../share/house
-import ../share/house { one }
+import ../share/term { said }
 import ../share/walk { along }
 import ./households { subscribe }
 import ./importing
@@ -77,7 +77,7 @@ test "a closed round takes no reports or withdrawals, even once the next is open
 
 test "each exception is saved once, in door order" with scenarios {
   in_hamlet(v => {
-    exceptions = List.filled(each(2, 30_000), one("17")) + [one("5")]
+    exceptions = List.filled(each(2, 30_000), said("17")) + [said("5")]
     _ = v.ann.send(v.report(Walk { ..along(:odd, "3", "41"), exceptions }, "3 41"))
     saved = copy v.bo.send(Server.reports.list(v.round))[0]
     expect saved.description == "Odd side of Mill Lane from 3 to 41, except 5 and 17"

@@ -64,7 +64,7 @@ fn reports_are_exact(before: State, after: State) -> Bool {
   after.reports.all_changes(
     before.reports,
     (_, old_report, new_report) => match (old_report, new_report) {
-      (none, some(added)) => added.houses == added.walk.covered(before.houses_on(added.street_id))
+      (none, some(added)) => added.houses == added.walk.covered(before.homes_on(added.street_id))
         and added.last_serial == before.last_serial
       else => true
     },
@@ -75,14 +75,14 @@ fn reports_are_exact(before: State, after: State) -> Bool {
 fn exceptions_are_bounded(before: State, after: State) -> Bool {
   after.reports.all_changes(before.reports, (_, old_report, new_report) => {
     (none, some(added)) = (old_report, new_report) else return true
-    skipped = added.walk.exceptions
+    (skipped, subscribers) = (added.walk.exceptions, before.homes_on(added.street_id))
     for i in 1..skipped.size {
-      if skipped[i - 1] >= skipped[i] { return false }
+      if door_order(skipped[i - 1], subscribers) >= door_order(skipped[i], subscribers) {
+        return false
+      }
     }
 
-    skipped.count(
-      house => not before.households.has((added.street_id, house.number, house.letter, house.name))
-    ) <= 100
+    skipped.count(term => not before.has_subscriber(added.street_id, term)) <= 100
   })
 }
 

@@ -15,7 +15,8 @@ import ../share/home { Home }
 import ../share/house { House, HouseNumber, Spelling }
 import ../share/round { Issue }
 import ../share/street_name
-import ../share/walk { Walk }
+import ../share/term { Term }
+import ../share/walk { Walk, door_order }
 import ./roles { Role }
 import ./user_name
 

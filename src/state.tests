@@ -2,6 +2,7 @@
 // would notice if a rule were weakened or removed.
 import time
 import ../share/house { one, several }
+import ../share/term { said }
 import ../share/walk { along }
 
 // Ann has delivered to 1 and 3 Mill Lane, and has claimed 5. Sue is the secretary. Church Row's one
@@ -174,12 +175,12 @@ test "a report covers exactly the subscribers on its walk" {
   expect breaks(rule, "bo", db => db.reports.put(("spring", "2"), report_by("bo", doors)))
 }
 
-fn report_except(exceptions: List<House>) -> Report {
+fn report_except(exceptions: List<Term>) -> Report {
   Report { ..report_by("bo"), walk: Walk { ..along(:odd, "1", "999"), exceptions } }
 }
 
 test "a report's exceptions are in order, once each, and at most 100 aren't subscribers" {
-  (five, seven, others) = (one("5"), one("7"), List.filled_by(101, i => one("{101 + 2 * i}")))
+  (five, seven, others) = (said("5"), said("7"), List.filled_by(101, i => said("{101 + 2 * i}")))
   longest = report_except([five, seven] + others[..100])
   expect is_allowed("bo", db => db.reports.put(("spring", "2"), longest))
 

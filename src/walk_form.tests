@@ -103,8 +103,9 @@ test "a mistake is explained, and can't be sent" with scenarios, test_tabs {
     tab = open_form(v)
     tab.click("Odd side")
     mistakes = [
-      ("three", "41", "", "Use house numbers, such as 3 or 17A."),
-      ("3", "41", "5-17", "List each exception by its number, as in 17, 23A."),
+      ("3rd", "41", "", "Use house numbers, such as 3 or 17A, or a flat or a house's name."),
+      ("three", "41", "", "“three” doesn't subscribe on this street."),
+      ("3", "41", "5-17", "List each exception, as in 17, 23A, 9 Flat 2, Rose Cottage."),
       ("3", "41", "71", "Number 71 isn't on this walk, so it can't be an exception."),
       ("4", "", "", "Number 4 isn't on the odd side."),
       ("7", "15", "", "There are no subscribers on that part of Mill Lane."),

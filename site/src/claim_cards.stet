@@ -26,7 +26,7 @@ pub view StretchTitle(street: Street, houses: List<House>) {
       if @homes.all(home => home.is_unplaced()) {
         "No place on the street · "
       } else if street.numbering is :odd_and_even {
-        "{stretch.side_of(houses).label} · "
+        "{stretch.side_of(@homes).label} · "
       }
       {houses.size.with_noun("door", "doors")}
     </p>
@@ -40,7 +40,7 @@ pub view StretchTitle(street: Street, houses: List<House>) {
 pub view OwnClaim(round_id: Text, street: Street, held: Listed) {
   live name = stretch_name(street, held.houses)
 
-  walk = stretch.walk_for(held.houses, street.houses()) else return
+  walk = stretch.walk_for(held.houses, street.homes()) else return
 
   <li class="card stretch mine">
     <StretchTitle street={street} houses={held.houses}/>

@@ -1,8 +1,8 @@
 // The two ways to a report: sending it at once, and opening it in the form.
 import widgets/toasts
 import ../../share/address { Note }
-import ../../share/house
 import ../../share/standing { Shown }
+import ../../share/term
 import ../../share/walk { Walk }
 import ../../src/reports
 
@@ -28,6 +28,6 @@ action offer_undo(round_id: Text, id: Text, door_count: Int) {
 
 pub fn form_for(round_id: Str, street_id: Str, walk: Walk) -> Href {
   (side, from, to) = (walk.side.name, walk.from.label(), walk.to.label())
-  except = house.list(walk.exceptions)
+  except = term.typed_list(walk.exceptions)
   "/walk/{round_id}?street={street_id}&side={side}&from={from}&to={to}&except={except}"
 }

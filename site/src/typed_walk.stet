@@ -1,50 +1,86 @@
 // A walk as it's being typed or tapped into the report form.
 import ../../share/address { Numbering }
-import ../../share/house
-import ../../share/house { House }
-import ../../share/walk { Side, Walk }
+import ../../share/home { Home }
+import ../../share/term
+import ../../share/term { Term }
+import ../../share/walk { Route, Side, Walk }
 
 pub data TypedWalk { side: Side? = none, from: Text = "", to: Text = "", except: Text = "" }
 
-pub type Reading = blank | problem(Text) | walk(Walk)
+pub type Reading = blank | problem(Text) | route(Route)
 
-// Until a side is chosen, it's the one that the first number is on.
-pub fn TypedWalk.side_on(self, numbering: Numbering) -> Side {
+// Until a side is chosen, it's the one that the first end is on.
+pub fn TypedWalk.side_on(self, numbering: Numbering, subscribers: [Home]) -> Side {
   if @side is some(chosen) { return chosen }
   if numbering is :in_sequence { return :both }
-  if house.parse(@from)?.is_odd() == false { :even } else { :odd }
+  start = read_end(@from, subscribers)?.home_among(subscribers) else return :odd
+  if start.is_unplaced() { :both } else if start.is_odd() { :odd } else { :even }
 }
 
-// With no second number, the walk is a single door.
-pub fn TypedWalk.read(self, numbering: Numbering) -> Reading {
-  if @from.is_blank() { return :blank }
-  not_a_number = Reading.problem("Use house numbers, such as 3 or 17A.")
-  from = house.parse(@from) else return not_a_number
-  to = if @to.is_blank() { from } else { house.parse(@to) else return not_a_number }
-  exceptions = house.parse_list(@except)
-    else return :problem("List each exception by its number, as in 17, 23A.")
+fn read_end(text: Str, subscribers: [Home]) -> Term? {
+  term.respelled([try term.parse(text)], subscribers)[0]
+}
 
-  typed = Walk { side: @side_on(numbering), from, to, exceptions }
-  if typed.problem() is some(message) { :problem(message) } else { :walk(typed) }
+// With no second end, the walk is whatever the first stands for.
+pub fn TypedWalk.read(self, numbering: Numbering, subscribers: [Home]) -> Reading {
+  if @from.is_blank() { return :blank }
+  not_a_door = Reading.problem("Use house numbers, such as 3 or 17A, or a flat or a house's name.")
+  from = read_end(@from, subscribers) else return not_a_door
+  to = if @to.is_blank() { copy from } else { read_end(@to, subscribers) else return not_a_door }
+  exceptions = term.parse_list(@except)
+    else return :problem("List each exception, as in 17, 23A, 9 Flat 2, Rose Cottage.")
+
+  side = @side_on(numbering, subscribers)
+  typed =
+    Walk { side, from, to, exceptions: term.respelled(exceptions, subscribers) }.tidied(subscribers)
+  if typed.problem(subscribers) is some(message) { return :problem(message) }
+  :route(typed.route(subscribers) else panic("an end that doesn't subscribe is a problem"))
 }
 
 // The first tap starts the walk, and one beyond it moves that end. A tap on a door along the way
 // makes it an exception, or takes that back.
-pub fn TypedWalk.tap(edit self, door: House, numbering: Numbering) {
-  match @read(numbering) {
-    :blank => @from = door.label()
-    :problem(_) => {}
-    :walk(so_far) if so_far.passes(door) => {
-      others = so_far.exceptions.filter(it => it != door)
-      exceptions = if so_far.exceptions.has(door) { others } else { others + [door] }
-      @except = exceptions.sorted().map(it => it.label()).join(", ")
+pub fn TypedWalk.tap(edit self, door: Home, numbering: Numbering, subscribers: [Home]) {
+  tapped = term.just(door.house, subscribers)
+  match @read(numbering, subscribers) {
+    :blank => {
+      @from = tapped.label()
+      if door.is_unplaced() { @side = none }  // It's on neither side that could have been chosen.
     }
-    :walk(so_far) => {
-      ends = [so_far.from, so_far.to, door].sorted()
-      (@from, @to) = (ends[0].label(), ends[2].label())
+    :problem(_) => {}
+    :route(so_far) if so_far.covers(door) => {
+      @set_exceptions(so_far.walk, so_far.walk.exceptions + [tapped], subscribers)
+    }
+    :route(so_far) => {
+      if not so_far.passes(door) {
+        (first, last) = so_far.ends_in_order(subscribers)
+        (@from, @to) = if door.position() < so_far.first {
+          (tapped.label(), last.label())
+        } else {
+          (first.label(), tapped.label())
+        }
 
-      // The first number may now be across the road, and the side mustn't follow it there.
-      if @side_on(numbering) != so_far.side { @side = so_far.side }
+        // The first end may now be across the road, and the side mustn't follow it there.
+        if @side_on(numbering, subscribers) != so_far.walk.side { @side = so_far.walk.side }
+      }
+
+      if so_far.walk.excepts(door.house) { @take_back(door, so_far, subscribers) }
     }
   }
+}
+
+// If it was excepted along with the rest of its number, the rest stay excepted.
+fn TypedWalk.take_back(edit self, door: Home, so_far: Route, subscribers: [Home]) {
+  (low, high) = (min(so_far.first, door.position()), max(so_far.last, door.position()))
+  others = so_far.walk.exceptions.flat_map(exception => {
+    if not exception.stands_for(door.house) { return [copy exception].list() }
+    subscribers
+      .filter(it => it != door and exception.stands_for(it.house) and low <= it.position() <= high)
+      .map(it => term.just(it.house, subscribers))
+  })
+
+  @set_exceptions(so_far.walk, others, subscribers)
+}
+
+fn TypedWalk.set_exceptions(edit self, walk: Walk, exceptions: List<Term>, subscribers: [Home]) {
+  @except = term.typed_list(Walk { ..walk, exceptions }.tidied(subscribers).exceptions)
 }

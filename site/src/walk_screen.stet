@@ -1,10 +1,10 @@
 // The form for reporting a walk, which shows the exact doors that it will cover.
 import router
 import ../../share/address { Note }
+import ../../share/home { Home }
 import ../../share/house
-import ../../share/house { House }
 import ../../share/standing { Street }
-import ../../share/walk { Side, Walk }
+import ../../share/walk { Route, Side }
 import ../../src/board
 import ./layout { Field, Heading, Shell }
 import ./reporting
@@ -52,12 +52,14 @@ view WalkScreen(
 }
 
 view WalkForm(round_id: Text, street: Street, edit typed: TypedWalk) {
-  live reading = @typed.read(street.numbering)
-  live covered = if @reading is :walk(walk) { walk.covered(street.houses()) } else { [] }
+  live subscribers = street.homes()
+  live reading = @typed.read(street.numbering, @subscribers)
+  live covered = if @reading is :route(route) { route.walk.covered(@subscribers) } else { [] }
+  live chosen_side = @typed.side_on(street.numbering, @subscribers)
 
   fn send(remark: Note) {
-    :walk(walk) = copy @reading else return
-    await reporting.send(round_id, street.id, walk, street.shown(@covered), remark)
+    :route(route) = copy @reading else return
+    await reporting.send(round_id, street.id, route.walk, street.shown(@covered), remark)
     router.push("/")
   }
 
@@ -66,11 +68,7 @@ view WalkForm(round_id: Text, street: Street, edit typed: TypedWalk) {
     <div class="route">
       <div class="segmented" role="group" aria-label="Side of the street">
         for side in Side.all {
-          <button
-            type="button"
-            aria-pressed={side == @typed.side_on(street.numbering)}
-            on.click={@typed.side = side}
-          >
+          <button type="button" aria-pressed={side == @chosen_side} on.click={@typed.side = side}>
             {side.label}
           </button>
         }
@@ -91,12 +89,16 @@ view WalkForm(round_id: Text, street: Street, edit typed: TypedWalk) {
       </div>
     </div>
     <p class="muted">"Or tap your first and last doors, and then any that you skipped."</p>
-    <DoorPicker street={street} reading={@reading} on.tap={@typed.tap(value, street.numbering)}/>
+    <DoorPicker
+      street={street}
+      reading={@reading}
+      on.tap={@typed.tap(value, street.numbering, @subscribers)}
+    />
     <div class="summary" role="status">
       match @reading {
         :blank => <p class="muted">"The doors that your report covers will be listed here."</p>
         :problem(message) => <p class="danger">{message}</p>
-        :walk(walk) => <Summary street={street} walk={walk}/>
+        :route(route) => <Summary street={street} route={route}/>
       }
     </div>
     <Field label="Anything the others should know? (optional)" name="remark" autocomplete="off"/>
@@ -107,17 +109,17 @@ view WalkForm(round_id: Text, street: Street, edit typed: TypedWalk) {
   </form>
 }
 
-view DoorPicker(street: Street, reading: Reading, on.tap: House) {
+view DoorPicker(street: Street, reading: Reading, on.tap: Home) {
   <StreetPlan street={street}>
     view front(door) {
       <button
         type="button"
         class="plain door choice"
-        class.skipped={reading is :walk(walk) and walk.exceptions.has(door.house)}
-        aria-label="Number {door.house.label()}"
-        aria-pressed={reading is :walk(walk) and walk.covers(door.house)}
-        disabled={reading is :walk(walk) and not walk.side.has(door.house)}
-        on.click={on.tap(door.house)}
+        class.skipped={reading is :route(route) and route.walk.excepts(door.house)}
+        aria-label={door.house.title()}
+        aria-pressed={reading is :route(route) and route.covers(door.home())}
+        disabled={reading is :route(route) and not route.walk.side.has(door.home())}
+        on.click={on.tap(door.home())}
       >
         {door.house.label()}
       </button>
@@ -125,12 +127,12 @@ view DoorPicker(street: Street, reading: Reading, on.tap: House) {
   </StreetPlan>
 }
 
-view Summary(street: Street, walk: Walk) {
-  live doors = street.doors.filter(door => walk.covers(door.house))
+view Summary(street: Street, route: Route) {
+  live doors = street.doors.filter(door => route.covers(door.home()))
   live repeats = @doors.filter(door => door.status is :delivered).map(door => door.house)
   live newcomers = @doors.filter(door => door.is_new).map(door => door.house)
 
-  <h3>{walk.describe(street.name)}</h3>
+  <h3>{route.walk.describe(street.name)}</h3>
   if @doors.is_empty() {
     <p class="danger">"There are no subscribers on that part of {street.name}."</p>
   } else {
