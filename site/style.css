@@ -69,12 +69,15 @@ dialog { text-align: start }
     linear-gradient(currentColor 0 0) center bottom / 50% 2px no-repeat;
   opacity: 0.65;
 }
+/* A label or a name wraps, and is never cut short. */
+.door.named { flex: 0 1 auto; max-width: 9rem; height: auto; min-height: 2.9rem; padding: 0.25rem 0.25rem 1.3rem; font-size: 0.8rem; text-align: center; white-space: normal; overflow-wrap: anywhere }
+.door.named::after { top: auto; height: 0.9rem }
 .door.delivered { --edge: var(--delivered); background: var(--delivered); color: var(--on-delivered) }
 .door.claimed { --edge: #a67c1c; background: var(--claimed); color: var(--on-claimed) }
 
 .streets { display: grid; grid-template-columns: repeat(auto-fill, minmax(min(100%, 30rem), 1fr)); gap: 1rem }
 .street { margin: 0 }
-.street > p { margin: 0 }
+.street > p { margin: 0; overflow-wrap: anywhere }
 
 .stretches {
   display: grid;
@@ -86,7 +89,7 @@ dialog { text-align: start }
 }
 .stretch { display: flex; flex-direction: column; gap: 0.75rem; margin: 0; padding: 1rem }
 .stretch.mine { border: 2px solid var(--claimed) }
-.stretch .doors { display: flex; flex-wrap: wrap; gap: 0.4rem; padding-bottom: 1px; border-bottom: 0.4rem solid var(--road) }
+.stretch .doors { display: flex; flex-wrap: wrap; align-items: end; gap: 0.4rem; padding-bottom: 1px; border-bottom: 0.4rem solid var(--road) }
 .stretch footer { display: flex; flex-wrap: wrap; align-items: center; justify-content: start; gap: 0.3rem; margin-top: auto }
 .stretch.mine footer > * { padding-inline: 0.65rem }
 

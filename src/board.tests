@@ -1,5 +1,5 @@
 import calls { Edit }
-import test_tabs { css }
+import test_tabs { BrowserTab, css }
 import server/scenarios { TestClient, move_clock, wait }
 import ../share/home { Home }
 import ../share/house
@@ -7,7 +7,7 @@ import ../share/house { House }
 import ../share/standing { Shown, Status }
 import ../share/walk { along }
 import ./claims
-import ./households { subscribe, unsubscribe }
+import ./households { add_door, subscribe, unsubscribe }
 import ./importing
 import ./reports
 import ./rounds { open_round, reopen_call }
@@ -176,5 +176,50 @@ test "stretches follow the street's order, and each flat is a door to claim" wit
       expect v.bo.send(v.claiming(doors)) fails e
         and e.message.starts_with("Those doors aren't one")
     }
+  })
+}
+
+test "a placed house is drawn on its number's side, and an unplaced one on neither"
+    with scenarios, test_tabs {
+  in_lane_with_names(v => {
+    v.place("Mill House", "4")
+    tab = v.ann.open_tab("/streets")
+    expect tab.texts(css(".above .door"))
+      == ["3", "9", "9 Flat 1", "9 Flat 2", "17", "Rose Cottage", "17A", "41"]
+    expect tab.texts(css(".below .door")) == ["4", "Mill House"]
+    expect tab.texts(css(".unplaced .door")) == ["The Forge", "Rose and Crown"]
+    expect not tab.screen().contains("Mrs Ash")
+  })
+}
+
+// No door is cut off, spills its name or lies over another.
+fn expect_doors_to_fit(tab: BrowserTab, name: Str) {
+  expect tab.is_visible(css(".door", text: name))
+  expect not tab.overflows_horizontally(css("html"))
+  for door in tab.bounding_boxes(css(".door")) {
+    expect door.x >= 0.0 and door.x + door.width <= 390.0
+    expect tab.bounding_boxes(css(".door")).count(other => other.overlaps(door)) == 1
+  }
+
+  // Those letters need at least this much room.
+  long = tab.bounding_box(css(".door", text: name))
+  expect long.width * long.height > 40.0 * 7.0 * 15.0 + long.width * 20.0
+}
+
+test "on a phone, the longest name can be read and tapped wherever its door is drawn"
+    with scenarios, test_tabs {
+  in_lane_with_names(v => {
+    name = each("The Old Methodist Chapel and Schoolhouse", "W".repeat(40))
+    add_door(v.office, v.mill, "{name} after 3")
+    tab = v.ann.open_tab("/")
+    tab.resize(390, 800)
+    expect_doors_to_fit(tab, name)
+    tab.click("Streets")
+    expect_doors_to_fit(tab, name)
+    tab.click("Report a walk on Mill Lane")
+    tab.tap(name)
+    expect_doors_to_fit(tab, name)
+    tab.click("Send the report")
+    expect on_mill_lane(seen_by(v.bo), :delivered) == name
   })
 }

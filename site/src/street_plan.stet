@@ -9,7 +9,8 @@ data Plot { above: Door? = none, below: Door? = none }
 fn plots_of(street: Street) -> List<Plot> {
   var plots = List<Plot>()
   for door in street.doors {
-    is_above = street.numbering is :in_sequence or door.house.is_odd()
+    if door.home().is_unplaced() { continue }
+    is_above = street.numbering is :in_sequence or door.home().is_odd()
     if not (plots.last() is some(last) and has_room(last, door, is_above)) { plots.push(Plot {}) }
     edit plot = plots[plots.size - 1]
     if is_above { plot.above = door } else { plot.below = door }
@@ -20,14 +21,24 @@ fn plots_of(street: Street) -> List<Plot> {
 
 fn has_room(plot: Plot, door: Door, is_above: Bool) -> Bool {
   is_taken = if is_above { plot.above is not none } else { plot.below is not none }
-  opposite = if is_above { plot.below?.house } else { plot.above?.house }
-  not is_taken and opposite is some(other) and door.house.number - other.number <= 3
+  opposite = if is_above { plot.below?.home() } else { plot.above?.home() }
+  not is_taken and opposite is some(other) and door.home().number() - other.number() <= 3
+}
+
+fn Plot.longest_name(self) -> Int {
+  max(@above?.house.name.char_count() else 0, @below?.house.name.char_count() else 0)
 }
 
 pub view StreetPlan(street: Street, front: view(Door) = DoorSign) {
+  live unplaced = street.doors.filter(door => door.home().is_unplaced())
+
   <div class="plan" class.one-sided={street.numbering is :in_sequence}>
     for i, plot in plots_of(street) key i {
-      <div class="plot">
+      <div
+        class="plot"
+        class.broad={plot.longest_name() > 0}
+        class.broadest={plot.longest_name() > 14}
+      >
         <div class="above">
           if plot.above is some(door) { front(door) }
         </div>
@@ -38,12 +49,24 @@ pub view StreetPlan(street: Street, front: view(Door) = DoorSign) {
       </div>
     }
   </div>
+  if not @unplaced.is_empty() {
+    <div class="unplaced">
+      <small class="muted">"No place on the street"</small>
+      for door in @unplaced key door.house.name { front(door) }
+    </div>
+  }
 }
 
 pub view DoorSign(door: Door) {
   live words = "{door.house.label()}: {standing_of(door)}"
 
-  <span class="door {door.status.name}" role="img" aria-label={@words} data-tip={@words}>
+  <span
+    class="door {door.status.name}"
+    class.named={door.house.name != ""}
+    role="img"
+    aria-label={@words}
+    data-tip={@words}
+  >
     {door.house.label()}
   </span>
 }

@@ -16,4 +16,4 @@ form { max-width: none }
 .door.choice:disabled { opacity: 0.35; cursor: default }
 
 .summary { display: grid; align-content: center; gap: 0.2rem; min-height: 5rem; padding: 0.75rem 1rem; border-inline-start: 4px solid var(--delivered); background: var(--background) }
-.summary > * { margin: 0 }
+.summary > * { margin: 0; overflow-wrap: anywhere }

@@ -88,7 +88,12 @@ view WalkForm(round_id: Text, street: Street, edit typed: TypedWalk) {
         />
       </div>
     </div>
-    <p class="muted">"Or tap your first and last doors, and then any that you skipped."</p>
+    <p class="muted">
+      if street.doors.any(door => door.house.name != "") {
+        "Type a flat as “9 Flat 2” and a house by its name, with commas between exceptions. “9” takes in its flats, and “9 itself” doesn't. "
+      }
+      "Or tap your first and last doors, and then any that you skipped."
+    </p>
     <DoorPicker
       street={street}
       reading={@reading}
@@ -115,6 +120,7 @@ view DoorPicker(street: Street, reading: Reading, on.tap: Home) {
       <button
         type="button"
         class="plain door choice"
+        class.named={door.house.name != ""}
         class.skipped={reading is :route(route) and route.walk.excepts(door.house)}
         aria-label={door.house.title()}
         aria-pressed={reading is :route(route) and route.covers(door.home())}
