@@ -9,6 +9,7 @@ import ../share/walk { Walk, along }
 import ./board { on_mill_lane, seen_by, shown_now }
 import ./claims
 import ./households
+import ./households { add_door, placing }
 import ./importing
 import ./main { play }
 import ./people { invited, names_listed, renaming, secretary, volunteer }
@@ -127,6 +128,17 @@ test "a report that's sent as a household joins never covers it" (timing: Timing
     statuses = lane.race(timing, reporting, Server.importing.add_list("7 Mill Lane, Birch"))
     delivered = on_mill_lane(seen_by(lane.ann), :delivered)
     expect (statuses == (200, 200) and delivered == "5")
+      or (statuses == (400, 200) and delivered == "")
+  })
+}
+
+test "a report that's sent as a house is placed on its walk never covers it" (timing: Timing) {
+  in_lane(lane => {
+    add_door(lane.office, lane.mill, "The Forge")
+    reporting = lane.reporting(along(:odd, "3", "5"), "3 5")
+    statuses = lane.race(timing, reporting, placing(lane.office, lane.mill, "The Forge", "3"))
+    delivered = on_mill_lane(seen_by(lane.ann), :delivered)
+    expect (statuses == (200, 200) and delivered == "3 5")
       or (statuses == (400, 200) and delivered == "")
   })
 }

@@ -3,10 +3,10 @@ import server/scenarios { kill, start }
 import ../share/house
 import ../share/term { said }
 import ../share/walk { along }
-import ./households { subscribe }
+import ./households { add_door, subscribe }
 import ./importing
 import ./rounds { open_round }
-import ./village { in_hamlet, in_village }
+import ./village { in_hamlet, in_lane_with_names, in_village }
 
 test "a report is saved once, even if it's sent again after a restart" with scenarios {
   in_village(v => {
@@ -114,6 +114,32 @@ test "neither subscribers' doors nor repeats count towards that limit" with scen
     twice = Walk { ..once, exceptions: once.exceptions.reversed() + once.exceptions }
     _ = v.ann.send(v.report(twice, "3 5 17 41"))
     expect v.bo.send(Server.reports.list(v.round))[0].description == once.describe("Mill Lane")
+  })
+}
+
+test "nor does a number that stands for a flat, though that number itself does" with scenarios {
+  in_hamlet(v => {
+    add_door(v.office, v.mill, "7 Top flat")
+    others = odd_numbers(101, 299)
+    _ = v.ann.send(
+      v.report(along(:odd, "3", "999", except: "7, 7 Top flat, {others}"), "3 5 17 41")
+    )
+    too_long = along(:odd, "3", "999", except: "7 itself, 7 Top flat, {others}")
+    expect v.ann.send(v.report(too_long, "3 5 17 41")) fails e and e.message == too_many
+  })
+}
+
+test "the server refuses a flat or a house that doesn't subscribe" with scenarios {
+  in_lane_with_names(v => {
+    stranger = each("Ivy Cottage", "3 Flat 1")
+    for walk in [
+      along(:odd, stranger, "3"),
+      along(:odd, "3", stranger),
+      along(:odd, "3", "3", except: stranger),
+    ] {
+      expect v.ann.send(v.report(walk, "3")) fails e
+        and e.message == "“{stranger}” doesn't subscribe on this street."
+    }
   })
 }
 

@@ -2,9 +2,10 @@
 import test_tabs { BrowserTab, css }
 import server/scenarios { becomes_true, move_clock, wait }
 import ../share/walk { along }
+import ./board { on_mill_lane, seen_by }
 import ./households { subscribe }
 import ./rounds { open_round }
-import ./village { Village, in_hamlet, in_village }
+import ./village { Village, in_hamlet, in_lane_with_names, in_village }
 
 fn open_form(v: Village) -> BrowserTab {
   tab = v.ann.open_tab("/")
@@ -197,5 +198,59 @@ test "the toast after a report leaves a phone's navigation clear" with scenarios
     tab.click("Send the report")
     expect tab.has_text(css(".toast"), "Thank you. That's 4 doors reported.")
     expect not tab.bounding_box(css(".toast")).overlaps(tab.bounding_box(css("header > nav")))
+  })
+}
+
+// ## Flats and named houses
+
+test "a number, a number itself, a flat and a house can each be typed" with scenarios, test_tabs {
+  in_lane_with_names(v => {
+    tab = open_form(v)
+    for (from, to, except, outcome) in [
+      ("3", "41", "17", "That's 7 doors: 3, 9, 9 Flat 1, 9 Flat 2, Rose Cottage, 17A and 41."),
+      ("3", "41", "9", "That's 5 doors: 3, 17, Rose Cottage, 17A and 41."),
+      (
+        "3",
+        "41",
+        "9 itself, rose cottage",
+        "That's 6 doors: 3, 9 Flat 1, 9 Flat 2, 17, 17A and 41.",
+      ),
+      ("3", "41", "Mill House", "Mill House isn't on this walk, so it can't be an exception."),
+      ("3", "41", "Ivy Cottage", "“Ivy Cottage” doesn't subscribe on this street."),
+      ("9", "3", "", "That's 4 doors: 3, 9, 9 Flat 1 and 9 Flat 2."),
+      ("rose and crown", "41", "the forge", "That's 3 doors: 41, Mill House and Rose and Crown."),
+    ] {
+      fill(tab, from, to, except)
+      expect summary(tab).last() == outcome
+      expect tab.is_enabled("Send the report") == outcome.starts_with("That's")
+    }
+
+    tab.click("Both sides")
+    fill(tab, "1", "9999")
+    expect lit(tab) == "3 4 9 9 Flat 1 9 Flat 2 17 Rose Cottage 17A 41 Mill House"
+  })
+}
+
+test "overlapping reports count a named house once, and a tap means just its door"
+    with scenarios, test_tabs {
+  in_lane_with_names(v => {
+    anns = open_form(v)
+    fill(anns, "Mill House", "9 Flat 2")
+    anns.click("Send the report")
+    _ = v.bo.send(v.report(along(:odd, "Rose Cottage", "Rose Cottage"), "Rose Cottage"))
+    expect on_mill_lane(seen_by(v.bo), :delivered) == "9 Flat 2 17 Rose Cottage 17A 41 Mill House"
+    anns.click("Reports")
+    anns.click("Withdraw Odd side of Mill Lane from Mill House to 9 Flat 2")
+    anns.click("Withdraw it")
+    expect on_mill_lane(seen_by(v.bo), :delivered) == "Rose Cottage"
+
+    bos = v.bo.open_tab("/walk/{v.round}?street={v.mill}")
+    for number in ["3", "41", "9"] { bos.click("Number {number}") }
+    expect summary(bos)[..2] == [
+      "Odd side of Mill Lane from 3 to 41, except 9 itself",
+      "That's 7 doors: 3, 9 Flat 1, 9 Flat 2, 17, Rose Cottage, 17A and 41.",
+    ]
+    bos.click("Send the report")
+    expect on_mill_lane(seen_by(v.bo), :missed) == "4 9 Mill House The Forge Rose and Crown"
   })
 }
