@@ -4,22 +4,34 @@ import csv
 import unicode
 import ./address { Note, StreetName, SubscriberName }
 import ./house
-import ./house { House }
+import ./house { House, HouseNumber, Name, Spelling }
 import ./street_name
 
-pub data Line { house: House, street: StreetName, name: SubscriberName, note: Note }
+pub data Line {
+  house: House,
+  street: StreetName,
+  name: SubscriberName,
+  note: Note,
+  place: HouseNumber? = none,
+}
 
 // Each line is an address, a name and, if the list `has_notes`, perhaps a note. The house number
-// may have a cell to itself.
-pub fn parse(text: Str, has_notes: Bool) -> List<Line> fails calls.CallError {
+// may have a cell to itself. If the list `has_names`, an address may begin with a flat's label or a
+// house's name.
+pub fn parse(text: Str, has_notes: Bool, has_names: Bool = false) -> List<Line>
+    fails calls.CallError {
   claim if succeeds and not has_notes {
     every line in result { line.note == "" }
+  }
+
+  claim if succeeds and not has_names {
+    every line in result { line.house.name == "" }
   }
 
   var lines = List<Line>()
   for index, line in text.lines() {
     if line.replace(",", "").is_blank() { continue }
-    lines.push(parse_line(line, has_notes) catch problem {
+    lines.push(parse_line(line, has_notes, has_names) catch problem {
       fail calls.invalid("Line {index + 1}: {problem.message}")
     })
   }
@@ -27,7 +39,7 @@ pub fn parse(text: Str, has_notes: Bool) -> List<Line> fails calls.CallError {
   lines
 }
 
-pub data NewStreet { name: Text, houses: Set<House> = Set() }
+pub data NewStreet { name: Text, houses: Set<Spelling> = Set() }
 
 // The streets that these lines will add to the `listed` ones, each as it's first spelled.
 pub fn new_streets(lines: [Line], listed: [Text]) -> List<NewStreet> fails calls.CallError {
@@ -38,7 +50,7 @@ pub fn new_streets(lines: [Line], listed: [Text]) -> List<NewStreet> fails calls
     if known.has(key) { continue }
     if not found.has(key) { check_new_street(line.street) }
     edit street = found.get_or_insert(key, NewStreet { name: line.street })
-    _ = street.houses.add(line.house)
+    _ = street.houses.add(line.house.spelling())
   }
 
   found.values()
@@ -52,8 +64,12 @@ pub fn check_new_street(name: Str) fails calls.CallError {
   }
 }
 
-fn parse_line(line: Str, has_notes: Bool) -> Line fails calls.CallError {
-  var cells = cells_of(line)
+fn parse_line(line: Str, has_notes: Bool, has_names: Bool) -> Line fails calls.CallError {
+  is_row = line.has('\t')
+  var cells = if is_row { pasted_cells(line) } else { typed_cells(line) }
+  while cells.last() == "" { _ = cells.pop() }
+  named = take_name(edit cells, is_row, has_names)
+  give_number_a_cell(edit cells, is_optional: named is not none)
   if cells.size > 4 {
     fail calls.invalid(
       "there's more here than an address, a name and a note. Put quotes around anything that has a comma."
@@ -62,8 +78,8 @@ fn parse_line(line: Str, has_notes: Bool) -> Line fails calls.CallError {
 
   cells.grow_by(4 - cells.size, "")
   Line {
-    house: house.parse(cells[0])
-      else fail calls.invalid("start with a house number, such as 17 or 17A."),
+    house: door_at(cells[0], named),
+    place: named?.place,
     street: StreetName.of(cells[1])
       else fail calls.invalid("give the street, in up to 60 characters."),
     name: SubscriberName.of(cells[2])
@@ -83,17 +99,75 @@ fn note_in(cell: Str, has_notes: Bool) -> Note fails calls.CallError {
   Note.of(cell) else fail calls.invalid("keep the note to 200 characters.")
 }
 
-// Splits a line, with the house number in a cell of its own and no blank cells at the end.
-fn cells_of(line: Str) -> List<Text> fails calls.CallError {
-  var cells = if line.has('\t') { pasted_cells(line) } else { typed_cells(line) }
-  while cells.last() == "" { _ = cells.pop() }
-  first = copy (cells.first() else return cells)
-  if first.cut(' ') is (number, some(street)) {
+// A flat's label, or a house's name and perhaps its place.
+data Named { name: Name, place: HouseNumber? } where name != ""
+
+// Takes that off the front of a line. The cell may as well be a subscriber's name, and only the
+// secretary can tell.
+fn take_name(edit cells: List<Text>, is_row: Bool, has_names: Bool) -> Named?
+    fails calls.CallError {
+  claim if succeeds and not has_names { result is none }
+
+  if not house.starts_with_a_letter(try cells.first()) { return none }
+  if not has_names {
+    fail calls.invalid(
+      "{no_number} If the list has house names or flats that every volunteer will see, tick the box for those."
+    )
+  }
+
+  first = cells.remove(0)
+
+  // A spreadsheet may have the whole address in one cell.
+  if is_row and first.cut(',') is (name, some(rest)) {
+    cells.insert(0, unicode.trim(rest))
+    return read_named(unicode.trim(name))
+  }
+
+  read_named(first)
+}
+
+// Such as "Flat 2" or "Rose Cottage (after 17)".
+fn read_named(text: Str) -> Named fails calls.CallError {
+  (before, bracketed) = text.cut_last('(')
+  inside = (bracketed else "").lower_ascii()
+  if inside.trim().strip_prefix("after") is some(rest) and not house.starts_with_a_letter(rest) {
+    place = house.parse(unicode.trim(rest.strip_suffix(")") else rest))
+      else fail calls.invalid("give a house's place as a number, such as (after 17).")
+    return Named { name: read_name(before), place }
+  }
+
+  Named { name: read_name(text), place: none }
+}
+
+fn read_name(text: Str) -> Name fails calls.CallError {
+  claim if succeeds { result != "" }
+
+  house.parse_name(text) catch bad {
+    fail calls.invalid("a house name or a flat's label {bad.rule}.")
+  }
+}
+
+// Splits "17 Mill Lane" in two. Where a number is optional and isn't there, its cell is left blank.
+fn give_number_a_cell(edit cells: List<Text>, is_optional: Bool) {
+  first = copy (cells.first() else return)
+  (number, rest) = first.cut(' ')
+  if is_optional and house.parse(number) is none { return cells.insert(0, "") }
+  if rest is some(street) {
     cells[0] = street.trim()
     cells.insert(0, number)
   }
+}
 
-  cells
+const no_number = "start with a house number, such as 17 or 17A."
+
+fn door_at(number: Str, named: Named?) -> House fails calls.CallError {
+  match (house.parse(number), named) {
+    (none, none) => fail calls.invalid(no_number)
+    (none, some(Named { name, .. })) => House { number: 0, name }
+    (some(door), none) => door
+    (some(door), some(Named { name, place: none })) => House { ..door, name }
+    else => fail calls.invalid("a flat is at its number, so it can't be placed after another.")
+  }
 }
 
 // A spreadsheet puts tabs between its cells, and leaves the quotation marks inside them as they

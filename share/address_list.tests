@@ -25,8 +25,8 @@ test "a mistake is reported with its line" {
     and e.message.starts_with("Line 1: there's more")
 }
 
-test "any text is read or refused" (text: Text, has_notes: Bool) {
-  _ = parse(text, has_notes) catch _ { return }
+test "any text is read or refused" (text: Text, has_notes: Bool, has_names: Bool) {
+  _ = parse(text, has_notes, has_names) catch _ { return }
 }
 
 test "a name with a comma stays whole in the quotes that a phone types" {
@@ -100,4 +100,54 @@ test "a list without notes is refused at the first line that has one, and otherw
   } else {
     expect parse(text, has_notes: false) == parse(text, has_notes: true)
   }
+}
+
+// ## Flats and named houses
+
+fn read_with_names(line: Str) -> Text {
+  read = parse(line, has_notes: true, has_names: true)[0]
+  "{read.house.label()}|{read.place?.label() else ""}|{read.street}|{read.name}|{read.note}"
+}
+
+test "a flat's or a house's address can be typed, or be one cell of a row or two" {
+  (first, second, expected) = each(
+    ("Flat 2", "9a Mill Lane", "9A Flat 2||Mill Lane"),
+    ("Rose Cottage", "Mill Lane", "Rose Cottage||Mill Lane"),
+    ("Rose Cottage (after 17)", "Mill Lane", "Rose Cottage|17|Mill Lane"),
+    ("Barn (rear)( After 17a )", "1st Avenue", "Barn (rear)|17A|1st Avenue"),
+    ("Tŷ Te (afternoons)", "Lôn Las", "Tŷ Te (afternoons)||Lôn Las"),
+  )
+  (within, between) = each((", ", ", "), (", ", "\t"), ("\t", "\t"))
+  line = "{first}{within}{second}{between}Mrs Ash{between}Porch"
+  expect read_with_names(line) == "{expected}|Mrs Ash|Porch"
+  expect parse(line, has_notes: true) fails e and e.message.ends_with("tick the box for those.")
+}
+
+expect read_with_names("Flat 2\t9\tMill Lane\tMr Oak") == "9 Flat 2||Mill Lane|Mr Oak|"
+
+test "a mistake in a name, a label or a place is explained" {
+  (line, message) = each(
+    (`"Rose, The", Mill Lane, Mrs Ash`, "a house name or a flat's label can't have a comma."),
+    (
+      "{"a".repeat(41)} (after 3), Mill Lane, Mrs Ash",
+      "a house name or a flat's label can have up to 40 characters.",
+    ),
+    (
+      "Rose Cottage (after the pub), Mill Lane, Mrs Ash",
+      "give a house's place as a number, such as (after 17).",
+    ),
+    (
+      "Flat 2 (after 3), 9 Mill Lane, Mrs Ash",
+      "a flat is at its number, so it can't be placed after another.",
+    ),
+    ("2nd House, Mill Lane, Mrs Ash", "start with a house number, such as 17 or 17A."),
+    ("Rose Cottage", "give the street, in up to 60 characters."),
+    ("Rose Cottage, Mrs Ash", "give the subscriber's name, in up to 100 characters."),
+  )
+  expect read_with_names(line) fails e and e.message == "Line 1: {message}"
+}
+
+test "a door that's in a list twice counts once, however it's spelled" {
+  lines = parse("Top flat, 1 Back Lane, A\nTOP-FLAT, 1 Back Lane, B\n1 Back Lane, C", false, true)
+  expect new_streets(lines, []).map(it => it.houses.size) == [2]
 }

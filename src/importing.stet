@@ -12,11 +12,32 @@ export mutation add_list(
   edit tx: Tx,
   text: Text,
   has_notes: Bool = false,
+  has_names: Bool = false,
 ) -> Int {
   // Nothing becomes a note for volunteers unless the secretary has said that the list has notes.
   claim has_notes or adds_no_note(old db, db)
 
-  add_lines(edit db, edit tx, text, has_notes)
+  // Nor does anything become a flat's label or a house's name, unless it's said to have those.
+  claim has_names or adds_no_name(old db, db)
+
+  // A house that's already listed keeps its place.
+  claim leaves_households_alone(old db, db)
+
+  add_lines(edit db, edit tx, text, has_notes, has_names)
+}
+
+spec fn adds_no_name(before: State, after: State) -> Bool {
+  every key: AddressKey {
+    if after.households.row(key) is some(household) and household.address.house.name != "" {
+      before.households.row(key) == household
+    }
+  }
+}
+
+spec fn leaves_households_alone(before: State, after: State) -> Bool {
+  every key: AddressKey {
+    before.households.row(key) is none or after.households.row(key) == before.households.row(key)
+  }
 }
 
 spec fn adds_no_note(before: State, after: State) -> Bool {
@@ -33,12 +54,13 @@ export mutation load_sample(_: Staff, edit db: State, edit tx: Tx) {
   }
 
   db.streets.insert(tx.new_id(), Street { name: "The Green", numbering: :in_sequence })
-  _ = add_lines(edit db, edit tx, sample_village, has_notes: true)
+  _ = add_lines(edit db, edit tx, sample_village, has_notes: true, has_names: false)
 }
 
-fn add_lines(edit db: State, edit tx: Tx, text: Str, has_notes: Bool) -> Int {
+fn add_lines(edit db: State, edit tx: Tx, text: Str, has_notes: Bool, has_names: Bool) -> Int {
   var added = 0
-  for line in address_list.parse(text, has_notes) {
+  for line in address_list.parse(text, has_notes, has_names) {
+    invariant has_names or adds_no_name(old db, db)
     invariant has_notes or adds_no_note(old db, db)
     invariant every key: Text {
       db.streets_spelled(key) <= max(1, (old db).streets_spelled(key))
@@ -58,7 +80,7 @@ fn add_lines(edit db: State, edit tx: Tx, text: Str, has_notes: Bool) -> Int {
     }
 
     if db.door_at(address) is not none { continue }
-    db.add_household(address, line.name, line.note, tx.now)
+    db.add_household(address, line.name, line.note, tx.now, line.place)
     added += 1
   }
 

@@ -5,9 +5,11 @@ import ./households { add_street }
 import ./main { play }
 import ./people { secretary }
 import ./streets
-import ./village { in_hamlet }
+import ./village { in_hamlet, in_lane_with_names }
 
 const notes_box = "The cell after the name is a note for every volunteer"
+const names_box = "The list has house names or flats that every volunteer will see"
+const needs_names_box = "Line 2: start with a house number, such as 17 or 17A. If the list has house names or flats that every volunteer will see, tick the box for those."
 
 test "a pasted list adds what's new, once its mistakes are mended" with scenarios, test_tabs {
   play(() => {
@@ -16,7 +18,7 @@ test "a pasted list adds what's new, once its mistakes are mended" with scenario
     tab = office.open_tab("/addresses")
     tab.click("Paste a list")
     tab.type("One household on each line", "5 Mill Lane, Dr Cole\nThe Forge, Mr Dove")
-    expect tab.is_visible("Line 2: start with a house number, such as 17 or 17A.")
+    expect tab.is_visible(needs_names_box)
     expect tab.is_disabled("Add them")
 
     tab.type(
@@ -138,13 +140,14 @@ test "the dialog takes notes once its box is ticked, and volunteers see just tho
 }
 
 // A page puts back what was entered in a form that's been left.
-test "the box is off whenever the dialog opens, however it was left" with scenarios, test_tabs {
+test "both boxes are off whenever the dialog opens, however it was left" with scenarios, test_tabs {
   in_hamlet(v => {
     tab = v.office.open_tab("/")
     tab.click("Addresses")
     tab.click("Paste a list")
     tab.type("One household on each line", "7 Mill Lane, Mr Oak, Use the side gate")
     tab.click(notes_box)
+    tab.click(names_box)
     match each("cancel", "escape", "reload", "back") {
       "cancel" => tab.click("Cancel")
       "escape" => tab.press("escape")
@@ -156,7 +159,7 @@ test "the box is off whenever the dialog opens, however it was left" with scenar
     }
 
     tab.click("Paste a list")
-    expect not tab.is_checked(notes_box)
+    expect not tab.is_checked(notes_box) and not tab.is_checked(names_box)
   })
 }
 
@@ -236,5 +239,61 @@ test "the preview promises no street that the server would refuse" with scenario
 
     _ = add_street(v.office, "Y Maes", "")
     expect becomes_true(15s, () => tab.texts(css(".new-streets li")) == ["Forge End: 1 household"])
+  })
+}
+
+// ## Flats and named houses
+
+const five_lines: List<(Text, Text)> = [
+  ("5 Mill Lane", "Mr Elm"),
+  ("Ivy Cottage (after 4), Mill Lane", "Mr Oak"),
+  ("Top flat, 17 Mill Lane", "Ms Yew"),
+  ("rose cottage (after 3), mill lane", "Mr Fir"),
+  ("Rose Cottage, Back Lane", "Mr Box"),
+]
+
+test "a list with house names or flats is taken once its box is ticked" with scenarios, test_tabs {
+  in_lane_with_names(v => {
+    (within, before_name) = each((", ", ", "), (", ", "\t"), ("\t", "\t"))
+    list = five_lines
+      .map(((address, name)) => "{address.replace(", ", within)}{before_name}{name}")
+      .join("\n")
+    expect v.office.send(Server.importing.add_list(list, each(false, true))) fails e
+      and e.message == needs_names_box
+    expect v.office.send(Server.households.list()).size == 12
+
+    tab = v.office.open_tab("/addresses")
+    tab.click("Paste a list")
+    tab.paste("One household on each line", list)
+    expect tab.is_visible(needs_names_box) and tab.is_disabled("Add them")
+    tab.click(names_box)
+    expect tab.texts(css(".new-streets li")) == ["Back Lane: 1 household"]
+    expect tab.texts(css("dialog .list li > div")) == [
+      "5 Mill Lane",
+      "Ivy Cottage, Mill Lane After 4",
+      "Top flat, 17 Mill Lane Flat",
+      "rose cottage, mill lane After 3",
+      "Rose Cottage, Back Lane No place",
+    ]
+
+    tab.click("Add them")
+    expect tab.is_visible("Added 4 households (1 already listed).")
+    expect tab.texts(css("td:has(.place)"))[..3] == [
+      "Rose Cottage, Back Lane No place",
+      "Ivy Cottage, Mill Lane After 4",
+      "Rose Cottage, Mill Lane After 17",
+    ]
+    expect tab.is_visible("Top flat, 17 Mill Lane") and not tab.screen().contains("Mr Fir")
+  })
+}
+
+test "a named house with a note needs both boxes" with scenarios {
+  in_hamlet(v => {
+    line = "Yew House, Mill Lane, Mr Ash, Side gate"
+    expect v.office.send(Server.importing.add_list(line, has_names: true)) fails e
+      and e.message.starts_with("Line 1: there's something after the name")
+    expect v.office.send(Server.importing.add_list(line, has_notes: true, has_names: true)) == 1
+    expect v.office.send(Server.households.list()).last()?.details
+      == households.Details { name: "Mr Ash", note: "Side gate" }
   })
 }

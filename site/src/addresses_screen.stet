@@ -8,7 +8,7 @@ import widgets/menus
 import ../../src/households
 import ../../src/importing
 import ../../src/streets
-import ./household_forms { HouseholdEditor, NewHouseholdDialog }
+import ./household_forms { HouseholdEditor, NewHouseholdDialog, PlaceBadge }
 import ./layout { Heading, Shell }
 import ./paste_dialog { PasteDialog }
 import ./street_list { StreetList }
@@ -103,22 +103,16 @@ view HouseholdTable(everyone: List<households.Listed>) {
     view cell(row, field) {
       match field {
         "sort_key" => <span>
-          <strong>{row.address}</strong>" "<Place household={row.household}/>
+          <strong>{row.address}</strong>
+          if row.household.address.house.is_named() {
+            " "<PlaceBadge place={row.household.details.place}/>
+          }
         </span>
         "actions" => <HouseholdMenu household={row.household} label={row.address}/>
         else => "{@table.cell_text(row, field)}"
       }
     }
   </DataTable>
-}
-
-view Place(household: households.Listed) {
-  if not household.address.house.is_named() { return }
-  if household.details.place == "" {
-    <span class="place badge warning">"No place"</span>
-  } else {
-    <span class="place badge">"After {household.details.place}"</span>
-  }
 }
 
 view HouseholdMenu(household: households.Listed, label: Str) {

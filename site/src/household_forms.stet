@@ -103,3 +103,10 @@ pub view HouseholdEditor(household: households.Listed, title: Str, on.close) {
     </form>
   </dialog.Dialog>
 }
+
+// A named house's place, which is "" if it has none.
+pub view PlaceBadge(place: Text) {
+  <span class="place badge" class.warning={place == ""}>
+    if place == "" { "No place" } else { "After {place}" }
+  </span>
+}

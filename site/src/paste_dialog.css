@@ -2,3 +2,4 @@
 textarea.pasted { min-height: 7rem }
 ul.pasted { max-height: 9.5rem }
 .new-streets { display: block }
+ul.pasted li { overflow-wrap: anywhere }

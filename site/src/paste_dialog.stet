@@ -4,12 +4,13 @@ import widgets/toasts
 import ../../share/address_list
 import ../../share/address_list { Line, NewStreet }
 import ../../src/importing
+import ./household_forms { PlaceBadge }
 
 type Reading = lines(List<Line>, List<NewStreet>) | problem(Text)
 
-fn read_list(text: Str, has_notes: Bool, street_names: [Text]) -> Reading {
+fn read_list(text: Str, has_notes: Bool, has_names: Bool, street_names: [Text]) -> Reading {
   {
-    lines = address_list.parse(text, has_notes)
+    lines = address_list.parse(text, has_notes, has_names)
     Reading.lines(lines, address_list.new_streets(lines, street_names))
   } catch error {
     :problem(error.message)
@@ -19,14 +20,15 @@ fn read_list(text: Str, has_notes: Bool, street_names: [Text]) -> Reading {
 pub view PasteDialog(street_names: List<Text>, on.close) {
   var text = ""
   var has_notes = false
-  live reading = read_list(@text, @has_notes, street_names)
+  var has_names = false
+  live reading = read_list(@text, @has_notes, @has_names, street_names)
   live count = if @reading is :lines(lines, _) { lines.size } else { 0 }
 
   <dialog.Dialog aria-label="Add a list" on.close={on.close()}>
     <form
       on.submit={
         sent = @count
-        added = await Server.importing.add_list(@text, @has_notes)
+        added = await Server.importing.add_list(@text, @has_notes, @has_names)
         skipped = if added < sent { " ({sent - added} already listed)" } else { "" }
         toasts.show("Added {added.with_noun("household", "households")}{skipped}.", kind: :success)
         on.close()
@@ -48,6 +50,15 @@ pub view PasteDialog(street_names: List<Text>, on.close) {
         <input type="checkbox" checked={edit @has_notes}/>
         "The cell after the name is a note for every volunteer"
       </label>
+      <label>
+        <input type="checkbox" checked={edit @has_names}/>
+        "The list has house names or flats that every volunteer will see"
+      </label>
+      if @has_names {
+        <small class="muted">
+          "Write “Flat 2, 9 Mill Lane”, “Rose Cottage, Mill Lane” or “Rose Cottage (after 17), Mill Lane”. A house that's already listed keeps its place."
+        </small>
+      }
       match @reading {
         :problem(message) => <p class="alert warning" role="status">{message}</p>
         :lines(lines, streets) => {
@@ -83,7 +94,9 @@ view Preview(lines: List<Line>) {
     for i, line in lines key i {
       <li>
         <div>
-          "{line.house.label()} {line.street}"
+          {line.house.on(line.street)}
+          if line.house.is_flat() { " "<span class="badge">"Flat"</span> }
+          if line.house.is_named() { " "<PlaceBadge place={line.place?.label() else ""}/> }
           if line.note != "" { <small>"Volunteers will see: {line.note}"</small> }
         </div>
         <span class="muted">{line.name}</span>
