@@ -8,13 +8,14 @@ import server/scenarios { TestClient, kill, move_clock, start, wait }
 import ../share/house { House }
 import ../share/round { Issue }
 import ../share/standing { Board }
+import ../share/stretch
 import ../share/term { Term }
 import ../share/walk { Side, Walk }
 import ./account { signed_in }
 import ./board
-import ./board { shown_now }
+import ./board { seen_by, shown_now }
 import ./claims
-import ./households { add_street, subscribe, unsubscribe }
+import ./households { add_door, add_street, placing, unsubscribe }
 import ./importing
 import ./main { play }
 import ./people { id_of, secretary, volunteer }
@@ -27,18 +28,45 @@ import ./streets
 
 // A door is ten times its number, plus 1 for A or 2 for B. Every street draws on these, which lie
 // on both sides of the 40 numbers that a stretch may span.
-const all_doors: List<Int> = [
+const all_numbers: List<Int> = [
   10, 11, 20, 30, 31, 32, 40, 41, 50, 60, 70, 90, 110, 130, 170, 171, 200, 410, 411, 420, 430, 440,
 ]
+
+// The thousands are a flat's label, or a house's name if there's no number.
+const door_names: List<Text> = ["", "Top", "Itself", "Ash", "Rose and Crown"]
+
+const all_doors: List<Int> =
+  all_numbers + [2030, 1030, 1040, 1050, 3050, 1171, 1410, 4000, 1000, 3000, 2000]
 
 const street_names: List<Text> = ["Church Row", "Mill Lane", "The Green"]
 const names: List<Text> = ["Ann", "Bo", "The secretary"]
 const bo = 1
 const office = 2
 
-fn number_of(door: Int) -> Int { door / 10 }
-fn label_of(door: Int) -> Text { "{door / 10}{["", "A", "B"][door % 10]}" }
-fn house_of(door: Int) -> House { House { number: door / 10, letter: door % 10 } }
+fn number_of(at: Int) -> Int { at / 10 }
+fn is_named(door: Int) -> Bool { door % 1000 == 0 }
+
+fn label_of(door: Int) -> Text {
+  number = if is_named(door) { "" } else { "{door % 1000 / 10}{["", "A", "B"][door % 10]}" }
+  "{number} {door_names[door / 1000]}".trim()
+}
+
+fn house_of(door: Int) -> House {
+  House { number: door % 1000 / 10, letter: door % 10, name: door_names[door / 1000] }
+}
+
+// A door along a street, and the number that it's at or after. That's 0 for an unplaced house.
+data Slot { door: Int, at: Int }
+
+// An end or an exception.
+data Said { door: Int, is_itself: Bool }
+
+fn Said.stands_for(self, door: Int) -> Bool {
+  door == @door or (@door < 1000 and not @is_itself and door % 1000 == @door)
+}
+
+fn Said.term(self) -> Term { Term { ..Term(house_of(@door)), is_itself: @is_itself } }
+fn say(door: Int, choice: Int) -> Said { Said { door, is_itself: door < 1000 and choice % 3 == 0 } }
 
 // No two households are ever equal, even at the same door.
 data Home { street: Int, door: Int, joined_in_step: Int }
@@ -51,13 +79,15 @@ data ModelRound {
   opened_in_step: Int,
   reports: List<Entry> = [],
   ended_with: List<Home>? = none,
+  ended_places: Map<Home, Int> = Map(),
 }
 
 data Model {
   people: List<TestClient>,
   street_ids: List<Text>,
   is_in_sequence: List<Bool> = [false, false, false],
-  homes: List<Home> = [],
+  homes: List<Home> = [],  // in the order that they were added
+  places: Map<Home, Int> = Map(),
   rounds: List<ModelRound> = [],
   claims: List<Entry> = [],
   step: Int = 0,
@@ -66,8 +96,37 @@ data Model {
 fn Model.latest(self) -> Int { @rounds.size - 1 }
 fn Model.is_open(self, round: Int) -> Bool { @rounds[round].ended_with is none }
 
+fn Model.at(self, round: Int, home: Home) -> Int {
+  places = if @is_open(round) { @places } else { @rounds[round].ended_places }
+  places.get(home) else home.door % 1000
+}
+
+fn Model.subscribers(self, round: Int, street: Int) -> List<Home> {
+  (@rounds[round].ended_with else @homes).filter(it => it.street == street)
+}
+
+// Every number, whether or not it subscribes, each with its flats and then its houses.
+fn Model.slots(self, round: Int, street: Int) -> List<Slot> {
+  with_names = @subscribers(round, street).filter(it => it.door >= 1000)
+  var slots = List<Slot>()
+  for at in all_numbers + [0] {
+    if at != 0 { slots.push(Slot { door: at, at }) }
+    for is_house in [false, true] {
+      for home in with_names {
+        if @at(round, home) == at and is_named(home.door) == is_house {
+          slots.push(Slot { door: home.door, at })
+        }
+      }
+    }
+  }
+
+  slots
+}
+
 fn Model.homes_on(self, round: Int, street: Int) -> List<Home> {
-  (@rounds[round].ended_with else @homes).filter(it => it.street == street).sorted_by(it => it.door)
+  homes = @subscribers(round, street)
+  @slots(round, street)
+    .filter_map(slot => homes.first_where(it => it.door == slot.door).map(it => copy it))
 }
 
 fn Model.status(self, round: Int, home: Home) -> Text {
@@ -78,12 +137,15 @@ fn Model.status(self, round: Int, home: Home) -> Text {
 fn Model.stretches(self, round: Int, street: Int) -> List<List<Home>> {
   missed = @homes_on(round, street).filter(it => @status(round, it) == "missed")
   var found = List<List<Home>>()
-  for parity in [1, 0] {
-    var left = missed.filter(
-      it => parity == if @is_in_sequence[street] { 1 } else { number_of(it.door) % 2 }
-    )
+  for pavement in [1, 0, 2] {
+    var left = missed.filter(home => {
+      at = @at(round, home)
+      pavement == if at == 0 { 2 } else if @is_in_sequence[street] { 1 } else { number_of(at) % 2 }
+    })
+
     while not left.is_empty() {
-      within_reach = left.count(it => number_of(it.door) <= number_of(left[0].door) + 40)
+      reach = number_of(@at(round, left[0])) + 40
+      within_reach = left.count(it => number_of(@at(round, it)) <= reach)
       found.push(left[..min(within_reach, 8)].list())
       left.remove_range(0, min(within_reach, 8))
     }
@@ -101,39 +163,73 @@ fn Model.expect_refused<T: Owned>(self, person: Int, call: ExportCall<T>, status
   expect @people[person].post_call(call).status() == status
 }
 
-// A late report was filled in before the secretary changed the household at one of its ends.
+// The doors that a walk goes past. It has none if an end doesn't subscribe, and has to.
+fn Model.passed(self, turn: Turn, side: Side, from: Said, to: Said) -> List<Int> {
+  slots = @slots(turn.round, turn.street)
+  if [from, to].any(end => not slots.any(it => it.door == end.door)) { return [] }
+  first = slots.find_where(it => from.stands_for(it.door) or to.stands_for(it.door)) else return []
+  last =
+    slots.find_last_where(it => from.stands_for(it.door) or to.stands_for(it.door)) else return []
+  slots[first..last + 1]
+    .filter(it => side == :both or (it.at != 0 and (side == :odd) == (number_of(it.at) % 2 == 1)))
+    .map(it => it.door)
+}
+
+// It has none if an exception isn't on the walk.
+fn Model.covered(self, turn: Turn, passed: [Int], skipped: [Said]) -> List<Home> {
+  if skipped.any(said => not passed.any(door => said.stands_for(door))) { return [] }
+  @homes_on(turn.round, turn.street)
+    .filter(home => passed.has(home.door) and not skipped.any(it => it.stands_for(home.door)))
+}
+
+// A late report was filled in before the secretary changed the household at one of its ends, or
+// moved a house.
 fn Model.report(edit self, turn: Turn, is_late: Bool) {
   side = Side.all[turn.choice % 3]
-  passed = all_doors.filter(door => {
-    min(turn.from, turn.to) <= door <= max(turn.from, turn.to)
-      and (side == :both or (side == :odd) == (number_of(door) % 2 == 1))
-  })
-
-  skipped = passed.filter(door => (door * 3 + number_of(door) + turn.choice) % 7 < 3)
-  doors = passed.filter(door => not skipped.has(door))
-  homes = @homes_on(turn.round, turn.street).filter(it => doors.has(it.door))
+  (from, to) = (say(turn.from, turn.choice / 3), say(turn.to, turn.choice / 9))
+  passed = @passed(turn, side, from, to)
+  skipped = passed
+    .filter(door => (door * 3 + door / 10 + turn.choice) % 7 < 2)
+    .map(door => say(door, door / 10 + turn.choice / 7))
+  homes = @covered(turn, passed, skipped)
   (round_id, street_id) = (copy @rounds[turn.round].id, copy @street_ids[turn.street])
   reporting = Server.reports.add(
     round_id,
     street_id,
     Walk {
       side,
-      from: Term(house_of(turn.from)),
-      to: Term(house_of(turn.to)),
-      // in no order, and repeated
-      exceptions: (skipped.reversed() + skipped).map(it => Term(house_of(it))),
+      from: from.term(),
+      to: to.term(),
+      exceptions: (skipped.reversed() + skipped).map(it => it.term()),  // in no order, and repeated
     },
     shown_now(@people[office], round_id, street_id, homes.map(it => house_of(it.door))),
     "",
   )
-  if is_late { @change_household(turn) }
-  is_as_shown = homes == @homes_on(turn.round, turn.street).filter(it => doors.has(it.door))
+  if is_late {
+    if turn.choice % 5 < 2 { @move_house(turn) } else { @change_household(turn) }
+  }
+
+  is_as_shown = Set.of(homes) == Set.of(@covered(turn, @passed(turn, side, from, to), skipped))
   if homes.is_empty() or not @is_open(turn.round) or not is_as_shown {
     return @expect_refused(turn.person, reporting)
   }
 
   id = @people[turn.person].send(reporting)
   @rounds[turn.round].reports.push(Entry { id, owner: turn.person, homes })
+}
+
+// Does what "All delivered" does, which has to cover just the claim's doors.
+fn Model.deliver_claim(edit self, turn: Turn) {
+  if @claims.is_empty() { return }
+  homes = copy @claims[turn.choice % @claims.size].homes
+  (houses, board) = (homes.map(it => house_of(it.door)), seen_by(@people[turn.person]))
+  street =
+    board.streets.first_where(it => it.id == @street_ids[homes[0].street]) else panic("not listed")
+  walk = stretch.walk_for(houses, street.homes()) else panic("the claim has doors")
+  id = @people[turn.person].send(
+    Server.reports.add(board.round_id, street.id, walk, street.shown(houses), "")
+  )
+  @rounds[@latest()].reports.push(Entry { id, owner: turn.person, homes })
 }
 
 fn Model.withdraw(edit self, turn: Turn) {
@@ -156,8 +252,12 @@ fn Model.claim_doors(edit self, turn: Turn) {
   homes = if turn.choice % 2 == 0 and not offered.is_empty() {
     copy offered[turn.choice / 2 % offered.size]
   } else {
-    @homes_on(turn.round, turn.street).filter(it => {
-      turn.from <= it.door <= turn.from + 45 and number_of(it.door) % 2 == number_of(turn.from) % 2
+    start = turn.from % 1000
+    @homes_on(turn.round, turn.street).filter(home => {
+      at = @at(turn.round, home)
+      (at == 0) == (start == 0)
+        and start <= at <= start + 45
+        and number_of(at) % 2 == number_of(start) % 2
     })
   }
 
@@ -167,7 +267,7 @@ fn Model.claim_doors(edit self, turn: Turn) {
     homes.map(it => house_of(it.door)),
   )
   if not @is_open(turn.round)
-      or homes.is_empty()
+      or not (1 <= homes.size <= 8)
       or homes.any(it => @status(turn.round, it) != "missed") {
     return @expect_refused(turn.person, claiming)
   }
@@ -200,13 +300,28 @@ fn Model.change_household(edit self, turn: Turn) {
   }
 
   if turn.choice % 2 == 0 {
-    subscribe(@people[office], street_id, label)
+    add_door(@people[office], street_id, label)
   } else {
-    line = "{label} {street_names[turn.street].lower_ascii().replace(" ", "  ")}, Mr Birch"
-    expect @people[office].send(Server.importing.add_list(line)) == 1
+    line = pasted(turn.from, street_names[turn.street].lower_ascii().replace(" ", "  "))
+    expect @people[office].send(Server.importing.add_list(line, has_names: true)) == 1
   }
 
   @homes.push(Home { street: turn.street, door: turn.from, joined_in_step: @step })
+}
+
+fn pasted(door: Int, street: Str) -> Text {
+  name = if door < 1000 { "" } else { "{door_names[door / 1000]}, " }
+  "{name}{label_of(door % 1000)} {street}, Mr Birch"
+}
+
+// Places one of the street's named houses after a number, or clears its place.
+fn Model.move_house(edit self, turn: Turn) {
+  houses = @homes.filter(it => it.street == turn.street and is_named(it.door))
+  if houses.is_empty() { return }
+  (house, at) = (houses[turn.choice / 5 % houses.size], turn.to % 1000)
+  moving = placing(@people[office], @street_ids[turn.street], label_of(house.door), label_of(at))
+  _ = @people[office].send(moving)
+  @places[house] = at
 }
 
 fn Model.renumber(edit self, street: Int) {
@@ -236,6 +351,7 @@ fn Model.close(edit self, round: Int) {
   if not @is_open(round) { return @expect_refused(office, closing) }
   @people[office].send(closing)
   @rounds[round].ended_with = copy @homes
+  @rounds[round].ended_places = copy @places
   @claims.clear()
 }
 
@@ -308,12 +424,12 @@ fn Model.compare(self, turn: Turn) {
     (
       copy names[held.owner],
       copy @street_ids[held.homes[0].street],
-      left.map(it => house_of(it.door)),
+      left.map(it => house_of(it.door)).sorted(),
     )
   })
 
   expect viewer.send(Server.claims.list())
-      .map(it => (copy it.holder, copy it.street_id, copy it.houses))
+      .map(it => (copy it.holder, copy it.street_id, it.houses.sorted()))
     == to_do.filter(it => not it.2.is_empty())
 }
 
@@ -341,8 +457,8 @@ fn set_up_model() -> Model {
     }
   }
 
-  lines = model.homes.map(it => "{label_of(it.door)} {street_names[it.street]}, Mrs Ash")
-  _ = model.people[office].send(Server.importing.add_list(lines.join("\n")))
+  lines = model.homes.map(it => pasted(it.door, street_names[it.street]))
+  _ = model.people[office].send(Server.importing.add_list(lines.join("\n"), has_names: true))
   model.renumber(2)
   model.open()
   model
@@ -374,7 +490,7 @@ fn play_evenings(seed: Int, steps: Int) {
 
       // Little can be done between rounds, so those spells are kept short.
       is_time_to_open = not model.is_open(model.latest()) and rng.below(4) == 0
-      match if is_time_to_open { 38 + rng.below(2) } else { rng.below(40) } {
+      match if is_time_to_open { 45 + rng.below(2) } else { rng.below(47) } {
         0..=7 => model.report(turn, is_late: false)
         8..=11 => model.withdraw(turn)
         12..=20 => model.claim_doors(turn)
@@ -388,7 +504,9 @@ fn play_evenings(seed: Int, steps: Int) {
           start([])
         }
         36..=37 => model.close(turn.round)
-        38 => model.reopen(turn.round)
+        38..=42 => model.move_house(turn)
+        43..=44 => model.deliver_claim(turn)
+        45 => model.reopen(turn.round)
         else => model.open()
       }
 
