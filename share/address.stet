@@ -1,5 +1,6 @@
 // The parts of an address.
 import ./house { House }
+import ./street_name
 
 // A form shows the message that follows a `where`.
 pub type StreetName = Text
@@ -21,6 +22,13 @@ pub data Address { street_id: Text, house: House }
 pub type AddressKey = (Text, Int, Int, Text)
 
 pub fn Address.key(self) -> AddressKey { (@street_id, @house.number, @house.letter, @house.name) }
+
+// It's the same for every way of typing one address.
+pub type AddressSpelling = (Text, Int, Int, Text)
+
+pub fn spelling_of(key: AddressKey) -> AddressSpelling {
+  (key.0, key.1, key.2, street_name.key(key.3))
+}
 
 // No two doors share a key, so 17 and 17A can't take each other's household or claim.
 pub proof fn keys_tell_doors_apart(a: Address, b: Address) {

@@ -136,10 +136,28 @@ pub fn walk_for(houses: [House], subscribers: [Home]) -> Walk? {
       and not houses.has(door.house)
   })
 
-  Walk {
+  walked = Walk {
     side,
     from: term.just(first.house, subscribers),
     to: term.just(last.house, subscribers),
     exceptions: passed.map(door => term.just(door.house, subscribers)),
   }
+
+  prove every door in subscribers {
+    walked.excepts(door.house) == (any other in passed { other.house == door.house })
+  }
+
+  prove if has_no_house_twice(subscribers) {
+    walked.from.home_among(subscribers) is some(from)
+      and from.position() == first.position()
+      and walked.to.home_among(subscribers) is some(to)
+      and to.position() == last.position()
+  }
+
+  prove if has_no_house_twice(subscribers) {
+    walked.route(subscribers) is some(route)
+      and every door in subscribers { route.covers(door) == houses.has(door.house) }
+  }
+
+  walked
 }

@@ -114,8 +114,27 @@ pub fn Walk.tidied(self, subscribers: [Home]) -> Walk {
 
   var distinct = @exceptions.sorted()
   distinct.dedup()
-  in_order = distinct.map(term => door_order(term, subscribers)).sorted()
-  Walk { ..self, exceptions: in_order.map(((_, term)) => term) }
+  keyed = distinct.map(term => door_order(term, subscribers))
+  prove every i in 0..keyed.size { keyed[i].1 == distinct[i] }
+  prove every i in 0..keyed.size {
+    every j in 0..i { keyed[i] != keyed[j] }
+  }
+
+  in_order = keyed.sorted()
+  prove every i in 0..in_order.size {
+    in_order[i] == door_order(in_order[i].1, subscribers) and distinct.has(in_order[i].1)
+  }
+
+  prove every term in distinct { in_order.has(door_order(term, subscribers)) }
+  prove every i in 0..in_order.size {
+    every j in 0..i { in_order[i] != in_order[j] }
+  }
+
+  exceptions = in_order.map(((_, term)) => term)
+  prove every i in 0..in_order.size { exceptions[i] == in_order[i].1 }
+  prove every term in distinct { exceptions.has(term) }
+  prove every term in @exceptions { distinct.has(term) }
+  Walk { ..self, exceptions }
 }
 
 pub spec fn Walk.says_the_same_as(self, other: Walk) -> Bool {

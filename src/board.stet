@@ -2,6 +2,7 @@
 import unicode
 import server/backend { Staff }
 import ../share/address { Address, AddressKey }
+import ../share/home { comes_before }
 import ../share/standing { Board, Status }
 import ../share/standing
 import ./access
@@ -29,6 +30,7 @@ pub fn of(db: State, round_id: Str, round: Round) -> Board {
   }
 
   claim every street in result.streets { offers_its_missed_doors(street) }
+  claim every street in result.streets { is_in_street_order(street) }
 
   // A door is known by its street, so no street is shown twice or under another's name.
   claim every i in 0..result.streets.size {
@@ -122,6 +124,12 @@ spec fn has_no_door_twice(street: standing.Street) -> Bool {
   }
 }
 
+spec fn is_in_street_order(street: standing.Street) -> Bool {
+  every i in 1..street.doors.size {
+    not comes_before(street.doors[i].home(), street.doors[i - 1].home())
+  }
+}
+
 fn tally_of(db: State, round_id: Str, street_id: Str) -> Tally {
   claim if db.is_valid() {
     every listing: Listing {
@@ -149,6 +157,7 @@ fn street_in(
   claim if db.is_valid() { is_as_saved(db, round_id, round, result) }
   claim if db.is_valid() and round.closing is none { has_no_door_twice(result) }
   claim offers_its_missed_doors(result)
+  claim is_in_street_order(result)
 
   done = tally_of(db, round_id, street_id)
   entries = listings_in(db, round, street_id).map(listing => {
@@ -174,6 +183,10 @@ fn listings_in(db: State, round: Round, street_id: Str) -> List<Listing> {
     every listing: Listing {
       result.has(listing) == (listing.street_id == street_id and takes_part(db, round, listing))
     }
+  }
+
+  claim every i in 1..result.size {
+    result[i - 1].home().position() <= result[i].home().position()
   }
 
   closing = round.closing else return db.listings_on(street_id)

@@ -5,7 +5,7 @@ import ../share/address { Address, Note, SubscriberName }
 import ../share/house
 import ../share/house { House, HouseNumber, Name }
 import ./access
-import ./state { Household, State }
+import ./state { Household, State, adds_no_twin }
 
 // `place` is the number that a named house is placed after, as it's typed.
 pub data Details { name: SubscriberName, note: Note = "", place: Text = "" }
@@ -43,6 +43,8 @@ export mutation add(
   details: Details,
   label: Text = "",
 ) {
+  claim adds_no_twin(old db, db)
+
   street = access.street(db, street_id)
   address = Address { street_id, house: read_door(number, label) }
   if db.door_at(address) is some(twin) {

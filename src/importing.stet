@@ -3,7 +3,7 @@ import calls
 import server/backend { Staff, Tx }
 import ../share/address { Address, AddressKey, StreetName }
 import ../share/address_list
-import ./state { State, Street }
+import ./state { State, Street, adds_no_twin }
 
 // Returns how many were new. Those that are already listed are left as they are.
 export mutation add_list(
@@ -20,8 +20,8 @@ export mutation add_list(
   // Nor does anything become a flat's label or a house's name, unless it's said to have those.
   claim has_names or adds_no_name(old db, db)
 
-  // A house that's already listed keeps its place.
-  claim leaves_households_alone(old db, db)
+  // A house that's already listed keeps its place, however the list spells it.
+  claim leaves_households_alone(old db, db) and adds_no_twin(old db, db)
 
   add_lines(edit db, edit tx, text, has_notes, has_names)
 }
@@ -66,6 +66,7 @@ fn add_lines(edit db: State, edit tx: Tx, text: Str, has_notes: Bool, has_names:
       db.streets_spelled(key) <= max(1, (old db).streets_spelled(key))
     }
 
+    invariant adds_no_twin(old db, db)
     invariant db.last_serial >= (old db).last_serial
     invariant every key: AddressKey {
       identical(db.households.row(key), (old db).households.row(key))

@@ -26,15 +26,30 @@ pub fn State.street_named(self, name: Str) -> Text? {
   (closest else try alike.first()).0
 }
 
+// How many flats or named houses have this spelling.
+spec fn State.doors_spelled(self, key: AddressSpelling) -> Int {
+  @households.rows_with(it => it.spelling, key).size()
+}
+
+// No flat has been given the label of another at its number, nor a house the name of another on its
+// street. The store would refuse that, but without saying why.
+pub spec fn adds_no_twin(before: State, after: State) -> Bool {
+  every key: AddressSpelling {
+    after.doors_spelled(key) <= max(1, before.doors_spelled(key))
+  }
+}
+
 // The subscriber's door at this address, however its label or its name is typed.
 pub fn State.door_at(self, address: Address) -> House? {
-  household = if address.house.name == "" {
-    try @households.get(address.key())
-  } else {
-    (try @households.find(it => it.spelling, (address.street_id, address.house.spelling()))).1
+  claim if @households.has(address.key()) { result == address.house }
+  claim if result is none and address.house.name != "" {
+    @doors_spelled(spelling_of(address.key())) == 0
   }
 
-  household.address.house
+  if @households.has(address.key()) { return address.house }
+  if address.house.name == "" { return none }
+  (_, twin) = try @households.find(it => it.spelling, spelling_of(address.key()))
+  twin.address.house
 }
 
 // Every subscriber in the village.
@@ -64,6 +79,10 @@ pub fn State.listings_on(self, street_id: Str) -> List<Listing> {
     }
   }
 
+  claim every i in 1..result.size {
+    result[i - 1].home().position() <= result[i].home().position()
+  }
+
   rows = @households.all().under(street_id).to_list()
   spec keys = rows.map(row => row.0)
   prove every i in 0..rows.size {
@@ -78,7 +97,23 @@ pub fn State.listings_on(self, street_id: Str) -> List<Listing> {
 }
 
 pub fn State.homes_on(self, street_id: Str) -> List<Home> {
+  claim if @is_valid() { has_no_house_twice(result) }
+  claim if @is_valid() {
+    every door: Home {
+      result.has(door)
+        == (@households.row(Address { street_id, house: door.house }.key())?.listing().home()
+          == door)
+    }
+  }
+
   @listings_on(street_id).map(listing => listing.home())
+}
+
+// A street's subscribers say where a walk's end is, just as the saved rows do.
+pub proof fn ends_are_as_saved(db: State, street_id: Text, end: Term) {
+  claim if db.is_valid() {
+    end.home_among(db.homes_on(street_id)) == end_on(db, street_id, end)
+  }
 }
 
 // Whether a term stands for any subscriber's door.

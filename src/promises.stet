@@ -54,6 +54,28 @@ spec fn newcomers_are_missed(before: State, after: State) -> Bool {
   }
 }
 
+// A change that gives a house another place, or none, leaves it the same household with the same
+// newsletters and the same claim, and leaves every round and every report as it was.
+spec fn moves_change_nothing_else(before: State, after: State) -> Bool {
+  every key: AddressKey {
+    if before.households.row(key) is some(was)
+        and after.households.row(key) is some(moved)
+        and moved.place != was.place {
+      moved.address == was.address
+        and moved.serial == was.serial
+        and after.claims.row(key) == before.claims.row(key)
+        and every round_id: Text {
+          after.has_had_newsletter(round_id, moved.listing())
+              == before.has_had_newsletter(round_id, was.listing())
+            and after.rounds.row(round_id) == before.rounds.row(round_id)
+            and every id: Text {
+              after.reports.row((round_id, id)) == before.reports.row((round_id, id))
+            }
+        }
+    }
+  }
+}
+
 // While a round stays closed, it keeps its addresses and its reports.
 spec fn closed_rounds_stand(before: State, after: State) -> Bool {
   every round_id: Text {

@@ -48,6 +48,9 @@ export mutation add(
     fail calls.invalid("There are no subscribers on that part of {street.name}.")
   }
 
+  proof state.ends_are_as_saved(db, street_id, tidy.from)
+  proof state.ends_are_as_saved(db, street_id, tidy.to)
+
   id = tx.new_id()
   db.reports.insert((round_id, id), Report {
     street_id,

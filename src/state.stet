@@ -10,9 +10,11 @@ import server/members
 import server/private_rows { Private }
 import server/saved_state { Tx }
 import server/store
-import ../share/address { Address, AddressKey, Note, Numbering, StreetName, SubscriberName }
-import ../share/home { Home }
-import ../share/house { House, HouseNumber, Spelling }
+import ../share/address {
+  Address, AddressKey, AddressSpelling, Note, Numbering, StreetName, SubscriberName, spelling_of,
+}
+import ../share/home { Home, has_no_house_twice }
+import ../share/house { House, HouseNumber }
 import ../share/round { Issue }
 import ../share/street_name
 import ../share/term { Term }
@@ -52,12 +54,12 @@ pub data Household {
 pub data Subscriber { name: SubscriberName }
 
 // A table's key has a label or a name as it was spelled, and this finds it by any other spelling.
-pub data HouseholdIndexes { spelling: store.Index<(Text, Spelling)> }
+// It's unique, so the store refuses a twin.
+pub data HouseholdIndexes { spelling: store.Index<AddressSpelling> }
 
 pub HouseholdIndexes is store.Indexes<AddressKey, Household> {
-  fn add_keys(edit self, _key: AddressKey, row: Household) {
-    Address { street_id, house } = row.address
-    if house.name != "" { @spelling.add_unique((street_id, house.spelling())) }
+  fn add_keys(edit self, key: AddressKey, _row: Household) {
+    if key.3 != "" { @spelling.add_unique(spelling_of(key)) }
   }
 }
 
@@ -295,6 +297,7 @@ pub State is saved_state.Stored {
       proved require if before.is_valid() { new_reports_deliver_their_walks(before, after) }
       proved require if before.is_valid() { newcomers_are_missed(before, after) }
       proved require if before.is_valid() { new_claims_are_missed(before, after) }
+      proved require if before.is_valid() { moves_change_nothing_else(before, after) }
       proved require closed_rounds_stand(before, after)
       proved require if one_round_is_open_at_most(before) { one_round_is_open_at_most(after) }
     }

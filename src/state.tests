@@ -114,6 +114,17 @@ test "no street is listed twice" {
   }))
 }
 
+test "a flat or a named house is found by any spelling, at its own address alone" {
+  var db = sample_state()
+  for label in ["9 Flat 1", "The Forge"] {
+    db.add_household(door(label), "Mr Birch", "", Moment.epoch())
+  }
+
+  expect ["9 FLAT-1", "the  forge", "9", "9A Flat 1", "Flat 1"].map(
+    it => db.door_at(door(it))?.label() else ""
+  ) == ["9 Flat 1", "The Forge", "", "", ""]
+}
+
 test "twin streets that an earlier release saved are found, and can be edited" {
   var before = sample_state()
   before.streets.insert("twin", Street { name: "Mill  Lane" })
