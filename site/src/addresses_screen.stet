@@ -21,7 +21,7 @@ view AddressesScreen() at "/addresses" in Shell {
 
   <Heading
     title="Addresses"
-    detail="{@everyone.size.with_noun("household", "households")}. Volunteers see the addresses and notes, but not the names."
+    detail="{@everyone.size.with_noun("household", "households")}. Volunteers see the addresses and notes, but not the subscribers' names."
   >
     <button on.click={@is_pasting = true}>
       <Icon name={icons.clipboard_paste}/>"Paste a list"

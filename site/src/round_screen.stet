@@ -1,7 +1,6 @@
 // The first screen, which shows how the open round stands and what's left to walk.
 import icons { Icon }
 import widgets/toasts
-import ../../share/house
 import ../../share/house { House }
 import ../../share/standing { Board, Street }
 import ../../src/board
@@ -69,7 +68,7 @@ view FreeStretches(current: Board) {
       <ul class="stretches">
         for street in current.streets {
           for houses in street.stretches.map(homes => homes.map(it => it.house))
-              key house.list(houses) {
+              key houses.map(it => it.label()).join(",") {
             <FreeStretch round_id={current.round_id} street={street} houses={houses}/>
           }
         }
