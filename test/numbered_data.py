@@ -60,3 +60,9 @@ def check_rounds():
 for _ in range(2):
     with running():
         check_rounds()
+
+with running():
+    mill = call("board/current")["streets"][0]["id"]
+    call("households/add", street_id=mill, number="", label="The Old Chapel", details={"name": "Mr Oak", "place": "3"})
+    first_three = [(door["house"]["name"], door["status"]) for door in call("board/current")["streets"][0]["doors"][:3]]
+    assert first_three == [("", "delivered"), ("The Old Chapel", "missed"), ("", "missed")], first_three
