@@ -25,7 +25,11 @@ dialog { text-align: start }
 .empty .row { justify-content: center; margin-top: 0.75rem }
 
 /* Up to this width, the look puts the navigation at the bottom. */
-@media (width <= 48rem) { .toasts { --toasts-inset: auto 1rem calc(4.5rem + env(safe-area-inset-bottom)) auto } }
+@media (width <= 48rem) {
+  :root { --above-nav: calc(4.5rem + env(safe-area-inset-bottom)) }
+  .toasts { --toasts-inset: auto 1rem var(--above-nav) auto }
+  #notices { bottom: var(--above-nav) }
+}
 
 .with-aside { display: grid; gap: 2rem; grid-template-columns: minmax(0, 1fr); align-items: start }
 @media (width > 56rem) { .with-aside { grid-template-columns: minmax(0, 1fr) 20rem } }

@@ -133,6 +133,18 @@ test "of two who see a stretch as free, the slower is told who has it" with scen
   })
 }
 
+test "on a phone, a refusal leaves the navigation clear" with scenarios, test_tabs {
+  in_village(v => {
+    tab = v.ann.open_tab("/")
+    tab.resize(390, 800)
+    tab.set_network(:late_request(2s))
+    tab.click("Claim Mill Lane 43")
+    v.bo.send(v.claiming("43"))
+    expect becomes_true(10s, () => tab.is_visible("Bo has already claimed 43 Mill Lane."))
+    expect not tab.bounding_box(css("#notices")).overlaps(tab.bounding_box(css("header > nav")))
+  })
+}
+
 test "a claim and its report are each saved once, whatever the network does"
     with scenarios, test_tabs {
   in_village(v => {
