@@ -1,17 +1,16 @@
 # Notes
 
 ## Open questions
-The brief doesn't settle these. Each says what the app does today.
+This says what the app does today.
 
-- **What if a volunteer has chosen a side, and then starts at an unplaced house?** A first tap on one takes both sides, whatever was chosen. If its name is typed, the chosen side stands, and the house isn't covered.
-- **Is `Rose Cottage, 9 Mill Lane` in a pasted list a house or a flat?** A flat at 9, since it's written just as `Flat 2, 9 Mill Lane` is. The preview says which it has read.
+- **Should a volunteer be able to find a door by its subscriber's name?** The ticket for "Find a door" has the box look in names, and doesn't say for whom. But a volunteer never sees a subscriber's name, and one who typed `ash` would learn where Mrs Ash lives. So only a secretary's search looks in names, and a volunteer's looks in addresses and notes.
 
 ## Rules that always hold
 
 ### Who may see and do what
 - A visitor sees nothing but the forms for signing in. Nobody joins without the secretary's invitation.
 - A volunteer sees the open round: its doors, their notes, and everyone's reports and claims.
-- A volunteer never sees a subscriber's name, or anyone's email address.
+- A volunteer never sees a subscriber's name, or anyone's email address. Nor does a subscriber's name change what a volunteer's search finds.
 - Nothing in a pasted list becomes a note for volunteers unless the secretary has said that the list has notes.
 - Nothing in a pasted list becomes a flat's label or a house's name unless the secretary has said that the list has them.
 - Only a secretary changes the addresses or a house's place, opens or closes a round, looks at a closed one, or manages accounts. A secretary can also do all that a volunteer can.
@@ -39,6 +38,10 @@ The brief doesn't settle these. Each says what the app does today.
 - Changing a house's place never changes whether it has had its newsletter, who has claimed it, or any closed round.
 - No door and no street is listed twice. Two flats at one number can't share a label, nor two houses on one street a name.
 
+### Finding a door
+- A door that's found is delivered, claimed or missed just as its street's drawing shows it.
+- Searching changes nothing that's saved.
+
 ## Other rules that a user would notice
 - A house number is from 1 to 9999, and may end in one letter.
 - A flat has a number and a label, and a named house has only a name. Number 9 and each of its flats are separate doors.
@@ -52,7 +55,7 @@ The brief doesn't settle these. Each says what the app does today.
 - A range takes in all that its ends stand for, and everything between them, on its side. So an unplaced house is covered only by a walk on both sides that has an unplaced house as an end.
 - A tap means just the door that was tapped. Tapping one door of an excepted number takes back that door alone.
 - A range can run either way, so 41 to 3 is the same as 3 to 41. A number at its end needn't be a subscriber's.
-- Until a volunteer chooses a side, the form takes the side of its first end, or both if that's an unplaced house or the street is numbered in sequence. Once a walk has begun, a tap never changes its side. With no second end, a report is of all that the first stands for.
+- Until a volunteer chooses a side, the form takes the side of its first end, or both if that's an unplaced house or the street is numbered in sequence. A first tap on an unplaced house takes both sides even if one was chosen, while typing its name leaves the chosen side. Once a walk has begun, a tap never changes its side. With no second end, a report is of all that the first stands for.
 - Changing the report form's street clears its ends and exceptions. Its side stays as it was chosen.
 - A report is refused if it covers no subscriber, or if an exception isn't on the walk, since either is probably a slip. A number is on the walk if any part of what it stands for is.
 - Each of a report's exceptions is saved once, in door order. A report is refused if more than 100 different exceptions stand for no subscriber's door on that street. Reports that were saved before this rule stay as they are.
@@ -74,12 +77,18 @@ The brief doesn't settle these. Each says what the app does today.
 - Two street names are the same street when they differ only in case, spacing, apostrophes, full stops, commas, hyphens or invisible characters. So St. Mary’s Close is St Marys Close. But "Mill Ln" isn't Mill Lane, and Greenway isn't Green Way. Twins that were saved before this rule stay, until the secretary moves their households or renames one.
 - A street can be removed only if it has no subscribers and no round mentions it.
 - A pasted list of addresses is added whole or not at all. Addresses that are already listed are left as they are, so a house keeps its place.
-- A pasted list takes `Flat 2, 9 Mill Lane, Mr Oak`, `Rose Cottage, Mill Lane, Mrs Ash` and `Rose Cottage (after 17), Mill Lane, Mrs Ash`. In a spreadsheet's row, such an address may be one cell or two. The preview shows each label, name and place.
+- A pasted list takes `Flat 2, 9 Mill Lane, Mr Oak`, `Rose Cottage, Mill Lane, Mrs Ash` and `Rose Cottage (after 17), Mill Lane, Mrs Ash`. `Rose Cottage, 9 Mill Lane` is a flat at 9. In a spreadsheet's row, such an address may be one cell or two. The preview shows each label, name and place.
 - The box that says that a pasted list has house names or flats is off whenever the dialog opens. While it's off, a list with a line that starts with a letter is refused, even if that address is already listed.
 - In a pasted list, each household is on one line. A line with tabs is a spreadsheet's row. In any other, plain or curly quotes keep a comma inside a name or a note.
 - The box that says that a pasted list has notes is off whenever the dialog opens. While it's off, a list with anything in the cell after a name is refused, even if that address is already listed. The refusal names the first line with this or any other mistake.
 - Above its households, a pasted list's preview names each street that it will add, once and as it's first spelled, with its number of households. A door that's in the list twice counts once. If no street is new, it says so.
 - A pasted list adds the streets that are new, but is refused if one's name starts like the rest of a house number, as in "17 A Mill Lane" or "17 & 19 Mill Lane". A street that's really called so, such as Y Maes, has to be added first.
+- While a round is open, Streets has a box called "Find a door". It looks in each door's address and its note, and for a secretary in its subscriber's name too. The address is the number, the label or the house's name, and the street, but not a house's place.
+- A door is found if each typed word is the start of one of its words, in any order. A typed word that begins with a digit has to be a whole word, so 17 finds neither 170 nor 17A.
+- A search counts case, spacing and punctuation as street names do. So `obrien` finds O'Brien and `flat-2` finds Flat 2, but accents count, and a bracket or a slash is part of its word.
+- The results follow the typing and the round, and take the drawings' place. Each has the door's full address, its note, how it stands and by whom, but never a subscriber's name. They're in the order of Streets. The first 50 are shown, with how many more there are, or else the page says that no door matches.
+- With no word in the box, Streets has its drawings, and prints without the box. The figures at its top are always the whole round's.
+- What's typed in the box is kept neither in the page's address nor on the device, since it may be a subscriber's name.
 - On a phone, labels and names can be read in full wherever a door is drawn, and toasts leave the bottom navigation clear.
 - The sample village can only be loaded into an empty address book.
 - People may respell their own name, and an address can be invited again under the name that it has. A withdrawn invitation frees its name.
