@@ -1,0 +1,48 @@
+// Finds doors on a round's board, from a few typed words.
+import unicode
+import ./address { Address, AddressKey }
+import ./standing { Board, Door, Street }
+import ./street_name
+
+const most_shown = 50
+
+// Subscribers' names, by door. A volunteer has none.
+pub type Names = Map<AddressKey, Text>
+
+// A door of the board, and the words that it can be found by.
+pub data Entry { street_id: Text, address: Text, door: Door, words: List<Text> }
+
+// `more` is how many others match.
+pub data Found { shown: List<Entry>, more: Int }
+
+// Case, spacing and punctuation count as they do in street names.
+pub fn words_of(text: Str) -> List<Text> {
+  unicode.words(street_name.key(text)).map(word => Text(word))
+}
+
+// Every door, in the board's order. This is the slow part, so it isn't redone for each letter.
+pub fn index(board: Board, names: Names) -> List<Entry> {
+  board.streets.flat_map(street => street.doors.map(door => entry_for(street, door, names)))
+}
+
+fn entry_for(street: Street, door: Door, names: Names) -> Entry {
+  address = door.house.on(street.name)
+  name = names.get(Address { street_id: street.id, house: door.house }.key()) else ""
+  Entry { street_id: street.id, address, door, words: words_of("{address} {door.note} {name}") }
+}
+
+pub fn find(entries: [Entry], typed: [Text]) -> Found {
+  matching = entries.filter(entry => typed.all(word => is_among(word, entry.words)))
+  count = min(matching.size, most_shown)
+  Found { shown: matching[..count].list(), more: matching.size - count }
+}
+
+// A number has to be a whole word, or 17 would find 170 and 17A.
+fn is_among(typed: Str, words: [Text]) -> Bool {
+  if starts_with_a_digit(typed) { return words.any(word => word == typed) }
+  words.any(word => word.starts_with(typed))
+}
+
+fn starts_with_a_digit(word: Str) -> Bool {
+  not unicode.split_prefix_where(word, unicode.is_digit).0.is_empty()
+}
