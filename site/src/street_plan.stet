@@ -71,7 +71,7 @@ pub view DoorSign(door: Door) {
   </span>
 }
 
-fn standing_of(door: Door) -> Text {
+pub fn standing_of(door: Door) -> Text {
   match door.status {
     :delivered => "delivered by {locale.list(door.people)}"
     :claimed => "claimed by {locale.list(door.people)}"

@@ -1,17 +1,27 @@
 // Every street, door by door. A printout of this serves as a walking list.
 import ../../share/house
+import ../../share/search
 import ../../share/standing { Street }
 import ../../src/board
+import ./door_search { FoundDoors, SearchBox }
 import ./layout { Heading, Shell }
 import ./progress { NoRound, Progress }
 import ./street_plan { DoorNotes, StreetPlan }
 
 view StreetsScreen() at "/streets" in Shell {
   live current = await Server.board.current()
+  var typed = ""
+  live words = search.words_of(@typed)
 
   if @current is some(current) {
-    <Heading title="Streets" detail="{current.issue.title}, door by door."/>
+    <Heading title="Streets" detail="{current.issue.title}, door by door.">
+      <SearchBox typed={edit @typed} has_words={not @words.is_empty()}/>
+    </Heading>
     <Progress board={current}/>
+    if not @words.is_empty() {
+      <FoundDoors board={current} words={@words}/>
+      return
+    }
     <div class="streets">
       for street in current.streets {
         <StreetCard street={street}>

@@ -1,0 +1,155 @@
+// "Find a door", on Streets.
+import calls { Edit }
+import test_tabs { BrowserTab, css }
+import server/scenarios { becomes_true }
+import ../share/walk { along }
+import ./account
+import ./board { seen_by }
+import ./importing
+import ./main { play }
+import ./people { secretary, volunteer }
+import ./rounds { open_round }
+import ./village { Village }
+
+with scenarios, test_tabs
+
+const addresses = """
+  3 Mill Lane, Mr Elm
+  9 Mill Lane, Ms Yew
+  Flat 2, 9 Mill Lane, Mrs Ash
+  17 Mill Lane, Mr O'Brien, Side gate
+  Rose Cottage (after 17), Mill Lane, Mr Fir
+  17A Mill Lane, Mrs Nash
+  19 Mill Lane, Dr Box
+  9 Church Row, Mr Ashby
+  Rose Cottage, Church Row, Ms Pine
+  """
+
+// Ann has delivered Mill Lane's first three doors, and Bo has claimed its other four.
+fn in_spring(scene: fn(Village)) {
+  play(() => {
+    office = secretary()
+    _ = office.send(Server.importing.add_list(addresses, has_notes: true, has_names: true))
+    round = open_round(office, "Spring")
+    [church, mill] = seen_by(office).streets.map(it => copy it.id) else panic("two are listed")
+    v = Village { office, ann: volunteer("Ann"), bo: volunteer("Bo"), round, mill, church }
+    _ = v.ann.send(v.report(along(:odd, "3", "9"), "3, 9, 9 Flat 2"))
+    v.bo.send(v.claiming("17, Rose Cottage, 17A, 19"))
+    scene(v)
+  })
+}
+
+fn results(tab: BrowserTab) -> List<Text> {
+  (doors, standings) = (tab.texts(css(".found strong")), tab.texts(css(".found .standing")))
+  List.filled_by(doors.size, i => "{doors[i]}: {standings[i]}")
+}
+
+fn find(tab: BrowserTab, typed: Str) -> List<Text> {
+  tab.type("Find a door", typed)
+  results(tab)
+}
+
+fn add_long_road(v: Village) {
+  lines = List.filled_by(60, i => "{i + 1} Long Road, Mr Oak")
+  _ = v.office.send(Server.importing.add_list(lines.join("\n")))
+}
+
+test "a volunteer finds a house by its name, its street or its note" {
+  in_spring(v => {
+    tab = v.ann.open_tab("/streets")
+    expect find(tab, "rose cot")
+      == ["Rose Cottage, Church Row: missed", "Rose Cottage, Mill Lane: claimed by Bo"]
+    expect tab.count(css(".street")) == 0 and tab.texts(css(".outcome")).join("") == ""
+    expect find(tab, "mill  ROSE") == ["Rose Cottage, Mill Lane: claimed by Bo"]
+    expect find(tab, "gate") == ["17 Mill Lane: claimed by Bo"]
+    expect tab.texts(css(".found small")) == ["Side gate"]
+  })
+}
+
+test "a number finds its door and its flats, but no other number, and no house after it" {
+  in_spring(v => {
+    tab = v.ann.open_tab("/streets")
+    expect find(tab, "9") == [
+      "9 Church Row: missed",
+      "9 Mill Lane: delivered by Ann",
+      "Flat 2, 9 Mill Lane: delivered by Ann",
+    ]
+    expect find(tab, "flat-2") == ["Flat 2, 9 Mill Lane: delivered by Ann"]
+    expect find(tab, "17") == ["17 Mill Lane: claimed by Bo"]
+    expect find(tab, "17a") == ["17A Mill Lane: claimed by Bo"]
+  })
+}
+
+test "the page says if no door matches, and draws the streets again when there's no word" {
+  in_spring(v => {
+    tab = v.ann.open_tab("/streets")
+    as_it_was = tab.texts(css(".street"))
+    expect tab.texts(css(".street h2")) == ["Church Row", "Mill Lane"]
+    for (typed, no_word) in [("1", ""), ("ottage", "   "), ("rose gate", "...")] {
+      expect find(tab, typed).is_empty() and tab.is_visible("No door matches.")
+      expect tab.count(css(".street")) == 0
+      expect tab.texts(css(".figures dd")) == ["3 of 9", "4", "2"]
+
+      expect find(tab, no_word).is_empty() and not tab.is_visible("No door matches.")
+      expect tab.texts(css(".street")) == as_it_was
+    }
+
+    tab.type("Find a door", each("", "rose"))
+    v.office.send(Server.rounds.close(v.round))
+    expect becomes_true(5s, () => tab.is_visible("No round is open"))
+    expect tab.count(css("input")) == 0 and not tab.screen().contains("rose")
+    expect not v.office.open_tab("/issues/{v.round}").is_visible("Find a door")
+  })
+}
+
+test "a result keeps up with the round" {
+  in_spring(v => {
+    tab = v.ann.open_tab("/streets")
+    expect find(tab, "17a") == ["17A Mill Lane: claimed by Bo"]
+    v.bo.open_tab("/").click("All delivered: Mill Lane 17 to 19")
+    expect becomes_true(5s, () => results(tab) == ["17A Mill Lane: delivered by Bo"])
+    expect tab.value("Find a door") == "17a" and tab.is_focused("Find a door")
+    expect tab.texts(css(".figures dd")) == ["7 of 9", "0", "2"]
+  })
+}
+
+test "on a phone, the first 50 doors are listed in order, and the rest are counted" {
+  in_spring(v => {
+    add_long_road(v)
+    tab = v.ann.open_tab("/streets")
+    tab.resize(390, 800)
+    expect find(tab, "long") == List.filled_by(50, i => "{i + 1} Long Road: missed")
+    expect tab.is_visible("And 10 more doors. Type more to narrow them down.")
+    expect not tab.overflows_horizontally(css("html"))
+    expect tab.bounding_boxes(css(".standing")).all(it => it.height < 30.0)  // Each is one line.
+    expect find(tab, "long 60") == ["60 Long Road: missed"]
+    expect tab.texts(css(".outcome")).join("") == ""
+  })
+}
+
+test "on a phone, the longest address, note and volunteer's name all fit" {
+  in_spring(v => {
+    line = "{"W".repeat(40)}, 9999Z {"W".repeat(60)}, Mr Oak, {"W".repeat(200)}"
+    _ = v.office.send(Server.importing.add_list(line, has_notes: true, has_names: true))
+    _ = v.bo.send(Server.account.rename(Edit.of("Bo", "W".repeat(100))))
+    tab = v.ann.open_tab("/streets")
+    tab.resize(390, 800)
+    for typed in ["www", "gate"] {
+      expect find(tab, typed).size == 1 and not tab.overflows_horizontally(css("html"))
+      for part in tab.bounding_boxes(css(".find, .found strong, .found small, .standing")) {
+        expect part.x >= 0.0 and part.x + part.width <= 390.0
+      }
+    }
+  })
+}
+
+test "a printout has the box only if there's a word in it" {
+  in_spring(v => {
+    tab = v.ann.open_tab("/streets")
+    typed = each("", "...", "rose")
+    tab.type("Find a door", typed)
+    tab.set_printing(true)
+    expect tab.is_visible(css(".find")) == (typed == "rose")
+    expect tab.is_visible(css(".street h2", text: "Mill Lane")) == (typed != "rose")
+  })
+}
