@@ -1,13 +1,15 @@
 // "Find a door", on Streets.
 import calls { Edit }
 import test_tabs { BrowserTab, css }
-import server/scenarios { becomes_true }
+import server/scenarios { becomes_true, checkpoint, stored_rows, wait }
 import ../share/walk { along }
 import ./account
 import ./board { seen_by }
+import ./households
 import ./importing
 import ./main { play }
-import ./people { secretary, volunteer }
+import ./people { invited, secretary, volunteer }
+import ./people
 import ./rounds { open_round }
 import ./village { Village }
 
@@ -151,5 +153,105 @@ test "a printout has the box only if there's a word in it" {
     tab.set_printing(true)
     expect tab.is_visible(css(".find")) == (typed == "rose")
     expect tab.is_visible(css(".street h2", text: "Mill Lane")) == (typed != "rose")
+  })
+}
+
+// ## Subscribers' names
+
+test "the secretary finds a door by its subscriber's name" {
+  in_spring(v => {
+    tab = v.office.open_tab("/streets")
+    flat = "Flat 2, 9 Mill Lane: delivered by Ann"
+    expect find(tab, "ash") == ["9 Church Row: missed", flat]
+    expect find(tab, "Mrs. Ash") == [flat] and find(tab, "ash mill") == [flat]
+    expect find(tab, "OBRIEN") == ["17 Mill Lane: claimed by Bo"]
+    expect tab.texts(css(".found small")) == ["Side gate"]
+  })
+}
+
+test "the secretary's search follows a change of name" {
+  in_spring(v => {
+    tab = v.office.open_tab("/streets")
+    expect find(tab, "elm") == ["3 Mill Lane: delivered by Ann"]
+    everyone = v.office.send(Server.households.list())
+    elm = everyone.first_where(it => it.details.name == "Mr Elm") else panic("not listed")
+    lime = households.Details { name: "Mr Lime" }
+    _ = v.office.send(Server.households.change(elm.address, Edit.of(elm.details, lime)))
+    expect becomes_true(5s, () => tab.is_visible("No door matches."))
+    expect find(tab, "lime") == ["3 Mill Lane: delivered by Ann"]
+    expect find(tab, "elm").is_empty()
+  })
+}
+
+test "a volunteer finds nothing by a subscriber's name, and is sent none" {
+  in_spring(v => {
+    tab = v.ann.open_tab("/streets")
+    tab.type("Find a door", "nobody")
+    for_a_stranger = tab.texts(css("main"))
+    expect tab.is_visible("Only the secretary can find a door by its subscriber's name.")
+    for typed in ["ash", "Mrs. Ash", "ash mill", "17 obrien", "pine"] {
+      expect find(tab, typed).is_empty() and tab.texts(css("main")) == for_a_stranger
+    }
+
+    received = tab.received_text()
+    expect received.contains("Side gate")
+    expect not ["Mrs Ash", "Ashby", "Brien", "Ms Pine"].any(name => received.contains(name))
+  })
+}
+
+test "a secretary who is made a volunteer stops finding names" {
+  in_spring(v => {
+    (cy, id) = invited("Cy", :secretary)
+    tab = cy.open_tab("/streets")
+    expect find(tab, "pine") == ["Rose Cottage, Church Row: missed"]
+    v.office.send(Server.people.set_role(id, :volunteer))
+    expect becomes_true(5s, () => tab.is_visible("No door matches."))
+    expect find(tab, "rose").size == 2
+  })
+}
+
+test "the secretary isn't told that no door matches while the names are on their way" {
+  in_spring(v => {
+    tab = v.office.open_tab("/streets")
+    tab.set_network(:late_request(2s), only: "households/list")
+    expect find(tab, "pine").is_empty()
+    expect tab.is_visible("Looking…") and not tab.is_visible("No door matches.")
+    expect becomes_true(10s, () => results(tab) == ["Rose Cottage, Church Row: missed"])
+  })
+}
+
+test "with no signal, doors are still found by address, and the secretary is told of the names" {
+  in_spring(v => {
+    (anns, offices) = (v.ann.open_tab("/streets"), v.office.open_tab("/streets"))
+    anns.set_network(:offline)
+    expect find(anns, "gate") == ["17 Mill Lane: claimed by Bo"]
+
+    offices.set_network(:offline)
+    offices.type("Find a door", "gate")
+    warning = "The names couldn't be fetched, so only addresses and notes are searched."
+    expect becomes_true(1m, () => offices.is_visible(warning))
+    expect results(offices) == ["17 Mill Lane: claimed by Bo"]
+
+    offices.type("Find a door", "pine")
+    offices.set_network(:ok)
+    expect becomes_true(1m, () => results(offices) == ["Rose Cottage, Church Row: missed"])
+    expect not offices.is_visible(warning)
+  })
+}
+
+test "searching changes nothing that's saved, on the server or on the device" {
+  in_spring(v => {
+    tab = [v.office, v.ann][each(0, 1)].open_tab("/streets")
+    (saved, since) = (stored_rows(), checkpoint())
+    for typed in ["9", "", "rose", "ashby"] {
+      tab.type("Find a door", typed)
+      tab.press("enter")
+      wait(5s)
+    }
+
+    expect not saved.is_empty() and stored_rows() == saved
+    expect tab.address() == "/streets" and not since.was_logged("ashby")
+    tab.reload()
+    expect tab.value("Find a door") == "" and not tab.screen().contains("ashby")
   })
 }

@@ -2,6 +2,7 @@
 import ../../share/search
 import ../../share/search { Entry, Names }
 import ../../share/standing { Board, Status }
+import ../../src/households
 import ./street_plan { standing_of }
 
 // What's typed may be a subscriber's name, so it's kept off the device.
@@ -18,7 +19,32 @@ pub view SearchBox(edit typed: Text, has_words: Bool) {
   />
 }
 
-pub view FoundDoors(board: Board, words: List<Text>, names: Names = Names()) {
+// A door that was found by its subscriber's name would give that name away. So the search runs in
+// the page, and the server refuses a volunteer the names.
+pub view SearchResults(board: Board, words: List<Text>, is_secretary: Bool) {
+  if is_secretary {
+    <FoundWithNames board={board} words={words}/>
+  } else {
+    <FoundDoors board={board} words={words} names={Names()}/>
+    <p class="muted">"Only the secretary can find a door by its subscriber's name."</p>
+  }
+}
+
+view FoundWithNames(board: Board, words: List<Text>) {
+  live everyone = Server.households.list()
+  live names: Names = Map.of(@everyone else [], it => (it.address.key(), it.details.name))
+
+  if @everyone is none {
+    if @everyone.failure is none {
+      <p class="muted">"Looking…"</p>
+      return
+    }
+    <p class="alert warning">"The names couldn't be fetched, so only addresses and notes are searched."</p>
+  }
+  <FoundDoors board={board} words={words} names={@names}/>
+}
+
+view FoundDoors(board: Board, words: List<Text>, names: Names) {
   live entries = search.index(board, names)
   live found = search.find(@entries, words)
 

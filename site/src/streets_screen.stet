@@ -2,14 +2,16 @@
 import ../../share/house
 import ../../share/search
 import ../../share/standing { Street }
+import ../../src/account
 import ../../src/board
-import ./door_search { FoundDoors, SearchBox }
+import ./door_search { SearchBox, SearchResults }
 import ./layout { Heading, Shell }
 import ./progress { NoRound, Progress }
 import ./street_plan { DoorNotes, StreetPlan }
 
 view StreetsScreen() at "/streets" in Shell {
   live current = await Server.board.current()
+  live me = await Server.account.me()
   var typed = ""
   live words = search.words_of(@typed)
 
@@ -19,7 +21,7 @@ view StreetsScreen() at "/streets" in Shell {
     </Heading>
     <Progress board={current}/>
     if not @words.is_empty() {
-      <FoundDoors board={current} words={@words}/>
+      <SearchResults board={current} words={@words} is_secretary={@me.is_secretary}/>
       return
     }
     <div class="streets">
