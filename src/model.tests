@@ -7,7 +7,8 @@ import time
 import server/scenarios { TestClient, kill, move_clock, start, wait }
 import ../share/house { House }
 import ../share/round { Issue }
-import ../share/standing { Board }
+import ../share/search
+import ../share/standing { Board, Door }
 import ../share/stretch
 import ../share/term { Term }
 import ../share/walk { Side, Walk }
@@ -15,6 +16,7 @@ import ./account { signed_in }
 import ./board
 import ./board { seen_by, shown_now }
 import ./claims
+import ./households
 import ./households { add_door, add_street, placing, unsubscribe }
 import ./importing
 import ./main { play }
@@ -88,6 +90,7 @@ data Model {
   is_in_sequence: List<Bool> = [false, false, false],
   homes: List<Home> = [],  // in the order that they were added
   places: Map<Home, Int> = Map(),
+  typed_in: List<Home> = [],  // Mrs Ash lives at these, and Mr Birch at those that were pasted.
   rounds: List<ModelRound> = [],
   claims: List<Entry> = [],
   step: Int = 0,
@@ -152,6 +155,16 @@ fn Model.stretches(self, round: Int, street: Int) -> List<List<Home>> {
   }
 
   found
+}
+
+// The number, the label or the house's name, the street and, for the secretary, the subscriber.
+fn Model.is_found(self, person: Int, home: Home, typed: Str) -> Bool {
+  subscriber = if @typed_in.has(home) { "Mrs Ash" } else { "Mr Birch" }
+  known = if person == office { subscriber } else { "" }
+  text = " {label_of(home.door)} {street_names[home.street]} {known} ".lower_ascii()
+  typed.lower_ascii().words().list().all(word => {
+    text.contains(if word[0].is_digit() { " {word} " } else { " {word}" })
+  })
 }
 
 // ## Steps
@@ -299,14 +312,16 @@ fn Model.change_household(edit self, turn: Turn) {
     if turn.choice % 3 == 0 { return }
   }
 
+  newcomer = Home { street: turn.street, door: turn.from, joined_in_step: @step }
   if turn.choice % 2 == 0 {
     add_door(@people[office], street_id, label)
+    @typed_in.push(newcomer)
   } else {
     line = pasted(turn.from, street_names[turn.street].lower_ascii().replace(" ", "  "))
     expect @people[office].send(Server.importing.add_list(line, has_names: true)) == 1
   }
 
-  @homes.push(Home { street: turn.street, door: turn.from, joined_in_step: @step })
+  @homes.push(newcomer)
 }
 
 fn pasted(door: Int, street: Str) -> Text {
@@ -387,16 +402,41 @@ fn Model.door_line(self, round: Int, home: Home) -> Text {
   "{label_of(home.door)} {status} {walkers.keys().join("+")} {is_new}"
 }
 
+fn line_of(door: Door) -> Text {
+  "{door.house.label()} {door.status.name} {door.people.join("+")} {door.is_new}"
+}
+
 fn Model.expect_board(self, round: Int, shown: Board) {
   with_doors = [0, 1, 2].filter(street => not @homes_on(round, street).is_empty())
   expect shown.round_id == @rounds[round].id
   expect shown.streets.map(it => copy it.id) == with_doors.map(it => copy @street_ids[it])
   for at, street in with_doors {
-    expect shown.streets[at].doors.map(
-      it => "{it.house.label()} {it.status.name} {it.people.join("+")} {it.is_new}"
-    ) == @homes_on(round, street).map(it => @door_line(round, it))
+    expect shown.streets[at].doors.map(line_of)
+      == @homes_on(round, street).map(it => @door_line(round, it))
     expect shown.streets[at].stretches.map(homes => homes.map(it => it.house))
       == @stretches(round, street).map(homes => homes.map(it => house_of(it.door)))
+  }
+}
+
+// Searches as the page does, with whatever names the server will give this person.
+fn Model.expect_search(self, turn: Turn, shown: Board) {
+  everyone = @people[turn.person].send(Server.households.list()) catch refusal {
+    expect refusal.kind is :forbidden
+    []
+  }
+
+  subscribers: search.Names = Map.of(everyone, it => (it.address.key(), copy it.details.name))
+  entries = search.index(shown, subscribers)
+  homes = [0, 1, 2].flat_map(street => @homes_on(@latest(), street))
+  word = ["ash", "MR", "mrs", "l", "ro", "the", "een"][turn.choice % 7]
+  for typed in [word, label_of(turn.from), "{word} {label_of(turn.to)}"] {
+    lines = homes
+      .filter(it => @is_found(turn.person, it, typed))
+      .map(it => "{@street_ids[it.street]} {@door_line(@latest(), it)}")
+    found = search.find(entries, search.words_of(typed))
+    expect found.shown.map(it => "{it.street_id} {line_of(it.door)}")
+      == lines[..min(lines.size, 50)]
+    expect found.shown.size + found.more == lines.size
   }
 }
 
@@ -404,7 +444,10 @@ fn Model.compare(self, turn: Turn) {
   viewer = @people[turn.person]
   current = viewer.send(Server.board.current())
   expect (current is not none) == @is_open(@latest())
-  if current is some(shown) { @expect_board(@latest(), shown) }
+  if current is some(shown) {
+    @expect_board(@latest(), shown)
+    @expect_search(turn, shown)
+  }
 
   earlier = turn.choice % @rounds.size
   @expect_board(earlier, @people[office].send(Server.board.one(@rounds[earlier].id)))
