@@ -22,6 +22,9 @@ pub fn words_of(text: Str) -> List<Text> {
 
 // Every door, in the board's order. This is the slow part, so it isn't redone for each letter.
 pub fn index(board: Board, names: Names) -> List<Entry> {
+  claim result.map(entry => entry.door) == board.streets.flat_map(street => street.doors)
+  claim every entry in result { is_drawn(board, entry) }
+
   board.streets.flat_map(street => street.doors.map(door => entry_for(street, door, names)))
 }
 
@@ -32,6 +35,10 @@ fn entry_for(street: Street, door: Door, names: Names) -> Entry {
 }
 
 pub fn find(entries: [Entry], typed: [Text]) -> Found {
+  spec wanted = entries.filter(entry => matches(entry, typed))
+  claim result.shown == wanted[..min(wanted.size, 50)]
+  claim result.shown.size + result.more == wanted.size
+
   matching = entries.filter(entry => typed.all(word => is_among(word, entry.words)))
   count = min(matching.size, most_shown)
   Found { shown: matching[..count].list(), more: matching.size - count }
@@ -45,4 +52,26 @@ fn is_among(typed: Str, words: [Text]) -> Bool {
 
 fn starts_with_a_digit(word: Str) -> Bool {
   not unicode.split_prefix_where(word, unicode.is_digit).0.is_empty()
+}
+
+spec fn matches(entry: Entry, typed: [Text]) -> Bool {
+  every start in typed {
+    any word in entry.words {
+      word.starts_with(start) and (word == start or not starts_with_a_digit(start))
+    }
+  }
+}
+
+// Its street's drawing has this very door, with the same status, people and note.
+spec fn is_drawn(board: Board, entry: Entry) -> Bool {
+  any street in board.streets {
+    street.id == entry.street_id
+      and street.doors.has(entry.door)
+      and entry.address == entry.door.house.on(street.name)
+  }
+}
+
+// Whatever is typed, nobody is told of a door something that the drawings don't show.
+pub proof fn found_doors_are_as_drawn(board: Board, names: Names, typed: [Text]) {
+  claim every entry in find(index(board, names), typed).shown { is_drawn(board, entry) }
 }

@@ -39,7 +39,9 @@ view FoundWithNames(board: Board, words: List<Text>) {
       <p class="muted">"Looking…"</p>
       return
     }
-    <p class="alert warning">"The names couldn't be fetched, so only addresses and notes are searched."</p>
+    <p class="alert warning">
+      "The names couldn't be fetched, so only addresses and notes are searched."
+    </p>
   }
   <FoundDoors board={board} words={words} names={@names}/>
 }
@@ -76,6 +78,6 @@ view FoundDoor(entry: Entry) {
 
 table tone_of(status: Status) -> Literal {
   :delivered => "success"
-  :claimed => "warning"
-  :missed => "danger"
+  :claimed   => "warning"
+  :missed    => "danger"
 }
