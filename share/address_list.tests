@@ -112,6 +112,7 @@ fn read_with_names(line: Str) -> Text {
 test "a flat's or a house's address can be typed, or be one cell of a row or two" {
   (first, second, expected) = each(
     ("Flat 2", "9a Mill Lane", "9A Flat 2||Mill Lane"),
+    ("Rose Cottage", "9 Mill Lane", "9 Rose Cottage||Mill Lane"),
     ("Rose Cottage", "Mill Lane", "Rose Cottage||Mill Lane"),
     ("Rose Cottage (after 17)", "Mill Lane", "Rose Cottage|17|Mill Lane"),
     ("Barn (rear)( After 17a )", "1st Avenue", "Barn (rear)|17A|1st Avenue"),

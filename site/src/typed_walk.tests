@@ -67,6 +67,14 @@ test "a first tap covers its door and no other" {
   expect route.walk.covered(doors) == [tapped.house]
 }
 
+test "a first tap on an unplaced house takes both sides, but typing its name leaves the side" {
+  doors = homes("3, The Forge")
+  var tapped = TypedWalk { side: :odd }
+  tapped.tap(doors[1], :odd_and_even, doors)
+  expect tapped.side_on(:odd_and_even, doors) == :both
+  expect TypedWalk { side: :odd, from: "The Forge" }.side_on(:odd_and_even, doors) == :odd
+}
+
 test "a tap beyond the walk takes in its door, though the rest of its number is excepted" {
   doors = homes("9, 9 Flat 1, 9 Flat 2, 17")
   var typed = TypedWalk { from: "17", to: "9 flat 2", except: "9" }
