@@ -87,6 +87,7 @@ This says what the app does today.
 - A door is found if each typed word is the start of one of its words, in any order. A typed word that begins with a digit has to be a whole word, so 17 finds neither 170 nor 17A.
 - A search counts case, spacing and punctuation as street names do. So `obrien` finds O'Brien and `flat-2` finds Flat 2, but accents count, and a bracket or a slash is part of its word.
 - The results follow the typing and the round, and take the drawings' place. Each has the door's full address, its note, how it stands and by whom, but never a subscriber's name. They're in the order of Streets. The first 50 are shown, with how many more there are, or else the page says that no door matches.
+- A volunteer's results say that only the secretary can search by name. If a secretary's page can't fetch the names, it says so, and searches the addresses and notes.
 - With no word in the box, Streets has its drawings, and prints without the box. The figures at its top are always the whole round's.
 - What's typed in the box is kept neither in the page's address nor on the device, since it may be a subscriber's name.
 - On a phone, labels and names can be read in full wherever a door is drawn, and toasts leave the bottom navigation clear.

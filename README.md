@@ -1,6 +1,6 @@
 # Every Door on the Street
 
-A check-in for a village society that delivers its newsletter by hand. Volunteers report as they walk, such as "the odd side of Mill Lane from 3 to 41, except 17". The app works out the exact doors that are still missed, and groups them into short stretches to claim for an evening stroll. A door may be a number, a flat or a named house.
+A check-in for a village society that delivers its newsletter by hand. Volunteers report as they walk, such as "the odd side of Mill Lane from 3 to 41, except 17". The app works out the exact doors that are still missed, and groups them into short stretches to claim for an evening stroll. A door may be a number, a flat or a named house. "Find a door", on Streets, says how any one of them stands.
 
     ADMIN_EMAIL=you@example.com ADMIN_PASSWORD=… stet run --watch
 
@@ -12,6 +12,7 @@ Nobody joins without an invitation. Any secretary can demote or disable another.
 - The notes in a pasted list aren't checked for names. Once the secretary ticks its box, every volunteer sees whatever is in the cell after the name.
 - Nor are its flats' labels and house names checked for people's names. Once the secretary ticks the box for those, a first cell that starts with a letter becomes one, and every volunteer sees it.
 - "Mill Ln" isn't Mill Lane. A pasted list's preview names the streets that it will add, and it's for the secretary to spot a slip there.
+- Only a secretary can find a door by its subscriber's name. A volunteer who could would learn who lives where.
 - Names that merely look alike are different names, such as Zoe and Zoë, or Ann with a Latin A and with a Cyrillic one.
 
 ## What's proved
@@ -47,26 +48,29 @@ Of what's worked out from those rows:
 - Each stretch on it has 1 to 8 doors, spans at most 40 numbers, and keeps to one side where odd and even face each other. A placed house counts as its number, and an unplaced one shares a stretch only with others like it.
 - Given a street's missed doors in order, a stretch ends only where no later door on its side would fit. That the board passes them in order is only tested.
 - The walk that's worked out for "All delivered" covers the given doors, and no other subscriber, wherever on the street they are.
+- A door that a search finds is one of the board's, under its own street, with the same status, people and note.
+- A search shows the first 50 doors that match, in the board's order, and counts the rest. A door matches if each typed word starts one of its words, or is a whole one if it begins with a digit. What a door's words are, and how text is split into words, are only tested.
 - One function alone can read a saved subscriber's name, and it refuses anyone but a secretary. That a name isn't copied elsewhere as it's saved is only tested.
 
 ## What's only tested
-Everything else is left to `stet test --scripts`. That includes that a valid request is accepted and saved as it was sent, refusing a report from a screen that's out of date, choosing which round to show, adding up the figures, the lists of reports and claims, the names beside a door, releasing a disabled account's claims, reading typed numbers, labels, names, places, taps and pasted lists, refusing an exception that isn't on the walk, the new streets in a preview, the question before reopening and its counts, who is new in a round, the name that ADMIN_EMAIL's secretary gets, who may call what, and all that the page shows.
+Everything else is left to `stet test --scripts`. That includes that a valid request is accepted and saved as it was sent, refusing a report from a screen that's out of date, choosing which round to show, adding up the figures, the lists of reports and claims, the names beside a door, releasing a disabled account's claims, reading typed numbers, labels, names, places, taps and pasted lists, refusing an exception that isn't on the walk, the new streets in a preview, the question before reopening and its counts, who is new in a round, the name that ADMIN_EMAIL's secretary gets, who may call what, that a search saves nothing, and all that the page shows.
 
-- src/model.tests compares the server with a plain model, over three streets, lettered houses, flats, named houses that move, late reports, many rounds and a clock that jumps.
+- src/model.tests compares the server with a plain model, over three streets, lettered houses, flats, named houses that move, late reports, many rounds and a clock that jumps. It compares each person's searches too.
 - src/races.tests races claims, reports, moves and names against each other and the secretary, each some 200 times under `--thorough`.
 - src/state.tests breaks each rule and invariant on purpose.
 - src/access.tests looks for any reply that tells a volunteer a subscriber's name or an email address.
+- src/finding.tests searches as a secretary and as a volunteer, on a phone, on paper and with no signal.
 - Other scenes cover lost replies, stale screens and restarts, and test/large_village.py runs the built server with 4,000 subscribers. test/many_names.py gives it 4,000 named houses and 4,000 flats on one street.
 - test/earlier_data.py runs it on data that an earlier release saved, with two volunteers called Ann, and test/numbered_data.py on data from before there were flats and named houses.
 
 ## The code
-- share/ has what both sides work out. Start with walk.stet and stretch.stet. house.stet says which door is which, home.stet where it stands, and term.stet how a volunteer names it.
+- share/ has what both sides work out. Start with walk.stet and stretch.stet. house.stet says which door is which, home.stet where it stands, and term.stet how a volunteer names it. search.stet finds doors on the board that the page already has, so what's typed is never sent.
 - src/ is the server. state.stet has the data, and lookups.stet finds its rows. rules.stet says how they may change, invariants.stet how they agree, promises.stet what people rely on, and access.stet who may do what. tally.stet turns reports into doors.
 - site/ is the page, with a file for each screen.
 
 After changing a saved type, run `stet accept`.
 
-The page uses Stet's look, data table, dialogs, menus, toasts, tooltips, relative times, avatars and icons. It leaves three parts that might fit. A village's streets fit in a plain select, which suits a phone better than a combobox. Exceptions are typed as they're said, or tapped on the drawing, so they don't need MultiSelect's chips. Each screen has an address, so there are links in place of tabs.
+The page uses Stet's look, data table, dialogs, menus, toasts, tooltips, relative times, avatars and icons. It leaves these parts that might fit. A village's streets fit in a plain select, which suits a phone better than a combobox. Exceptions are typed as they're said, or tapped on the drawing, so they don't need MultiSelect's chips. Each screen has an address, so there are links in place of tabs. "Find a door" has nothing to pick, so it isn't a combobox, and its results have one order and no pages, so they're a list and not a data table.
 
 ## Putting it online
 Stet's pages are experimental, and `stet doc KNOWN.pages` lists their known bugs.
