@@ -49,7 +49,7 @@ Of what's worked out from those rows:
 - Given a street's missed doors in order, a stretch ends only where no later door on its side would fit. That the board passes them in order is only tested.
 - The walk that's worked out for "All delivered" covers the given doors, and no other subscriber, wherever on the street they are.
 - A door that a search finds is one of the board's, under its own street, with the same status, people and note.
-- A search shows the first 50 doors that match, in the board's order, and counts the rest. A door matches if each typed word starts one of its words, or is a whole one if it begins with a digit. What a door's words are, and how text is split into words, are only tested.
+- A search shows the first 50 doors that match, in the board's order, and counts the rest. A door matches if each typed word starts one of its words, or is a whole one if it begins with a digit. What a door's words are, how text is split into words, and which words begin with a digit are only tested.
 - One function alone can read a saved subscriber's name, and it refuses anyone but a secretary. That a name isn't copied elsewhere as it's saved is only tested.
 
 ## What's only tested
