@@ -11,50 +11,69 @@ Nobody joins without an invitation. Any secretary can demote or disable another.
 ## Limits
 - The notes in a pasted list aren't checked for names. Once the secretary ticks its box, every volunteer sees whatever is in the cell after the name.
 - Nor are its flats' labels and house names checked for people's names. Once the secretary ticks the box for those, a first cell that starts with a letter becomes one, and every volunteer sees it.
+- Nor are its new streets, which need no box. A line that lacks a comma or its street, such as `67, Mr Oak, Dog`, adds a street with the subscriber's name, and every volunteer sees it.
 - "Mill Ln" isn't Mill Lane. A pasted list's preview names the streets that it will add, and it's for the secretary to spot a slip there.
 - Only a secretary can find a door by its subscriber's name. A volunteer who could would learn who lives where.
 - Names that merely look alike are different names, such as Zoe and Zoë, or Ann with a Latin A and with a Cyrillic one.
 
 ## What's proved
-`stet prove` shows these for every input. It takes Stet's store on trust, and no mutation may skip a proof.
+`stet prove` shows these for every input. It takes Stet's store on trust, and no change may skip a proof. Four gaps run through them all, and are only tested:
+- Who is signed in, and who is a secretary.
+- That a valid request is accepted, and saved as it was sent.
+- Which spellings of a street, a flat, a house or a person's name count as the same.
+- The page: how it reads typing, taps and tick boxes, and what it shows.
 
-Of every change that's saved:
-- A new report covers exactly the street's saved subscribers that are within its range and on its side, minus its exceptions. That includes flats and named houses: a number stands for its flats, an unplaced house is on neither side, and an end that's a flat or a house has to subscribe.
-- Its exceptions are saved once each, in door order, and at most 100 of them stand for no subscriber's door.
-- A change that moves a house, or clears its place, leaves its newsletters, its claim, and every round and report as they were.
-- A household that has just been added has had no newsletter, even if an earlier one at its door had.
+Reports
+- A report is saved on the street that was sent, with the same side, ends and exceptions.
+- It covers exactly that street's subscribers within its range and on its side, minus its exceptions. A number stands for its flats too, and an unplaced house is on neither side. An end that's a flat or a named house has to subscribe.
+- Each exception is saved once, and at most 100 of them are for doors that don't subscribe.
 - A report is saved under its author's account, and is never edited or erased. Only they or a secretary can withdraw it.
+- A household that has just been added has had no newsletter, even if an earlier one at its door had.
+
+Claims
 - A door has at most one claim, which is saved under its holder's account and can't be taken over. Only they or a secretary can release it.
-- A door can't be claimed once it has had its newsletter. Every saved claim is in the open round and on a subscriber's door, so none is left behind when the round closes or the household leaves.
-- At most one round is open. It closes with exactly the addresses of that moment. Those and its reports then can't change unless it's reopened, and their streets can't be removed.
-- No door, as it's spelled, has two households. No street is added or renamed to a spelling of another's name. Which spellings count as the same is only tested.
-- No account is given a name that another has, though twins that were already saved may respell theirs. Which names count as the same is only tested.
+- A door can't be claimed once it has had its newsletter.
+- No claim is left behind when its round closes or its household leaves.
+- "All delivered" works out a walk that covers the doors it's given, and no other subscriber. That it's given the claim's doors is only tested.
+
+Rounds and addresses
 - Only a secretary changes the addresses or the rounds.
+- At most one round is open.
+- A round closes with exactly the doors of that moment. Those and its reports then can't change unless it's reopened. Its streets can't be removed, but one that's renamed shows its new name there too.
+- Changing a house's place doesn't change whether it has had its newsletter, who has claimed it, or any saved round or report.
+- No door has two households. No street, flat or named house is added under a second spelling, and no street is renamed to another's name.
+- A pasted list adds or changes no note unless it's said to have notes, and adds no flat or named house unless it's said to have those.
+- A pasted list leaves a household that's already listed with its note and its place. That it keeps its subscriber's name is only tested.
 
-`State.rules` and `State.invariants` also check these at run time, on every change, and the store itself refuses a second open round, or a second spelling of a flat or a named house. The invariants are checked on all the saved rows when a new release first starts. Twin streets, twin names and long lists of exceptions that an earlier release saved are let through.
+How a round stands
+- A round lists each of its households and no other door, with each street once, under its own name. An open round has no door twice.
+- A street's doors are in order: a number, its flats, the houses after it, and so on, with the unplaced houses last. A closed round goes by the places that it closed with.
+- A door is delivered just when a report in that round covers its household and hasn't been withdrawn. So overlaps count once, and withdrawing one report leaves the others' deliveries. Any other door is claimed if someone holds it in that round, and missed if not.
+- Each missed door is in exactly one stretch, and no other door is in any.
+- A stretch has 1 to 8 doors, goes at most 40 numbers past its first, and keeps to one side where odd and even face each other. A placed house counts as its number, and unplaced houses have stretches of their own.
+- A stretch ends only where no later door on its side would fit, provided that the doors are grouped in the street's order. That they are is only tested.
 
-Of a request:
-- A pasted list adds or changes no note, unless it's sent as having notes. That the page's box is off when it opens, and that such a list is refused, are only tested.
-- A pasted list adds no flat's label or house's name, unless it's sent as having those. Here too the box and the refusal are only tested.
-- A pasted list changes no household that's already listed, so a house keeps its place.
-- Neither a pasted list nor the form for one household adds a second spelling of a flat or a named house. Which spellings count as the same is only tested.
-- A report is saved on the street that was sent, with a walk that covers just the doors that the one that was sent does.
+Finding a door
+- A door that's found has the same street, status, people and note as in the round's list.
+- A search gives the first 50 doors that match, in that list's order, and counts the rest.
+- A door matches if each typed word starts one of its words, or is a whole one if it begins with a digit. Which words a door has, how text is split into words, and what counts as a digit are only tested.
 
-Of what's worked out from those rows:
-- A round's board has each of its households, and no other door. Each street is on it once, under its own name. In an open round, no street has a door twice.
-- Each street's doors are in order: a number, its flats, the houses after it, and so on, with the unplaced houses last. A closed round goes by the places that it closed with.
-- A door on it is delivered just when a standing report of that round covers that household. Otherwise it's claimed just when someone holds it in that round. So overlaps count once, and a withdrawal leaves the other reports' deliveries.
-- Each missed door on it is in exactly one stretch, and no other door is in any.
-- Each stretch on it has 1 to 8 doors, spans at most 40 numbers, and keeps to one side where odd and even face each other. A placed house counts as its number, and an unplaced one shares a stretch only with others like it.
-- Given a street's missed doors in order, a stretch ends only where no later door on its side would fit. That the board passes them in order is only tested.
-- The walk that's worked out for "All delivered" covers the given doors, and no other subscriber, wherever on the street they are.
-- A door that a search finds is one of the board's, under its own street, with the same status, people and note.
-- A search shows the first 50 doors that match, in the board's order, and counts the rest. A door matches if each typed word starts one of its words, or is a whole one if it begins with a digit. What a door's words are, how text is split into words, and which words begin with a digit are only tested.
-- One function alone can read a saved subscriber's name, and it refuses anyone but a secretary. That a name isn't copied elsewhere as it's saved is only tested.
+Names
+- Only a secretary's request can read the name that's saved for a subscriber. That no name is copied to where volunteers can see it is only tested, and a pasted list can put one there (see Limits).
+- No account is given a name that another has.
+
+The server also checks most of the rules about saved data on every change, and checks that all its rows agree when a new release first starts. It lets through what an earlier release saved: two streets with one name, long lists of exceptions, and two people with one name, each of whom may respell it.
 
 ## What's only tested
-Everything else is left to `stet test --scripts`. That includes that a valid request is accepted and saved as it was sent, refusing a report from a screen that's out of date, choosing which round to show, adding up the figures, the lists of reports and claims, the names beside a door, releasing a disabled account's claims, reading typed numbers, labels, names, places, taps and pasted lists, refusing an exception that isn't on the walk, the new streets in a preview, the question before reopening and its counts, who is new in a round, the name that ADMIN_EMAIL's secretary gets, who may call what, that a search saves nothing, and all that the page shows.
+Everything else is left to `stet test --scripts`. Besides the gaps above, that includes:
+- who may call what, releasing a disabled account's claims, and the name that ADMIN_EMAIL's secretary gets;
+- refusing a report from a screen that's out of date, or with an exception that isn't on the walk;
+- choosing which round to show, adding up its figures, the lists of reports and claims, the order of a report's exceptions, the names and the note beside a door, and who is new in a round;
+- reading addresses and pasted lists, refusing a list whose box isn't ticked, and the new streets in its preview;
+- the question before reopening a round, and its counts;
+- that a search saves nothing.
 
+The main tests are these.
 - src/model.tests compares the server with a plain model, over three streets, lettered houses, flats, named houses that move, late reports, many rounds and a clock that jumps. It compares each person's searches too.
 - src/races.tests races claims, reports, moves and names against each other and the secretary, each some 200 times under `--thorough`.
 - src/state.tests breaks each rule and invariant on purpose.
