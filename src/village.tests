@@ -1,5 +1,6 @@
 // The setting for most scenes: two streets, two volunteers and an open round.
 import calls { ExportCall }
+import test_tabs { BrowserTab, css }
 import server/scenarios { TestClient }
 import ../share/house { several }
 import ../share/walk { Walk }
@@ -40,6 +41,21 @@ pub fn in_lane_with_names(scene: fn(Village)) {
   })
 }
 
+// Mill Lane has 1 to 20, and then three houses with no place. Bo has claimed its even side from 2
+// to 16.
+pub fn in_long_lane(scene: fn(Village)) {
+  play(() => {
+    office = secretary()
+    mill = add_street(office, "Mill Lane", List.filled_by(20, i => "{i + 1}").join(" "))
+    for door in ["The Forge", "Old Barn", "Rose Cottage"] { add_door(office, mill, door) }
+    church = add_street(office, "Church Row", "3 5")
+    round = open_round(office, "Spring")
+    v = Village { office, ann: volunteer("Ann"), bo: volunteer("Bo"), round, mill, church }
+    v.bo.send(v.claiming("2 4 6 8 10 12 14 16"))
+    scene(v)
+  })
+}
+
 pub fn set_up_village(on_mill_lane: Str = mill_lane, on_church_row: Str = "3 5") -> Village {
   office = secretary()
   mill = add_street(office, "Mill Lane", on_mill_lane)
@@ -59,4 +75,9 @@ pub fn Village.claiming(self, doors: Str) -> ExportCall<()> {
 
 pub fn Village.place(self, door: Str, after: Str) {
   _ = @office.send(placing(@office, @mill, door, after))
+}
+
+// Whatever the page is saying at the foot of the window, and whatever the browser has asked.
+pub fn alarms(tab: BrowserTab) -> Text {
+  (tab.texts(css("#notices")) + tab.browser_messages()).join("")
 }

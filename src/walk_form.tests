@@ -7,21 +7,21 @@ import ./households { subscribe }
 import ./rounds { open_round }
 import ./village { Village, in_hamlet, in_lane_with_names, in_village }
 
-fn open_form(v: Village) -> BrowserTab {
+pub fn open_form(v: Village) -> BrowserTab {
   tab = v.ann.open_tab("/")
   tab.click("Report a walk")
   tab.type("Street", "Mill Lane")
   tab
 }
 
-fn fill(tab: BrowserTab, from: Str, to: Str, except: Str = "") {
+pub fn fill(tab: BrowserTab, from: Str, to: Str, except: Str = "") {
   tab.type("From number", from)
   tab.type("To number", to)
   tab.type("Except", except)
 }
 
-fn summary(tab: BrowserTab) -> List<Text> { tab.texts(css(".summary > *")) }
-fn lit(tab: BrowserTab) -> Text { tab.texts(css(".door[aria-pressed=true]")).join(" ") }
+pub fn summary(tab: BrowserTab) -> List<Text> { tab.texts(css(".summary > *")) }
+pub fn lit(tab: BrowserTab) -> Text { tab.texts(css(".door[aria-pressed=true]")).join(" ") }
 
 test "the odd side of Mill Lane from 3 to 41, except 17" with scenarios, test_tabs {
   in_village(v => {
