@@ -1,4 +1,6 @@
 // Scenes in which a volunteer leaves a report unsent, and comes back to it.
+import random
+import random { Rng }
 import test_tabs { BrowserTab, css }
 import server/scenarios { wait }
 import ../share/house { several }
@@ -89,4 +91,90 @@ test "going straight back from one street's form to another's brings that one as
     expect summary(tab)[0] == "Odd side of Mill Lane from 1 to 15, except 7"
     expect tab.value("Except") == "7" and tab.value(remark) == "" and alarms(tab) == ""
   })
+}
+
+// ## Any form, left and come back to in any way
+
+// All that she can see of the form, or "" on another screen.
+fn form_of(tab: BrowserTab) -> Text {
+  if not tab.address().starts_with("/walk/") { return "" }
+  if tab.value("Street") == "" { return "no street" }
+  fields = ["Street", "From number", "To number", "Except", remark].map(it => tab.value(it))
+  (fields + tab.texts(css("[aria-pressed=true]")) + summary(tab)).join(" | ")
+}
+
+fn change_something(tab: BrowserTab, edit rng: Rng) {
+  doors = tab.texts(css(".door:enabled"))
+  match if doors.is_empty() { 0 } else { rng.below(9) } {
+    0 => tab.type(
+      "Street",
+      ["Mill Lane", "Mill Lane", "Church Row", "Choose a street…"][rng.below(4)],
+    )
+    1 => tab.click(["Odd side", "Even side", "Both sides"][rng.below(3)])
+    2 => tab.type(remark, ["", "Dog & cat?", " #1 = 100%+ "][rng.below(3)])
+    3..=4 => tab.type(
+      ["From number", "To number", "Except"][rng.below(3)],
+      ["", "3", "5", "12", "5, 7", "old barn", "3rd"][rng.below(7)],
+    )
+    else => tab.click(css(".door", text: doors[rng.below(doors.size)]))
+  }
+}
+
+// `pages` is the tab's history, with each form as she left it.
+fn wander(seed: Int, steps: Int) {
+  in_long_lane(v => {
+    claim_for_ann(v)
+    tab = v.ann.open_tab("/")
+    var rng = random.new(seed), pages: List<Text> = [""], at = 0
+    for _ in 0..steps {
+      wait(1s)
+      is_form = pages[at] != ""
+      match rng.below(12) {
+        0..=1 if at > 0 => {
+          tab.back()
+          at -= 1
+        }
+        2 if at + 1 < pages.size => {
+          tab.forward()
+          at += 1
+        }
+        3 => tab.reload()
+        4..=5 if is_form and at > 1 and pages[at - 2] != "" => {
+          tab.set_network(:offline, optional: true)
+          for _ in 0..2 { tab.back() }
+          tab.set_network(:ok)
+          at -= 2
+        }
+        6..=10 if is_form => {
+          change_something(tab, edit rng)
+          pages[at] = form_of(tab)
+        }
+        else => {
+          links = if is_form {
+            ["Round", "Streets"].list()
+          } else if tab.address() == "/" {
+            [
+              "Report a walk",
+              "Only some of Mill Lane 1 to 15",
+              "Only some of Church Row 3 to 5",
+            ].list()
+          } else {
+            ["Report a walk on Mill Lane", "Report a walk on Church Row"].list()
+          }
+
+          tab.click(links[rng.below(links.size)])
+          at += 1
+          pages.truncate(at)
+          pages.push(form_of(tab))
+        }
+      }
+
+      expect form_of(tab) == pages[at] and alarms(tab) == ""
+    }
+  })
+}
+
+test "each form in the history is as she left it, whatever she did and however she comes back" {
+  set_time_limit(2m)
+  wander(each(1..=8), steps: 80)
 }
