@@ -24,6 +24,7 @@ This says what the app does today.
 - Overlapping reports count a door once.
 - Withdrawing a report leaves every other report's deliveries intact.
 - A report is never edited or erased. It can only be withdrawn.
+- A report form never loses or changes its author's choices, or the doors that they cover, without telling her.
 
 ### Stretches and claims
 - Every missed door that nobody has claimed is in exactly one stretch, and no other door is in any.
@@ -57,6 +58,7 @@ This says what the app does today.
 - A range can run either way, so 41 to 3 is the same as 3 to 41. A number at its end needn't be a subscriber's.
 - Until a volunteer chooses a side, the form takes the side of its first end, or both if that's an unplaced house or the street is numbered in sequence. A first tap on an unplaced house takes both sides even if one was chosen, while typing its name leaves the chosen side. Once a walk has begun, a tap never changes its side. With no second end, a report is of all that the first stands for.
 - Changing the report form's street clears its ends and exceptions. Its side stays as it was chosen.
+- After Back, Forward or a reload, an unsent report form has that page's own street, side, ends, exceptions and remark, whether they were typed or tapped. They're kept in the page's address. A link opens a new form, and sending or canceling one leaves its page empty.
 - A report is refused if it covers no subscriber, or if an exception isn't on the walk, since either is probably a slip. A number is on the walk if any part of what it stands for is.
 - Each of a report's exceptions is saved once, in door order. A report is refused if more than 100 different exceptions stand for no subscriber's door on that street. Reports that were saved before this rule stay as they are.
 - There's no limit on the subscribers' doors that a report excepts, or on the number of reports.

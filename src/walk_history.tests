@@ -93,6 +93,49 @@ test "going straight back from one street's form to another's brings that one as
   })
 }
 
+test "a report that's slow to be saved doesn't close the form that she has gone back to" {
+  in_long_lane(v => {
+    claim_for_ann(v)
+    tab = v.ann.open_tab("/")
+    tab.click("Only some of Mill Lane 1 to 15")
+    tab.click("Number 7")
+    tab.click("Round")
+    tab.click("Only some of Church Row 3 to 5")
+    tab.set_network(:late_reply(1s))
+    tab.click("Send the report")
+    tab.back()
+    if each(true, false) { wait(3s) }
+    tab.back()
+    wait(3s)
+    expect tab.is_visible("Thank you. That's 2 doors reported.") and alarms(tab) == ""
+    expect summary(tab)[0] == "Odd side of Mill Lane from 1 to 15, except 7"
+  })
+}
+
+test "changing the street after Back keeps the side and the remark, and raises no alarm" {
+  in_long_lane(v => {
+    tab = open_form(v)
+    tab.click("Even side")
+    fill(tab, "2", "8")
+    tab.type(remark, "Wet & windy")
+    tab.click("Round")
+    tab.back()
+    tab.type("Street", "Church Row")
+    expect tab.value("From number") == "" and tab.value(remark) == "Wet & windy"
+    expect tab.texts(css("[aria-pressed=true]")) == ["Even side"] and alarms(tab) == ""
+  })
+}
+
+test "a remark that's too long is refused at its field" {
+  in_long_lane(v => {
+    tab = open_form(v)
+    fill(tab, "3", "9")
+    tab.paste(remark, "x".repeat(201))
+    tab.click("Send the report")
+    expect tab.texts(css(".field-error")) == ["Keep the note to 200 characters."]
+  })
+}
+
 // ## Any form, left and come back to in any way
 
 // All that she can see of the form, or "" on another screen.

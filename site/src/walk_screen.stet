@@ -11,25 +11,32 @@ import ./reporting
 import ./street_plan { StreetPlan }
 import ./typed_walk { Reading, TypedWalk }
 
-// A link can fill in the street and the walk. The round is in the path, so that a form that's been
-// left open can't report into the next one.
+// The address has all that the form holds, so a link can fill it in, and each page of the history
+// keeps its own. Put nothing of the form's in a var, which Back and a reload would lose.
+//
+// The round is in the path, so that a form that's been left open can't report into the next one.
 view WalkScreen(
   round_id: Text,
   street: Text = "",
-  side: Side? = none,
-  from: Text = "",
-  to: Text = "",
-  except: Text = "",
+  edit side: Side? = none,
+  edit from: Text = "",
+  edit to: Text = "",
+  edit except: Text = "",
+  edit remark: Text = "",
 ) at "/walk/{round_id}" in Shell {
   live current = await Server.board.current()
   live streets = @current?.streets else []
-  var street_id = street
-  var typed = TypedWalk { side, from, to, except }
 
-  // A reload chooses the street again, and only puts the typing back if that changes nothing.
-  fn clear_walk() {
-    cleared = TypedWalk { side: @typed.side }
-    if @typed != cleared { @typed = cleared }
+  // This goes by the address, as `close` does. If it emptied the fields itself after Back, the page
+  // would say that their text may not have been saved.
+  fn choose_street(id: Text) {
+    router.replace("/walk/{round_id}?street={id}&side={@side?.name else ""}&remark={@remark}")
+  }
+
+  // Back doesn't bring up a walk that has been sent or canceled.
+  fn close() {
+    router.replace("/walk/{round_id}")
+    router.push("/")
   }
 
   <Heading title="Report a walk" detail="Say it as you walked it, and we'll work out the doors."/>
@@ -40,49 +47,77 @@ view WalkScreen(
   <div class="card stack">
     <label class="street-choice">
       "Street"
-      <select value={edit @street_id} on.change={clear_walk()}>
+      <select value={street} on.change={choose_street(value)}>
         <option value="">"Choose a street…"</option>
         for choice in @streets { <option value={choice.id}>{choice.name}</option> }
       </select>
     </label>
-    if @streets.first_where(it => it.id == @street_id) is some(chosen) {
-      <WalkForm round_id={round_id} street={chosen} typed={edit @typed}/>
+    if @streets.first_where(it => it.id == street) is some(chosen) {
+      <WalkForm
+        round_id={round_id}
+        street={chosen}
+        side={edit @side}
+        from={edit @from}
+        to={edit @to}
+        except={edit @except}
+        remark={edit @remark}
+        on.close={close()}
+      />
     }
   </div>
 }
 
-view WalkForm(round_id: Text, street: Street, edit typed: TypedWalk) {
+view WalkForm(
+  round_id: Text,
+  street: Street,
+  edit side: Side?,
+  edit from: Text,
+  edit to: Text,
+  edit except: Text,
+  edit remark: Text,
+  on.close,
+) {
+  live typed = TypedWalk { side: @side, from: @from, to: @to, except: @except }
   live subscribers = street.homes()
   live reading = @typed.read(street.numbering, @subscribers)
   live covered = if @reading is :route(route) { route.walk.covered(@subscribers) } else { [] }
   live chosen_side = @typed.side_on(street.numbering, @subscribers)
 
+  fn tap(door: Home) {
+    var next = copy @typed
+    next.tap(door, street.numbering, @subscribers)
+    (@side, @from, @to, @except) = (next.side, next.from, next.to, next.except)
+  }
+
   fn send(remark: Note) {
     :route(route) = copy @reading else return
+    sent = (copy street.id, copy @typed)
     await reporting.send(round_id, street.id, route.walk, street.shown(@covered), remark)
-    router.push("/")
+
+    // Back may have brought up another form meanwhile.
+    if sent == (street.id, @typed) { on.close() }
   }
 
   // allow(unchecked-edit): This adds a report, and replaces nothing.
   <form on.submit={await send(form)}>
     <div class="route">
       <div class="segmented" role="group" aria-label="Side of the street">
-        for side in Side.all {
-          <button type="button" aria-pressed={side == @chosen_side} on.click={@typed.side = side}>
-            {side.label}
+        for choice in Side.all {
+          <button type="button" aria-pressed={choice == @chosen_side} on.click={@side = choice}>
+            {choice.label}
           </button>
         }
       </div>
       <div class="end-number">
-        <Field label="From number" value={edit @typed.from} autocomplete="off"/>
+        <Field label="From number" value={edit @from} autocomplete="off"/>
       </div>
       <div class="end-number">
-        <Field label="To number" value={edit @typed.to} autocomplete="off"/>
+        <Field label="To number" value={edit @to} autocomplete="off"/>
       </div>
       <div class="exceptions">
         <Field
           label="Except"
-          value={edit @typed.except}
+          value={edit @except}
           placeholder="Any that you skipped"
           autocomplete="off"
         />
@@ -94,11 +129,7 @@ view WalkForm(round_id: Text, street: Street, edit typed: TypedWalk) {
       }
       "Or tap your first and last doors, and then any that you skipped."
     </p>
-    <DoorPicker
-      street={street}
-      reading={@reading}
-      on.tap={@typed.tap(value, street.numbering, @subscribers)}
-    />
+    <DoorPicker street={street} reading={@reading} on.tap={tap(value)}/>
     <div class="summary" role="status">
       match @reading {
         :blank => <p class="muted">"The doors that your report covers will be listed here."</p>
@@ -106,9 +137,14 @@ view WalkForm(round_id: Text, street: Street, edit typed: TypedWalk) {
         :route(route) => <Summary street={street} route={route}/>
       }
     </div>
-    <Field label="Anything the others should know? (optional)" name="remark" autocomplete="off"/>
+    <Field
+      label="Anything the others should know? (optional)"
+      name="remark"
+      value={edit @remark}
+      autocomplete="off"
+    />
     <footer>
-      <button type="button" on.click={router.push("/")}>"Cancel"</button>
+      <button type="button" on.click={on.close()}>"Cancel"</button>
       <button class="primary" disabled={@covered.is_empty()}>"Send the report"</button>
     </footer>
   </form>
