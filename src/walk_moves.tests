@@ -1,13 +1,19 @@
 // Scenes in which a street changes under a report that hasn't been sent.
+import calls { Edit }
+import random
+import random { Rng }
 import test_tabs { BrowserTab, css }
 import server/scenarios { wait }
+import ../share/address { Numbering }
 import ./board { on_mill_lane, seen_by }
+import ./households { add_door, unsubscribe }
+import ./streets
 import ./village { Village, alarms, in_long_lane }
 import ./walk_form { fill, open_form, summary }
 
 with scenarios, test_tabs
 
-const accept = "These are the right doors"
+const accept = "Accept the change"
 const two_to_twenty = "2, 3, 4, 5, 6, 7, 8, 9, 10, 11, 12, 13, 14, 15, 16, 17, 18, 19 and 20"
 
 // What the form says has changed, once it has had time to hear.
@@ -73,4 +79,112 @@ test "only a move that changes the doors is warned of, until it's accepted or th
     tab.click("Send the report")
     expect on_mill_lane(seen_by(v.bo), :delivered) == delivered
   })
+}
+
+// ## Any change to the street, under any walk
+
+fn renumber(v: Village, numbering: Numbering) {
+  mill = v.office.send(Server.streets.list()).first_where(it => it.id == v.mill) else panic("gone")
+  renumbered = streets.Details { ..mill.details, numbering }
+  _ = v.office.send(Server.streets.change(v.mill, Edit.of(mill.details, renumbered)))
+}
+
+fn lit_doors(tab: BrowserTab) -> List<Text> { tab.texts(css(".door[aria-pressed=true]")) }
+
+// The doors in the form's sentence that begins like this.
+fn told(tab: BrowserTab, start: Str) -> List<Text> {
+  line = tab.texts(css(".changes p")).first_where(it => it.starts_with(start)) else return []
+  doors = line.replace(start, "").replace(".", "").replace(" and ", ", ")
+  doors.split_text(", ").list().map(it => Text(it)).sorted()
+}
+
+// `known` has the doors that were lit when she last changed the walk or accepted it, and the
+// newcomers since. `left` counts those of them that have unsubscribed.
+data Memory { known: List<Text>, left: Int = 0 }
+
+fn Memory.expect_told(self, tab: BrowserTab) {
+  now = lit_doors(tab)
+  come_in = now.filter(it => not @known.has(it)).sorted()
+  gone_out = @known.filter(it => not now.has(it)).sorted()
+  expect told(tab, "Come into this walk: ") == come_in
+  expect told(tab, "Gone out of this walk: ") == gone_out
+  expect tab.is_enabled("Send the report")
+    == (come_in.is_empty() and gone_out.is_empty() and not now.is_empty())
+  expect tab.texts(css(".leavers")).map(it => it.cut(' ').0.to_int())
+    == if @left == 0 { [] } else { [some(@left)].list() }
+}
+
+fn change_the_walk(tab: BrowserTab, edit rng: Rng) {
+  doors = tab.texts(css(".door:enabled"))
+  if rng.below(2) == 0 and tab.count(css(".summary h3")) == 1 {
+    tab.click(css(".door", text: doors[rng.below(doors.size)]))
+  } else {
+    ends = ["2", "5", "12", "17", "The Forge", "Old Barn", "Rose Cottage"]
+    fill(tab, "", "")  // so that it's a change even if the ends are the same
+    fill(tab, ends[rng.below(7)], ends[rng.below(7)])
+  }
+}
+
+fn meddle(seed: Int, steps: Int) {
+  in_long_lane(v => {
+    tab = open_form(v)
+    fill(tab, "The Forge", "Rose Cottage")
+    var rng = random.new(seed), memory = Memory { known: lit_doors(tab) }
+    var movable: List<Text> = ["The Forge", "Old Barn", "Rose Cottage"]
+    for step in 0..steps {
+      after = ["", "1", "4", "5", "11", "12", "20"][rng.below(7)]
+      is_away = rng.below(3) == 0
+      var newcomer = ""
+      if is_away { tab.click("Streets") }
+      match rng.below(10) {
+        0 => renumber(v, Numbering.all[rng.below(2)])
+        1 => {
+          newcomer = "House {step}"
+          add_door(v.office, v.mill, "{newcomer} after {after}")
+          movable.push(newcomer)
+        }
+        2 if movable.size > 3 and not tab.address().contains("House") and not is_away => {
+          leaver = movable.pop() else panic("there are four")
+          unsubscribe(v.office, v.mill, leaver)
+          if memory.known.has(leaver) { memory.left += 1 }
+          memory.known.retain(it => it != leaver)
+        }
+        else => v.place(movable[rng.below(movable.size)], after)
+      }
+
+      if is_away { tab.back() }
+      wait(2s)
+      if rng.below(3) == 0 { tab.reload() }
+
+      // A walk with a mistake lights no doors, and can't be sent in any case.
+      is_mistaken = tab.count(css(".summary h3")) == 0
+      if is_mistaken {
+        expect tab.is_disabled("Send the report")
+      } else {
+        if lit_doors(tab).has(newcomer) { memory.known.push(newcomer) }
+        memory.expect_told(tab)
+      }
+
+      if is_mistaken or rng.below(4) == 0 {
+        loop {
+          change_the_walk(tab, edit rng)
+          if tab.count(css(".summary h3")) == 1 { break }
+        }
+      } else if tab.is_visible(accept) and rng.below(2) == 0 {
+        tab.click(accept)
+      } else {
+        continue
+      }
+
+      memory = Memory { known: lit_doors(tab) }
+      memory.expect_told(tab)
+    }
+
+    expect alarms(tab) == ""
+  })
+}
+
+test "the form tells of every door that has changed since she chose them, and of no other" {
+  set_time_limit(2m)
+  meddle(each(1..=8), steps: 40)
 }
