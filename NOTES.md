@@ -63,6 +63,8 @@ This says what the app does today.
 - Each of a report's exceptions is saved once, in door order. A report is refused if more than 100 different exceptions stand for no subscriber's door on that street. Reports that were saved before this rule stay as they are.
 - There's no limit on the subscribers' doors that a report excepts, or on the number of reports.
 - A report is refused if the households that it would cover are no longer the ones that its author was shown, even if a newcomer has only taken another's door. A house that has moved meanwhile only matters if it changes which those are, or takes an exception off the walk.
+- If placing, moving or unplacing a house changes which doors an unsent walk covers, the form says that a house has moved, and which doors have come in or gone out. It can't be sent until its author accepts that or changes the walk, or the doors are as they were again. A remark, a stray comma, leaving or a reload changes nothing. The same goes for a change of the street's numbering, which can change a side that she hasn't chosen.
+- A household that joins an unsent walk is only warned of as new, unless it's moved on to the walk or off it after the form has heard of it. If households on the walk stop subscribing, the form says how many, and can still be sent.
 - The form calls a household new just if it was added after the round first opened, whatever the server's clock said. A round that was saved before this rule still goes by the clock.
 - A stretch is on one side of one street, has at most 8 doors, and spans at most 40 house numbers. It ends only where the next missed door won't fit. On a street that's numbered in sequence, such as a green, it takes odd and even numbers together.
 - Stretches follow the street's order. Each flat is one door, and a placed house counts as its number for the span. Unplaced houses make stretches of their own, of up to 8.

@@ -2,6 +2,7 @@
 import calls { Edit }
 import random
 import random { Rng }
+import test_server
 import test_tabs { BrowserTab, css }
 import server/scenarios { wait }
 import ../share/address { Numbering }
@@ -78,6 +79,104 @@ test "only a move that changes the doors is warned of, until it's accepted or th
     expect news(tab).is_empty()
     tab.click("Send the report")
     expect on_mill_lane(seen_by(v.bo), :delivered) == delivered
+  })
+}
+
+const forge_is_in: List<Text> = ["A house has moved.", "Come into this walk: The Forge."]
+
+test "a remark, a stray comma, the same side or another form doesn't get round the warning" {
+  in_long_lane(v => {
+    tab = open_form(v)
+    fill(tab, "3", "9")
+    v.place("The Forge", "5")
+    expect news(tab) == forge_is_in
+    tab.type("Anything the others should know? (optional)", "Wet")
+    tab.type("Except", " ,")
+    tab.click("Odd side")
+    expect news(tab) == forge_is_in
+
+    tab.click("Streets")
+    tab.click("Report a walk on {each("Mill Lane", "Church Row")}")
+    fill(tab, "3", "5")
+    tab.set_network(:offline)
+    for _ in 0..2 { tab.back() }
+    tab.set_network(:ok)
+    expect news(tab) == forge_is_in
+    expect_held_back(v, tab)
+  })
+}
+
+// The page then takes a moment to hear of a change.
+fn stop_following(tab: BrowserTab) {
+  tab.set_network(:lost_request(test_server.every_time), only: "/_calls/live")
+  tab.reload()
+}
+
+test "a form that hadn't heard of a move is refused, and then says what has changed" {
+  in_long_lane(v => {
+    tab = open_form(v)
+    fill(tab, "3", "9")
+    stop_following(tab)
+    v.place("The Forge", "5")
+    expect summary(tab)[1] == "That's 4 doors: 3, 5, 7 and 9."
+    tab.click("Send the report")
+    expect tab.has_text(css("form"), "The subscribers on Mill Lane have just changed.")
+    expect news(tab) == forge_is_in
+    expect_held_back(v, tab)
+  })
+}
+
+test "“Only some” on a screen that hadn't heard of a move opens with the warning" {
+  in_long_lane(v => {
+    v.ann.send(v.claiming("The Forge, Old Barn, Rose Cottage"))
+    tab = v.ann.open_tab("/")
+    stop_following(tab)
+    v.place("The Forge", "19")
+    expect tab.is_visible("No place on the street · 3 doors")
+    tab.click(css(".mine a"))
+    expect news(tab) == ["A house has moved.", "Come into this walk: 20."]
+  })
+}
+
+test "a move that takes an exception off the walk is only a mistake, unless it changes the doors" {
+  in_long_lane(v => {
+    tab = open_form(v)
+    fill(tab, "The Forge", "Rose Cottage", except: "Old Barn")
+    tab.click("Both sides")
+    mistake = "Old Barn isn't on this walk, so it can't be an exception."
+    v.place("Old Barn", "1")
+    expect news(tab).is_empty() and summary(tab) == [mistake]
+    v.place("Rose Cottage", "19")
+    expect news(tab) == ["A house has moved.", "Come into this walk: 20."]
+    expect summary(tab) == [mistake]
+  })
+}
+
+test "a household that replaces another is only new, and the form says that one has left" {
+  in_long_lane(v => {
+    tab = open_form(v)
+    fill(tab, "3", "9")
+    unsubscribe(v.office, v.mill, "7")
+    add_door(v.office, v.mill, "7")
+    expect news(tab).is_empty() and tab.is_enabled("Send the report")
+    expect summary(tab)[1..] == [
+      "That's 4 doors: 3, 5, 7 and 9.",
+      "New since this round opened: 7. Did you deliver there?",
+      "1 household on this walk stopped subscribing.",
+    ]
+  })
+}
+
+test "on a phone, the warning fits" {
+  in_long_lane(v => {
+    tab = open_form(v)
+    tab.resize(390, 800)
+    fill(tab, "3", "9")
+    add_door(v.office, v.mill, "W".repeat(40))
+    wait(2s)
+    v.place("W".repeat(40), "5")
+    expect news(tab)[1] == "Come into this walk: {"W".repeat(40)}."
+    expect not tab.overflows_horizontally(css("html"))
   })
 }
 

@@ -54,7 +54,7 @@ pub view OwnClaim(round_id: Text, street: Street, held: Listed) {
       </button>
       <a
         class="button"
-        href={reporting.form_for(round_id, street.id, walk)}
+        href={reporting.form_for(round_id, street, walk)}
         aria-label="Only some of {@name}"
       >
         "Only some"

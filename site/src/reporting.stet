@@ -1,10 +1,11 @@
 // The two ways to a report: sending it at once, and opening it in the form.
 import widgets/toasts
 import ../../share/address { Note }
-import ../../share/standing { Shown }
+import ../../share/standing { Shown, Street }
 import ../../share/term
 import ../../share/walk { Walk }
 import ../../src/reports
+import ./agreed { Agreed }
 
 pub fn send(
   take round_id: Text,
@@ -26,8 +27,11 @@ action offer_undo(round_id: Text, id: Text, door_count: Int) {
   }
 }
 
-pub fn form_for(round_id: Str, street_id: Str, walk: Walk) -> Href {
+// The link says which doors it's for, in case a house moves before the form has opened.
+pub fn form_for(round_id: Str, street: Street, walk: Walk) -> Href {
   (side, from, to) = (walk.side.name, walk.from.label(), walk.to.label())
   except = term.typed_list(walk.exceptions)
-  "/walk/{round_id}?street={street_id}&side={side}&from={from}&to={to}&except={except}"
+  route = walk.route(street.homes()) else panic("a claim's walk ends at its own doors")
+  doors = Agreed(street, route).text()
+  "/walk/{round_id}?street={street.id}&side={side}&from={from}&to={to}&except={except}&doors={doors}"
 }

@@ -21,18 +21,31 @@ fn read_end(text: Str, subscribers: [Home]) -> Term? {
   term.respelled([try term.parse(text)], subscribers)[0]
 }
 
+data Unreadable { advice: Text }
+
 // With no second end, the walk is whatever the first stands for.
-pub fn TypedWalk.read(self, numbering: Numbering, subscribers: [Home]) -> Reading {
-  if @from.is_blank() { return :blank }
-  not_a_door = Reading.problem("Use house numbers, such as 3 or 17A, or a flat or a house's name.")
-  from = read_end(@from, subscribers) else return not_a_door
-  to = if @to.is_blank() { copy from } else { read_end(@to, subscribers) else return not_a_door }
+fn TypedWalk.walk(self, numbering: Numbering, subscribers: [Home]) -> Walk {
+  not_a_door = Unreadable {
+    advice: "Use house numbers, such as 3 or 17A, or a flat or a house's name.",
+  }
+
+  from = read_end(@from, subscribers) else fail not_a_door
+  to = if @to.is_blank() { copy from } else { read_end(@to, subscribers) else fail not_a_door }
   exceptions = term.parse_list(@except)
-    else return :problem("List each exception, as in 17, 23A, 9 Flat 2, Rose Cottage.")
+    else fail Unreadable { advice: "List each exception, as in 17, 23A, 9 Flat 2, Rose Cottage." }
 
   side = @side_on(numbering, subscribers)
-  typed =
-    Walk { side, from, to, exceptions: term.respelled(exceptions, subscribers) }.tidied(subscribers)
+  Walk { side, from, to, exceptions: term.respelled(exceptions, subscribers) }.tidied(subscribers)
+}
+
+// Where the walk runs, even if it has a problem, such as an exception that isn't on it.
+pub fn TypedWalk.route(self, numbering: Numbering, subscribers: [Home]) -> Route? {
+  (@walk(numbering, subscribers) catch _ { return none }).route(subscribers)
+}
+
+pub fn TypedWalk.read(self, numbering: Numbering, subscribers: [Home]) -> Reading {
+  if @from.is_blank() { return :blank }
+  typed = @walk(numbering, subscribers) catch error { return :problem(error.advice) }
   if typed.problem(subscribers) is some(message) { return :problem(message) }
   :route(typed.route(subscribers) else panic("an end that doesn't subscribe is a problem"))
 }

@@ -4,8 +4,10 @@ import ../../share/address { Note }
 import ../../share/home { Home }
 import ../../share/house
 import ../../share/standing { Street }
-import ../../share/walk { Route, Side }
+import ../../share/walk { Route, Side, Walk }
 import ../../src/board
+import ./agreed
+import ./agreed { Agreed, Changes }
 import ./layout { Field, Heading, Shell }
 import ./reporting
 import ./street_plan { StreetPlan }
@@ -23,6 +25,7 @@ view WalkScreen(
   edit to: Text = "",
   edit except: Text = "",
   edit remark: Text = "",
+  edit doors: Text = "",  // an Agreed
 ) at "/walk/{round_id}" in Shell {
   live current = await Server.board.current()
   live streets = @current?.streets else []
@@ -61,6 +64,7 @@ view WalkScreen(
         to={edit @to}
         except={edit @except}
         remark={edit @remark}
+        doors={edit @doors}
         on.close={close()}
       />
     }
@@ -75,6 +79,7 @@ view WalkForm(
   edit to: Text,
   edit except: Text,
   edit remark: Text,
+  edit doors: Text,
   on.close,
 ) {
   live typed = TypedWalk { side: @side, from: @from, to: @to, except: @except }
@@ -82,6 +87,33 @@ view WalkForm(
   live reading = @typed.read(street.numbering, @subscribers)
   live covered = if @reading is :route(route) { route.walk.covered(@subscribers) } else { [] }
   live chosen_side = @typed.side_on(street.numbering, @subscribers)
+  live route = @typed.route(street.numbering, @subscribers)
+  live agreed_now = @route.map(route => match agreed.parse(@doors) {
+    some(earlier) => earlier.caught_up(street, route)
+    none => Agreed(street, route)
+  })
+
+  live changes = match (@agreed_now, @route) {
+    (some(so_far), some(route)) => so_far.changes(street, route)
+    else => Changes {}
+  }
+
+  live is_ready = not @covered.is_empty() and not @changes.need_accepting()
+
+  task keep_agreed {
+    restart on @agreed_now, @doors
+
+    if @agreed_now is some(so_far) { @doors = so_far.text() }
+  }
+
+  fn accept() {
+    @doors = @route.map(route => Agreed(street, route).text()) else ""
+  }
+
+  // To change the walk is to agree to its doors, but a stray space or comma changes nothing.
+  fn accept_if_changed(drawn: Walk?) {
+    if @route?.walk != drawn { accept() }
+  }
 
   fn tap(door: Home) {
     var next = copy @typed
@@ -90,20 +122,30 @@ view WalkForm(
   }
 
   fn send(remark: Note) {
-    :route(route) = copy @reading else return
+    if not @is_ready { return }
+    :route(Route { walk, .. }) = copy @reading else return
     sent = (copy street.id, copy @typed)
-    await reporting.send(round_id, street.id, route.walk, street.shown(@covered), remark)
+    await reporting.send(round_id, street.id, walk, street.shown(@covered), remark)
 
     // Back may have brought up another form meanwhile.
     if sent == (street.id, @typed) { on.close() }
   }
 
+  drawn = @route?.walk
+
   // allow(unchecked-edit): This adds a report, and replaces nothing.
   <form on.submit={await send(form)}>
-    <div class="route">
+    <div class="route" on.input={accept_if_changed(drawn)}>
       <div class="segmented" role="group" aria-label="Side of the street">
         for choice in Side.all {
-          <button type="button" aria-pressed={choice == @chosen_side} on.click={@side = choice}>
+          <button
+            type="button"
+            aria-pressed={choice == @chosen_side}
+            on.click={
+              @side = choice
+              accept_if_changed(drawn)
+            }
+          >
             {choice.label}
           </button>
         }
@@ -129,14 +171,27 @@ view WalkForm(
       }
       "Or tap your first and last doors, and then any that you skipped."
     </p>
-    <DoorPicker street={street} reading={@reading} on.tap={tap(value)}/>
+    <DoorPicker
+      street={street}
+      reading={@reading}
+      on.tap={
+        tap(value)
+        accept_if_changed(drawn)
+      }
+    />
     <div class="summary" role="status">
       match @reading {
         :blank => <p class="muted">"The doors that your report covers will be listed here."</p>
         :problem(message) => <p class="danger">{message}</p>
         :route(route) => <Summary street={street} route={route}/>
       }
+      if @changes.leavers > 0 {
+        <p class="warning leavers">
+          "{@changes.leavers.with_noun("household", "households")} on this walk stopped subscribing."
+        </p>
+      }
     </div>
+    if @changes.need_accepting() { <ChangedDoors changes={@changes} on.accept={accept()}/> }
     <Field
       label="Anything the others should know? (optional)"
       name="remark"
@@ -145,9 +200,33 @@ view WalkForm(
     />
     <footer>
       <button type="button" on.click={on.close()}>"Cancel"</button>
-      <button class="primary" disabled={@covered.is_empty()}>"Send the report"</button>
+      <button class="primary" disabled={not @is_ready}>"Send the report"</button>
     </footer>
   </form>
+}
+
+view ChangedDoors(changes: Changes, on.accept) {
+  <div class="alert warning changes" role="alert">
+    <p>
+      <strong>
+        if changes.is_renumbered {
+          "The street's numbering has changed, or a house has moved."
+        } else {
+          "A house has moved."
+        }
+      </strong>
+    </p>
+    if not changes.come_in.is_empty() {
+      <p>"Come into this walk: {house.list(changes.come_in)}."</p>
+    }
+    if not changes.gone_out.is_empty() {
+      <p>"Gone out of this walk: {house.list(changes.gone_out)}."</p>
+    }
+    <small>
+      "Before you send it, change the walk, or accept it if you delivered to the doors that it now covers."
+    </small>
+    <button type="button" on.click={on.accept()}>"Accept the change"</button>
+  </div>
 }
 
 view DoorPicker(street: Street, reading: Reading, on.tap: Home) {

@@ -1,0 +1,46 @@
+import ../../share/home { homes }
+import ./typed_walk { TypedWalk }
+
+fn street_with(doors: Str) -> Street {
+  Street {
+    id: "mill",
+    name: "Mill Lane",
+    numbering: :odd_and_even,
+    doors: homes(doors).map(it => Door {
+      house: it.house,
+      place: it.place,
+      serial: if it.house.name == "" { 0 } else { it.serial },
+      status: :missed,
+      people: [],
+      note: "",
+      is_new: false,
+    }),
+    stretches: [],
+    last_serial: homes(doors).size,
+  }
+}
+
+fn from_3_to_ash(street: Street) -> Route {
+  TypedWalk { from: "3", to: "Ash" }.route(street.numbering, street.homes()) else panic("no Ash")
+}
+
+test "households from before there were serials are told apart" {
+  before = street_with("1, 3, 3A, 5, 5Z, 7, Ash after 5")
+  after = street_with("1, 3, 3A, 5, 5Z, 7, Ash after 1")
+  agreed = parse(Agreed(before, from_3_to_ash(before)).text()) else panic("it doesn't read back")
+  expect agreed.changes(before, from_3_to_ash(before)) == Changes {}
+  expect agreed.changes(after, from_3_to_ash(after)).gone_out.map(it => it.label()) == ["3A", "5"]
+}
+
+test "what's agreed reads back from the address" (
+  households: List<i32>,
+  last_serial: u32,
+  numbering: Numbering,
+) {
+  agreed = Agreed { households: households.map(it => Int(it)), last_serial, numbering }
+  expect parse(agreed.text()) == agreed
+}
+
+expect parse(
+  each("", "in_sequence", "odd.1", "in_sequence.1.x", "in_sequence.1.9223372036854775807.1")
+) is none
