@@ -11,7 +11,7 @@ import ./main { play }
 import ./people { invited, secretary, volunteer }
 import ./people
 import ./rounds { open_round }
-import ./village { Village }
+import ./village { Village, in_long_lane }
 
 with scenarios, test_tabs
 
@@ -153,6 +153,32 @@ test "a printout has the box only if there's a word in it" {
     tab.set_printing(true)
     expect tab.is_visible(css(".find")) == (typed == "rose")
     expect tab.is_visible(css(".street h2", text: "Mill Lane")) == (typed != "rose")
+  })
+}
+
+test "a word is found after a bracket, a slash or a quotation mark" {
+  in_long_lane(v => {
+    for (number, label, name, note) in [
+      ("7", "", "Mr & Mrs Ash/Birch", "Use porch (back door)"),
+      ("", "Old Bakery (rear)", "Zoë O'Hart", "“Beware” of the dog"),
+    ] {
+      v.office.send(
+        Server.households.add(v.church, number, households.Details { name, note }, label)
+      )
+    }
+
+    (seven, bakery) = ("7 Church Row: missed", "Old Bakery (rear), Church Row: missed")
+    (offices, anns) = (v.office.open_tab("/streets"), v.ann.open_tab("/streets"))
+    for typed in ["birch", "ash/birch", "birch & ash"] {
+      expect find(offices, typed) == [seven] and find(anns, typed).is_empty()
+    }
+
+    for typed in ["ohart", "zoë"] { expect find(offices, typed) == [bakery] }
+    for typed in ["zoe", "hart"] { expect find(offices, typed).is_empty() }
+    for typed in ["back", "(back"] { expect find(anns, typed) == [seven] }
+    for typed in ["rear", "beware"] { expect find(anns, typed) == [bakery] }
+    expect find(anns, "(/)").is_empty()
+    expect anns.texts(css(".street h2")) == ["Church Row", "Mill Lane"]
   })
 }
 
