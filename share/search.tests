@@ -80,6 +80,20 @@ test "case, spacing and punctuation count as they do in street names" {
   expect words_of(each("", " \t ", "...", "- ' ,", "\u{200b}")).is_empty()
 }
 
+// The last two are Greek accents, which Unicode counts as the same as ` and ´.
+const apostrophes = "'‘’‛ʼʹ′`´＇\u{1fef}\u{1ffd}"
+
+test "every punctuation mark and symbol separates words as a space does, but for apostrophes" {
+  ranges = unicode.category_ranges(each("P", "S")) else panic("that's a category")
+  for range in ranges.chunks(2) {
+    for code in range[0]..=range[1] {
+      mark = Char.of(u32(code)) else panic("that's a character")
+      words = words_of("{mark}Ash{mark}Birch{mark}").join(" ")
+      expect words == if apostrophes.contains("{mark}") { "ashbirch" } else { "ash birch" }
+    }
+  }
+}
+
 test "the first 50 are shown, across streets, and the rest are counted" {
   (count, shown, more) = each((19, 49, 0), (20, 50, 0), (21, 50, 1), (70, 50, 50))
   board = board_of([
