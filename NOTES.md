@@ -1,16 +1,14 @@
 # Notes
 
 ## Open questions
-This says what the app does today.
-
-- **Should a volunteer be able to find a door by its subscriber's name?** The ticket for "Find a door" has the box look in names, and doesn't say for whom. But a volunteer never sees a subscriber's name, and one who typed `ash` would learn where Mrs Ash lives. So only a secretary's search looks in names, and a volunteer's looks in addresses and notes.
+There are none.
 
 ## Rules that always hold
 
 ### Who may see and do what
 - A visitor sees nothing but the forms for signing in. Nobody joins without the secretary's invitation.
 - A volunteer sees the open round: its doors, their notes, and everyone's reports and claims.
-- A volunteer never sees a subscriber's name, or anyone's email address. Nor does a subscriber's name change what a volunteer's search finds.
+- A volunteer never sees a subscriber's name, or anyone's email address. Nor does a subscriber's name change what a volunteer's search finds, so only a secretary finds a door by one.
 - Nothing in a pasted list becomes a note for volunteers unless the secretary has said that the list has notes.
 - Nothing in a pasted list becomes a flat's label or a house's name unless the secretary has said that the list has them.
 - Only a secretary changes the addresses or a house's place, opens or closes a round, looks at a closed one, or manages accounts. A secretary can also do all that a volunteer can.
@@ -89,7 +87,7 @@ This says what the app does today.
 - A pasted list adds the streets that are new, but is refused if one's name starts like the rest of a house number, as in "17 A Mill Lane" or "17 & 19 Mill Lane". A street that's really called so, such as Y Maes, has to be added first.
 - While a round is open, Streets has a box called "Find a door". It looks in each door's address and its note, and for a secretary in its subscriber's name too. The address is the number, the label or the house's name, and the street, but not a house's place.
 - A door is found if each typed word is the start of one of its words, in any order. A typed word that begins with a digit has to be a whole word, so 17 finds neither 170 nor 17A.
-- A search counts case, spacing and punctuation as street names do. So `obrien` finds O'Brien and `flat-2` finds Flat 2, but accents count, and a bracket or a slash is part of its word.
+- A search ignores case, spacing and apostrophes, so `obrien` finds O'Brien, but accents count. Every other punctuation mark or symbol separates words as a space does, in what's typed too. So `birch` finds Ash/Birch, and `flat-2` finds Flat 2.
 - The results follow the typing and the round, and take the drawings' place. Each has the door's full address, its note, how it stands and by whom, but never a subscriber's name. They're in the order of Streets. The first 50 are shown, with how many more there are, or else the page says that no door matches.
 - A volunteer's results say that only the secretary can search by name. If a secretary's page can't fetch the names, it says so, and searches the addresses and notes.
 - With no word in the box, Streets has its drawings, and prints without the box. The figures at its top are always the whole round's.

@@ -15,9 +15,16 @@ pub data Entry { street_id: Text, address: Text, door: Door, words: List<Text> }
 // `more` is how many others match.
 pub data Found { shown: List<Entry>, more: Int }
 
-// Case, spacing and punctuation count as they do in street names.
+// Case, apostrophes and accents count as they do in street names. Any other punctuation mark or
+// symbol separates words, and takes with it any mark that's drawn on it, such as an emoji's keycap.
 pub fn words_of(text: Str) -> List<Text> {
-  unicode.words(street_name.key(text)).map(word => Text(word))
+  key = street_name.key(text)
+  unicode
+    .split_where(key, c => c == ' ' or unicode.is_punctuation_or_symbol(c))
+    .map(
+      part => Text(unicode.split_prefix_where(part, c => unicode.mark_category(c) is not none).1)
+    )
+    .filter(word => word != "")
 }
 
 // Every door, in the board's order. This is the slow part, so it isn't redone for each letter.

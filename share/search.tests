@@ -66,7 +66,7 @@ test "a word that begins with a digit has to be whole, and a house's place isn't
   expect addresses_found(each("1", "0", "2n", "24", "١", "rose 17")) == ""
 }
 
-test "case, spacing and punctuation count as they do in street names" {
+test "case, spacing and apostrophes are ignored, and accents count" {
   (typed, found) = each(
     ("OBRIEN", "17 2nd Avenue"),
     ("Mr.o’bri", "17 2nd Avenue"),
@@ -74,10 +74,12 @@ test "case, spacing and punctuation count as they do in street names" {
     ("gate by", "17 St. Mary’s Close"),
     ("TY\u{302}", "Tŷ Gwyn, 2nd Avenue"),
     ("(back", "Tŷ Gwyn, 2nd Avenue"),
+    ("back", "Tŷ Gwyn, 2nd Avenue"),
+    ("#\u{fe0f}\u{20e3}door/twice", "Tŷ Gwyn, 2nd Avenue"),
   )
   expect addresses_found(typed) == found
-  expect addresses_found(each("brien", "sidegate", "ty", "back")) == ""
-  expect words_of(each("", " \t ", "...", "- ' ,", "\u{200b}")).is_empty()
+  expect addresses_found(each("brien", "sidegate", "ty")) == ""
+  expect words_of(each("", " \t ", "...", "- ' ,", "(/)", "\u{200b}")).is_empty()
 }
 
 // The last two are Greek accents, which Unicode counts as the same as ` and ´.

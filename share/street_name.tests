@@ -20,6 +20,7 @@ test "streets that differ have different keys" {
   (one, other) = each(
     ("Mill Lane", "Mill Lane End"),
     ("Green Way", "Greenway"),
+    ("Old Bakery (rear)", "Old Bakery rear"),  // A search doesn't tell these apart.
     ("1st Avenue", "2nd Avenue"),
     ("Heol Tŷ", "Heol Ty"),
     ("桜通り", "梅通り"),
