@@ -1,0 +1,61 @@
+// The page says that something may not have been saved only when that's so.
+import test_tabs { BrowserTab, css }
+import server/scenarios { wait }
+import ./board { on_mill_lane, seen_by }
+import ./village { Village, alarms, in_long_lane }
+
+with scenarios, test_tabs
+
+const bos_doors = "2 4 6 8 10 12 14 16"
+
+fn thanked(v: Village) -> BrowserTab {
+  tab = v.bo.open_tab("/")
+  tab.click("All delivered: Mill Lane 2 to 16")
+  wait(1s)
+  expect tab.is_visible("Thank you. That's 8 doors reported.")
+  tab
+}
+
+test "a reload while “Thank you” shows raises no question and no notice" {
+  in_long_lane(v => {
+    tab = thanked(v)
+    tab.reload()
+    expect alarms(tab) == "" and on_mill_lane(seen_by(v.ann), :delivered) == bos_doors
+  })
+}
+
+test "signing out while “Thank you” shows happens at once" {
+  in_long_lane(v => {
+    tab = thanked(v)
+    tab.click("Your account")
+    tab.click("Sign out")
+    expect tab.is_visible("Welcome back") and alarms(tab) == ""
+  })
+}
+
+test "each report's Undo works, even from another screen" {
+  in_long_lane(v => {
+    v.bo.send(v.claiming("1 3"))
+    tab = thanked(v)
+    tab.click("All delivered: Mill Lane 1 to 3")
+    tab.click("Streets")
+    tab.click(css(".toast:last-child button", text: "Undo"))
+    expect on_mill_lane(seen_by(v.ann), :claimed) == bos_doors
+    tab.click("Undo")
+    expect on_mill_lane(seen_by(v.ann), :claimed) == "1 2 3 4 6 8 10 12 14 16"
+    expect tab.count(css(".toast")) == 0
+  })
+}
+
+test "a reload while a report or its Undo is on its way is still warned of" {
+  in_long_lane(v => {
+    is_undo = each(false, true)
+    tab = if is_undo { thanked(v) } else { v.bo.open_tab("/") }
+    tab.set_network(:late_request(5s))
+    tab.click(if is_undo { "Undo" } else { "All delivered: Mill Lane 2 to 16" })
+    tab.reload()
+    expect tab.browser_messages() == ["Leave site?"]
+    expect tab.has_text(css("#notices"), "Your last change may not have been saved")
+    wait(15s)
+  })
+}
