@@ -1,8 +1,9 @@
 // The page says that something may not have been saved only when that's so.
-import test_tabs { BrowserTab, css }
+import test_tabs { BrowserTab, css, role }
 import server/scenarios { wait }
+import ../share/walk { along }
 import ./board { on_mill_lane, seen_by }
-import ./village { Village, alarms, in_long_lane }
+import ./village { Village, alarms, in_hamlet, in_long_lane }
 
 with scenarios, test_tabs
 
@@ -57,5 +58,37 @@ test "a reload while a report or its Undo is on its way is still warned of" {
     expect tab.browser_messages() == ["Leave site?"]
     expect tab.has_text(css("#notices"), "Your last change may not have been saved")
     wait(15s)
+  })
+}
+
+// The names of the buttons that `screen` shows in square brackets.
+fn buttons_of(tab: BrowserTab) -> List<Text> {
+  tab.screen()
+    .split('[')
+    .list()[1..]
+    .map(rest => Text(rest.cut(']').0))
+    .filter(name => tab.count(role(:button, name)) == 1)
+}
+
+// Nothing is typed here, and the server answers at once, so there's never anything to lose.
+test "no button on any screen leaves the page in doubt, once the server has answered" {
+  set_time_limit(2m)
+  in_hamlet(v => {
+    v.office.send(v.claiming("3"))
+    v.ann.send(v.claiming("5"))
+    _ = v.ann.send(v.report(along(:odd, "41", "41"), "41"))
+    form = "/walk/{v.round}?street={v.mill}&from=3&to=17"
+    page = each("/", "/streets", "/reports", "/issues", "/addresses", "/people", "/account", form)
+    tab = v.office.open_tab(page)
+    buttons = buttons_of(tab)
+    expect not buttons.is_empty()
+    for name in buttons {
+      tab.visit(page)
+      if not buttons_of(tab).has(name) { continue }  // An earlier press has taken it away.
+      tab.click(role(:button, name))
+      wait(1s)
+      tab.reload()
+      expect "{name}: {alarms(tab)}" == "{name}: "
+    }
   })
 }
