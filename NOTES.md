@@ -37,6 +37,9 @@ There are none.
 - Changing a house's place never changes whether it has had its newsletter, who has claimed it, or any closed round.
 - No door and no street is listed twice. Two flats at one number can't share a label, nor two houses on one street a name.
 
+### The page
+- The page says that something may not have been saved only when that's so.
+
 ### Finding a door
 - A door that's found is delivered, claimed or missed just as its street's drawing shows it.
 - Searching changes nothing that's saved.
@@ -92,6 +95,7 @@ There are none.
 - A volunteer's results say that only the secretary can search by name. If a secretary's page can't fetch the names, it says so, and searches the addresses and notes.
 - With no word in the box, Streets has its drawings, and prints without the box. The figures at its top are always the whole round's.
 - What's typed in the box is kept neither in the page's address nor on the device, since it may be a subscriber's name.
+- The toast that thanks a volunteer offers Undo for ten seconds. A reload or signing out ends the offer, with no warning, and the report can still be withdrawn under Reports.
 - On a phone, labels and names can be read in full wherever a door is drawn, and toasts leave the bottom navigation clear.
 - The sample village can only be loaded into an empty address book.
 - People may respell their own name, and an address can be invited again under the name that it has. A withdrawn invitation frees its name.

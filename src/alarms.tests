@@ -25,6 +25,18 @@ test "a reload while “Thank you” shows raises no question and no notice" {
   })
 }
 
+test "a form that's begun while “Thank you” shows lasts through a reload, with no notice" {
+  in_long_lane(v => {
+    tab = thanked(v)
+    tab.click("Report a walk")
+    tab.type("Street", "Mill Lane")
+    tab.type("From number", "3")
+    wait(each(1s, 15s))
+    tab.reload()
+    expect tab.value("From number") == "3" and alarms(tab) == ""
+  })
+}
+
 test "signing out while “Thank you” shows happens at once" {
   in_long_lane(v => {
     tab = thanked(v)
@@ -61,13 +73,16 @@ test "a reload while a report or its Undo is on its way is still warned of" {
   })
 }
 
-// The names of the buttons that `screen` shows in square brackets.
+// `screen` shows a control as [name], or as [name: text] if its text isn't in its name.
 fn buttons_of(tab: BrowserTab) -> List<Text> {
-  tab.screen()
+  var names = tab.screen()
     .split('[')
     .list()[1..]
     .map(rest => Text(rest.cut(']').0))
+    .flat_map(shown => [copy shown, Text(shown.cut_last(':').0)].list())
     .filter(name => tab.count(role(:button, name)) == 1)
+  names.dedup()
+  names
 }
 
 // Nothing is typed here, and the server answers at once, so there's never anything to lose.

@@ -7,6 +7,7 @@ import widgets/menus
 import widgets/toasts
 import widgets/tooltips
 import ../../src/account
+import ./reporting { UndoOffers }
 import ./sign_in { SignInAgain }
 
 // Goes around every screen.
@@ -18,6 +19,7 @@ pub view Layout(children: view()) {
   <div class.signed-out={Server.session_ended}>
     children()
     <toasts.ToastList/>
+    <UndoOffers/>
     <tooltips.Tooltips/>
     <dialog.ConfirmDialog/>
   </div>

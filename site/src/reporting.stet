@@ -7,6 +7,11 @@ import ../../share/walk { Walk }
 import ../../src/reports
 import ./agreed { Agreed }
 
+data Sent { key id: Text, round_id: Text, door_count: Int }
+
+// The reports whose toasts are showing.
+var just_sent: List<Sent> = []
+
 pub fn send(
   take round_id: Text,
   take street_id: Text,
@@ -15,16 +20,27 @@ pub fn send(
   take remark: Note,
 ) {
   id = await Server.reports.add(round_id, street_id, walk, shown, remark)
-  offer_undo(round_id, id, shown.houses.size)
+  @just_sent.push(Sent { id, round_id, door_count: shown.houses.size })
 }
 
-action offer_undo(round_id: Text, id: Text, door_count: Int) {
+pub view UndoOffers() {
+  for report in @just_sent { <UndoOffer report={report}/> }
+}
+
+// This waits in a task. While an action waits with a save still to come, the page takes it that a
+// change may be lost.
+view UndoOffer(report: Sent) {
+  task offer {
+    thanks = "Thank you. That's {report.door_count.with_noun("door", "doors")} reported."
+    if await toasts.show_with_button(thanks, "Undo", kind: :success) { undo(report) }
+    @just_sent.retain(it => it.id != report.id)
+  }
+}
+
+action undo(report: Sent) {
   overlap if running
 
-  thanks = "Thank you. That's {door_count.with_noun("door", "doors")} reported."
-  if await toasts.show_with_button(thanks, "Undo", kind: :success) {
-    await Server.reports.withdraw(round_id, id)
-  }
+  await Server.reports.withdraw(report.round_id, report.id)
 }
 
 // The link says which doors it's for, in case a house moves before the form has opened.
