@@ -3,6 +3,7 @@ import test_tabs { BrowserTab, css, role }
 import server/scenarios { wait }
 import ../share/walk { along }
 import ./board { on_mill_lane, seen_by }
+import ./households
 import ./village { Village, alarms, in_hamlet, in_long_lane }
 
 with scenarios, test_tabs
@@ -105,5 +106,41 @@ test "no button on any screen leaves the page in doubt, once the server has answ
       tab.reload()
       expect "{name}: {alarms(tab)}" == "{name}: "
     }
+  })
+}
+
+// ## Adding a household
+
+const kinds: List<Text> = ["A house with a number", "A flat", "A house with only a name"]
+
+fn start_adding(v: Village) -> BrowserTab {
+  tab = v.office.open_tab("/addresses")
+  tab.click("Add a household")
+  tab.type("On which street?", "Church Row")
+  tab
+}
+
+// All but 3 and 5, as "door | place | name | note".
+fn added_to_church_row(v: Village) -> List<Text> {
+  v.office.send(Server.households.list())
+    .filter(it => it.street == "Church Row" and it.details.name != "Mrs Ash")
+    .map(
+      it => "{it.address.house.label()} | {it.details.place} | {it.details.name} | {it.details.note}"
+    )
+}
+
+test "on a phone, changing the kind of door raises no notice, and saves only the last kind" {
+  in_long_lane(v => {
+    tab = start_adding(v)
+    tab.resize(390, 800)
+    tab.type("House number", "9")
+    tab.type("Subscriber's name", "Mr Oak")
+    tab.type("What kind of door?", "A flat")
+    tab.type("Flat's label", "Flat 2")
+    tab.type("What kind of door?", "A house with only a name")
+    tab.type("House name", "Ivy Cottage")
+    expect alarms(tab) == "" and not tab.overflows_horizontally(css("html"))
+    tab.click("Add")
+    expect added_to_church_row(v) == ["Ivy Cottage |  | Mr Oak | "]
   })
 }
