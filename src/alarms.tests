@@ -4,7 +4,7 @@ import server/scenarios { wait }
 import ../share/walk { along }
 import ./board { on_mill_lane, seen_by }
 import ./households
-import ./village { Village, alarms, in_hamlet, in_long_lane }
+import ./village { Village, alarms, in_hamlet, in_long_lane, in_village }
 
 with scenarios, test_tabs
 
@@ -142,5 +142,49 @@ test "on a phone, changing the kind of door raises no notice, and saves only the
     expect alarms(tab) == "" and not tab.overflows_horizontally(css("html"))
     tab.click("Add")
     expect added_to_church_row(v) == ["Ivy Cottage |  | Mr Oak | "]
+  })
+}
+
+test "through any three kinds of door, there's no notice, and just what shows is saved" {
+  set_time_limit(2m)
+  in_village(v => {
+    tab = start_adding(v)
+    tab.type("Subscriber's name", "Mr Oak")
+    tab.type("Note for volunteers", "Side gate")
+    var typed = Map<Text, Text>()
+    for turn in 1..=3 {
+      tab.type("What kind of door?", each(kinds))
+      typed = Map()
+      for (field, text) in [
+        ("House number", "1{turn}"),
+        ("Flat's label", "Flat {turn}"),
+        ("House name", "Lodge {turn}"),
+        ("After which number?", "2{turn}"),
+      ] {
+        if tab.is_visible(field) {
+          tab.type(field, text)
+          typed[field] = text
+        }
+      }
+
+      expect alarms(tab) == ""
+    }
+
+    tab.click("Add")
+    door = ["House number", "Flat's label", "House name"].filter_map(it => copy typed.get(it))
+    place = typed.get("After which number?") else ""
+    expect added_to_church_row(v) == ["{door.join(" ")} | {place} | Mr Oak | Side gate"]
+
+    // The next household starts from nothing, whatever its kind.
+    for kind in kinds {
+      tab.type("What kind of door?", kind)
+      for field in ["House number", "Flat's label", "House name", "After which number?"] {
+        if tab.is_visible(field) { expect tab.value(field) == "" }
+      }
+    }
+
+    tab.click("Done")
+    tab.reload()
+    expect alarms(tab) == ""
   })
 }
