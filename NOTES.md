@@ -77,6 +77,7 @@ There are none.
 - Closing a round releases all claims. Disabling an account releases that person's, and keeps their reports.
 - A round can't be given a date that has passed in every time zone, but stays open after its date until the secretary closes it.
 - The latest round can be reopened, and then follows today's addresses. Reopen asks first, and says how many households have joined and left since it closed. One that replaced another at the same door counts as one of each, and one that joined and left again isn't counted. Nor is a house that has only changed its place. If those counts change before the secretary accepts, the round stays closed.
+- Changing the kind of door in "Add a household" keeps the subscriber's name and the note, and the number if the new kind has one. The other fields are emptied, with no notice.
 - A household's address can't be edited, and that includes its label or its name. If it moves, remove it and add the new address.
 - Someone who subscribes during a round is missed until they're reported. So to correct a name, edit the household: one that's removed and added again counts as new.
 - Two street names are the same street when they differ only in case, spacing, apostrophes, full stops, commas, hyphens or invisible characters. So St. Mary’s Close is St Marys Close. But "Mill Ln" isn't Mill Lane, and Greenway isn't Green Way. Twins that were saved before this rule stay, until the secretary moves their households or renames one.

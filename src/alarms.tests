@@ -136,8 +136,10 @@ test "on a phone, changing the kind of door raises no notice, and saves only the
     tab.type("House number", "9")
     tab.type("Subscriber's name", "Mr Oak")
     tab.type("What kind of door?", "A flat")
+    expect tab.value("House number") == "9"
     tab.type("Flat's label", "Flat 2")
     tab.type("What kind of door?", "A house with only a name")
+    expect tab.value("House name") == ""
     tab.type("House name", "Ivy Cottage")
     expect alarms(tab) == "" and not tab.overflows_horizontally(css("html"))
     tab.click("Add")
@@ -186,5 +188,20 @@ test "through any three kinds of door, there's no notice, and just what shows is
     tab.click("Done")
     tab.reload()
     expect alarms(tab) == ""
+  })
+}
+
+test "the kind can be changed while the last household is still being saved" {
+  in_village(v => {
+    tab = start_adding(v)
+    tab.type("House number", "9")
+    tab.type("Subscriber's name", "Mr Oak")
+    tab.set_network(:late_reply(1s))
+    tab.click("Add")
+    for kind in kinds[1..] { tab.type("What kind of door?", kind) }
+    wait(3s)
+    expect tab.value("What kind of door?") == "named"
+    expect alarms(tab) == "" and tab.value("House name") == ""
+    expect added_to_church_row(v) == ["9 |  | Mr Oak | "]
   })
 }

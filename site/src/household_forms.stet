@@ -1,5 +1,6 @@
 // The forms that add a household and edit one.
 import editing { Draft }
+import form_state
 import widgets/dialog
 import widgets/toasts
 import ../../src/households
@@ -10,16 +11,28 @@ const note_hint = "Use the side gate."
 const place_label = "After which number?"
 const place_hint = "Leave it blank for no place"
 
-table Kind | title: Str {
-  numbered | "A house with a number"
-  flat     | "A flat"
-  named    | "A house with only a name"
+table Kind | title: Str                 | fields: [Str] {
+  numbered | "A house with a number"    | ["number"]
+  flat     | "A flat"                   | ["number", "label"]
+  named    | "A house with only a name" | ["label", "place"]
 }
 
 // This stays open, and on the same street, so that several households can be added in a row.
 pub view NewHouseholdDialog(choices: List<streets.Listed>, on.close) {
   var street_id = choices.first()?.id else ""
   var kind = Kind.numbered
+
+  // The fields that will go are emptied first, or the page would say that their text may not have
+  // been saved. Only a number carries over, since a flat's label isn't a house's name.
+  action choose_kind(chosen: Kind) {
+    queue if running
+
+    for field in @kind.fields {
+      if field != "number" or chosen is :named { await form_state.enter("household", field, "") }
+    }
+
+    @kind = chosen
+  }
 
   <dialog.Dialog aria-label="New household" on.close={on.close()}>
     <div class="stack">
@@ -32,11 +45,12 @@ pub view NewHouseholdDialog(choices: List<streets.Listed>, on.close) {
       </label>
       <label>
         "What kind of door?"
-        <select value={edit @kind}>
+        <select value={@kind} on.change={choose_kind(value)}>
           for choice in Kind.all { <option value={choice.name}>{choice.title}</option> }
         </select>
       </label>
       <form
+        id="household"
         on.submit={
           await Server.households.add(@street_id, form)
           form.reset()
