@@ -93,6 +93,26 @@ test "going straight back from one street's form to another's brings that one as
   })
 }
 
+// The address is the next screen's by then, so a change would have nowhere to be kept.
+test "a form that's still showing while the next screen loads can't be changed or sent" {
+  in_long_lane(v => {
+    tab = open_form(v)
+    fill(tab, "1", "9")
+    tab.set_network(:offline)
+    is_by_link = each(true, false)
+    if is_by_link { tab.click("Streets") } else { tab.back() }
+    for control in ["Street", "Both sides", "Except", "Number 7", remark, "Send the report"] {
+      expect tab.is_disabled(control)
+    }
+
+    if is_by_link { tab.back() } else { tab.forward() }
+    tab.click("Number 7")
+    tab.set_network(:ok)
+    tab.reload()
+    expect summary(tab)[0] == "Odd side of Mill Lane from 1 to 9, except 7"
+  })
+}
+
 test "a report that's slow to be saved doesn't close the form that she has gone back to" {
   in_long_lane(v => {
     claim_for_ann(v)

@@ -1,5 +1,5 @@
 .street-choice { max-width: 22rem }
-form { max-width: none }
+form, fieldset { max-width: none }
 
 .route { display: flex; flex-wrap: wrap; align-items: end; gap: 0.75rem }
 .end-number { flex: 1 1 7rem }

@@ -47,7 +47,9 @@ view WalkScreen(
     <p class="alert warning">"That round has been closed, so it takes no more reports."</p>
     return
   }
-  <div class="card stack">
+
+  // With a poor signal this stays for a while after she has left, and a change wouldn't be kept.
+  <fieldset class="card stack" disabled={router.shown_url() != router.url}>
     <label class="street-choice">
       "Street"
       <select value={street} on.change={choose_street(value)}>
@@ -68,7 +70,7 @@ view WalkScreen(
         on.close={close()}
       />
     }
-  </div>
+  </fieldset>
 }
 
 view WalkForm(
