@@ -17,7 +17,8 @@ import ./streets
 // To keep one user from filling the server, add `calls_per_tenant` (`stet doc OVERLOAD`).
 pub fn config() -> http.Config {
   http.Config {
-    logged_params: ["id"],  // The log shows each mutation's id, so it mustn't be a secret.
+    logged_params: ["id"],        // The log shows each mutation's id, so it mustn't be a secret.
+    max_header_bytes: 256 << 10,  // The report form's address has its exceptions.
   }
 }
 

@@ -1,6 +1,7 @@
 #!/usr/bin/env python3
 """Runs the built server for a street of 4,000 houses with the longest names, and 4,000 flats."""
-from built_server import call, running
+import urllib.parse
+from built_server import URL, call, client, running
 
 COUNT = 4000
 names = [f"The Old Methodist Chapel and School {i:04}" for i in range(COUNT)]
@@ -14,6 +15,12 @@ with running():
 
     round_id = call("rounds/open", issue={"title": "Spring", "due": "2999-01-01"})
     (street,) = call("board/current")["streets"]
+
+    # A reload sends the report form's address, which has all of its exceptions.
+    form = {"street": street["id"], "side": "both", "from": names[0], "to": names[-1], "except": ", ".join(names[1:-1])}
+    with client.open(f"{URL}/walk/{round_id}?{urllib.parse.urlencode(form)}", timeout=60) as reply:
+        assert reply.status == 200
+
     walk = {"side": "both", "from": named[-1], "to": named[0], "exceptions": named[1:-1] * 5 + [{"number": 9}]}
     shown = {"houses": [named[0], named[-1]], "last_serial": street["last_serial"]}
     call("reports/add", round_id=round_id, street_id=street["id"], walk=walk, shown=shown, remark="")
