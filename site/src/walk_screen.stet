@@ -30,6 +30,9 @@ view WalkScreen(
   live current = await Server.board.current()
   live streets = @current?.streets else []
 
+  // With a poor signal the form stays while the next screen loads, and a change wouldn't be kept.
+  live has_left = router.shown_url() != router.url
+
   // This goes by the address, as `close` does. If it emptied the fields itself after Back, the page
   // would say that their text may not have been saved.
   fn choose_street(id: Text) {
@@ -47,9 +50,7 @@ view WalkScreen(
     <p class="alert warning">"That round has been closed, so it takes no more reports."</p>
     return
   }
-
-  // With a poor signal this stays for a while after she has left, and a change wouldn't be kept.
-  <fieldset class="card stack" disabled={router.shown_url() != router.url}>
+  <fieldset class="card stack" disabled={@has_left}>
     <label class="street-choice">
       "Street"
       <select value={street} on.change={choose_street(value)}>
