@@ -1,7 +1,7 @@
 # Notes
 
 ## Open questions
-There are none.
+There are none. The reviews' questions in REVIEWS.md are settled as this file and README.md describe the app.
 
 ## Rules that always hold
 
@@ -59,7 +59,7 @@ There are none.
 - A range can run either way, so 41 to 3 is the same as 3 to 41. A number at its end needn't be a subscriber's.
 - Until a volunteer chooses a side, the form takes the side of its first end, or both if that's an unplaced house or the street is numbered in sequence. A first tap on an unplaced house takes both sides even if one was chosen, while typing its name leaves the chosen side. Once a walk has begun, a tap never changes its side. With no second end, a report is of all that the first stands for.
 - Changing the report form's street clears its ends and exceptions. Its side stays as it was chosen.
-- After Back, Forward or a reload, an unsent report form has that page's own street, side, ends, exceptions and remark, whether they were typed or tapped. They're kept in the page's address. A link opens a new form, and sending or canceling one leaves its page empty.
+- After Back, Forward or a reload, an unsent report form has that page's own street, side, ends, exceptions and remark, whether they were typed or tapped. They're kept in the page's address. A link opens a new form, and sending or canceling one leaves its page empty. A form that's still showing while the next screen loads is disabled.
 - A report is refused if it covers no subscriber, or if an exception isn't on the walk, since either is probably a slip. A number is on the walk if any part of what it stands for is.
 - Each of a report's exceptions is saved once, in door order. A report is refused if more than 100 different exceptions stand for no subscriber's door on that street. Reports that were saved before this rule stay as they are.
 - There's no limit on the subscribers' doors that a report excepts, or on the number of reports.

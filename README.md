@@ -6,14 +6,19 @@ A check-in for a village society that delivers its newsletter by hand. Volunteer
 
 Open http://127.0.0.1:8081 and sign in, as the secretary. Under Addresses, paste your list or load the sample village. Open a round under Issues, and invite volunteers under People. `stet run` prints each invitation in place of mailing it. It needs Node 22.15 or later.
 
-Nobody joins without an invitation. Any secretary can demote or disable another. NOTES.md has the rules and the open questions.
+Nobody joins without an invitation. Any secretary can demote or disable another. NOTES.md has the rules.
 
 ## Limits
 - The notes in a pasted list aren't checked for names. Once the secretary ticks its box, every volunteer sees whatever is in the cell after the name.
 - Nor are its flats' labels and house names checked for people's names. Once the secretary ticks the box for those, a first cell that starts with a letter becomes one, and every volunteer sees it.
 - Nor are its new streets, which need no box. A line that lacks a comma or its street, such as `67, Mr Oak, Dog`, adds a street with the subscriber's name, and every volunteer sees it.
+- A pasted heading row can become a household, once the box for house names and flats is ticked.
+- A door that's pasted twice keeps its first line. The second is counted as already listed, and its name and note aren't saved.
 - "Mill Ln" isn't Mill Lane. A pasted list's preview names the streets that it will add, and it's for the secretary to spot a slip there.
 - Only a secretary can find a door by its subscriber's name. A volunteer who could would learn who lives where.
+- Accents count in a search, so `zoe` doesn't find Zoë.
+- An invitation that bounces shows only in the server's log. People still lists that person as invited.
+- An unsent report is kept in the page's address, so the browser's history has it, with its remark. After some 50 keys or taps in ten seconds, the address can be half a second behind, and a reload in that moment loses the latest of them. A reload is refused if the address is over 256 KB, which takes thousands of exceptions, or over a proxy's own limit.
 - Names that merely look alike are different names, such as Zoe and Zoë, or Ann with a Latin A and with a Cyrillic one.
 
 ## What's proved
@@ -67,6 +72,8 @@ The server also checks most of the rules about saved data on every change, and c
 ## What's only tested
 Everything else is left to `stet test --scripts`. Besides the gaps above, that includes:
 - who may call what, releasing a disabled account's claims, and the name that ADMIN_EMAIL's secretary gets;
+- that an unsent report comes back as it was left, says which of its doors a move has changed, and can't be sent until that's accepted;
+- that the page doubts only what really may not have been saved;
 - refusing a report from a screen that's out of date, or with an exception that isn't on the walk;
 - choosing which round to show, adding up its figures, the lists of reports and claims, the order of a report's exceptions, the names and the note beside a door, and who is new in a round;
 - reading addresses and pasted lists, refusing a list whose box isn't ticked, and the new streets in its preview;
@@ -79,13 +86,15 @@ The main tests are these.
 - src/state.tests breaks each rule and invariant on purpose.
 - src/access.tests looks for any reply that tells a volunteer a subscriber's name or an email address.
 - src/finding.tests searches as a secretary and as a volunteer, on a phone, on paper and with no signal.
+- src/walk_history.tests edits report forms at random between links, Back, Forward and reloads, and src/walk_moves.tests changes the street at random under one.
+- src/alarms.tests presses the buttons on each screen and reloads, and changes the kind of door, looking for a false alarm.
 - Other scenes cover lost replies, stale screens and restarts, and test/large_village.py runs the built server with 4,000 subscribers. test/many_names.py gives it 4,000 named houses and 4,000 flats on one street.
 - test/earlier_data.py runs it on data that an earlier release saved, with two volunteers called Ann, and test/numbered_data.py on data from before there were flats and named houses.
 
 ## The code
 - share/ has what both sides work out. Start with walk.stet and stretch.stet. house.stet says which door is which, home.stet where it stands, and term.stet how a volunteer names it. search.stet finds doors on the board that the page already has, so what's typed is never sent.
 - src/ is the server. state.stet has the data, and lookups.stet finds its rows. rules.stet says how they may change, invariants.stet how they agree, promises.stet what people rely on, and access.stet who may do what. tally.stet turns reports into doors.
-- site/ is the page, with a file for each screen.
+- site/ is the page, with a file for each screen. walk_screen.stet keeps the report form in its address, and agreed.stet compares its doors with those that its author last agreed to.
 
 After changing a saved type, run `stet accept`.
 
