@@ -7,11 +7,11 @@ import ../share/house { House }
 import ../share/standing { Shown, Status }
 import ../share/walk { along }
 import ./claims
-import ./households { add_door, subscribe, unsubscribe }
+import ./households { add_door, add_street, subscribe, unsubscribe }
 import ./importing
 import ./reports
 import ./rounds { open_round, reopen_call }
-import ./village { in_lane_with_names, in_village }
+import ./village { in_lane_with_names, in_long_lane, in_village }
 
 pub fn seen_by(person: TestClient) -> Board {
   person.send(Server.board.current()) else panic("no round is open")
@@ -142,6 +142,26 @@ test "a street is drawn with each door on its side, as it stands" with scenarios
     expect tab.attribute(css(".door.delivered", text: "3"), "aria-label")
       == "3: delivered by Ann and Bo"
     expect tab.attribute(css(".door.claimed", text: "20"), "aria-label") == "20: claimed by Bo"
+  })
+}
+
+test "doors face each other in a drawing only if their numbers are close"
+    with scenarios, test_tabs {
+  in_long_lane(v => {
+    for number in ["8", "12", "17", "20"] { subscribe(v.office, v.church, number) }
+    tab = v.ann.open_tab("/streets")
+    expect tab.texts(css("[aria-label='Church Row'] .plot > .above")) == ["3", "5", "", "17"]
+    expect tab.texts(css("[aria-label='Church Row'] .plot > .below")) == ["", "8", "12", "20"]
+  })
+}
+
+test "an open round has its own page under Issues too" with scenarios, test_tabs {
+  in_long_lane(v => {
+    _ = add_street(v.office, "Back Lane", "")
+    tab = v.office.open_tab("/issues/{v.round}")
+    expect tab.is_visible("Still open.")
+    expect tab.texts(css(".figures dt")) == ["Delivered", "Claimed", "Need someone"]
+    expect tab.texts(css(".figures dd")) == ["0 of 25", "8", "17"]
   })
 }
 

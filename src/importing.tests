@@ -4,8 +4,10 @@ import ./households
 import ./households { add_street }
 import ./main { play }
 import ./people { secretary }
+import ./rounds { open_round }
 import ./streets
-import ./village { in_hamlet, in_lane_with_names }
+import ./village { in_hamlet, in_lane_with_names, in_long_lane }
+import ./walk_form { fill, summary }
 
 const notes_box = "The cell after the name is a note for every volunteer"
 const names_box = "The list has house names or flats that every volunteer will see"
@@ -31,6 +33,18 @@ test "a pasted list adds what's new, once its mistakes are mended" with scenario
     expect tab.is_visible("Added 2 households (1 already listed).")
     expect tab.texts(css("aside li small")) == ["2 households", "1 household"]
     expect tab.is_visible("Mrs Ash") and not tab.is_visible("Mr Birch")
+  })
+}
+
+test "a door that's pasted twice keeps its first line" with scenarios, test_tabs {
+  in_long_lane(v => {
+    tab = v.office.open_tab("/addresses")
+    tab.click("Paste a list")
+    tab.type("One household on each line", "83 Mill Lane, Mr Oak\n83 mill lane, Ms Yew")
+    tab.click("Add them")
+    expect tab.is_visible("Added 1 household (1 already listed).")
+    at_83 = v.office.send(Server.households.list()).filter(it => it.address.house.number == 83)
+    expect at_83.map(it => it.details.name) == ["Mr Oak"]
   })
 }
 
@@ -93,6 +107,34 @@ test "the sample village is only loaded into an empty address book" with scenari
     expect office.send(Server.households.list()).size == 61
     expect office.send(Server.households.list()).count(it => it.details.note != "") == 8
     expect office.send(Server.importing.load_sample()) fails e and e.kind is :invalid
+  })
+}
+
+test "a report in the sample village leaves the doors that it didn't cover"
+    with scenarios, test_tabs {
+  play(() => {
+    office = secretary()
+    _ = open_round(office, "Spring")
+    tab = office.open_tab("/")
+    expect tab.is_visible(
+      "There are no addresses yet. They'll appear here when the secretary adds them."
+    )
+    tab.click("Addresses")
+    tab.click("Load a sample village")
+
+    tab.click("Round")
+    tab.click("Report a walk")
+    tab.type("Street", "Mill Lane")
+    tab.click("Odd side")
+    fill(tab, "3", "41", except: "17")
+    expect summary(tab)[1] == "That's 12 doors: 3, 5, 9, 11, 15, 17A, 21, 25, 29, 33, 37 and 41."
+    tab.click("Send the report")
+    expect tab.texts(css(".figures dd")) == ["12 of 61", "0", "49"]
+    expect tab.count(css(".free h3", text: "Mill Lane")) == 2
+    expect tab.is_visible("Claim Mill Lane 17 to 45") and tab.is_visible("Claim Mill Lane 2 to 34")
+
+    tab.click("Streets")
+    expect tab.is_visible("Not delivered: 2, 4, 8, 12, 17, 18, 22, 28, 34 and 45")
   })
 }
 

@@ -1,10 +1,11 @@
+import test_tabs { css }
 import server/scenarios
 import ../share/walk { along }
 import ./households { add_street, unsubscribe }
 import ./importing
 import ./main { play }
 import ./people { secretary, volunteer }
-import ./village { in_village, mill_lane }
+import ./village { in_long_lane, in_village, mill_lane }
 import ./rounds
 
 test "a street is listed once, however its name is typed" with scenarios {
@@ -72,5 +73,16 @@ test "a street stays if a report or a closed round mentions it" with scenarios {
       expect v.office.send(Server.streets.remove(id)) fails e
         and e.message.ends_with("so it has to stay.")
     }
+  })
+}
+
+test "only a street with no households has a button to remove it" with scenarios, test_tabs {
+  in_long_lane(v => {
+    _ = add_street(v.office, "Back Lane", "")
+    tab = v.office.open_tab("/addresses")
+    expect tab.count(css("aside [aria-label^=Remove]")) == 1
+    tab.click("Remove Back Lane")
+    expect tab.count(css("aside li")) == 2
+    expect tab.is_visible("Edit Church Row") and tab.is_visible("Edit Mill Lane")
   })
 }

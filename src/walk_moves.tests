@@ -8,6 +8,7 @@ import server/scenarios { wait }
 import ../share/address { Numbering }
 import ./board { on_mill_lane, seen_by }
 import ./households { add_door, unsubscribe }
+import ./reports
 import ./streets
 import ./village { Village, alarms, in_long_lane }
 import ./walk_form { fill, open_form, summary }
@@ -27,6 +28,12 @@ fn expect_held_back(v: Village, tab: BrowserTab) {
   expect tab.is_disabled("Send the report")
   tab.press_in("To number", "enter")
   expect on_mill_lane(seen_by(v.bo), :delivered) == ""
+}
+
+fn renumber(v: Village, numbering: Numbering) {
+  mill = v.office.send(Server.streets.list()).first_where(it => it.id == v.mill) else panic("gone")
+  renumbered = streets.Details { ..mill.details, numbering }
+  _ = v.office.send(Server.streets.change(v.mill, Edit.of(mill.details, renumbered)))
 }
 
 fn skip_old_barn(tab: BrowserTab) {
@@ -79,6 +86,68 @@ test "only a move that changes the doors is warned of, until it's accepted or th
     expect news(tab).is_empty()
     tab.click("Send the report")
     expect on_mill_lane(seen_by(v.bo), :delivered) == delivered
+  })
+}
+
+test "the warning goes by itself when a house is put back" {
+  in_long_lane(v => {
+    v.place("The Forge", "3")
+    tab = open_form(v)
+    fill(tab, "The Forge", "9")
+    expect summary(tab)[1] == "That's 4 doors: The Forge, 5, 7 and 9."
+    v.place("The Forge", "4")
+    expect news(tab) == [
+      "A house has moved.",
+      "Come into this walk: 6 and 8.",
+      "Gone out of this walk: 5, 7 and 9.",
+    ]
+    expect_held_back(v, tab)
+
+    v.place("The Forge", "3")
+    expect news(tab).is_empty()
+    tab.click("Send the report")
+    expect on_mill_lane(seen_by(v.bo), :delivered) == "The Forge 5 7 9"
+  })
+}
+
+test "renumbering the street changes a walk's doors only if its side wasn't chosen" {
+  in_long_lane(v => {
+    tab = open_form(v)
+    is_chosen = each(false, true)
+    if is_chosen { tab.click("Odd side") }
+    fill(tab, "3", "9")
+    renumber(v, :in_sequence)
+    if is_chosen {
+      expect news(tab).is_empty() and tab.is_enabled("Send the report")
+      expect summary(tab)[1] == "That's 4 doors: 3, 5, 7 and 9."
+    } else {
+      expect news(tab) == [
+        "The street's numbering has changed, or a house has moved.",
+        "Come into this walk: 4, 6 and 8.",
+      ]
+      expect_held_back(v, tab)
+    }
+  })
+}
+
+// Browsers' histories have addresses like these, so they have to go on meaning the same.
+test "an earlier release's address opens its form, with the doors that were agreed" {
+  in_long_lane(v => {
+    doors = each("odd_and_even.23.3.2.4", "odd_and_even.23.3.2", "junk")
+    tab = v.ann.open_tab(
+      "/walk/{v.round}?street={v.mill}&side=odd&from=3&to=9&except=7&remark=Wet&doors={doors}"
+    )
+    expect summary(tab)[1..] == ["That's 3 doors: 3, 5 and 9."]
+    expect tab.value("Anything the others should know? (optional)") == "Wet"
+    if doors == "odd_and_even.23.3.2" {
+      expect news(tab) == ["A house has moved.", "Come into this walk: 9."]
+      expect_held_back(v, tab)
+    } else {
+      expect news(tab).is_empty()
+      tab.click("Send the report")
+      expect on_mill_lane(seen_by(v.bo), :delivered) == "3 5 9"
+      expect v.bo.send(Server.reports.list(v.round)).map(it => it.remark) == ["Wet"]
+    }
   })
 }
 
@@ -181,12 +250,6 @@ test "on a phone, the warning fits" {
 }
 
 // ## Any change to the street, under any walk
-
-fn renumber(v: Village, numbering: Numbering) {
-  mill = v.office.send(Server.streets.list()).first_where(it => it.id == v.mill) else panic("gone")
-  renumbered = streets.Details { ..mill.details, numbering }
-  _ = v.office.send(Server.streets.change(v.mill, Edit.of(mill.details, renumbered)))
-}
 
 fn lit_doors(tab: BrowserTab) -> List<Text> { tab.texts(css(".door[aria-pressed=true]")) }
 
