@@ -81,3 +81,24 @@ pub fn parse(text: Str) -> Agreed? {
     numbering: try Numbering.from_name(parts[0]),
   }
 }
+
+// Says how a walk's doors differ from the agreed ones, whose text its owner keeps in `saved`. If
+// that can't be read, the walk's present doors count as agreed.
+pub helper agreed_doors(street: Street, route: Route?, saved: Text, on.save: Text) {
+  live so_far = route.map(it => parse(saved)?.caught_up(street, it) else Agreed(street, it))
+
+  pub live changes = match (@so_far, route) {
+    (some(agreed), some(it)) => agreed.changes(street, it)
+    else => Changes {}
+  }
+
+  task keep_saved {
+    restart on @so_far, saved
+
+    if @so_far is some(agreed) { on.save(agreed.text()) }
+  }
+
+  pub fn accept(accepted: Route?) {
+    on.save(accepted.map(it => Agreed(street, it).text()) else "")
+  }
+}

@@ -1,5 +1,5 @@
 import ../../share/home { homes }
-import ./typed_walk { TypedWalk }
+import ../../share/walk { along }
 
 fn street_with(doors: Str) -> Street {
   Street {
@@ -21,7 +21,7 @@ fn street_with(doors: Str) -> Street {
 }
 
 fn from_3_to_ash(street: Street) -> Route {
-  TypedWalk { from: "3", to: "Ash" }.route(street.numbering, street.homes()) else panic("no Ash")
+  along(:odd, "3", "Ash").route(street.homes()) else panic("no Ash")
 }
 
 test "households from before there were serials are told apart" {

@@ -7,7 +7,17 @@ import ../../share/walk { Route, Side, Walk }
 
 pub data TypedWalk { side: Side? = none, from: Text = "", to: Text = "", except: Text = "" }
 
-pub type Reading = blank | problem(Text) | route(Route)
+// A walk with a problem may still run somewhere, as it does if an exception isn't on it.
+pub type Reading = blank | problem(message: Text, route: Route?) | route(Route)
+
+// Where the walk runs, even if it has a problem.
+pub fn Reading.any_route(self) -> Route? {
+  match self {
+    :blank => none
+    :problem(_, route) => route
+    :route(route) => route
+  }
+}
 
 // Until a side is chosen, it's the one that the first end is on.
 pub fn TypedWalk.side_on(self, numbering: Numbering, subscribers: [Home]) -> Side {
@@ -38,16 +48,12 @@ fn TypedWalk.walk(self, numbering: Numbering, subscribers: [Home]) -> Walk {
   Walk { side, from, to, exceptions: term.respelled(exceptions, subscribers) }.tidied(subscribers)
 }
 
-// Where the walk runs, even if it has a problem, such as an exception that isn't on it.
-pub fn TypedWalk.route(self, numbering: Numbering, subscribers: [Home]) -> Route? {
-  (@walk(numbering, subscribers) catch _ { return none }).route(subscribers)
-}
-
 pub fn TypedWalk.read(self, numbering: Numbering, subscribers: [Home]) -> Reading {
   if @from.is_blank() { return :blank }
-  typed = @walk(numbering, subscribers) catch error { return :problem(error.advice) }
-  if typed.problem(subscribers) is some(message) { return :problem(message) }
-  :route(typed.route(subscribers) else panic("an end that doesn't subscribe is a problem"))
+  typed = @walk(numbering, subscribers) catch error { return :problem(error.advice, none) }
+  route = typed.route(subscribers)
+  if typed.problem(subscribers) is some(message) { return :problem(message, route) }
+  :route(route else panic("an end that doesn't subscribe is a problem"))
 }
 
 // The first tap starts the walk, and one beyond it moves that end. A tap on a door along the way
@@ -59,7 +65,7 @@ pub fn TypedWalk.tap(edit self, door: Home, numbering: Numbering, subscribers: [
       @from = tapped.label()
       if door.is_unplaced() { @side = none }  // It's on neither side that could have been chosen.
     }
-    :problem(_) => {}
+    :problem(_, _) => {}
     :route(so_far) if so_far.covers(door) => {
       @set_exceptions(so_far.walk, so_far.walk.exceptions + [tapped], subscribers)
     }

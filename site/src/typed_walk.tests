@@ -34,7 +34,7 @@ test "a tap ticks or unticks its door, and keeps the side and the other doors so
     except: except?.text(doors) else "",
   }
 
-  if typed.read(numbering, doors) is :problem(_) { typed.except = "" }
+  if typed.read(numbering, doors) is :problem(_, _) { typed.except = "" }
   for at in taps {
     tapped = doors[at]
     :route(before) = typed.read(numbering, doors) else return

@@ -1,22 +1,2 @@
 .street-choice { max-width: 22rem }
 form, fieldset { max-width: none }
-
-.route { display: flex; flex-wrap: wrap; align-items: end; gap: 0.75rem }
-.end-number { flex: 1 1 7rem }
-.exceptions { flex: 3 1 14rem }
-@media (width < 36rem) {
-  .segmented { flex: 1 1 100% }
-  .segmented button { flex: 1 }
-}
-
-/* Here a door's color says whether it's in this report, and not how it stands in the round. */
-.door.choice { --edge: var(--muted-foreground); color: var(--foreground); cursor: pointer }
-.door.choice[aria-pressed=true] { --edge: var(--delivered); background: var(--delivered); color: var(--on-delivered) }
-.door.choice.skipped { --edge: var(--missed); color: var(--missed); text-decoration: line-through }
-.door.choice:disabled { opacity: 0.35; cursor: default }
-
-.summary { display: grid; align-content: center; gap: 0.2rem; min-height: 5rem; padding: 0.75rem 1rem; border-inline-start: 4px solid var(--delivered); background: var(--background) }
-.summary > * { margin: 0; overflow-wrap: anywhere }
-
-.changes { display: grid; justify-items: start; gap: 0.4rem }
-.changes p { margin: 0; overflow-wrap: anywhere }
