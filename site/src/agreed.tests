@@ -32,12 +32,17 @@ test "households from before there were serials are told apart" {
   expect agreed.changes(after, from_3_to_ash(after)).gone_out.map(it => it.label()) == ["3A", "5"]
 }
 
+test "a door's id is as an earlier release wrote it in the address" {
+  street = street_with("1, 3, 3A, 5, Ash after 5")
+  expect Agreed(street, from_3_to_ash(street)).text() == "odd_and_even.5.-135.53.1.86"
+}
+
 test "what's agreed reads back from the address" (
-  households: List<i32>,
+  ids: List<i32>,
   last_serial: u32,
   numbering: Numbering,
 ) {
-  agreed = Agreed { households: households.map(it => Int(it)), last_serial, numbering }
+  agreed = Agreed { doors: ids.map(it => Int(it)), last_serial, numbering }
   expect parse(agreed.text()) == agreed
 }
 

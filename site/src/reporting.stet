@@ -2,10 +2,10 @@
 import widgets/toasts
 import ../../share/address { Note }
 import ../../share/standing { Shown, Street }
-import ../../share/term
 import ../../share/walk { Walk }
 import ../../src/reports
 import ./agreed { Agreed }
+import ./typed_walk { TypedWalk }
 
 data Sent { key id: Text, round_id: Text, door_count: Int }
 
@@ -45,9 +45,18 @@ action undo(report: Sent) {
 
 // The link says which doors it's for, in case a house moves before the form has opened.
 pub fn form_for(round_id: Str, street: Street, walk: Walk) -> Href {
-  (side, from, to) = (walk.side.name, walk.from.label(), walk.to.label())
-  except = term.typed_list(walk.exceptions)
   route = walk.route(street.homes()) else panic("a claim's walk ends at its own doors")
-  doors = Agreed(street, route).text()
-  "/walk/{round_id}?street={street.id}&side={side}&from={from}&to={to}&except={except}&doors={doors}"
+  form_address(round_id, street.id, TypedWalk(walk), doors: Agreed(street, route).text())
+}
+
+// These are WalkScreen's parameters. Unsent forms in browsers' histories rely on their names.
+pub fn form_address(
+  round_id: Str,
+  street_id: Str,
+  typed: TypedWalk,
+  remark: Str = "",
+  doors: Str = "",
+) -> Href {
+  TypedWalk { side, from, to, except } = typed
+  "/walk/{round_id}?street={street_id}&side={side?.name else ""}&from={from}&to={to}&except={except}&remark={remark}&doors={doors}"
 }

@@ -7,6 +7,15 @@ import ../../share/walk { Route, Side, Walk }
 
 pub data TypedWalk { side: Side? = none, from: Text = "", to: Text = "", except: Text = "" }
 
+pub fn TypedWalk.new(walk: Walk) -> TypedWalk {
+  TypedWalk {
+    side: walk.side,
+    from: walk.from.label(),
+    to: walk.to.label(),
+    except: term.typed_list(walk.exceptions),
+  }
+}
+
 // A walk with a problem may still run somewhere, as it does if an exception isn't on it.
 pub type Reading = blank | problem(message: Text, route: Route?) | route(Route)
 

@@ -23,7 +23,7 @@ view WalkScreen(
   edit to: Text = "",
   edit except: Text = "",
   edit remark: Text = "",
-  edit doors: Text = "",  // an Agreed
+  edit doors: Text = "",  // the text of an Agreed
 ) at "/walk/{round_id}" in Shell {
   live current = await Server.board.current()
   live streets = @current?.streets else []
@@ -41,7 +41,7 @@ view WalkScreen(
   // This goes by the address, as `close` does. If it emptied the fields itself after Back, the page
   // would say that their text may not have been saved.
   fn choose_street(id: Text) {
-    router.replace("/walk/{round_id}?street={id}&side={@side?.name else ""}&remark={@remark}")
+    router.replace(reporting.form_address(round_id, id, TypedWalk { side: @side }, remark: @remark))
   }
 
   // Back doesn't bring up a walk that has been sent or canceled.
