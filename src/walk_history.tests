@@ -132,6 +132,22 @@ test "a report that's slow to be saved doesn't close the form that she has gone 
   })
 }
 
+test "nor does it close one that has the same walk on another street" {
+  in_long_lane(v => {
+    tab = open_form(v)
+    fill(tab, "3", "5")
+    tab.click("Streets")
+    tab.click("Report a walk on Church Row")
+    fill(tab, "3", "5")
+    tab.set_network(:late_reply(1s))
+    tab.click("Send the report")
+    for _ in 0..2 { tab.back() }
+    wait(3s)
+    expect tab.is_visible("Thank you. That's 2 doors reported.") and alarms(tab) == ""
+    expect summary(tab).first() == "Odd side of Mill Lane from 3 to 5"
+  })
+}
+
 test "changing the street after Back keeps the side and the remark, and raises no alarm" {
   in_long_lane(v => {
     tab = open_form(v)

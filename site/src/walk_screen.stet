@@ -17,7 +17,7 @@ import ./walk_summary { WalkSummary }
 // The round is in the path, so that a form that's been left open can't report into the next one.
 view WalkScreen(
   round_id: Text,
-  street: Text = "",
+  edit street: Text = "",  // `edit`, so that code that has waited sees the present one
   edit side: Side? = none,
   edit from: Text = "",
   edit to: Text = "",
@@ -51,8 +51,8 @@ view WalkScreen(
   }
 
   // Back may have brought up another form while the report was on its way.
-  fn close_if_showing(sent: TypedWalk) {
-    if sent == @typed { close() }
+  fn close_if_showing(street_id: Str, sent: TypedWalk) {
+    if street_id == @street and sent == @typed { close() }
   }
 
   <Heading title="Report a walk" detail="Say it as you walked it, and we'll work out the doors."/>
@@ -63,12 +63,12 @@ view WalkScreen(
   <fieldset class="card stack" disabled={@has_left}>
     <label class="street-choice">
       "Street"
-      <select value={street} on.change={choose_street(value)}>
+      <select value={@street} on.change={choose_street(value)}>
         <option value="">"Choose a street…"</option>
         for choice in @streets { <option value={choice.id}>{choice.name}</option> }
       </select>
     </label>
-    if @streets.first_where(it => it.id == street) is some(chosen) {
+    if @streets.first_where(it => it.id == @street) is some(chosen) {
       <WalkForm
         round_id={round_id}
         street={chosen}
@@ -76,7 +76,7 @@ view WalkScreen(
         remark={edit @remark}
         doors={edit @doors}
         on.change={keep(value)}
-        on.sent={close_if_showing(value)}
+        on.sent={close_if_showing(chosen.id, value)}
         on.cancel={close()}
       />
     }
