@@ -10,7 +10,7 @@ import ./claims
 import ./households { Details, add_door, add_street, placing }
 import ./main { play }
 import ./people { invited, secretary, volunteer }
-import ./village { Village, set_up_village }
+import ./village { Village, usual_village }
 import ./reports
 import ./importing
 
@@ -51,7 +51,7 @@ fn set_up_society(name: Str) -> Customer {
 test "only a secretary can tell what a volunteer's email address is" with scenarios {
   set_time_limit(5m)
   two_worlds.run(play, worlds => {
-    v = set_up_village()
+    v = usual_village()
     _ = worlds.secretly_either(
       owner: v.office,
       outsiders: [v.bo, anonymous()],
@@ -66,7 +66,7 @@ test "only a secretary can tell what a subscriber's name is" with scenarios {
   set_time_limit(5m)
   is_pasted = each(false, true)
   two_worlds.run(play, worlds => {
-    v = set_up_village()
+    v = usual_village()
     _ = worlds.secretly_either(
       owner: v.office,
       outsiders: [v.bo, anonymous()],
@@ -105,6 +105,7 @@ fn pry(v: Village) {
   (number_7, guess) = (Address { street_id: v.mill, house: one("7") }, Details { name: "Mr Birch" })
   for outsider in [anonymous(), v.bo] {
     _ = outsider.post_call(reporting)
+    _ = outsider.post_call(v.claiming("2 4"))
     _ = outsider.post_call(Server.households.change(number_7, Edit.of(guess, guess)))
     _ = outsider.post_call(Server.reports.withdraw(v.round, id))
     _ = outsider.post_call(Server.importing.add_list("7 Mill Lane, Mr Birch"))

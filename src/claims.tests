@@ -1,17 +1,12 @@
 import test_tabs { BrowserTab, css }
 import server/scenarios { becomes_true, kill, start, wait }
-import ../share/house
 import ../share/walk { along }
 import ./board { on_mill_lane, seen_by }
 import ./households { subscribe, unsubscribe }
 import ./people { id_of }
 import ./reports
 import ./rounds { open_round }
-import ./village { Village, in_village, mill_lane }
-
-fn held(v: Village) -> List<Text> {
-  v.office.send(Server.claims.list()).map(it => "{it.holder}: {house.list(it.houses)}")
-}
+import ./village { in_village, mill_lane }
 
 test "a claim takes all its doors or none, and lasts through a restart" with scenarios {
   in_village(v => {
@@ -20,7 +15,7 @@ test "a claim takes all its doors or none, and lasts through a restart" with sce
     start([])
     expect v.bo.send(v.claiming("1 3 5")) fails e
       and e.message == "Ann has already claimed 5 Mill Lane."
-    expect held(v) == ["Ann: 5 and 17"]
+    expect v.held() == ["Ann: 5 and 17"]
     expect on_mill_lane(seen_by(v.bo), :claimed) == "5 17"
   })
 }
@@ -39,7 +34,7 @@ test "only a stretch of missed subscribers can be claimed" with scenarios {
 
     twice = Server.claims.add(v.round, v.mill, [House { number: 1 }, House { number: 1 }])
     expect v.ann.send(twice) fails e and e.kind is :invalid
-    expect held(v).is_empty()
+    expect v.held().is_empty()
   })
 }
 
@@ -55,7 +50,7 @@ test "only its holder or the secretary can release a claim" with scenarios {
     // A second press, from a screen that's out of date, mustn't release the doors' new holder.
     v.bo.send(v.claiming("2 4"))
     v.office.send(Server.claims.release(listed[1].id))
-    expect held(v) == ["Ann: 43", "Bo: 2 and 4"]
+    expect v.held() == ["Ann: 43", "Bo: 2 and 4"]
   })
 }
 
@@ -63,9 +58,9 @@ test "a claim stands again when a mistaken report of its doors is withdrawn" wit
   in_village(v => {
     v.ann.send(v.claiming("1 3 5"))
     mistake = v.bo.send(v.report(along(:odd, "1", "3"), "1 3"))
-    expect held(v) == ["Ann: 5"]
+    expect v.held() == ["Ann: 5"]
     v.bo.send(Server.reports.withdraw(v.round, mistake))
-    expect held(v) == ["Ann: 1, 3 and 5"]
+    expect v.held() == ["Ann: 1, 3 and 5"]
   })
 }
 
@@ -76,12 +71,12 @@ test "a claim goes with its household, its holder's account or its round" with s
     unsubscribe(v.office, v.mill, "3")
     subscribe(v.office, v.mill, "3")
     v.office.send(Server.people.set_disabled(id_of(v.office, "Bo"), true))
-    expect held(v) == ["Ann: 1"]
+    expect v.held() == ["Ann: 1"]
 
     v.office.send(Server.rounds.close(v.round))
     _ = open_round(v.office, "Summer")
     expect v.ann.send(v.claiming("5")) fails e and e.message == "“Spring” has been closed."
-    expect held(v).is_empty()
+    expect v.held().is_empty()
   })
 }
 

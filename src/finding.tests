@@ -4,13 +4,12 @@ import test_tabs { BrowserTab, css }
 import server/scenarios { becomes_true, checkpoint, stored_rows, wait }
 import ../share/walk { along }
 import ./account
-import ./board { seen_by }
 import ./households
 import ./importing
 import ./main { play }
-import ./people { invited, secretary, volunteer }
+import ./people { invited }
 import ./people
-import ./rounds { open_round }
+import ./rounds
 import ./village { Village, in_long_lane }
 
 with scenarios, test_tabs
@@ -30,11 +29,7 @@ const addresses = """
 // Ann has delivered Mill Lane's first three doors, and Bo has claimed its other four.
 fn in_spring(scene: fn(Village)) {
   play(() => {
-    office = secretary()
-    _ = office.send(Server.importing.add_list(addresses, has_notes: true, has_names: true))
-    round = open_round(office, "Spring")
-    [church, mill] = seen_by(office).streets.map(it => copy it.id) else panic("two are listed")
-    v = Village { office, ann: volunteer("Ann"), bo: volunteer("Bo"), round, mill, church }
+    v = Village(addresses)
     _ = v.ann.send(v.report(along(:odd, "3", "9"), "3, 9, 9 Flat 2"))
     v.bo.send(v.claiming("17, Rose Cottage, 17A, 19"))
     scene(v)
