@@ -7,7 +7,7 @@ import ../share/house { one }
 import ../share/walk { along }
 import ./board
 import ./claims
-import ./households { Details, add_door, add_street, placing }
+import ./households { Details, add_street, placing, subscribe }
 import ./main { play }
 import ./people { invited, secretary, volunteer }
 import ./village { Village, usual_village }
@@ -34,7 +34,7 @@ fn set_up_society(name: Str) -> Customer {
 
   // The test can't make up a place that would be accepted.
   street_id = add_street(office, "{name} Lane", "")
-  add_door(office, street_id, "Rose Cottage after 17")
+  subscribe(office, street_id, "Rose Cottage after 17")
   _ = office.send(placing(office, street_id, "Rose Cottage", "5"))
   Customer {
     people: [office, copy walker],

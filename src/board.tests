@@ -7,11 +7,11 @@ import ../share/house { House }
 import ../share/standing { Shown, Status }
 import ../share/walk { along }
 import ./claims
-import ./households { add_door, add_street, subscribe, unsubscribe }
+import ./households { add_street, subscribe, unsubscribe }
 import ./importing
 import ./reports
 import ./rounds { open_round, reopen_call }
-import ./village { in_lane_with_names, in_long_lane, in_village }
+import ./village { figures, in_lane_with_names, in_long_lane, in_village }
 
 pub fn seen_by(person: TestClient) -> Board {
   person.send(Server.board.current()) else panic("no round is open")
@@ -128,7 +128,7 @@ test "a street is drawn with each door on its side, as it stands" with scenarios
     for _ in 0..2 { _ = v.bo.send(v.report(along(:both, "2", "3"), "2 3")) }
 
     tab = v.ann.open_tab("/streets")
-    expect tab.texts(css(".figures dd")) == ["5 of 13", "2", "6"]
+    expect figures(tab) == ["5 of 13", "2", "6"]
     for (part, share) in [("delivered", 5), ("claimed", 2), ("missed", 6)] {
       expect tab.attribute(css(".bar .{part}"), "style")?.contains("flex-grow: {share}") == true
     }
@@ -161,7 +161,7 @@ test "an open round has its own page under Issues too" with scenarios, test_tabs
     tab = v.office.open_tab("/issues/{v.round}")
     expect tab.is_visible("Still open.")
     expect tab.texts(css(".figures dt")) == ["Delivered", "Claimed", "Need someone"]
-    expect tab.texts(css(".figures dd")) == ["0 of 25", "8", "17"]
+    expect figures(tab) == ["0 of 25", "8", "17"]
   })
 }
 
@@ -230,7 +230,7 @@ test "on a phone, the longest name can be read and tapped wherever its door is d
     with scenarios, test_tabs {
   in_lane_with_names(v => {
     name = each("The Old Methodist Chapel and Schoolhouse", "W".repeat(40))
-    add_door(v.office, v.mill, "{name} after 3")
+    subscribe(v.office, v.mill, "{name} after 3")
     tab = v.ann.open_tab("/")
     tab.resize(390, 800)
     expect_doors_to_fit(tab, name)

@@ -1,4 +1,4 @@
-import test_tabs { BrowserTab, css }
+import test_tabs { css }
 import server/scenarios { becomes_true, kill, start, wait }
 import ../share/walk { along }
 import ./board { on_mill_lane, seen_by }
@@ -6,7 +6,7 @@ import ./households { subscribe, unsubscribe }
 import ./people { id_of }
 import ./reports
 import ./rounds { open_round }
-import ./village { in_village, mill_lane }
+import ./village { figures, in_village, mill_lane }
 
 test "a claim takes all its doors or none, and lasts through a restart" with scenarios {
   in_village(v => {
@@ -81,8 +81,6 @@ test "a claim goes with its household, its holder's account or its round" with s
 }
 
 // ## Through the page
-
-fn figures(tab: BrowserTab) -> List<Text> { tab.texts(css(".figures dd")) }
 
 test "a volunteer claims a stretch, delivers it, undoes that, and gives it back"
     with scenarios, test_tabs {

@@ -10,7 +10,7 @@ import ./main { play }
 import ./people { invited }
 import ./people
 import ./rounds
-import ./village { Village, in_long_lane }
+import ./village { Village, figures, in_long_lane }
 
 with scenarios, test_tabs
 
@@ -85,7 +85,7 @@ test "the page says if no door matches, and draws the streets again when there's
     for (typed, no_word) in [("1", ""), ("ottage", "   "), ("rose gate", "...")] {
       expect find(tab, typed).is_empty() and tab.is_visible("No door matches.")
       expect tab.count(css(".street")) == 0
-      expect tab.texts(css(".figures dd")) == ["3 of 9", "4", "2"]
+      expect figures(tab) == ["3 of 9", "4", "2"]
 
       expect find(tab, no_word).is_empty() and not tab.is_visible("No door matches.")
       expect tab.texts(css(".street")) == as_it_was
@@ -106,7 +106,7 @@ test "a result keeps up with the round" {
     v.bo.open_tab("/").click("All delivered: Mill Lane 17 to 19")
     expect becomes_true(5s, () => results(tab) == ["17A Mill Lane: delivered by Bo"])
     expect tab.value("Find a door") == "17a" and tab.is_focused("Find a door")
-    expect tab.texts(css(".figures dd")) == ["7 of 9", "0", "2"]
+    expect figures(tab) == ["7 of 9", "0", "2"]
   })
 }
 

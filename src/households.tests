@@ -14,23 +14,13 @@ pub fn add_street(office: TestClient, name: Str, numbers: Str) -> Text {
   id
 }
 
-pub fn subscribe(office: TestClient, street_id: Str, number: Str, note: Str = "") {
-  office.send(Server.households.add(street_id, number, Details { name: "Mrs Ash", note }))
-}
-
 // The door is written as "17A", "9 Flat 2", "The Forge" or "Rose Cottage after 17".
-pub fn add_door(office: TestClient, street_id: Str, door: Str) {
+pub fn subscribe(office: TestClient, street_id: Str, door: Str, note: Str = "") {
   (label, after) = door.cut_text(" after ")
   house = one(label)
   number = if house.is_named() { "" } else { house.number_label() }
-  office.send(
-    Server.households.add(
-      street_id,
-      number,
-      Details { name: "Mrs Ash", place: after else "" },
-      house.name,
-    )
-  )
+  details = Details { name: "Mrs Ash", note, place: after else "" }
+  office.send(Server.households.add(street_id, number, details, house.name))
 }
 
 fn listed_at(office: TestClient, street_id: Str, door: Str) -> Listed {
@@ -54,9 +44,10 @@ test "a door is listed once, on a street that exists" with scenarios {
     office = secretary()
     mill = add_street(office, "Mill Lane", "17 17A")
     _ = add_street(office, "The Green", "17")
-    expect subscribe(office, mill, "017a") fails e
+    details = Details { name: "Mrs Ash" }
+    expect office.send(Server.households.add(mill, "017a", details)) fails e
       and e.message == "17A Mill Lane is already on the list."
-    expect subscribe(office, mill, "Rose Cottage") fails e
+    expect office.send(Server.households.add(mill, "Rose Cottage", details)) fails e
       and e.message.starts_with("Enter a house number")
     expect subscribe(office, "nowhere", "1") fails e and e.kind is :not_found
     expect office.send(Server.households.list()).size == 3
@@ -125,17 +116,17 @@ test "two flats at one number can't share a label, nor two houses on one street 
     office = secretary()
     (mill, back) = (add_street(office, "Mill Lane", ""), add_street(office, "Back Lane", ""))
     for door in ["9 Flat 1", "9", "9A Flat 1", "Flat 1", "St Mary's"] {
-      for street in [mill, back] { add_door(office, street, door) }
+      for street in [mill, back] { subscribe(office, street, door) }
     }
 
-    expect add_door(office, mill, "09 FLAT-1") fails e
+    expect subscribe(office, mill, "09 FLAT-1") fails e
       and e.message == "Flat 1, 9 Mill Lane is already on the list."
-    expect add_door(office, mill, "st. marys") fails e
+    expect subscribe(office, mill, "st. marys") fails e
       and e.message == "St Mary's, Mill Lane is already on the list."
 
     unsubscribe(office, mill, "9")
     unsubscribe(office, mill, "St Mary's")
-    add_door(office, mill, "St Marys")
+    subscribe(office, mill, "St Marys")
     expect office.send(Server.households.list()).size == 9
   })
 }
@@ -234,7 +225,7 @@ test "only a secretary gives a place, and only to a named house" with scenarios 
         and e.message == "Only a house with no number can be placed after one."
     }
 
-    expect add_door(v.office, v.mill, "7 after 5") fails e and e.kind is :invalid
+    expect subscribe(v.office, v.mill, "7 after 5") fails e and e.kind is :invalid
     expect v.office.send(Server.households.list()) == as_it_was
   })
 }

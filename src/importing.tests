@@ -6,7 +6,7 @@ import ./main { play }
 import ./people { secretary }
 import ./rounds { open_round }
 import ./streets
-import ./village { in_hamlet, in_lane_with_names, in_long_lane }
+import ./village { figures, in_hamlet, in_lane_with_names, in_long_lane }
 import ./walk_form { fill, summary }
 
 const notes_box = "The cell after the name is a note for every volunteer"
@@ -129,7 +129,7 @@ test "a report in the sample village leaves the doors that it didn't cover"
     fill(tab, "3", "41", except: "17")
     expect summary(tab)[1] == "That's 12 doors: 3, 5, 9, 11, 15, 17A, 21, 25, 29, 33, 37 and 41."
     tab.click("Send the report")
-    expect tab.texts(css(".figures dd")) == ["12 of 61", "0", "49"]
+    expect figures(tab) == ["12 of 61", "0", "49"]
     expect tab.count(css(".free h3", text: "Mill Lane")) == 2
     expect tab.is_visible("Claim Mill Lane 17 to 45") and tab.is_visible("Claim Mill Lane 2 to 34")
 

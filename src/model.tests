@@ -17,7 +17,7 @@ import ./board
 import ./board { seen_by, shown_now }
 import ./claims
 import ./households
-import ./households { add_door, add_street, placing, unsubscribe }
+import ./households { add_street, placing, subscribe, unsubscribe }
 import ./importing
 import ./main { play }
 import ./people { id_of, secretary, volunteer }
@@ -314,7 +314,7 @@ fn Model.change_household(edit self, turn: Turn) {
 
   newcomer = Home { street: turn.street, door: turn.from, joined_in_step: @step }
   if turn.choice % 2 == 0 {
-    add_door(@people[office], street_id, label)
+    subscribe(@people[office], street_id, label)
     @typed_in.push(newcomer)
   } else {
     line = pasted(turn.from, street_names[turn.street].lower_ascii().replace(" ", "  "))

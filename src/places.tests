@@ -5,10 +5,10 @@ import ../share/house
 import ../share/walk { along }
 import ./board
 import ./board { on_mill_lane, seen_by }
-import ./households { add_door, unsubscribe }
+import ./households { subscribe, unsubscribe }
 import ./reports
 import ./rounds
-import ./village { in_lane_with_names }
+import ./village { figures, in_lane_with_names }
 
 const from_3_to_41 = "3, 9, 9 Flat 1, 9 Flat 2, 17, Rose Cottage, 17A, 41"
 
@@ -44,7 +44,7 @@ test "a claim can be reported whole or in part, wherever one of its houses has g
     tab.reload()
     if each(true, false) {
       tab.click(css(".mine .primary"))
-      expect tab.texts(css(".figures dd")) == ["8 of 12", "0", "4"]
+      expect figures(tab) == ["8 of 12", "0", "4"]
     } else {
       tab.click(css(".mine a"))
       tab.click("Number 9 Flat 1")
@@ -78,7 +78,7 @@ test "a closed round keeps its doors and their order, and a move isn't a leaver"
   in_lane_with_names(v => {
     v.place("The Forge", "5")
     _ = v.ann.send(v.report(along(:odd, "3", "41"), "{from_3_to_41}, The Forge"))
-    add_door(v.office, v.mill, "9 Flat 3")
+    subscribe(v.office, v.mill, "9 Flat 3")
     v.office.send(Server.rounds.close(v.round))
     as_closed = v.office.send(Server.board.one(v.round))
     expect on_mill_lane(as_closed, :delivered)

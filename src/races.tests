@@ -8,7 +8,7 @@ import ../share/walk { along }
 import ./board { on_mill_lane, seen_by }
 import ./claims
 import ./households
-import ./households { add_door, placing }
+import ./households { placing, subscribe }
 import ./importing
 import ./main { play }
 import ./people { names_listed, renaming, volunteer }
@@ -110,7 +110,7 @@ test "a report that's sent as a household joins never covers it" (timing: Timing
 
 test "a report that's sent as a house is placed on its walk never covers it" (timing: Timing) {
   in_lane(v => {
-    add_door(v.office, v.mill, "The Forge")
+    subscribe(v.office, v.mill, "The Forge")
     reporting = v.report(along(:odd, "3", "5"), "3 5")
     statuses = race(v, timing, reporting, placing(v.office, v.mill, "The Forge", "3"))
     delivered = on_mill_lane(seen_by(v.ann), :delivered)

@@ -3,7 +3,7 @@ import server/scenarios { kill, start }
 import ../share/house
 import ../share/term { said }
 import ../share/walk { along }
-import ./households { add_door, subscribe }
+import ./households { subscribe }
 import ./importing
 import ./rounds { open_round }
 import ./village { in_hamlet, in_lane_with_names, in_village }
@@ -119,7 +119,7 @@ test "neither subscribers' doors nor repeats count towards that limit" with scen
 
 test "nor does a number that stands for a flat, though that number itself does" with scenarios {
   in_hamlet(v => {
-    add_door(v.office, v.mill, "7 Top flat")
+    subscribe(v.office, v.mill, "7 Top flat")
     others = odd_numbers(101, 299)
     _ = v.ann.send(
       v.report(along(:odd, "3", "999", except: "7, 7 Top flat, {others}"), "3 5 17 41")

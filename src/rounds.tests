@@ -6,7 +6,7 @@ import ./board { on_mill_lane, seen_by }
 import ./households { subscribe, unsubscribe }
 import ./main { play }
 import ./people { secretary }
-import ./village { in_hamlet, in_village }
+import ./village { figures, in_hamlet, in_village }
 
 // A scene starts on 2027-03-01.
 fn issue_of(title: round.Title, due: Str) -> Issue {
@@ -62,7 +62,7 @@ test "the secretary edits a round, closes it, reopens it, and opens the next"
     _ = v.ann.send(v.report(along(:odd, "1", "5"), "1 3 5"))
     v.bo.send(v.claiming("2 4"))
     tab = v.office.open_tab("/issues")
-    expect tab.texts(css(".figures dd")) == ["3 of 12", "2", "7"] and tab.is_visible("7 days left")
+    expect figures(tab) == ["3 of 12", "2", "7"] and tab.is_visible("7 days left")
     tab.click("Edit")
     tab.type("Deliver by", "2027-03-01")
     tab.click("Save")
@@ -74,14 +74,14 @@ test "the secretary edits a round, closes it, reopens it, and opens the next"
     expect tab.texts(css("tbody td"))[2..] == ["3", "9"]
     tab.click("Reopen Spring")
     tab.click("Reopen it")
-    expect tab.texts(css(".figures dd")) == ["3 of 12", "0", "9"]
+    expect figures(tab) == ["3 of 12", "0", "9"]
 
     tab.click("Close the round")
     tab.click("Close it")
     tab.type("Name of the issue", "Summer")
     tab.type("Deliver by", "2027-03-02")
     tab.click("Open its round")
-    expect tab.texts(css(".figures dd")) == ["0 of 12", "0", "12"]
+    expect figures(tab) == ["0 of 12", "0", "12"]
     tab.close()
     wait(72h)
     expect v.office.open_tab("/issues").is_visible("2 days overdue")

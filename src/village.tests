@@ -102,6 +102,9 @@ pub fn Village.place(self, door: Str, after: Str) {
   _ = @office.send(placing(@office, @mill, door, after))
 }
 
+// How many doors are delivered, claimed and missed, as in ["3 of 12", "2", "7"].
+pub fn figures(tab: BrowserTab) -> List<Text> { tab.texts(css(".figures dd")) }
+
 // Whatever the page is saying at the foot of the window, and whatever the browser has asked.
 pub fn alarms(tab: BrowserTab) -> Text {
   (tab.texts(css("#notices")) + tab.browser_messages()).join("")

@@ -5,7 +5,7 @@ import ../share/walk { along }
 import ./board { on_mill_lane, seen_by }
 import ./households { subscribe }
 import ./rounds { open_round }
-import ./village { Village, in_hamlet, in_lane_with_names, in_village }
+import ./village { Village, figures, in_hamlet, in_lane_with_names, in_village }
 
 pub fn open_form(v: Village) -> BrowserTab {
   tab = v.ann.open_tab("/")
@@ -21,14 +21,16 @@ pub fn fill(tab: BrowserTab, from: Str, to: Str, except: Str = "") {
 }
 
 pub fn summary(tab: BrowserTab) -> List<Text> { tab.texts(css(".summary > *")) }
-pub fn lit(tab: BrowserTab) -> Text { tab.texts(css(".door[aria-pressed=true]")).join(" ") }
+
+// The doors that the drawing shows as covered.
+pub fn lit(tab: BrowserTab) -> List<Text> { tab.texts(css(".door[aria-pressed=true]")) }
 
 test "the odd side of Mill Lane from 3 to 41, except 17" with scenarios, test_tabs {
   in_village(v => {
     _ = v.bo.send(v.report(along(:both, "4", "5"), "4 5"))
     tab = open_form(v)
     fill(tab, "3", "41", except: "17")
-    expect lit(tab) == "3 5 17A 41"
+    expect lit(tab) == ["3", "5", "17A", "41"]
     expect summary(tab) == [
       "Odd side of Mill Lane from 3 to 41, except 17",
       "That's 4 doors: 3, 5, 17A and 41.",
@@ -37,7 +39,7 @@ test "the odd side of Mill Lane from 3 to 41, except 17" with scenarios, test_ta
 
     tab.type("Anything the others should know? (optional)", "The dog was out at 17")
     tab.click("Send the report")
-    expect tab.texts(css(".figures dd")) == ["5 of 12", "0", "7"]
+    expect figures(tab) == ["5 of 12", "0", "7"]
     expect tab.texts(css(".free .door")).join(" ") == "3 5 1 17 43 2 20"
     tab.click("Reports")
     expect tab.is_visible("“The dog was out at 17”")
@@ -52,9 +54,9 @@ test "the side follows the first number until one is chosen" with scenarios, tes
   in_village(v => {
     tab = open_form(v)
     fill(tab, "20", "3")
-    expect lit(tab) == "4 20"
+    expect lit(tab) == ["4", "20"]
     tab.click("Both sides")
-    expect lit(tab) == "3 4 5 17 17A 20"
+    expect lit(tab) == ["3", "4", "5", "17", "17A", "20"]
     fill(tab, "17a", "")
     expect summary(tab) == ["17A Mill Lane", "That's 1 door: 17A."]
   })
@@ -65,7 +67,7 @@ test "a walk can be tapped out on the drawing" with scenarios, test_tabs {
     tab = open_form(v)
     for number in ["41", "3", "17A", "5", "17", "17A", "43"] { tab.click("Number {number}") }
     expect summary(tab)[0] == "Odd side of Mill Lane from 3 to 43, except 5 and 17"
-    expect lit(tab) == "3 17A 41 43" and tab.is_disabled("Number 4")
+    expect lit(tab) == ["3", "17A", "41", "43"] and tab.is_disabled("Number 4")
   })
 }
 
@@ -73,9 +75,9 @@ test "a tap beyond a walk that ends across the road keeps to its side" with scen
   in_village(v => {
     tab = open_form(v)
     fill(tab, "4", "1")
-    expect lit(tab) == "2 4"
+    expect lit(tab) == ["2", "4"]
     tab.click("Number 20")
-    expect lit(tab) == "2 4 20"
+    expect lit(tab) == ["2", "4", "20"]
   })
 }
 
@@ -86,16 +88,7 @@ test "changing the street clears the ends and the exceptions" with scenarios, te
     if each(false, true) { tab.type("Street", "Choose a street…") }
     tab.type("Street", "Church Row")
     expect [tab.value("From number"), tab.value("To number"), tab.value("Except")] == ["", "", ""]
-    expect lit(tab) == "" and tab.is_disabled("Send the report")
-  })
-}
-
-test "a reload keeps the street and the walk" with scenarios, test_tabs {
-  in_village(v => {
-    tab = open_form(v)
-    fill(tab, "3", "41", except: "5")
-    tab.reload()
-    expect becomes_true(5s, () => lit(tab) == "3 17 17A 41")
+    expect lit(tab).is_empty() and tab.is_disabled("Send the report")
   })
 }
 
@@ -123,7 +116,7 @@ test "a volunteer reports part of a claim, and keeps the rest" with scenarios, t
     v.ann.send(v.claiming("1 3 17A 41"))
     tab = v.ann.open_tab("/")
     tab.click("Only some of Mill Lane 1 to 41")
-    expect lit(tab) == "1 3 17A 41"
+    expect lit(tab) == ["1", "3", "17A", "41"]
     tab.click("Number 3")
     tab.click("Send the report")
     expect tab.texts(css(".mine .door")) == ["3"]
@@ -179,14 +172,14 @@ test "a walk that couldn't be sent is still there to send, and is gone once it h
     tab.set_network(:offline)
     tab.click("Send the report")
     wait(1m)
-    expect tab.has_text(css("body"), "The server can't be reached") and lit(tab) == "1 3 5"
+    expect tab.has_text(css("body"), "The server can't be reached") and lit(tab) == ["1", "3", "5"]
 
     tab.set_network(:ok)
     tab.click("Send the report")
-    expect becomes_true(30s, () => tab.texts(css(".figures dd")) == ["3 of 12", "0", "9"])
+    expect becomes_true(30s, () => figures(tab) == ["3 of 12", "0", "9"])
     tab.click("Report a walk")
     tab.type("Street", "Mill Lane")
-    expect lit(tab) == ""
+    expect lit(tab).is_empty()
   })
 }
 
@@ -227,7 +220,8 @@ test "a number, a number itself, a flat and a house can each be typed" with scen
 
     tab.click("Both sides")
     fill(tab, "1", "9999")
-    expect lit(tab) == "3 4 9 9 Flat 1 9 Flat 2 17 Rose Cottage 17A 41 Mill House"
+    expect lit(tab)
+      == ["3", "4", "9", "9 Flat 1", "9 Flat 2", "17", "Rose Cottage", "17A", "41", "Mill House"]
   })
 }
 

@@ -5,7 +5,7 @@ import test_tabs { BrowserTab, css }
 import server/scenarios { wait }
 import ../share/house { several }
 import ./claims
-import ./village { Village, alarms, in_long_lane }
+import ./village { Village, alarms, figures, in_long_lane }
 import ./walk_form { fill, lit, open_form, summary }
 
 with scenarios, test_tabs
@@ -67,11 +67,11 @@ test "a walk that was tapped out lasts through a reload, until it's sent or canc
 
     (button, delivered) = each(("Send the report", "4 of 25"), ("Cancel", "0 of 25"))
     tab.click(button)
-    expect tab.texts(css(".figures dd"))[0] == delivered
+    expect figures(tab)[0] == delivered
     if each(true, false) { tab.click("Report a walk") } else { tab.back() }
     expect tab.value("Street") == "" and alarms(tab) == ""
     tab.type("Street", "Mill Lane")
-    expect lit(tab) == "" and tab.value("Except") == "" and tab.value(remark) == ""
+    expect lit(tab).is_empty() and tab.value("Except") == "" and tab.value(remark) == ""
   })
 }
 

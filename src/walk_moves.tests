@@ -7,11 +7,11 @@ import test_tabs { BrowserTab, css }
 import server/scenarios { wait }
 import ../share/address { Numbering }
 import ./board { on_mill_lane, seen_by }
-import ./households { add_door, unsubscribe }
+import ./households { subscribe, unsubscribe }
 import ./reports
 import ./streets
 import ./village { Village, alarms, in_long_lane }
-import ./walk_form { fill, open_form, summary }
+import ./walk_form { fill, lit, open_form, summary }
 
 with scenarios, test_tabs
 
@@ -226,7 +226,7 @@ test "a household that replaces another is only new, and the form says that one 
     tab = open_form(v)
     fill(tab, "3", "9")
     unsubscribe(v.office, v.mill, "7")
-    add_door(v.office, v.mill, "7")
+    subscribe(v.office, v.mill, "7")
     expect news(tab).is_empty() and tab.is_enabled("Send the report")
     expect summary(tab)[1..] == [
       "That's 4 doors: 3, 5, 7 and 9.",
@@ -241,7 +241,7 @@ test "on a phone, the warning fits" {
     tab = open_form(v)
     tab.resize(390, 800)
     fill(tab, "3", "9")
-    add_door(v.office, v.mill, "W".repeat(40))
+    subscribe(v.office, v.mill, "W".repeat(40))
     wait(2s)
     v.place("W".repeat(40), "5")
     expect news(tab)[1] == "Come into this walk: {"W".repeat(40)}."
@@ -250,8 +250,6 @@ test "on a phone, the warning fits" {
 }
 
 // ## Any change to the street, under any walk
-
-fn lit_doors(tab: BrowserTab) -> List<Text> { tab.texts(css(".door[aria-pressed=true]")) }
 
 // The doors in the form's sentence that begins like this.
 fn told(tab: BrowserTab, start: Str) -> List<Text> {
@@ -265,7 +263,7 @@ fn told(tab: BrowserTab, start: Str) -> List<Text> {
 data Memory { known: List<Text>, left: Int = 0 }
 
 fn Memory.expect_told(self, tab: BrowserTab) {
-  now = lit_doors(tab)
+  now = lit(tab)
   come_in = now.filter(it => not @known.has(it)).sorted()
   gone_out = @known.filter(it => not now.has(it)).sorted()
   expect told(tab, "Come into this walk: ") == come_in
@@ -291,7 +289,7 @@ fn meddle(seed: Int, steps: Int) {
   in_long_lane(v => {
     tab = open_form(v)
     fill(tab, "The Forge", "Rose Cottage")
-    var rng = random.new(seed), memory = Memory { known: lit_doors(tab) }
+    var rng = random.new(seed), memory = Memory { known: lit(tab) }
     var movable: List<Text> = ["The Forge", "Old Barn", "Rose Cottage"]
     for step in 0..steps {
       after = ["", "1", "4", "5", "11", "12", "20"][rng.below(7)]
@@ -302,7 +300,7 @@ fn meddle(seed: Int, steps: Int) {
         0 => renumber(v, Numbering.all[rng.below(2)])
         1 => {
           newcomer = "House {step}"
-          add_door(v.office, v.mill, "{newcomer} after {after}")
+          subscribe(v.office, v.mill, "{newcomer} after {after}")
           movable.push(newcomer)
         }
         2 if movable.size > 3 and not tab.address().contains("House") and not is_away => {
@@ -323,7 +321,7 @@ fn meddle(seed: Int, steps: Int) {
       if is_mistaken {
         expect tab.is_disabled("Send the report")
       } else {
-        if lit_doors(tab).has(newcomer) { memory.known.push(newcomer) }
+        if lit(tab).has(newcomer) { memory.known.push(newcomer) }
         memory.expect_told(tab)
       }
 
@@ -338,7 +336,7 @@ fn meddle(seed: Int, steps: Int) {
         continue
       }
 
-      memory = Memory { known: lit_doors(tab) }
+      memory = Memory { known: lit(tab) }
       memory.expect_told(tab)
     }
 
