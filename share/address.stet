@@ -1,6 +1,5 @@
 // The parts of an address.
-import ./house { House }
-import ./street_name
+import ./house { House, Spelling }
 
 // A form shows the message that follows a `where`.
 pub type StreetName = Text
@@ -18,16 +17,19 @@ pub type Note = Text where it.char_count() <= 200, "Keep the note to 200 charact
 
 pub data Address { street_id: Text, house: House }
 
-// Under this key, a street's doors are next to each other in a table, and so are a number's flats.
+// A door's row is saved under this. A street's doors are then next to each other in a table, and so
+// are a number's flats. It's a tuple because the store finds those by a tuple's first parts.
 pub type AddressKey = (Text, Int, Int, Text)
 
 pub fn Address.key(self) -> AddressKey { (@street_id, @house.number, @house.letter, @house.name) }
 
 // It's the same for every way of typing one address.
-pub type AddressSpelling = (Text, Int, Int, Text)
+pub data AddressSpelling { street_id: Text, house: Spelling }
 
-pub fn spelling_of(key: AddressKey) -> AddressSpelling {
-  (key.0, key.1, key.2, street_name.key(key.3))
+pub AddressSpelling is Ordered
+
+pub fn Address.spelling(self) -> AddressSpelling {
+  AddressSpelling { street_id: @street_id, house: @house.spelling() }
 }
 
 // No two doors share a key, so 17 and 17A can't take each other's household or claim.

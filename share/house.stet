@@ -40,11 +40,14 @@ pub fn House.on(self, street: Str) -> Text {
   if @is_flat() { "{@name}, {@number_label()} {street}" } else { "{@number_label()} {street}" }
 }
 
-pub type Spelling = (Int, Int, Text)
+// It's the same for every way of typing one door. `name_key` is "" for a plain number.
+pub data Spelling { number: Int, letter: Int, name_key: Text }
 
-// It's the same for every way of typing one door.
+pub Spelling is Ordered
+
 pub fn House.spelling(self) -> Spelling {
-  (@number, @letter, if @name == "" { "" } else { street_name.key(@name) })
+  name_key = if @name == "" { "" } else { street_name.key(@name) }
+  Spelling { number: @number, letter: @letter, name_key }
 }
 
 pub fn parse(text: Str) -> HouseNumber? {

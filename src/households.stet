@@ -47,7 +47,7 @@ export mutation add(
 
   street = access.street(db, street_id)
   address = Address { street_id, house: read_door(number, label) }
-  if db.door_at(address) is some(twin) {
+  if db.house_as_saved(address) is some(twin) {
     field = if label == "" { "number" } else { "label" }
     fail calls.invalid("{twin.on(street.name)} is already on the list.", field: field)
   }

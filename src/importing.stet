@@ -80,7 +80,7 @@ fn add_lines(edit db: State, edit tx: Tx, text: Str, has_notes: Bool, has_names:
       house: line.house,
     }
 
-    if db.door_at(address) is not none { continue }
+    if db.house_as_saved(address) is not none { continue }
     db.add_household(address, line.name, line.note, tx.now, line.place)
     added += 1
   }

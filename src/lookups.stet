@@ -40,15 +40,13 @@ pub spec fn adds_no_twin(before: State, after: State) -> Bool {
 }
 
 // The subscriber's door at this address, however its label or its name is typed.
-pub fn State.door_at(self, address: Address) -> House? {
+pub fn State.house_as_saved(self, address: Address) -> House? {
   claim if @households.has(address.key()) { result == address.house }
-  claim if result is none and address.house.name != "" {
-    @doors_spelled(spelling_of(address.key())) == 0
-  }
+  claim if result is none and address.house.name != "" { @doors_spelled(address.spelling()) == 0 }
 
   if @households.has(address.key()) { return address.house }
   if address.house.name == "" { return none }
-  (_, twin) = try @households.find(it => it.spelling, spelling_of(address.key()))
+  (_, twin) = try @households.find(it => it.spelling, address.spelling())
   twin.address.house
 }
 
@@ -127,7 +125,7 @@ pub fn State.has_subscriber(self, street_id: Str, term: Term) -> Bool {
     return @households.count_under((street_id, term.number, term.letter)) > 0
   }
 
-  @households.has((street_id, term.number, term.letter, term.name))
+  @households.has(Address { street_id, house: term.house() }.key())
 }
 
 pub fn State.open_round(self) -> (Text, Round)? { @rounds.find(it => it.status, "open") }

@@ -11,7 +11,7 @@ import server/private_rows { Private }
 import server/saved_state { Tx }
 import server/store
 import ../share/address {
-  Address, AddressKey, AddressSpelling, Note, Numbering, StreetName, SubscriberName, spelling_of,
+  Address, AddressKey, AddressSpelling, Note, Numbering, StreetName, SubscriberName,
 }
 import ../share/home { Home, has_no_house_twice }
 import ../share/house { House, HouseNumber }
@@ -58,8 +58,8 @@ pub data Subscriber { name: SubscriberName }
 pub data HouseholdIndexes { spelling: store.Index<AddressSpelling> }
 
 pub HouseholdIndexes is store.Indexes<AddressKey, Household> {
-  fn add_keys(edit self, key: AddressKey, _row: Household) {
-    if key.3 != "" { @spelling.add_unique(spelling_of(key)) }
+  fn add_keys(edit self, _key: AddressKey, row: Household) {
+    if row.address.house.name != "" { @spelling.add_unique(row.address.spelling()) }
   }
 }
 

@@ -121,7 +121,7 @@ test "a flat or a named house is found by any spelling, at its own address alone
   }
 
   expect ["9 FLAT-1", "the  forge", "9", "9A Flat 1", "Flat 1"].map(
-    it => db.door_at(door(it))?.label() else ""
+    it => db.house_as_saved(door(it))?.label() else ""
   ) == ["9 Flat 1", "The Forge", "", "", ""]
 }
 
