@@ -4,7 +4,7 @@ import csv
 import unicode
 import ./address { Note, StreetName, SubscriberName }
 import ./house
-import ./house { House, HouseNumber, Name, Spelling }
+import ./house { House, HouseNumber, Spelling }
 import ./street_name
 
 pub data Line {
@@ -64,21 +64,32 @@ pub fn check_new_street(name: Str) fails calls.CallError {
   }
 }
 
+const no_number = "start with a house number, such as 17 or 17A."
+
 fn parse_line(line: Str, has_notes: Bool, has_names: Bool) -> Line fails calls.CallError {
   is_row = line.has('\t')
   var cells = if is_row { pasted_cells(line) } else { typed_cells(line) }
   while cells.last() == "" { _ = cells.pop() }
   named = take_name(edit cells, is_row, has_names)
   give_number_a_cell(edit cells, is_optional: named is not none)
+  parsed = house.parse_door(cells.first() else "", named?.name else "") catch bad {
+    fail calls.invalid("a house name or a flat's label {bad.rule}.")
+  }
+
   if cells.size > 4 {
     fail calls.invalid(
       "there's more here than an address, a name and a note. Put quotes around anything that has a comma."
     )
   }
 
+  door = parsed else fail calls.invalid(no_number)
+  if door.is_flat() and named?.place is not none {
+    fail calls.invalid("a flat is at its number, so it can't be placed after another.")
+  }
+
   cells.grow_by(4 - cells.size, "")
   Line {
-    house: door_at(cells[0], named),
+    house: door,
     place: named?.place,
     street: StreetName.of(cells[1])
       else fail calls.invalid("give the street, in up to 60 characters."),
@@ -99,8 +110,8 @@ fn note_in(cell: Str, has_notes: Bool) -> Note fails calls.CallError {
   Note.of(cell) else fail calls.invalid("keep the note to 200 characters.")
 }
 
-// A flat's label, or a house's name and perhaps its place.
-data Named { name: Name, place: HouseNumber? } where name != ""
+// A flat's label, or a house's name and perhaps its place. The name is as it was typed.
+data Named { name: Text, place: HouseNumber? }
 
 // Takes that off the front of a line. The cell may as well be a subscriber's name, and only the
 // secretary can tell.
@@ -133,18 +144,10 @@ fn read_named(text: Str) -> Named fails calls.CallError {
   if inside.trim().strip_prefix("after") is some(rest) and not house.starts_with_a_letter(rest) {
     place = house.parse(unicode.trim(rest.strip_suffix(")") else rest))
       else fail calls.invalid("give a house's place as a number, such as (after 17).")
-    return Named { name: read_name(before), place }
+    return Named { name: before, place }
   }
 
-  Named { name: read_name(text), place: none }
-}
-
-fn read_name(text: Str) -> Name fails calls.CallError {
-  claim if succeeds { result != "" }
-
-  house.parse_name(text) catch bad {
-    fail calls.invalid("a house name or a flat's label {bad.rule}.")
-  }
+  Named { name: text, place: none }
 }
 
 // Splits "17 Mill Lane" in two. Where a number is optional and isn't there, its cell is left blank.
@@ -155,18 +158,6 @@ fn give_number_a_cell(edit cells: List<Text>, is_optional: Bool) {
   if rest is some(street) {
     cells[0] = street.trim()
     cells.insert(0, number)
-  }
-}
-
-const no_number = "start with a house number, such as 17 or 17A."
-
-fn door_at(number: Str, named: Named?) -> House fails calls.CallError {
-  match (house.parse(number), named) {
-    (none, none) => fail calls.invalid(no_number)
-    (none, some(Named { name, .. })) => House { number: 0, name }
-    (some(door), none) => door
-    (some(door), some(Named { name, place: none })) => House { ..door, name }
-    else => fail calls.invalid("a flat is at its number, so it can't be placed after another.")
   }
 }
 

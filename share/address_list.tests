@@ -148,6 +148,12 @@ test "a mistake in a name, a label or a place is explained" {
   expect read_with_names(line) fails e and e.message == "Line 1: {message}"
 }
 
+test "of two mistakes in a line, a bad name comes before extra cells, and those before its number" {
+  (door, start) = each(("a".repeat(41), "a house name"), ("17-21", "there's more here"))
+  expect read_with_names("{door}, Mill Lane, Mrs Ash, Porch, 555 0100") fails e
+    and e.message.starts_with("Line 1: {start}")
+}
+
 test "a door that's in a list twice counts once, however it's spelled" {
   lines = parse("Top flat, 1 Back Lane, A\nTOP-FLAT, 1 Back Lane, B\n1 Back Lane, C", false, true)
   expect new_streets(lines, []).map(it => it.houses.size) == [2]

@@ -78,6 +78,16 @@ pub fn parse_name(text: Str) -> Name fails BadName {
   Name.of(name) else fail BadName { rule: "can have up to 40 characters" }
 }
 
+// Reads a door from its number and its name, of which a flat has both and any other door one. It's
+// none if the number isn't one.
+pub fn parse_door(number: Str, name: Str) -> House? fails BadName {
+  claim if succeeds and result is some(door) { (door.name == "") == (name == "") }
+
+  if number == "" and name != "" { return House { number: 0, name: parse_name(name) } }
+  numbered = try parse(number)
+  if name == "" { numbered } else { House { ..numbered, name: parse_name(name) } }
+}
+
 pub fn starts_with_a_letter(text: Str) -> Bool {
   not unicode.split_prefix_where(text, unicode.is_letter).0.is_empty()
 }

@@ -34,6 +34,12 @@ test "a list of house numbers reads back as it was written" (numbers: List<(Posi
 expect several("17A, 9 Flat 2, Rose Cottage").map(it => it.on("Mill Lane"))
   == ["17A Mill Lane", "Flat 2, 9 Mill Lane", "Rose Cottage, Mill Lane"]
 
+expect parse_door("9a", "") == one("9A") and parse_door("9", " Flat  2") == one("9 Flat 2")
+expect parse_door("", "Rose Cottage") == one("Rose Cottage")
+
+// A bad number is noticed before a bad name.
+expect parse_door(each("", " ", "nine"), "") is none and parse_door("nine", "2nd") is none
+
 expect parse_name(" Tŷ \t Gwyn\n") == "Tŷ Gwyn" and parse_name("é".repeat(40)) == "é".repeat(40)
 
 test "a name starts with a letter that can be seen, and has up to 40 characters and no comma" {

@@ -3,7 +3,7 @@ import calls { Edit, Seen }
 import server/backend { Staff, Tx }
 import ../share/address { Address, Note, SubscriberName }
 import ../share/house
-import ../share/house { House, HouseNumber, Name }
+import ../share/house { House, HouseNumber }
 import ./access
 import ./state { Household, State, adds_no_twin }
 
@@ -57,18 +57,11 @@ export mutation add(
 }
 
 fn read_door(number: Str, label: Str) -> House {
-  if number == "" and label != "" { return House { number: 0, name: read_name(label) } }
-  door = house.parse(number)
-    else fail calls.invalid("Enter a house number, such as 17 or 17A.", field: "number")
-  if label == "" { door } else { House { ..door, name: read_name(label) } }
-}
-
-fn read_name(label: Str) -> Name {
-  claim if succeeds { result != "" }
-
-  house.parse_name(label) catch bad {
+  door = house.parse_door(number, label) catch bad {
     fail calls.invalid("A house name or a flat's label {bad.rule}.", field: "label")
   }
+
+  door else fail calls.invalid("Enter a house number, such as 17 or 17A.", field: "number")
 }
 
 fn read_place(door: House, after: Str) -> HouseNumber? {
