@@ -8,13 +8,19 @@ import ../../src/streets
 import ./layout { Field }
 
 const note_hint = "Use the side gate."
-const place_label = "After which number?"
-const place_hint = "Leave it blank for no place"
 
-table Kind | title: Str                 | fields: [Str] {
-  numbered | "A house with a number"    | ["number"]
-  flat     | "A flat"                   | ["number", "label"]
-  named    | "A house with only a name" | ["label", "place"]
+// The fields that say which door it is. `parameter` is the one of `households.add` that each fills.
+table DoorField | parameter: Literal | label: Str            | hint: Str?                    | is_required: Bool {
+  number        | "number"           | "House number"        | none                          | true
+  flat_label    | "label"            | "Flat's label"        | "Flat 2"                      | true
+  house_name    | "label"            | "House name"          | "Rose Cottage"                | true
+  place         | "place"            | "After which number?" | "Leave it blank for no place" | false
+}
+
+table Kind | title: Str                 | fields: [DoorField] {
+  numbered | "A house with a number"    | [:number]
+  flat     | "A flat"                   | [:number, :flat_label]
+  named    | "A house with only a name" | [:house_name, :place]
 }
 
 // This stays open, and on the same street, so that several households can be added in a row.
@@ -23,12 +29,12 @@ pub view NewHouseholdDialog(choices: List<streets.Listed>, on.close) {
   var kind = Kind.numbered
 
   // The fields that will go are emptied first, or the page would say that their text may not have
-  // been saved. Only a number carries over, since a flat's label isn't a house's name.
+  // been saved.
   action choose_kind(chosen: Kind) {
     queue if running
 
     for field in @kind.fields {
-      if field != "number" or chosen is :named { await form_state.enter("household", field, "") }
+      if not chosen.fields.has(field) { await form_state.enter("household", field.parameter, "") }
     }
 
     @kind = chosen
@@ -58,29 +64,18 @@ pub view NewHouseholdDialog(choices: List<streets.Listed>, on.close) {
           Window.focus("door")
         }
       >
-        if @kind is :named {
-          <input type="hidden" name="number" value=""/>
+        for i, field in @kind.fields key field {
           <Field
-            label="House name"
-            id="door"
-            name="label"
-            placeholder="Rose Cottage"
-            required
-            autocomplete="off"
-          />
-          <Field label={place_label} name="place" placeholder={place_hint} autocomplete="off"/>
-        } else {
-          <Field label="House number" id="door" name="number" required autocomplete="off"/>
-        }
-        if @kind is :flat {
-          <Field
-            label="Flat's label"
-            name="label"
-            placeholder="Flat 2"
-            required
+            label={field.label}
+            id={if i == 0 { "door" }}
+            name={field.parameter}
+            placeholder={field.hint}
+            required={field.is_required}
             autocomplete="off"
           />
         }
+        // `households.add` always takes a number, and a blank one means a house with only a name.
+        if not @kind.fields.has(:number) { <input type="hidden" name="number" value=""/> }
         <Field label="Subscriber's name" name="name" required autocomplete="off"/>
         <Field label="Note for volunteers" name="note" placeholder={note_hint} autocomplete="off"/>
         <footer>
@@ -106,7 +101,11 @@ pub view HouseholdEditor(household: households.Listed, title: Str, on.close) {
     >
       <h2>{title}</h2>
       if household.address.house.is_named() {
-        <Field label={place_label} value={edit @draft.place} placeholder={place_hint}/>
+        <Field
+          label={DoorField.place.label}
+          value={edit @draft.place}
+          placeholder={DoorField.place.hint}
+        />
       }
       <Field label="Subscriber's name" value={edit @draft.name} required/>
       <Field label="Note for volunteers" value={edit @draft.note} placeholder={note_hint}/>
