@@ -5,7 +5,7 @@ import unicode
 import ./address { Note, StreetName, SubscriberName }
 import ./house
 import ./house { House, HouseNumber, Spelling }
-import ./street_name
+import ./spelling
 
 pub data Line {
   house: House,
@@ -43,10 +43,10 @@ pub data NewStreet { name: Text, houses: Set<Spelling> = Set() }
 
 // The streets that these lines will add to the `listed` ones, each as it's first spelled.
 pub fn new_streets(lines: [Line], listed: [Text]) -> List<NewStreet> fails calls.CallError {
-  known = Set.of(listed.map(name => street_name.key(name)))
+  known = Set.of(listed.map(name => spelling.key(name)))
   var found = Map<Text, NewStreet>()
   for line in lines {
-    key = street_name.key(line.street)
+    key = spelling.key(line.street)
     if known.has(key) { continue }
     if not found.has(key) { check_new_street(line.street) }
     edit street = found.get_or_insert(key, NewStreet { name: line.street })
@@ -57,11 +57,17 @@ pub fn new_streets(lines: [Line], listed: [Text]) -> List<NewStreet> fails calls
 }
 
 pub fn check_new_street(name: Str) fails calls.CallError {
-  if street_name.starts_like_a_number(name) {
+  if starts_like_a_number(name) {
     fail calls.invalid(
       "“{name}” looks as if it starts with part of a house number. Give each household one number with no space in it, such as 17A. If that's really the street's name, add the street first."
     )
   }
+}
+
+// Whether this may be the rest of a house number, as in "17 A Mill Lane" or "17 and 19 Mill Lane".
+fn starts_like_a_number(name: Str) -> Bool {
+  word = unicode.lower(unicode.words(name).first() else return false)
+  word == "and" or word == "to" or word.chars.list().count(c => unicode.is_letter(c)) < 2
 }
 
 const no_number = "start with a house number, such as 17 or 17A."

@@ -102,6 +102,12 @@ test "a list without notes is refused at the first line that has one, and otherw
   }
 }
 
+test "an ordinary name isn't taken for the rest of a house number" {
+  expect not starts_like_a_number(
+    each("St Mary's Close", "1st Avenue", "Tŷ Gwyn", "桜通り", "Toll Bar")
+  )
+}
+
 // ## Flats and named houses
 
 fn read_with_names(line: Str) -> Text {

@@ -1,6 +1,6 @@
 // The doors of a street, such as 17, 17A, 9 Flat 2 and Rose Cottage, and how people write them.
 import unicode
-import ./street_name
+import ./spelling
 
 pub type Number = Int where 0 <= it <= 9999       // 0 for a named house
 pub type Letter = Int where 0 <= it <= 26         // 0 for no letter, 1 for A, and so on
@@ -46,7 +46,7 @@ pub data Spelling { number: Int, letter: Int, name_key: Text }
 pub Spelling is Ordered
 
 pub fn House.spelling(self) -> Spelling {
-  name_key = if @name == "" { "" } else { street_name.key(@name) }
+  name_key = if @name == "" { "" } else { spelling.key(@name) }
   Spelling { number: @number, letter: @letter, name_key }
 }
 
@@ -68,9 +68,7 @@ pub fn parse_name(text: Str) -> Name fails BadName {
   name = unicode.words(text).join(" ")
 
   // A few letters are invisible or look like apostrophes, and a name's key leaves those out.
-  if name == ""
-      or not starts_with_a_letter(name)
-      or not starts_with_a_letter(street_name.key(name)) {
+  if name == "" or not starts_with_a_letter(name) or not starts_with_a_letter(spelling.key(name)) {
     fail BadName { rule: "has to start with a letter" }
   }
 

@@ -1,8 +1,8 @@
 // Finds doors on a round's board, from a few typed words.
 import unicode
 import ./address { Address, AddressKey }
+import ./spelling
 import ./standing { Board, Door, Street }
-import ./street_name
 
 const most_shown = 50
 
@@ -18,7 +18,7 @@ pub data Found { shown: List<Entry>, more: Int }
 // Case, apostrophes and accents count as they do in street names. Any other punctuation mark or
 // symbol separates words, and takes with it any mark that's drawn on it, such as an emoji's keycap.
 pub fn words_of(text: Str) -> List<Text> {
-  key = street_name.key(text)
+  key = spelling.key(text)
   unicode
     .split_where(key, c => c == ' ' or unicode.is_punctuation_or_symbol(c))
     .map(

@@ -13,14 +13,14 @@ pub fn State.accounts_named(self, name: Str) -> List<Text> {
   @names.all().to_list().filter(((_, saved)) => user_name.key(saved) == key).map(row => row.0)
 }
 
-// How many streets have a name with this `street_name.key`.
+// How many streets have a name with this `spelling.key`.
 pub spec fn State.streets_spelled(self, key: Text) -> Int {
   @streets.rows_with(it => it.spelling, key).size()
 }
 
 // The id of the street that has this name, however it's typed. Of twins, it's the closer match.
 pub fn State.street_named(self, name: Str) -> Text? {
-  alike = @streets.all_with_key(it => it.spelling, street_name.key(name)).to_list()
+  alike = @streets.all_with_key(it => it.spelling, spelling.key(name)).to_list()
   closest =
     alike.first_where(((_, street)) => unicode.name_key(street.name) == unicode.name_key(name))
   (closest else try alike.first()).0

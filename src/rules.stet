@@ -23,7 +23,7 @@ fn names_are_own(before: State, after: State) -> Bool {
 fn streets_are_distinct(before: State, after: State) -> Bool {
   after.streets.all_new_values(
     before.streets,
-    street => street_name.key(street.name),
+    street => spelling.key(street.name),
     key => after.streets.count_by(it => it.spelling, key)
       <= max(1, before.streets.count_by(it => it.spelling, key)),
   )

@@ -16,7 +16,7 @@ import ../share/address {
 import ../share/home { Home, has_no_house_twice }
 import ../share/house { House, HouseNumber }
 import ../share/round { Issue }
-import ../share/street_name
+import ../share/spelling
 import ../share/term { Term }
 import ../share/walk { Walk, door_order }
 import ./roles { Role }
@@ -35,7 +35,7 @@ pub data StreetIndexes { name: store.Index<Text>, spelling: store.Index<Text> }
 pub StreetIndexes is store.Indexes<Text, Street> {
   fn add_keys(edit self, _id: Text, row: Street) {
     @name.add_unique(unicode.name_key(row.name))
-    @spelling.add(street_name.key(row.name))
+    @spelling.add(spelling.key(row.name))
   }
 }
 

@@ -1,4 +1,5 @@
-// Makes sense of a street's name as it's typed.
+// Decides which ways of typing a name are the same. This goes for streets, flats' labels and
+// houses' names, and a search starts from it too. Volunteers' own names go by src/user_name.stet.
 import unicode
 
 // Phones and word processors put these in place of the plain apostrophe.
@@ -15,10 +16,4 @@ pub fn key(name: Str) -> Text {
   }
 
   unicode.name_key(unicode.words(plain).join(" "))
-}
-
-// Whether this may be the rest of a house number, as in "17 A Mill Lane" or "17 and 19 Mill Lane".
-pub fn starts_like_a_number(name: Str) -> Bool {
-  word = unicode.lower(unicode.words(name).first() else return false)
-  word == "and" or word == "to" or word.chars.list().count(c => unicode.is_letter(c)) < 2
 }

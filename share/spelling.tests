@@ -40,9 +40,3 @@ test "more space between words, or another apostrophe, never makes a new street"
 test "names that the store takes for the same have the same key" (name: Text) {
   expect key(unicode.name_key(name)) == key(name)
 }
-
-test "an ordinary name isn't taken for the rest of a house number" {
-  expect not starts_like_a_number(
-    each("St Mary's Close", "1st Avenue", "Tŷ Gwyn", "桜通り", "Toll Bar")
-  )
-}
