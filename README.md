@@ -89,12 +89,22 @@ The main tests are these.
 - src/walk_history.tests edits report forms at random between links, Back, Forward and reloads, and src/walk_moves.tests changes the street at random under one.
 - src/alarms.tests presses the buttons on each screen and reloads, and changes the kind of door, looking for a false alarm.
 - Other scenes cover lost replies, stale screens and restarts, and test/large_village.py runs the built server with 4,000 subscribers. test/many_names.py gives it 4,000 named houses and 4,000 flats on one street.
-- test/earlier_data.py runs it on data that an earlier release saved, with two volunteers called Ann, and test/numbered_data.py on data from before there were flats and named houses.
+- test/earlier_twin_names.py runs it on data that an earlier release saved, with two volunteers called Ann, and test/earlier_plain_numbers.py on data from before there were flats and named houses.
 
 ## The code
 - share/ has what both sides work out. Start with walk.stet and stretch.stet. house.stet says which door is which, home.stet where it stands, and term.stet how a volunteer names it. search.stet finds doors on the board that the page already has, so what's typed is never sent.
 - src/ is the server. state.stet has the data, and lookups.stet finds its rows. rules.stet says how they may change, invariants.stet how they agree, promises.stet what people rely on, and access.stet who may do what. tally.stet turns reports into doors.
 - site/ is the page, with a file for each screen. walk_screen.stet keeps the report form in its address, and agreed.stet compares its doors with those that its author last agreed to.
+
+Five types describe a door, each for its own job.
+
+| Type | Where it is | What it says |
+|-|-|-|
+| `House` | share/house.stet | Which door of a street it is, such as 17A, 9 Flat 2 or Rose Cottage. With a street's id, it's an `Address`. |
+| `Home` | share/home.stet | Where a House stands in its street's order. Walks and stretches are worked out from these. |
+| `Household` | src/state.stet | What the address book saves for whoever subscribes there now, apart from their name. |
+| `Listing` | src/state.stet | Which Household had the door, and where it stood. A closed round keeps these. |
+| `Door` | share/standing.stet | How it stands in one round, as the page is told: delivered, claimed or missed, and by whom. |
 
 After changing a saved type, run `stet accept`.
 

@@ -1,4 +1,5 @@
 // The doors of a street, such as 17, 17A, 9 Flat 2 and Rose Cottage, and how people write them.
+// README.md's "The code" tells a House from a Home, a Household, a Listing and a Door.
 import unicode
 import ./spelling
 
@@ -15,7 +16,6 @@ pub House is Ordered
 
 pub type HouseNumber = House where it.name == ""
 
-pub fn House.is_odd(self) -> Bool { @number % 2 == 1 }
 pub fn House.is_named(self) -> Bool { @number == 0 }
 pub fn House.is_flat(self) -> Bool { @number > 0 and @name != "" }
 
@@ -103,9 +103,9 @@ pub fn parse_list(text: Str) -> List<House>? {
 }
 
 // Writes a list such as "17, 23A and 25".
-pub fn list(houses: [House]) -> Text { listed(houses.map(it => it.label())) }
+pub fn list(houses: [House]) -> Text { join_with_and(houses.map(it => it.label())) }
 
-pub fn listed(labels: [Text]) -> Text {
+pub fn join_with_and(labels: [Text]) -> Text {
   if labels.size < 2 { return labels.join("") }
   "{labels[..labels.size - 1].join(", ")} and {labels[labels.size - 1]}"
 }

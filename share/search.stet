@@ -10,10 +10,10 @@ const most_shown = 50
 pub type Names = Map<AddressKey, Text>
 
 // A door of the board, and the words that it can be found by.
-pub data Entry { street_id: Text, address: Text, door: Door, words: List<Text> }
+pub data IndexEntry { street_id: Text, address: Text, door: Door, words: List<Text> }
 
 // `more` is how many others match.
-pub data Found { shown: List<Entry>, more: Int }
+pub data Found { shown: List<IndexEntry>, more: Int }
 
 // Case, apostrophes and accents count as they do in street names. Any other punctuation mark or
 // symbol separates words, and takes with it any mark that's drawn on it, such as an emoji's keycap.
@@ -28,20 +28,25 @@ pub fn words_of(text: Str) -> List<Text> {
 }
 
 // Every door, in the board's order. This is the slow part, so it isn't redone for each letter.
-pub fn index(board: Board, names: Names) -> List<Entry> {
+pub fn index(board: Board, names: Names) -> List<IndexEntry> {
   claim result.map(entry => entry.door) == board.streets.flat_map(street => street.doors)
   claim every entry in result { is_drawn(board, entry) }
 
   board.streets.flat_map(street => street.doors.map(door => entry_for(street, door, names)))
 }
 
-fn entry_for(street: Street, door: Door, names: Names) -> Entry {
+fn entry_for(street: Street, door: Door, names: Names) -> IndexEntry {
   address = door.house.on(street.name)
   name = names.get(Address { street_id: street.id, house: door.house }.key()) else ""
-  Entry { street_id: street.id, address, door, words: words_of("{address} {door.note} {name}") }
+  IndexEntry {
+    street_id: street.id,
+    address,
+    door,
+    words: words_of("{address} {door.note} {name}"),
+  }
 }
 
-pub fn find(entries: [Entry], typed: [Text]) -> Found {
+pub fn find(entries: [IndexEntry], typed: [Text]) -> Found {
   spec wanted = entries.filter(entry => matches(entry, typed))
   claim result.shown == wanted[..min(wanted.size, 50)]
   claim result.shown.size + result.more == wanted.size
@@ -61,7 +66,7 @@ fn starts_with_a_digit(word: Str) -> Bool {
   not unicode.split_prefix_where(word, unicode.is_digit).0.is_empty()
 }
 
-spec fn matches(entry: Entry, typed: [Text]) -> Bool {
+spec fn matches(entry: IndexEntry, typed: [Text]) -> Bool {
   every start in typed {
     any word in entry.words {
       word.starts_with(start) and (word == start or not starts_with_a_digit(start))
@@ -70,7 +75,7 @@ spec fn matches(entry: Entry, typed: [Text]) -> Bool {
 }
 
 // Its street's drawing has this very door, with the same status, people and note.
-spec fn is_drawn(board: Board, entry: Entry) -> Bool {
+spec fn is_drawn(board: Board, entry: IndexEntry) -> Bool {
   any street in board.streets {
     street.id == entry.street_id
       and street.doors.has(entry.door)

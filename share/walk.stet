@@ -178,5 +178,5 @@ pub fn Walk.describe(self, street: Str) -> Text {
   }
 
   if @exceptions.is_empty() { return route }
-  "{route}, except {house.listed(@exceptions.map(term => term.label()))}"
+  "{route}, except {house.join_with_and(@exceptions.map(term => term.label()))}"
 }

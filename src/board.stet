@@ -8,7 +8,7 @@ import ../share/standing
 import ./access
 import ./account
 import ./state { Listing, Round, State, Street }
-import ./tally { Entry, Tally, offers_its_missed_doors }
+import ./tally { DoorDetails, Tally, offers_its_missed_doors }
 
 // This is none between rounds.
 export query current(db: State) -> Board? {
@@ -160,14 +160,14 @@ fn street_in(
   claim is_in_street_order(result)
 
   done = tally_of(db, round_id, street_id)
-  entries = listings_in(db, round, street_id).map(listing => {
+  details = listings_in(db, round, street_id).map(listing => {
     household = if round.closing is none {
       db.households.get(Address { street_id, house: listing.house }.key())
     } else {
       none
     }
 
-    Entry {
+    DoorDetails {
       listing,
       people: done.people_at(listing).map(id => account.name_of(db, id)),
       note: household?.note else "",
@@ -175,7 +175,7 @@ fn street_in(
     }
   })
 
-  done.street(street_id, street, entries)
+  done.street(street_id, street, details)
 }
 
 fn listings_in(db: State, round: Round, street_id: Str) -> List<Listing> {

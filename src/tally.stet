@@ -38,7 +38,7 @@ pub fn Tally.people_at(self, listing: Listing) -> List<Text> {
 }
 
 // A door as it's shown, but for its status.
-pub data Entry { listing: Listing, people: List<Text>, note: Text, is_new: Bool }
+pub data DoorDetails { listing: Listing, people: List<Text>, note: Text, is_new: Bool }
 
 // Each missed door is in exactly one stretch, and no other door is in any. Each stretch is short,
 // and suits the street's numbering.
@@ -54,18 +54,18 @@ pub spec fn offers_its_missed_doors(street: standing.Street) -> Bool {
     }
 }
 
-pub fn Tally.street(self, id: Str, street: Street, entries: [Entry]) -> standing.Street {
+pub fn Tally.street(self, id: Str, street: Street, details: [DoorDetails]) -> standing.Street {
   // Each subscriber is one door, however many reports cover it.
-  claim result.doors.size == entries.size
-  claim every i in 0..entries.size {
-    result.doors[i].home() == entries[i].listing.home()
-      and result.doors[i].status == @status(entries[i].listing)
+  claim result.doors.size == details.size
+  claim every i in 0..details.size {
+    result.doors[i].home() == details[i].listing.home()
+      and result.doors[i].status == @status(details[i].listing)
   }
 
   claim offers_its_missed_doors(result)
   claim result.name == street.name and result.numbering == street.numbering
 
-  doors = entries.map((Entry { listing, people, note, is_new }) => Door {
+  doors = details.map((DoorDetails { listing, people, note, is_new }) => Door {
     house: listing.house,
     place: listing.place,
     serial: listing.serial,
@@ -82,7 +82,7 @@ pub fn Tally.street(self, id: Str, street: Street, entries: [Entry]) -> standing
     numbering: street.numbering,
     doors,
     stretches: stretch.group(missed, street.numbering),
-    last_serial: entries.map(entry => entry.listing.serial).max() else 0,
+    last_serial: details.map(it => it.listing.serial).max() else 0,
   }
 }
 

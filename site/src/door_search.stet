@@ -1,6 +1,6 @@
 // The box for finding a door, and what it finds.
 import ../../share/search
-import ../../share/search { Entry, Names }
+import ../../share/search { IndexEntry, Names }
 import ../../share/standing { Board, Status }
 import ../../src/households
 import ./street_plan { standing_of }
@@ -66,7 +66,7 @@ view FoundDoors(board: Board, words: List<Text>, names: Names) {
   </p>
 }
 
-view FoundDoor(entry: Entry) {
+view FoundDoor(entry: IndexEntry) {
   <li>
     <div>
       <strong>{entry.address}</strong>

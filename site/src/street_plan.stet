@@ -2,6 +2,9 @@
 import locale
 import ../../share/standing { Door, Street }
 
+const max_facing_gap = 3       // in house numbers, so 5 may face 8, but not 10
+const longest_short_name = 14  // in characters. A longer one gets the broadest plot.
+
 // One step along the road, with the door on each side of it.
 data Plot { above: Door? = none, below: Door? = none }
 
@@ -22,7 +25,9 @@ fn plots_of(street: Street) -> List<Plot> {
 fn has_room(plot: Plot, door: Door, is_above: Bool) -> Bool {
   is_taken = if is_above { plot.above is not none } else { plot.below is not none }
   opposite = if is_above { plot.below?.home() } else { plot.above?.home() }
-  not is_taken and opposite is some(other) and door.home().number() - other.number() <= 3
+  not is_taken
+    and opposite is some(other)
+    and door.home().number() - other.number() <= max_facing_gap
 }
 
 fn Plot.longest_name(self) -> Int {
@@ -37,7 +42,7 @@ pub view StreetPlan(street: Street, front: view(Door) = DoorSign) {
       <div
         class="plot"
         class.broad={plot.longest_name() > 0}
-        class.broadest={plot.longest_name() > 14}
+        class.broadest={plot.longest_name() > longest_short_name}
       >
         <div class="above">
           if plot.above is some(door) { front(door) }

@@ -9,7 +9,7 @@ import tarfile
 
 from built_server import call, houses, running, sign_in
 
-with tarfile.open(pathlib.Path(__file__).with_name("earlier_data.tar.gz")) as archive:
+with tarfile.open(pathlib.Path(__file__).with_name("earlier_twin_names.tar.gz")) as archive:
     archive.extractall()
 
 with running(secretary="second@example.com"):

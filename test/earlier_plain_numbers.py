@@ -9,7 +9,7 @@ import tarfile
 
 from built_server import call, running
 
-with tarfile.open(pathlib.Path(__file__).with_name("numbered_data.tar.gz")) as archive:
+with tarfile.open(pathlib.Path(__file__).with_name("earlier_plain_numbers.tar.gz")) as archive:
     archive.extractall()
 
 
