@@ -26,19 +26,6 @@ pub fn State.street_named(self, name: Str) -> Text? {
   (closest else try alike.first()).0
 }
 
-// How many flats or named houses have this spelling.
-spec fn State.doors_spelled(self, key: AddressSpelling) -> Int {
-  @households.rows_with(it => it.spelling, key).size()
-}
-
-// No flat has been given the label of another at its number, nor a house the name of another on its
-// street. The store would refuse that, but without saying why.
-pub spec fn adds_no_twin(before: State, after: State) -> Bool {
-  every key: AddressSpelling {
-    after.doors_spelled(key) <= max(1, before.doors_spelled(key))
-  }
-}
-
 // The subscriber's door at this address, however its label or its name is typed.
 pub fn State.house_as_saved(self, address: Address) -> House? {
   claim if @households.has(address.key()) { result == address.house }

@@ -99,6 +99,19 @@ spec fn new_claims_are_missed(before: State, after: State) -> Bool {
   }
 }
 
+// How many flats or named houses have this spelling.
+spec fn State.doors_spelled(self, key: AddressSpelling) -> Int {
+  @households.rows_with(it => it.spelling, key).size()
+}
+
+// No flat has been given the label of another at its number, nor a house the name of another on its
+// street. The store would refuse that, but without saying why.
+pub spec fn adds_no_twin(before: State, after: State) -> Bool {
+  every key: AddressSpelling {
+    after.doors_spelled(key) <= max(1, before.doors_spelled(key))
+  }
+}
+
 spec fn one_round_is_open_at_most(db: State) -> Bool {
   every a: Text {
     every b: Text {

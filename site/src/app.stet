@@ -4,6 +4,7 @@ import calls { CallError }
 import site
 import ./account_screen
 import ./addresses_screen
+import ./issue_record_screen
 import ./issues_screen
 import ./layout { Layout, Porch }
 import ./people_screen

@@ -1,13 +1,11 @@
 // The first screen, which shows how the open round stands and what's left to walk.
 import icons { Icon }
-import widgets/toasts
-import ../../share/house { House }
-import ../../share/standing { Board, Street }
+import ../../share/standing { Board }
 import ../../src/board
 import ../../src/claims
-import ./claim_cards { OwnClaim, StretchTitle, TheirClaim, stretch_name }
 import ./layout { Shell }
 import ./progress { DueDate, NoRound, Progress }
+import ./stretch_cards { FreeStretch, OwnClaim, TheirClaim }
 
 view RoundScreen() at "/" in Shell {
   live current = await Server.board.current()
@@ -75,23 +73,4 @@ view FreeStretches(current: Board) {
       </ul>
     }
   </section>
-}
-
-view FreeStretch(round_id: Text, street: Street, houses: List<House>) {
-  live name = stretch_name(street, houses)
-
-  fn claim_it() {
-    notice = "{@name} is yours. It's at the top of the page."
-    await Server.claims.add(round_id, street.id, houses)
-    toasts.show(notice, kind: :success)
-  }
-
-  <li class="card stretch free">
-    <StretchTitle street={street} houses={houses}/>
-    <footer>
-      <button aria-label="Claim {@name}" on.click={await claim_it()}>
-        <Icon name={icons.hand}/>"Claim this stretch"
-      </button>
-    </footer>
-  </li>
 }

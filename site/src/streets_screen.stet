@@ -1,13 +1,11 @@
 // Every street, door by door. A printout of this serves as a walking list.
-import ../../share/house
 import ../../share/search
-import ../../share/standing { Street }
 import ../../src/account
 import ../../src/board
 import ./door_search { SearchBox, SearchResults }
 import ./layout { Heading, Shell }
 import ./progress { NoRound, Progress }
-import ./street_plan { DoorNotes, StreetPlan }
+import ./street_card { StreetCard }
 
 view StreetsScreen() at "/streets" in Shell {
   live current = await Server.board.current()
@@ -40,23 +38,4 @@ view StreetsScreen() at "/streets" in Shell {
   } else {
     <NoRound/>
   }
-}
-
-pub view StreetCard(street: Street, children: view()) {
-  live left = street.doors.filter(door => door.status is not :delivered)
-
-  <article class="card stack street" aria-label={street.name}>
-    <div class="row">
-      <hgroup>
-        <h2>{street.name}</h2>
-        <p>"{street.count(:delivered)} of {street.doors.size} delivered"</p>
-      </hgroup>
-      children()
-    </div>
-    <StreetPlan street={street}/>
-    if not @left.is_empty() {
-      <p class="left">"Not delivered: {house.list(@left.map(door => door.house))}"</p>
-      <DoorNotes doors={@left}/>
-    }
-  </article>
 }

@@ -1,6 +1,8 @@
-// The cards for stretches that have been claimed.
+// The cards for a stretch: one that's free, one's own claim, and someone else's.
+import icons { Icon }
 import widgets/dialog
 import widgets/relative_time { RelativeTime }
+import widgets/toasts
 import ../../share/house { House }
 import ../../share/standing { Street }
 import ../../share/stretch
@@ -9,14 +11,15 @@ import ./reporting
 import ./street_plan { DoorNotes, DoorSign }
 
 // Such as "Mill Lane 3 to 17".
-pub fn stretch_name(street: Street, houses: [House]) -> Text {
+fn stretch_name(street: Street, houses: [House]) -> Text {
   doors = street.doors_of(houses)
   (some(first), some(last)) = (doors.first()?.house, doors.last()?.house) else return street.name
   start = "{street.name}{if first.is_named() { "," } else { "" }} {first.label()}"
   if first == last { start } else { "{start} to {last.label()}" }
 }
 
-pub view StretchTitle(street: Street, houses: List<House>) {
+// What every card begins with: the street, the side, the doors and their notes.
+view StretchDetails(street: Street, houses: List<House>) {
   live doors = street.doors_of(houses)
   live homes = @doors.map(door => door.home())
 
@@ -37,13 +40,32 @@ pub view StretchTitle(street: Street, houses: List<House>) {
   <DoorNotes doors={@doors}/>
 }
 
+pub view FreeStretch(round_id: Text, street: Street, houses: List<House>) {
+  live name = stretch_name(street, houses)
+
+  fn claim_it() {
+    notice = "{@name} is yours. It's at the top of the page."
+    await Server.claims.add(round_id, street.id, houses)
+    toasts.show(notice, kind: :success)
+  }
+
+  <li class="card stretch free">
+    <StretchDetails street={street} houses={houses}/>
+    <footer>
+      <button aria-label="Claim {@name}" on.click={await claim_it()}>
+        <Icon name={icons.hand}/>"Claim this stretch"
+      </button>
+    </footer>
+  </li>
+}
+
 pub view OwnClaim(round_id: Text, street: Street, held: Listed) {
   live name = stretch_name(street, held.houses)
 
   walk = stretch.walk_for(held.houses, street.homes()) else return
 
   <li class="card stretch mine">
-    <StretchTitle street={street} houses={held.houses}/>
+    <StretchDetails street={street} houses={held.houses}/>
     <footer>
       <button
         class="primary"
@@ -81,7 +103,7 @@ pub view TheirClaim(street: Street, held: Listed) {
   }
 
   <li class="card stretch theirs">
-    <StretchTitle street={street} houses={held.houses}/>
+    <StretchDetails street={street} houses={held.houses}/>
     <footer>
       <small class="muted">
         <strong>{held.holder}</strong>" · "<RelativeTime at={held.at} is_past={true}/>
