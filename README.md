@@ -1,12 +1,22 @@
 # Every Door on the Street
 
-A check-in for a village society that delivers its newsletter by hand. Volunteers report as they walk, such as "the odd side of Mill Lane from 3 to 41, except 17". The app works out the exact doors that are still missed, and groups them into short stretches to claim for an evening stroll. A door may be a number, a flat or a named house. "Find a door", on Streets, says how any one of them stands.
+This app is for a village society that delivers its newsletter by hand. The secretary keeps the addresses, and opens a round for each issue. Volunteers report as they walk, such as "the odd side of Mill Lane from 3 to 41, except 17". The app works out the exact doors that are still missed, and groups them into short stretches to claim for an evening stroll. A door may be a number, a flat or a named house.
 
-    ADMIN_EMAIL=you@example.com ADMIN_PASSWORD=… stet run --watch
+## Try it
+You need Stet, and Node 22.15 or later. Start the server from this folder.
 
-Open http://127.0.0.1:8081 and sign in, as the secretary. Under Addresses, paste your list or load the sample village. Open a round under Issues, and invite volunteers under People. `stet run` prints each invitation in place of mailing it. It needs Node 22.15 or later.
+    ADMIN_EMAIL=secretary@example.com ADMIN_PASSWORD=a-village-password stet run --watch
 
-Nobody joins without an invitation. Any secretary can demote or disable another. NOTES.md has the rules.
+1. Open http://127.0.0.1:8081, and sign in with that address and that password. You're now the secretary.
+2. Under Addresses, press "Load a sample village". It has 61 households.
+3. Under Issues, name the issue Spring, choose any day from today on to deliver it by, and press "Open its round".
+4. Under Round, press "Report a walk". Choose Mill Lane, press "Odd side", and type 3 in "From number", 41 in "To number" and 17 in "Except". The form says "That's 12 doors: 3, 5, 9, 11, 15, 17A, 21, 25, 29, 33, 37 and 41."
+5. Press "Send the report". Round now shows 12 of 61 delivered. It offers what's left of Mill Lane as two stretches, with 17 and 45 on the odd side, and eight doors from 2 to 34 on the even.
+6. Under Streets, Mill Lane says "Not delivered: 2, 4, 8, 12, 17, 18, 22, 28, 34 and 45". "Find a door", at the top, says how any one door stands.
+
+Ctrl-C stops the server, which has saved all this in the folder data/. Remove that folder to start again, and paste your own list under Addresses.
+
+Nobody joins without an invitation, which a secretary sends under People. `stet run` prints each one in place of mailing it. Any secretary can demote or disable another. NOTES.md has the rules that this file doesn't.
 
 ## Limits
 - The notes in a pasted list aren't checked for names. Once the secretary ticks its box, every volunteer sees whatever is in the cell after the name.
@@ -22,26 +32,26 @@ Nobody joins without an invitation. Any secretary can demote or disable another.
 - Names that merely look alike are different names, such as Zoe and Zoë, or Ann with a Latin A and with a Cyrillic one.
 
 ## What's proved
-`stet prove` shows these for every input. It takes Stet's store on trust, and no change may skip a proof. Four gaps run through them all, and are only tested:
-- Who is signed in, and who is a secretary.
-- That a valid request is accepted, and saved as it was sent.
-- Which spellings of a street, a flat, a house or a person's name count as the same.
-- The page: how it reads typing, taps and tick boxes, and what it shows.
+`stet prove` shows these for every input. It takes Stet's store on trust, and no change may skip a proof. Four gaps run through them all.
+- The proofs take it as given who is signed in, and who is a secretary.
+- They don't show that a valid request is accepted, and saved as it was sent.
+- They don't say which spellings of a street, a flat, a house or a person's name count as the same.
+- They don't cover how the page reads typing, taps and tick boxes, or what it shows.
 
-Reports
+### Reports
 - A report is saved on the street that was sent, with the same side, ends and exceptions.
 - It covers exactly that street's subscribers within its range and on its side, minus its exceptions. A number stands for its flats too, and an unplaced house is on neither side. An end that's a flat or a named house has to subscribe.
 - Each exception is saved once, and at most 100 of them are for doors that don't subscribe.
 - A report is saved under its author's account, and is never edited or erased. Only they or a secretary can withdraw it.
 - A household that has just been added has had no newsletter, even if an earlier one at its door had.
 
-Claims
+### Claims
 - A door has at most one claim, which is saved under its holder's account and can't be taken over. Only they or a secretary can release it.
 - A door can't be claimed once it has had its newsletter.
 - No claim is left behind when its round closes or its household leaves.
 - "All delivered" works out a walk that covers the doors it's given, and no other subscriber. That it's given the claim's doors is only tested.
 
-Rounds and addresses
+### Rounds and addresses
 - Only a secretary changes the addresses or the rounds.
 - At most one round is open.
 - A round closes with exactly the doors of that moment. Those and its reports then can't change unless it's reopened. Its streets can't be removed, but one that's renamed shows its new name there too.
@@ -50,7 +60,7 @@ Rounds and addresses
 - A pasted list adds or changes no note unless it's said to have notes, and adds no flat or named house unless it's said to have those.
 - A pasted list leaves a household that's already listed with its note and its place. That it keeps its subscriber's name is only tested.
 
-How a round stands
+### How a round stands
 - A round lists each of its households and no other door, with each street once, under its own name. An open round has no door twice.
 - A street's doors are in order: a number, its flats, the houses after it, and so on, with the unplaced houses last. A closed round goes by the places that it closed with.
 - A door is delivered just when a report in that round covers its household and hasn't been withdrawn. So overlaps count once, and withdrawing one report leaves the others' deliveries. Any other door is claimed if someone holds it in that round, and missed if not.
@@ -58,27 +68,26 @@ How a round stands
 - A stretch has 1 to 8 doors, goes at most 40 numbers past its first, and keeps to one side where odd and even face each other. A placed house counts as its number, and unplaced houses have stretches of their own.
 - A stretch ends only where no later door on its side would fit, provided that the doors are grouped in the street's order. That they are is only tested.
 
-Finding a door
+### Finding a door
 - A door that's found has the same street, status, people and note as in the round's list.
 - A search gives the first 50 doors that match, in that list's order, and counts the rest.
 - A door matches if each typed word starts one of its words, or is a whole one if it begins with a digit. Which words a door has, how text is split into words, and what counts as a digit are only tested.
 
-Names
+### Names
 - Only a secretary's request can read the name that's saved for a subscriber. That no name is copied to where volunteers can see it is only tested, and a pasted list can put one there (see Limits).
 - No account is given a name that another has.
 
 The server also checks most of the rules about saved data on every change, and checks that all its rows agree when a new release first starts. It lets through what an earlier release saved: two streets with one name, long lists of exceptions, and two people with one name, each of whom may respell it.
 
 ## What's only tested
-Everything else is left to `stet test --scripts`. Besides the gaps above, that includes:
-- who may call what, releasing a disabled account's claims, and the name that ADMIN_EMAIL's secretary gets;
-- that an unsent report comes back as it was left, says which of its doors a move has changed, and can't be sent until that's accepted;
-- that the page doubts only what really may not have been saved;
-- refusing a report from a screen that's out of date, or with an exception that isn't on the walk;
-- choosing which round to show, adding up its figures, the lists of reports and claims, the order of a report's exceptions, the names and the note beside a door, and who is new in a round;
-- reading addresses and pasted lists, refusing a list whose box isn't ticked, and the new streets in its preview;
-- the question before reopening a round, and its counts;
-- that a search saves nothing.
+Everything else is only tested, by `stet test --scripts`. That includes the four gaps above, and these things.
+- Tests check who may call what, that a disabled account's claims are released, and which name ADMIN_EMAIL's secretary gets.
+- They check that an unsent report comes back as it was left, says which of its doors a move has changed, and can't be sent until that's accepted.
+- They check that the page doubts only what really may not have been saved, and that a search saves nothing.
+- They check that a report is refused if its screen is out of date, or if an exception isn't on the walk.
+- They check which round is shown, its figures, its lists of reports and claims, the order of a report's exceptions, the names and the note beside a door, and who is new.
+- They check how addresses and pasted lists are read, that a list is refused if its box isn't ticked, and which new streets its preview names.
+- They check the question that's asked before a round is reopened, and its counts.
 
 The main tests are these.
 - src/model.tests compares the server with a plain model, over three streets, lettered houses, flats, named houses that move, late reports, many rounds and a clock that jumps. It compares each person's searches too.
@@ -87,14 +96,15 @@ The main tests are these.
 - src/access.tests looks for any reply that tells a volunteer a subscriber's name or an email address.
 - src/finding.tests searches as a secretary and as a volunteer, on a phone, on paper and with no signal.
 - src/walk_history.tests edits report forms at random between links, Back, Forward and reloads, and src/walk_moves.tests changes the street at random under one.
-- src/alarms.tests presses the buttons on each screen and reloads, and changes the kind of door, looking for a false alarm.
+- src/alarms.tests presses the buttons on each screen and reloads, looking for a false alarm. src/household_form.tests does so as it changes the kind of door.
+- src/importing.tests reports the walk of "Try it" in the sample village.
 - Other scenes cover lost replies, stale screens and restarts, and test/large_village.py runs the built server with 4,000 subscribers. test/many_names.py gives it 4,000 named houses and 4,000 flats on one street.
 - test/earlier_twin_names.py runs it on data that an earlier release saved, with two volunteers called Ann, and test/earlier_plain_numbers.py on data from before there were flats and named houses.
 
 ## The code
-- share/ has what both sides work out. Start with walk.stet and stretch.stet. house.stet says which door is which, home.stet where it stands, and term.stet how a volunteer names it. search.stet finds doors on the board that the page already has, so what's typed is never sent.
+- share/ has what both sides work out. Start with walk.stet and stretch.stet. house.stet says which door is which, home.stet where it stands, term.stet how a volunteer names it, and spelling.stet which names are the same. search.stet finds doors on the board that the page already has, so what's typed is never sent.
 - src/ is the server. state.stet has the data, and lookups.stet finds its rows. rules.stet says how they may change, invariants.stet how they agree, promises.stet what people rely on, and access.stet who may do what. tally.stet turns reports into doors.
-- site/ is the page, with a file for each screen. walk_screen.stet keeps the report form in its address, and agreed.stet compares its doors with those that its author last agreed to.
+- site/ is the page, with a file for each screen. walk_screen.stet keeps the report form in its address, and sends it. typed_walk.stet reads its typing and taps, walk_fields.stet and walk_summary.stet draw it, and agreed.stet compares its doors with those that its author last agreed to.
 
 Five types describe a door, each for its own job.
 
