@@ -23,7 +23,7 @@
 
 ### Addresses
 - **Doors.** A house number is from 1 to 9999, and may end in one letter. A flat has a number and a label, and is a separate door from its number. A named house has only a name. A label or a name starts with a letter, has up to 40 characters and no comma, and loses any extra spaces.
-- **Places.** The secretary may place a named house after any number, such as 17A, even one that doesn't subscribe, and may change or clear that at any time. Addresses marks the unplaced houses. Flats or houses that tie go in the order that they were added, and 17A comes after all of 17's.
+- **Places.** The secretary may place a named house after any number, such as 17A, even one that doesn't subscribe, and may change or clear that at any time. The house is then on that number's side. Addresses marks the unplaced houses. Flats or houses that tie go in the order that they were added, and 17A comes after all of 17's.
 - **Spellings.** Two streets, labels or house names are the same if they differ only in case, spacing, apostrophes, full stops, commas, hyphens or invisible characters. So St. Mary’s Close is St Marys Close, but Greenway isn't Green Way.
 - **Changes.** A household's address can't be edited, so one that moves is removed and added again, and then counts as new. A street can be removed only if it has no subscribers and no round mentions it. The sample village loads only into an empty address book.
 - **"Add a household".** Changing the kind of door keeps the subscriber's name and the note, and the number if the new kind has one. The other fields are emptied, with no notice.
